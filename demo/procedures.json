@@ -1,0 +1,25 @@
+{
+  "kinds": {
+    "debts": ["card", "loan", "utility", "tax", "fine", "student loan", "child support"]
+  },
+  "procedures": [
+    {
+      "name": "Small debt order",
+      "covers": [{"kinds": ["card", "loan", "utility", "tax"]}]
+    },
+    {
+      "name": "Bankruptcy",
+      "covers": [
+        {"kinds": ["card", "loan", "utility"]}
+      ]
+    },
+    {
+      "name": "Court repayment plan",
+      "covers": [{"kinds": ["card", "loan", "utility", "tax", "fine"]}]
+    },
+    {
+      "name": "Voluntary arrangement",
+      "covers": [{"kinds": ["card", "loan"]}]
+    }
+  ]
+}

@@ -1,0 +1,63 @@
+// These tests run the real main on a simulated machine.
+import server/scenarios { CommandResult, run_command, start_command, write_file }
+
+const demo_tables: [u8] = embed "../demo/procedures.json"
+const demo_household: [u8] = embed "../demo/household.json"
+
+// Runs a test's commands on a machine that has the demo's two files.
+fn with_demo(scene: fn()) {
+  scenarios.run(main, autostart: false, () => {
+    write_file("tables", demo_tables)
+    write_file("household", demo_household)
+    scene()
+  })
+}
+
+// Runs the command on the demo, with one piece of text changed in one of its files.
+fn run_edited(file: Str, from: Str, to: Str) -> CommandResult {
+  original = if file == "tables" { demo_tables } else { demo_household }
+  write_file(file, original.replace(from, to))
+  result = run_command("tables household")
+  write_file(file, original)
+  result
+}
+
+fn refusal(message: Str) -> CommandResult {
+  CommandResult { exit_code: 1, stderr: "debt-relief: {message}\n" }
+}
+
+test "the demo is screened as JSON" with scenarios {
+  with_demo(() => {
+    screened = json.decode_strict<screening.Screening>(run_command("tables household").stdout)
+    expect screened.total_owed == 27970.55
+    expect screened.options.map(option => option.covered)
+      == [16720.55, 14420.55, 16720.55, 14420.55]
+  })
+}
+
+test "a malformed file is refused, with the place of the mistake" with scenarios {
+  with_demo(() => {
+    expect run_edited("household", "8420.55", "-1")
+      == refusal(`household: "debts[0].balance": can't be negative`)
+    expect run_edited("household", "8420.55", "8420.555").exit_code == 1
+    expect run_edited("household", "Visa card", `Visa\ncard`)
+      == refusal(`household: "debts[0].name": must be one line of text, and not blank`)
+    expect run_edited("tables", "covers", "cover").exit_code == 1
+  })
+}
+
+test "a missing file or operand exits with 2" with scenarios {
+  with_demo(() => {
+    expect run_command("tables x")
+      == CommandResult { exit_code: 2, stderr: "debt-relief: \"x\": no such file or folder\n" }
+    expect run_command("tables").exit_code == 2
+  })
+}
+
+test "a reader that goes away ends the tool with 141" with scenarios {
+  with_demo(() => {
+    process = start_command("tables household")
+    process.close_output()
+    expect process.wait_for_exit(1m) == 141
+  })
+}

@@ -1,0 +1,36 @@
+// The library's entry point: screens a household for each procedure in the tables.
+import json { Json }
+import ./debts { DebtOutcome }
+import ./household { Household }
+import ./tables { Procedure, Tables }
+import ./values { Money, Name }
+
+pub data Screening { total_owed: Money, options: List<ReliefOption> }
+
+pub Screening is Json
+
+// What one procedure would do for the client.
+pub data ReliefOption {
+  procedure: Name,
+  covered: Money,
+  surviving: Money,
+  debts: List<DebtOutcome>,
+}
+
+// Returns an option for each procedure, in the tables' order.
+pub fn screen(household: Household, tables: Tables) -> Screening {
+  Screening {
+    total_owed: household.debts.sum(debt => debt.balance),
+    options: tables.procedures.map(procedure => screen_for(procedure, household)),
+  }
+}
+
+fn screen_for(procedure: Procedure, household: Household) -> ReliefOption {
+  outcomes = debts.classify(household, procedure)
+  ReliefOption {
+    procedure: procedure.name,
+    covered: outcomes.sum(debt => debt.covered),
+    surviving: outcomes.sum(debt => debt.surviving),
+    debts: outcomes,
+  }
+}

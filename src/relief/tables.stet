@@ -1,0 +1,17 @@
+// The tables that describe the local relief procedures. No law is written into the code.
+import json { Json }
+import ./values { Name }
+
+pub data Tables { kinds: Kinds, procedures: List<Procedure> }
+
+pub Tables is Json
+
+// Every kind that a household or a procedure may name, so that a misspelled one is noticed.
+pub data Kinds { debts: List<Name> }
+
+pub data Procedure {
+  name: Name,
+  covers: List<Coverage>,  // A debt of any other kind survives.
+}
+
+pub data Coverage { kinds: List<Name> }

@@ -1,0 +1,15 @@
+// The values that both a household's facts and the procedure tables are made of.
+
+pub type Money = Decimal(2)
+pub type Amount = Money where it >= 0, "can't be negative"
+
+// Names are printed in reports, where a control character could hide or forge a line.
+pub type Name = Text where is_name(it), "must be one line of text, and not blank"
+
+fn is_name(text: Str) -> Bool {
+  for character in text.chars {
+    if character.is_unsafe_to_print() { return false }
+  }
+
+  not text.is_blank()
+}

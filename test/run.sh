@@ -1,0 +1,12 @@
+#!/bin/sh
+# Runs the built program, $PROGRAM, on the demo.
+set -eu
+demo=$(dirname "$0")/../demo
+
+"$PROGRAM" "$demo/procedures.json" "$demo/household.json" > out
+grep -qF '"procedure": "Bankruptcy"' out
+
+code=0
+"$PROGRAM" "$demo/procedures.json" missing 2> err || code=$?
+[ "$code" = 2 ]
+grep -qF 'no such file or folder' err
