@@ -27,7 +27,8 @@ fn read_json<T: Json + Owned>(file: cli.File) -> T {
 fn run(options: Options) {
   tables = read_json<Tables>(options.tables)
   household = read_json<Household>(options.household)
-  output = json.pretty(json.encode(screening.screen(household, tables))) + "\n"
+  screened = screening.screen(household, tables) catch e { fail Failure.invalid_input("{e}") }
+  output = json.pretty(json.encode(screened)) + "\n"
   io.with_stdout(printer => printer(output)) catch e {
     fail Failure.write_failed("the output is incomplete: {e.text()}")
   }

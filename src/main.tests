@@ -46,6 +46,13 @@ test "a malformed file is refused, with the place of the mistake" with scenarios
   })
 }
 
+test "inconsistent input is refused" with scenarios {
+  with_demo(() => {
+    expect run_edited("household", "Credit union loan", "Visa card")
+      == refusal(`debts: "Visa card" is listed twice`)
+  })
+}
+
 test "a missing file or operand exits with 2" with scenarios {
   with_demo(() => {
     expect run_command("tables x")

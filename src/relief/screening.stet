@@ -3,6 +3,7 @@ import json { Json }
 import ./debts { DebtOutcome }
 import ./household { Household }
 import ./tables { Procedure, Tables }
+import ./validation
 import ./values { Money, Name }
 
 pub data Screening { total_owed: Money, options: List<ReliefOption> }
@@ -17,8 +18,10 @@ pub data ReliefOption {
   debts: List<DebtOutcome>,
 }
 
-// Returns an option for each procedure, in the tables' order.
+// Returns an option for each procedure, in the tables' order. Fails with a
+// validation.InputError if the input is inconsistent.
 pub fn screen(household: Household, tables: Tables) -> Screening {
+  validation.check(household, tables)
   Screening {
     total_owed: household.debts.sum(debt => debt.balance),
     options: tables.procedures.map(procedure => screen_for(procedure, household)),

@@ -1,0 +1,66 @@
+// Refuses input that has more than one meaning, or that names something that wasn't declared.
+// Carrying on would turn a typing mistake into wrong advice.
+import ./household { Household }
+import ./tables { Kinds, Procedure, Tables }
+import ./values { Money, Name }
+
+// `place` says which entry is at fault, as in `debt "Visa"`.
+pub data InputError { place: Text, problem: Problem }
+
+pub type Problem = unknown_kind(Text) | repeated(Text) | too_large
+
+pub InputError is Shown {
+  fn text(self) -> Text {
+    explanation = match @problem {
+      :unknown_kind(kind) => "\"{kind}\" isn't one of the kinds that the tables list for it"
+      :repeated(name) => "\"{name}\" is listed twice"
+      :too_large => "the amounts add up to more than {max_total}"
+    }
+
+    "{@place}: {explanation}"
+  }
+}
+
+// Below this, no total can overflow, even when a weekly amount is multiplied into a yearly one.
+const max_total: Money = 1_000_000_000_000_000
+
+pub fn check(household: Household, tables: Tables) {
+  check_distinct("procedures", tables.procedures.map(procedure => procedure.name))
+  for procedure in tables.procedures { check_procedure(procedure, tables.kinds) }
+  check_debts(household, tables.kinds)
+  check_total("the household", household.debts.map(debt => debt.balance))
+}
+
+fn check_procedure(procedure: Procedure, kinds: Kinds) {
+  place = "procedure \"{procedure.name}\""
+  check_kinds("{place}, covers", procedure.covers.flat_map(rule => rule.kinds), kinds.debts)
+}
+
+fn check_debts(household: Household, kinds: Kinds) {
+  check_distinct("debts", household.debts.map(debt => debt.name))
+  for debt in household.debts {
+    check_kinds("debt \"{debt.name}\"", [debt.kind], kinds.debts)
+  }
+}
+
+fn check_kinds(place: Str, named: [Name], declared: [Name]) {
+  check_distinct(place, named)
+  if named.first_where(kind => not declared.has(kind)) is some(kind) {
+    fail InputError { place, problem: :unknown_kind(kind) }
+  }
+}
+
+fn check_distinct(place: Str, names: [Name]) {
+  var seen = Set<Text>()
+  for name in names {
+    if not seen.add(name) { fail InputError { place, problem: :repeated(name) } }
+  }
+}
+
+fn check_total(place: Str, amounts: [Money]) {
+  var room = max_total
+  for amount in amounts {
+    if amount > room { fail InputError { place, problem: :too_large } }
+    room -= amount
+  }
+}

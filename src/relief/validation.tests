@@ -1,0 +1,27 @@
+import ./samples { debt, order, owing, tables_of }
+import ./tables { Coverage }
+
+fn complaint(household: Household, procedures: [Procedure] = []) -> Text {
+  check(household, tables_of(procedures)) catch e { return "{e}" }
+  "accepted"
+}
+
+test "a misspelled kind is refused" {
+  expect complaint(owing([debt("Visa", "crad", 1)]))
+    == `debt "Visa": "crad" isn't one of the kinds that the tables list for it`
+  expect complaint(owing([]), [Procedure { ..order(), covers: [Coverage { kinds: ["crad"] }] }])
+    == `procedure "Order", covers: "crad" isn't one of the kinds that the tables list for it`
+}
+
+test "an entry that's made twice is refused" {
+  visa = debt("Visa", "card", 1)
+  expect complaint(owing([visa, visa])) == `debts: "Visa" is listed twice`
+  expect complaint(owing([]), [order(), order()]) == `procedures: "Order" is listed twice`
+}
+
+test "amounts that could overflow are refused" {
+  largest = debt("Visa", "card", 1_000_000_000_000_000)
+  expect complaint(owing([largest])) == "accepted"
+  expect complaint(owing([largest, debt("Bank", "loan", 0.01)]))
+    == "the household: the amounts add up to more than 1000000000000000.00"
+}
