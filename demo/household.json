@@ -1,8 +1,14 @@
 {
+  "client": "Ana",
+  "members": [
+    {"name": "Ana"},
+    {"name": "Ben"}
+  ],
+  "others": ["Rosa"],
   "debts": [
-    {"name": "Visa card", "kind": "card", "balance": 8420.55},
-    {"name": "Credit union loan", "kind": "loan", "balance": 6000},
-    {"name": "Income tax", "kind": "tax", "balance": 2300},
-    {"name": "Student loan", "kind": "student loan", "balance": 11250}
+    {"name": "Visa card", "kind": "card", "balance": 8420.55, "borrowers": ["Ana"]},
+    {"name": "Credit union loan", "kind": "loan", "balance": 6000, "borrowers": ["Ana", "Ben"]},
+    {"name": "Income tax", "kind": "tax", "balance": 2300, "borrowers": ["Ana"]},
+    {"name": "Student loan", "kind": "student loan", "balance": 11250, "borrowers": ["Ana", "Rosa"]}
   ]
 }

@@ -15,7 +15,8 @@
     },
     {
       "name": "Court repayment plan",
-      "covers": [{"kinds": ["card", "loan", "utility", "tax", "fine"]}]
+      "covers": [{"kinds": ["card", "loan", "utility", "tax", "fine"]}],
+      "pauses_joint_collection": true
     },
     {
       "name": "Voluntary arrangement",

@@ -6,14 +6,18 @@ import system
 import ./relief/household { Household }
 import ./relief/screening
 import ./relief/tables { Tables }
+import ./relief/values { Name }
 
 // Screens a household for each debt relief procedure in the tables.
 data Options {
   tables: cli.File,     // the local procedures, as JSON
   household: cli.File,  // the household's facts, as JSON
+  client: Name?,        // screen this member, in place of the file's client
 }
 
-Options is cli.Cli { tables as "TABLES", household as "HOUSEHOLD" }
+Options is cli.Cli {
+  tables as "TABLES", household as "HOUSEHOLD", client as "--client NAME"
+}
 
 // The ways that a run can fail. Each one holds the message for the user.
 type Failure = invalid_input(Text) | read_failed(Text) | write_failed(Text)
@@ -26,7 +30,8 @@ fn read_json<T: Json + Owned>(file: cli.File) -> T {
 
 fn run(options: Options) {
   tables = read_json<Tables>(options.tables)
-  household = read_json<Household>(options.household)
+  var household = read_json<Household>(options.household)
+  if options.client is some(name) { household.client = name }
   screened = screening.screen(household, tables) catch e { fail Failure.invalid_input("{e}") }
   output = json.pretty(json.encode(screened)) + "\n"
   io.with_stdout(printer => printer(output)) catch e {

@@ -35,6 +35,15 @@ test "the demo is screened as JSON" with scenarios {
   })
 }
 
+test "--client screens another member" with scenarios {
+  with_demo(() => {
+    output = run_command("tables household --client Ben").stdout
+    expect json.decode_strict<screening.Screening>(output).options[0].covered == 6000
+    expect run_command("tables household --client Rosa")
+      == refusal(`client: "Rosa" isn't a member of the household`)
+  })
+}
+
 test "a malformed file is refused, with the place of the mistake" with scenarios {
   with_demo(() => {
     expect run_edited("household", "8420.55", "-1")

@@ -1,4 +1,5 @@
-// Decides how much of each debt a procedure covers, and how much survives it.
+// Decides how much of each debt a procedure covers, how much survives it, and who else stays
+// liable.
 import ./household { Debt, Household }
 import ./tables { Procedure }
 import ./values { Amount, Name }
@@ -6,28 +7,53 @@ import ./values { Amount, Name }
 pub data DebtOutcome {
   name: Name,
   balance: Amount,
-  covered: Amount,
+  covered: Amount,  // for the client alone
   surviving: Amount,
   survives_because: List<Reason>,
+  still_liable: List<Liability>,
 }
 
-pub type Reason = kind_not_covered
+pub type Reason = not_the_clients | kind_not_covered
+
+// What a borrower other than the client owes after the client's relief.
+pub data Liability { borrower: Name, owes: Amount, is_collection_paused: Bool }
 
 // Returns an outcome for each of the household's debts, in the same order.
 pub fn classify(household: Household, procedure: Procedure) -> List<DebtOutcome> {
-  household.debts.map(debt => classify_debt(debt, procedure))
+  household.debts.map(debt => classify_debt(debt, household, procedure))
 }
 
-fn classify_debt(debt: Debt, procedure: Procedure) -> DebtOutcome {
+fn classify_debt(debt: Debt, household: Household, procedure: Procedure) -> DebtOutcome {
   claim result.covered + result.surviving == debt.balance
+  claim keeps_others_liable(result, debt, household.client)
 
-  is_covered = procedure.covers.any(coverage => coverage.kinds.has(debt.kind))
-  covered: Amount = if is_covered { debt.balance } else { 0 }
+  reason = exclusion(debt, household, procedure)
+  covered: Amount = if reason is none { debt.balance } else { 0 }
+  is_collection_paused = procedure.pauses_joint_collection and covered > 0
   DebtOutcome {
     name: debt.name,
     balance: debt.balance,
     covered,
     surviving: debt.balance - covered,
-    survives_because: if is_covered { [] } else { [:kind_not_covered] },
+    survives_because: if reason is some(why) { [why] } else { [] },
+    still_liable: debt.borrowers
+      .filter(borrower => borrower != household.client)
+      .map(borrower => Liability { borrower, owes: debt.balance, is_collection_paused }),
+  }
+}
+
+// Returns why the procedure covers none of this debt, or none if it applies to it.
+fn exclusion(debt: Debt, household: Household, procedure: Procedure) -> Reason? {
+  if not debt.borrowers.has(household.client) { return :not_the_clients }
+  if not procedure.covers.any(rule => rule.kinds.has(debt.kind)) { return :kind_not_covered }
+  none
+}
+
+// Every borrower but the client is named, and still owes the whole balance.
+pub spec fn keeps_others_liable(outcome: DebtOutcome, debt: Debt, client: Str) -> Bool {
+  every borrower in debt.borrowers {
+    borrower == client or any liability in outcome.still_liable {
+      liability.borrower == borrower and liability.owes == debt.balance
+    }
   }
 }

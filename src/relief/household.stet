@@ -2,8 +2,22 @@
 import json { Json }
 import ./values { Amount, Name }
 
-pub data Household { debts: List<Debt> }
+pub data Household {
+  client: Name,  // the member who would apply for relief
+  members: List<Member>,
+  others: List<Name> = [],  // people outside the household who share a debt or a belonging
+  debts: List<Debt>,
+}
 
 pub Household is Json
 
-pub data Debt { name: Name, kind: Name, balance: Amount }
+pub data Member { name: Name }
+
+pub data Debt {
+  name: Name,
+  kind: Name,
+  balance: Amount,
+  borrowers: List<Name>,  // everyone who's liable, including any guarantor
+}
+
+pub fn Household.has_member(self, name: Str) -> Bool { @members.any(member => member.name == name) }

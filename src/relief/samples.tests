@@ -1,11 +1,22 @@
 // Small inputs for tests to start from.
-import ./household { Debt, Household }
+import ./household { Debt, Household, Member }
 import ./tables { Coverage, Kinds, Procedure, Tables }
 import ./values { Amount, Name }
 
-pub fn debt(name: Name, kind: Name, balance: Amount) -> Debt { Debt { name, kind, balance } }
+// A debt of Ana's alone.
+pub fn debt(name: Name, kind: Name, balance: Amount) -> Debt {
+  Debt { name, kind, balance, borrowers: ["Ana"] }
+}
 
-pub fn owing(debts: [Debt]) -> Household { Household { debts: copy debts } }
+// Ana is the client, Ben lives with her, and Rosa lives elsewhere.
+pub fn owing(debts: [Debt]) -> Household {
+  Household {
+    client: "Ana",
+    members: [Member { name: "Ana" }, Member { name: "Ben" }],
+    others: ["Rosa"],
+    debts: copy debts,
+  }
+}
 
 // A procedure that covers cards and loans, and has no other rules.
 pub fn order() -> Procedure {

@@ -6,7 +6,7 @@ import ./tables { Procedure, Tables }
 import ./validation
 import ./values { Money, Name }
 
-pub data Screening { total_owed: Money, options: List<ReliefOption> }
+pub data Screening { client: Name, total_owed: Money, options: List<ReliefOption> }
 
 pub Screening is Json
 
@@ -23,6 +23,7 @@ pub data ReliefOption {
 pub fn screen(household: Household, tables: Tables) -> Screening {
   validation.check(household, tables)
   Screening {
+    client: household.client,
     total_owed: household.debts.sum(debt => debt.balance),
     options: tables.procedures.map(procedure => screen_for(procedure, household)),
   }

@@ -1,23 +1,11 @@
-import ./household { Debt }
-import ./tables { Coverage, Kinds }
+import ./samples { debt, order, owing, tables_of }
+import ./tables { Coverage }
 
 test "each procedure classifies the debts separately" {
-  household = Household {
-    debts: [
-      Debt { name: "Visa", kind: "card", balance: 900.10 },
-      Debt { name: "Parking", kind: "fine", balance: 60.05 },
-    ],
-  }
+  household = owing([debt("Visa", "card", 900.10), debt("Parking", "fine", 60.05)])
+  wide = Procedure { name: "Wide", covers: [Coverage { kinds: ["card", "fine"] }] }
 
-  tables = Tables {
-    kinds: Kinds { debts: ["card", "fine"] },
-    procedures: [
-      Procedure { name: "Narrow", covers: [Coverage { kinds: ["card"] }] },
-      Procedure { name: "Wide", covers: [Coverage { kinds: ["card", "fine"] }] },
-    ],
-  }
-
-  screening = screen(household, tables)
+  screening = screen(household, tables_of([order(), wide]))
   expect screening.total_owed == 960.15
   expect screening.options.map(option => "{option.covered} {option.surviving}")
     == ["900.10 60.05", "960.15 0.00"]

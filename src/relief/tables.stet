@@ -12,6 +12,7 @@ pub data Kinds { debts: List<Name> }
 pub data Procedure {
   name: Name,
   covers: List<Coverage>,  // A debt of any other kind survives.
+  pauses_joint_collection: Bool = false,
 }
 
 pub data Coverage { kinds: List<Name> }

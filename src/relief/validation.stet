@@ -7,12 +7,21 @@ import ./values { Money, Name }
 // `place` says which entry is at fault, as in `debt "Visa"`.
 pub data InputError { place: Text, problem: Problem }
 
-pub type Problem = unknown_kind(Text) | repeated(Text) | too_large
+pub type Problem =
+  | unknown_kind(Text)
+  | unknown_person(Text)
+  | not_a_member(Text)
+  | no_member
+  | repeated(Text)
+  | too_large
 
 pub InputError is Shown {
   fn text(self) -> Text {
     explanation = match @problem {
       :unknown_kind(kind) => "\"{kind}\" isn't one of the kinds that the tables list for it"
+      :unknown_person(name) => "\"{name}\" isn't listed in members or others"
+      :not_a_member(name) => "\"{name}\" isn't a member of the household"
+      :no_member => "no member of the household is named"
       :repeated(name) => "\"{name}\" is listed twice"
       :too_large => "the amounts add up to more than {max_total}"
     }
@@ -27,6 +36,7 @@ const max_total: Money = 1_000_000_000_000_000
 pub fn check(household: Household, tables: Tables) {
   check_distinct("procedures", tables.procedures.map(procedure => procedure.name))
   for procedure in tables.procedures { check_procedure(procedure, tables.kinds) }
+  check_members(household)
   check_debts(household, tables.kinds)
   check_total("the household", household.debts.map(debt => debt.balance))
 }
@@ -36,10 +46,34 @@ fn check_procedure(procedure: Procedure, kinds: Kinds) {
   check_kinds("{place}, covers", procedure.covers.flat_map(rule => rule.kinds), kinds.debts)
 }
 
+fn check_members(household: Household) {
+  names = household.members.map(member => member.name)
+  check_distinct("members and others", names + household.others)
+  if not household.has_member(household.client) {
+    fail InputError { place: "client", problem: :not_a_member(household.client) }
+  }
+}
+
 fn check_debts(household: Household, kinds: Kinds) {
   check_distinct("debts", household.debts.map(debt => debt.name))
   for debt in household.debts {
-    check_kinds("debt \"{debt.name}\"", [debt.kind], kinds.debts)
+    place = "debt \"{debt.name}\""
+    check_kinds(place, [debt.kind], kinds.debts)
+    check_people(place, debt.borrowers, household)
+  }
+}
+
+// The people who share something have to be known, and to include a member of the household.
+fn check_people(place: Str, names: [Name], household: Household) {
+  check_distinct(place, names)
+  for name in names {
+    if not household.has_member(name) and not household.others.has(name) {
+      fail InputError { place, problem: :unknown_person(name) }
+    }
+  }
+
+  if not names.any(name => household.has_member(name)) {
+    fail InputError { place, problem: :no_member }
   }
 }
 

@@ -1,3 +1,4 @@
+import ./household { Debt }
 import ./samples { debt, order, owing, tables_of }
 import ./tables { Coverage }
 
@@ -24,4 +25,21 @@ test "amounts that could overflow are refused" {
   expect complaint(owing([largest])) == "accepted"
   expect complaint(owing([largest, debt("Bank", "loan", 0.01)]))
     == "the household: the amounts add up to more than 1000000000000000.00"
+}
+
+test "borrowers have to be known, and to include a member" {
+  visa = debt("Visa", "card", 1)
+  expect complaint(owing([Debt { ..visa, borrowers: ["Anna"] }]))
+    == `debt "Visa": "Anna" isn't listed in members or others`
+  expect complaint(owing([Debt { ..visa, borrowers: ["Ana", "Ana"] }]))
+    == `debt "Visa": "Ana" is listed twice`
+  expect complaint(owing([Debt { ..visa, borrowers: each(["Rosa"], []) }]))
+    == `debt "Visa": no member of the household is named`
+}
+
+test "the client has to be a member, and no two people share a name" {
+  expect complaint(Household { ..owing([]), client: "Rosa" })
+    == `client: "Rosa" isn't a member of the household`
+  expect complaint(Household { ..owing([]), others: ["Ben"] })
+    == `members and others: "Ben" is listed twice`
 }

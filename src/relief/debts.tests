@@ -1,0 +1,29 @@
+import ./samples { debt, order, owing }
+
+fn outcome_of(owed: Debt, procedure: Procedure = order()) -> DebtOutcome {
+  classify(owing([owed]), procedure)[0]
+}
+
+test "joint borrowers still owe the whole of a debt that's covered for the client" {
+  outcome = outcome_of(Debt { ..debt("Bank", "loan", 600), borrowers: ["Ben", "Ana", "Rosa"] })
+  expect outcome.covered == 600
+  expect outcome.still_liable == [
+    Liability { borrower: "Ben", owes: 600, is_collection_paused: false },
+    Liability { borrower: "Rosa", owes: 600, is_collection_paused: false },
+  ]
+}
+
+test "another member's own debt survives" {
+  outcome = outcome_of(Debt { ..debt("Visa", "card", 80), borrowers: ["Ben"] })
+  expect outcome.covered == 0 and outcome.surviving == 80
+  expect outcome.survives_because == [:not_the_clients]
+}
+
+test "a pause in collection releases nobody, and only applies to a covered debt" {
+  pausing = Procedure { ..order(), pauses_joint_collection: true }
+  loan = Debt { ..debt("Bank", "loan", 600), borrowers: ["Ana", "Ben"] }
+  expect outcome_of(loan, pausing).still_liable
+    == [Liability { borrower: "Ben", owes: 600, is_collection_paused: true }]
+  expect outcome_of(Debt { ..loan, kind: "tax" }, pausing).still_liable
+    == [Liability { borrower: "Ben", owes: 600, is_collection_paused: false }]
+}
