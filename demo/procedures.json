@@ -10,7 +10,8 @@
     {
       "name": "Bankruptcy",
       "covers": [
-        {"kinds": ["card", "loan", "utility"]}
+        {"kinds": ["card", "loan", "utility"]},
+        {"kinds": ["tax"], "older_than": {"years": 3}}
       ]
     },
     {

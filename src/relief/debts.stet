@@ -1,5 +1,6 @@
 // Decides how much of each debt a procedure covers, how much survives it, and who else stays
 // liable.
+import time { Date }
 import ./household { Debt, Household }
 import ./tables { Procedure }
 import ./values { Amount, Name }
@@ -13,7 +14,11 @@ pub data DebtOutcome {
   still_liable: List<Liability>,
 }
 
-pub type Reason = not_the_clients | kind_not_covered
+pub type Reason =
+  | not_the_clients
+  | kind_not_covered
+  | too_recent(covered_from: Date?)
+  | age_unknown  // The procedure only covers old debts of this kind, and this one has no date.
 
 // What a borrower other than the client owes after the client's relief.
 pub data Liability { borrower: Name, owes: Amount, is_collection_paused: Bool }
@@ -45,8 +50,11 @@ fn classify_debt(debt: Debt, household: Household, procedure: Procedure) -> Debt
 // Returns why the procedure covers none of this debt, or none if it applies to it.
 fn exclusion(debt: Debt, household: Household, procedure: Procedure) -> Reason? {
   if not debt.borrowers.has(household.client) { return :not_the_clients }
-  if not procedure.covers.any(rule => rule.kinds.has(debt.kind)) { return :kind_not_covered }
-  none
+  rule = procedure.covers.first_where(each_rule => each_rule.kinds.has(debt.kind))
+    else return :kind_not_covered
+  age = try rule.older_than
+  since = debt.owed_since else return :age_unknown
+  if age.has_lapsed(since, household.date) { none } else { :too_recent(age.lapses_on(since)) }
 }
 
 // Every borrower but the client is named, and still owes the whole balance.

@@ -1,4 +1,5 @@
-import ./samples { debt, order, owing }
+import ./samples { day, debt, order, owing }
+import ./tables { Coverage }
 
 fn outcome_of(owed: Debt, procedure: Procedure = order()) -> DebtOutcome {
   classify(owing([owed]), procedure)[0]
@@ -26,4 +27,13 @@ test "a pause in collection releases nobody, and only applies to a covered debt"
     == [Liability { borrower: "Ben", owes: 600, is_collection_paused: true }]
   expect outcome_of(Debt { ..loan, kind: "tax" }, pausing).still_liable
     == [Liability { borrower: "Ben", owes: 600, is_collection_paused: false }]
+}
+
+test "a debt that has to be old enough survives until it is" {
+  procedure = Procedure { ..order(), covers: [Coverage { kinds: ["tax"], older_than: :years(3) }] }
+  tax = debt("Tax", "tax", 50)
+  expect outcome_of(Debt { ..tax, owed_since: day("2024-01-08") }, procedure).covered == 50
+  expect outcome_of(Debt { ..tax, owed_since: day("2024-01-09") }, procedure).survives_because
+    == [:too_recent(day("2027-01-10"))]
+  expect outcome_of(tax, procedure).survives_because == [:age_unknown]
 }

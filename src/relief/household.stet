@@ -1,8 +1,10 @@
 // The facts that the counselor enters about a household.
 import json { Json }
+import time { Date }
 import ./values { Amount, Name }
 
 pub data Household {
+  date: Date,    // the day that the options are worked out for
   client: Name,  // the member who would apply for relief
   members: List<Member>,
   others: List<Name> = [],  // people outside the household who share a debt or a belonging
@@ -18,6 +20,7 @@ pub data Debt {
   kind: Name,
   balance: Amount,
   borrowers: List<Name>,  // everyone who's liable, including any guarantor
+  owed_since: Date? = none,
 }
 
 pub fn Household.has_member(self, name: Str) -> Bool { @members.any(member => member.name == name) }

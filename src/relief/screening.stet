@@ -1,12 +1,13 @@
 // The library's entry point: screens a household for each procedure in the tables.
 import json { Json }
+import time { Date }
 import ./debts { DebtOutcome }
 import ./household { Household }
 import ./tables { Procedure, Tables }
 import ./validation
 import ./values { Money, Name }
 
-pub data Screening { client: Name, total_owed: Money, options: List<ReliefOption> }
+pub data Screening { client: Name, date: Date, total_owed: Money, options: List<ReliefOption> }
 
 pub Screening is Json
 
@@ -24,6 +25,7 @@ pub fn screen(household: Household, tables: Tables) -> Screening {
   validation.check(household, tables)
   Screening {
     client: household.client,
+    date: household.date,
     total_owed: household.debts.sum(debt => debt.balance),
     options: tables.procedures.map(procedure => screen_for(procedure, household)),
   }

@@ -1,5 +1,6 @@
 // The tables that describe the local relief procedures. No law is written into the code.
 import json { Json }
+import ./periods { Period }
 import ./values { Name }
 
 pub data Tables { kinds: Kinds, procedures: List<Procedure> }
@@ -15,4 +16,7 @@ pub data Procedure {
   pauses_joint_collection: Bool = false,
 }
 
-pub data Coverage { kinds: List<Name> }
+pub data Coverage {
+  kinds: List<Name>,
+  older_than: Period? = none,  // A more recent debt survives.
+}

@@ -1,5 +1,6 @@
 // Refuses input that has more than one meaning, or that names something that wasn't declared.
 // Carrying on would turn a typing mistake into wrong advice.
+import time { Date }
 import ./household { Household }
 import ./tables { Kinds, Procedure, Tables }
 import ./values { Money, Name }
@@ -13,6 +14,7 @@ pub type Problem =
   | not_a_member(Text)
   | no_member
   | repeated(Text)
+  | in_the_future(Date)
   | too_large
 
 pub InputError is Shown {
@@ -23,6 +25,7 @@ pub InputError is Shown {
       :not_a_member(name) => "\"{name}\" isn't a member of the household"
       :no_member => "no member of the household is named"
       :repeated(name) => "\"{name}\" is listed twice"
+      :in_the_future(date) => "{date} is after the date of the screening"
       :too_large => "the amounts add up to more than {max_total}"
     }
 
@@ -60,6 +63,7 @@ fn check_debts(household: Household, kinds: Kinds) {
     place = "debt \"{debt.name}\""
     check_kinds(place, [debt.kind], kinds.debts)
     check_people(place, debt.borrowers, household)
+    check_past(place, debt.owed_since, household)
   }
 }
 
@@ -74,6 +78,12 @@ fn check_people(place: Str, names: [Name], household: Household) {
 
   if not names.any(name => household.has_member(name)) {
     fail InputError { place, problem: :no_member }
+  }
+}
+
+fn check_past(place: Str, date: Date?, household: Household) {
+  if date is some(day) and day > household.date {
+    fail InputError { place, problem: :in_the_future(day) }
   }
 }
 

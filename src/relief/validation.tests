@@ -1,5 +1,5 @@
 import ./household { Debt }
-import ./samples { debt, order, owing, tables_of }
+import ./samples { day, debt, order, owing, tables_of }
 import ./tables { Coverage }
 
 fn complaint(household: Household, procedures: [Procedure] = []) -> Text {
@@ -42,4 +42,11 @@ test "the client has to be a member, and no two people share a name" {
     == `client: "Rosa" isn't a member of the household`
   expect complaint(Household { ..owing([]), others: ["Ben"] })
     == `members and others: "Ben" is listed twice`
+}
+
+test "a debt can't date from after the screening" {
+  visa = debt("Visa", "card", 1)
+  expect complaint(owing([Debt { ..visa, owed_since: day("2027-01-09") }])) == "accepted"
+  expect complaint(owing([Debt { ..visa, owed_since: day("2027-01-10") }]))
+    == `debt "Visa": 2027-01-10 is after the date of the screening`
 }
