@@ -29,9 +29,9 @@ fn refusal(message: Str) -> CommandResult {
 test "the demo is screened as JSON" with scenarios {
   with_demo(() => {
     screened = json.decode_strict<screening.Screening>(run_command("tables household").stdout)
-    expect screened.total_owed == 27970.55
+    expect screened.total_owed == 31070.55
     expect screened.options.map(option => option.covered)
-      == [16720.55, 14420.55, 16720.55, 14420.55]
+      == [16720.55, 14920.55, 17220.55, 14420.55]
   })
 }
 

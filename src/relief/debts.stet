@@ -1,6 +1,7 @@
 // Decides how much of each debt a procedure covers, how much survives it, and who else stays
 // liable.
 import time { Date }
+import ./equity { Equity }
 import ./household { Debt, Household }
 import ./tables { Procedure }
 import ./values { Amount, Name }
@@ -16,6 +17,7 @@ pub data DebtOutcome {
 
 pub type Reason =
   | not_the_clients
+  | secured_on(Name)
   | kind_not_covered
   | too_recent(covered_from: Date?)
   | age_unknown  // The procedure only covers old debts of this kind, and this one has no date.
@@ -24,23 +26,41 @@ pub type Reason =
 pub data Liability { borrower: Name, owes: Amount, is_collection_paused: Bool }
 
 // Returns an outcome for each of the household's debts, in the same order.
-pub fn classify(household: Household, procedure: Procedure) -> List<DebtOutcome> {
-  household.debts.map(debt => classify_debt(debt, household, procedure))
+pub fn classify(household: Household, procedure: Procedure, equity: Equity) -> List<DebtOutcome> {
+  require equity.collateral.size == household.debts.size
+
+  List.filled_by(household.debts.size, at => {
+    classify_debt(household.debts[at], equity.collateral[at], household, procedure)
+  })
 }
 
-fn classify_debt(debt: Debt, household: Household, procedure: Procedure) -> DebtOutcome {
+fn classify_debt(
+  debt: Debt,
+  collateral: Amount,
+  household: Household,
+  procedure: Procedure,
+) -> DebtOutcome {
   claim result.covered + result.surviving == debt.balance
   claim keeps_others_liable(result, debt, household.client)
 
-  reason = exclusion(debt, household, procedure)
-  covered: Amount = if reason is none { debt.balance } else { 0 }
+  var covered = debt.balance, reasons = List<Reason>()
+  if debt.secured_on is some(belonging) {
+    covered = if procedure.covers_shortfalls { max(debt.balance - collateral, 0) } else { 0 }
+    if covered < debt.balance { reasons.push(:secured_on(belonging)) }
+  }
+
+  if exclusion(debt, household, procedure) is some(reason) {
+    covered = 0
+    reasons.push(reason)
+  }
+
   is_collection_paused = procedure.pauses_joint_collection and covered > 0
   DebtOutcome {
     name: debt.name,
     balance: debt.balance,
     covered,
     surviving: debt.balance - covered,
-    survives_because: if reason is some(why) { [why] } else { [] },
+    survives_because: reasons,
     still_liable: debt.borrowers
       .filter(borrower => borrower != household.client)
       .map(borrower => Liability { borrower, owes: debt.balance, is_collection_paused }),

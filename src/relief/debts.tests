@@ -1,8 +1,9 @@
-import ./samples { day, debt, order, owing }
+import ./samples { belonging, day, debt, order, owing, secured_loan }
 import ./tables { Coverage }
 
 fn outcome_of(owed: Debt, procedure: Procedure = order()) -> DebtOutcome {
-  classify(owing([owed]), procedure)[0]
+  household = Household { ..owing([owed]), belongings: [belonging("Car", "vehicle", 400)] }
+  classify(household, procedure, equity.divide(household))[0]
 }
 
 test "joint borrowers still owe the whole of a debt that's covered for the client" {
@@ -36,4 +37,20 @@ test "a debt that has to be old enough survives until it is" {
   expect outcome_of(Debt { ..tax, owed_since: day("2024-01-09") }, procedure).survives_because
     == [:too_recent(day("2027-01-10"))]
   expect outcome_of(tax, procedure).survives_because == [:age_unknown]
+}
+
+test "a secured debt survives, apart from a shortfall that the procedure covers" {
+  generous = Procedure { ..order(), covers_shortfalls: true }
+  loan = secured_loan("Car loan", 650, "Car")
+  expect outcome_of(loan).surviving == 650
+  expect outcome_of(loan, generous).surviving == 400
+  expect outcome_of(loan, generous).survives_because == [:secured_on("Car")]
+  expect outcome_of(secured_loan("Car loan", 300, "Car"), generous).surviving == 300
+}
+
+test "a shortfall of a kind that isn't covered survives too" {
+  generous = Procedure { ..order(), covers_shortfalls: true }
+  outcome = outcome_of(Debt { ..secured_loan("Lien", 650, "Car"), kind: "tax" }, generous)
+  expect outcome.surviving == 650
+  expect outcome.survives_because == [:secured_on("Car"), :kind_not_covered]
 }

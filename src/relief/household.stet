@@ -9,6 +9,7 @@ pub data Household {
   members: List<Member>,
   others: List<Name> = [],  // people outside the household who share a debt or a belonging
   debts: List<Debt>,
+  belongings: List<Belonging>,
 }
 
 pub Household is Json
@@ -21,6 +22,11 @@ pub data Debt {
   balance: Amount,
   borrowers: List<Name>,  // everyone who's liable, including any guarantor
   owed_since: Date? = none,
+  secured_on: Name? = none,  // a belonging
 }
+
+pub type Percent = Decimal(2) where 0 < it <= 100, "must be above 0 and at most 100"
+
+pub data Belonging { name: Name, kind: Name, value: Amount, owners: Map<Name, Percent> }
 
 pub fn Household.has_member(self, name: Str) -> Bool { @members.any(member => member.name == name) }

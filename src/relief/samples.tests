@@ -1,6 +1,6 @@
 // Small inputs for tests to start from.
 import time { Date }
-import ./household { Debt, Household, Member }
+import ./household { Belonging, Debt, Household, Member }
 import ./tables { Coverage, Kinds, Procedure, Tables }
 import ./values { Amount, Name }
 
@@ -11,6 +11,15 @@ pub fn debt(name: Name, kind: Name, balance: Amount) -> Debt {
   Debt { name, kind, balance, borrowers: ["Ana"] }
 }
 
+pub fn secured_loan(name: Name, balance: Amount, security: Name) -> Debt {
+  Debt { ..debt(name, "loan", balance), secured_on: security }
+}
+
+// A belonging of Ana's alone.
+pub fn belonging(name: Name, kind: Name, value: Amount) -> Belonging {
+  Belonging { name, kind, value, owners: Map.of_pairs([("Ana", 100)]) }
+}
+
 // Ana is the client, Ben lives with her, and Rosa lives elsewhere.
 pub fn owing(debts: [Debt]) -> Household {
   Household {
@@ -19,6 +28,7 @@ pub fn owing(debts: [Debt]) -> Household {
     members: [Member { name: "Ana" }, Member { name: "Ben" }],
     others: ["Rosa"],
     debts: copy debts,
+    belongings: [],
   }
 }
 
@@ -28,5 +38,10 @@ pub fn order() -> Procedure {
 }
 
 pub fn tables_of(procedures: [Procedure]) -> Tables {
-  Tables { kinds: Kinds { debts: ["card", "loan", "tax", "fine"] }, procedures: copy procedures }
+  kinds = Kinds {
+    debts: ["card", "loan", "tax", "fine"],
+    belongings: ["home", "vehicle", "tools", "savings"],
+  }
+
+  Tables { kinds, procedures: copy procedures }
 }

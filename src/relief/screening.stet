@@ -2,6 +2,7 @@
 import json { Json }
 import time { Date }
 import ./debts { DebtOutcome }
+import ./equity
 import ./household { Household }
 import ./tables { Procedure, Tables }
 import ./validation
@@ -32,7 +33,8 @@ pub fn screen(household: Household, tables: Tables) -> Screening {
 }
 
 fn screen_for(procedure: Procedure, household: Household) -> ReliefOption {
-  outcomes = debts.classify(household, procedure)
+  divided = equity.divide(household)
+  outcomes = debts.classify(household, procedure, divided)
   ReliefOption {
     procedure: procedure.name,
     covered: outcomes.sum(debt => debt.covered),

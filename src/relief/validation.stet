@@ -11,9 +11,11 @@ pub data InputError { place: Text, problem: Problem }
 pub type Problem =
   | unknown_kind(Text)
   | unknown_person(Text)
+  | unknown_belonging(Text)
   | not_a_member(Text)
   | no_member
   | repeated(Text)
+  | shares_not_whole
   | in_the_future(Date)
   | too_large
 
@@ -22,9 +24,11 @@ pub InputError is Shown {
     explanation = match @problem {
       :unknown_kind(kind) => "\"{kind}\" isn't one of the kinds that the tables list for it"
       :unknown_person(name) => "\"{name}\" isn't listed in members or others"
+      :unknown_belonging(name) => "\"{name}\" isn't listed in belongings"
       :not_a_member(name) => "\"{name}\" isn't a member of the household"
       :no_member => "no member of the household is named"
       :repeated(name) => "\"{name}\" is listed twice"
+      :shares_not_whole => "the owners' percentages don't add up to 100"
       :in_the_future(date) => "{date} is after the date of the screening"
       :too_large => "the amounts add up to more than {max_total}"
     }
@@ -41,7 +45,9 @@ pub fn check(household: Household, tables: Tables) {
   for procedure in tables.procedures { check_procedure(procedure, tables.kinds) }
   check_members(household)
   check_debts(household, tables.kinds)
-  check_total("the household", household.debts.map(debt => debt.balance))
+  check_belongings(household, tables.kinds)
+  check_total("debts", household.debts.map(debt => debt.balance))
+  check_total("belongings", household.belongings.map(belonging => belonging.value))
 }
 
 fn check_procedure(procedure: Procedure, kinds: Kinds) {
@@ -59,11 +65,27 @@ fn check_members(household: Household) {
 
 fn check_debts(household: Household, kinds: Kinds) {
   check_distinct("debts", household.debts.map(debt => debt.name))
+  belongings = Set.of(household.belongings.map(belonging => belonging.name))
   for debt in household.debts {
     place = "debt \"{debt.name}\""
     check_kinds(place, [debt.kind], kinds.debts)
     check_people(place, debt.borrowers, household)
     check_past(place, debt.owed_since, household)
+    if debt.secured_on is some(name) and not belongings.has(name) {
+      fail InputError { place, problem: :unknown_belonging(name) }
+    }
+  }
+}
+
+fn check_belongings(household: Household, kinds: Kinds) {
+  check_distinct("belongings", household.belongings.map(belonging => belonging.name))
+  for belonging in household.belongings {
+    place = "belonging \"{belonging.name}\""
+    check_kinds(place, [belonging.kind], kinds.belongings)
+    check_people(place, belonging.owners.keys(), household)
+    if belonging.owners.values().sum() != 100 {
+      fail InputError { place, problem: :shares_not_whole }
+    }
   }
 }
 

@@ -1,5 +1,5 @@
-import ./household { Debt }
-import ./samples { day, debt, order, owing, tables_of }
+import ./household { Belonging, Debt }
+import ./samples { belonging, day, debt, order, owing, secured_loan, tables_of }
 import ./tables { Coverage }
 
 fn complaint(household: Household, procedures: [Procedure] = []) -> Text {
@@ -24,7 +24,7 @@ test "amounts that could overflow are refused" {
   largest = debt("Visa", "card", 1_000_000_000_000_000)
   expect complaint(owing([largest])) == "accepted"
   expect complaint(owing([largest, debt("Bank", "loan", 0.01)]))
-    == "the household: the amounts add up to more than 1000000000000000.00"
+    == "debts: the amounts add up to more than 1000000000000000.00"
 }
 
 test "borrowers have to be known, and to include a member" {
@@ -49,4 +49,12 @@ test "a debt can't date from after the screening" {
   expect complaint(owing([Debt { ..visa, owed_since: day("2027-01-09") }])) == "accepted"
   expect complaint(owing([Debt { ..visa, owed_since: day("2027-01-10") }]))
     == `debt "Visa": 2027-01-10 is after the date of the screening`
+}
+
+test "security has to be a belonging, whose owners own all of it" {
+  expect complaint(owing([secured_loan("Bank", 1, "Car")]))
+    == `debt "Bank": "Car" isn't listed in belongings`
+  car = Belonging { ..belonging("Car", "vehicle", 1), owners: Map.of_pairs([("Ana", 50)]) }
+  expect complaint(Household { ..owing([]), belongings: [car] })
+    == `belonging "Car": the owners' percentages don't add up to 100`
 }
