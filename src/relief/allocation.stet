@@ -8,6 +8,8 @@ import ./values { Amount }
 // Protects as much in total as the exemptions allow. A belonging that's only partly protected can
 // still be sold, so each that can be kept whole is, with earlier ones first.
 pub fn allocate(edit ledger: Ledger) {
+  claim ledger.has_terms_of(old ledger)
+
   for item in 0..ledger.rows.size {
     protect(edit ledger, item)
     if ledger.unprotected(item) > 0 { release(edit ledger, item) }
@@ -18,6 +20,8 @@ pub fn allocate(edit ledger: Ledger) {
 
 // Protects as much of this belonging as it can, without protecting any less of another.
 fn protect(edit ledger: Ledger, item: Size) {
+  claim ledger.has_terms_of(old ledger)
+
   while ledger.unprotected(item) > 0 {
     path = find_path(ledger, item) else return
     amount = capacity_of(path, ledger)
@@ -29,6 +33,8 @@ fn protect(edit ledger: Ledger, item: Size) {
 }
 
 fn release(edit ledger: Ledger, item: Size) {
+  claim ledger.has_terms_of(old ledger)
+
   for exemption in 0..ledger.caps.size {
     ledger.give_back(item, exemption, ledger.rows[item].draws[exemption])
   }

@@ -24,6 +24,13 @@ spec fn Row.is_sound(self, exemption_count: Int) -> Bool {
 
 pub spec fn Row.drawn_from(self, exemption: Int) -> Money { @draws.get(exemption) else 0 }
 
+// The two ledgers differ only in their draws.
+pub spec fn Ledger.has_terms_of(self, other: Ledger) -> Bool {
+  @caps == other.caps and @rows.size == other.rows.size and every at, row in @rows {
+    row.stake == other.rows[at].stake and row.limits == other.rows[at].limits
+  }
+}
+
 pub fn Ledger.new(take caps: List<Amount>) -> Ledger {
   used = List<Money>.filled(caps.size, 0)
   Ledger { caps, rows: [], used }

@@ -34,7 +34,11 @@ pub fn owing(debts: [Debt]) -> Household {
 
 // A procedure that covers cards and loans, and has no other rules.
 pub fn order() -> Procedure {
-  Procedure { name: "Order", covers: [Coverage { kinds: ["card", "loan"] }] }
+  Procedure {
+    name: "Order",
+    covers: [Coverage { kinds: ["card", "loan"] }],
+    unprotected_belongings: :sold,
+  }
 }
 
 pub fn tables_of(procedures: [Procedure]) -> Tables {

@@ -1,6 +1,7 @@
 // The library's entry point: screens a household for each procedure in the tables.
 import json { Json }
 import time { Date }
+import ./belongings { BelongingOutcome, ExemptionUse }
 import ./debts { DebtOutcome }
 import ./equity
 import ./household { Household }
@@ -18,6 +19,8 @@ pub data ReliefOption {
   covered: Money,
   surviving: Money,
   debts: List<DebtOutcome>,
+  belongings: List<BelongingOutcome>,
+  exemptions: List<ExemptionUse>,
 }
 
 // Returns an option for each procedure, in the tables' order. Fails with a
@@ -35,10 +38,13 @@ pub fn screen(household: Household, tables: Tables) -> Screening {
 fn screen_for(procedure: Procedure, household: Household) -> ReliefOption {
   divided = equity.divide(household)
   outcomes = debts.classify(household, procedure, divided)
+  assessed = belongings.assess(household, procedure, divided)
   ReliefOption {
     procedure: procedure.name,
     covered: outcomes.sum(debt => debt.covered),
     surviving: outcomes.sum(debt => debt.surviving),
     debts: outcomes,
+    exemptions: belongings.exemption_uses(assessed, procedure.exemptions),
+    belongings: assessed,
   }
 }

@@ -3,7 +3,7 @@ import ./tables { Coverage }
 
 test "each procedure classifies the debts separately" {
   household = owing([debt("Visa", "card", 900.10), debt("Parking", "fine", 60.05)])
-  wide = Procedure { name: "Wide", covers: [Coverage { kinds: ["card", "fine"] }] }
+  wide = Procedure { ..order(), name: "Wide", covers: [Coverage { kinds: ["card", "fine"] }] }
 
   screening = screen(household, tables_of([order(), wide]))
   expect screening.total_owed == 960.15

@@ -53,6 +53,10 @@ pub fn check(household: Household, tables: Tables) {
 fn check_procedure(procedure: Procedure, kinds: Kinds) {
   place = "procedure \"{procedure.name}\""
   check_kinds("{place}, covers", procedure.covers.flat_map(rule => rule.kinds), kinds.debts)
+  check_distinct("{place}, exemptions", procedure.exemptions.map(exemption => exemption.name))
+  for exemption in procedure.exemptions {
+    check_kinds("{place}, exemption \"{exemption.name}\"", exemption.kinds, kinds.belongings)
+  }
 }
 
 fn check_members(household: Household) {

@@ -1,6 +1,6 @@
 import ./household { Belonging, Debt }
 import ./samples { belonging, day, debt, order, owing, secured_loan, tables_of }
-import ./tables { Coverage }
+import ./tables { Coverage, Exemption }
 
 fn complaint(household: Household, procedures: [Procedure] = []) -> Text {
   check(household, tables_of(procedures)) catch e { return "{e}" }
@@ -57,4 +57,10 @@ test "security has to be a belonging, whose owners own all of it" {
   car = Belonging { ..belonging("Car", "vehicle", 1), owners: Map.of_pairs([("Ana", 50)]) }
   expect complaint(Household { ..owing([]), belongings: [car] })
     == `belonging "Car": the owners' percentages don't add up to 100`
+}
+
+test "an exemption that's listed twice is refused, since it would double the cap" {
+  cars = Exemption { name: "Car", kinds: ["vehicle"], cap: 100 }
+  expect complaint(owing([]), [Procedure { ..order(), exemptions: [cars, cars] }])
+    == `procedure "Order", exemptions: "Car" is listed twice`
 }
