@@ -3,7 +3,8 @@
   "client": "Ana",
   "members": [
     {"name": "Ana"},
-    {"name": "Ben"}
+    {"name": "Ben"},
+    {"name": "Cy", "is_child": true}
   ],
   "others": ["Rosa"],
   "debts": [
@@ -19,5 +20,18 @@
     {"name": "Furniture", "kind": "household goods", "value": 1800, "owners": {"Ana": 50, "Ben": 50}},
     {"name": "Catering equipment", "kind": "work tools", "value": 1900, "owners": {"Ana": 100}},
     {"name": "Savings account", "kind": "savings", "value": 1250, "owners": {"Ana": 100}}
+  ],
+  "income": [
+    {"kind": "wages", "amount": 390, "per": "week"},
+    {"kind": "wages", "amount": 1150, "per": "month"},
+    {"kind": "disability benefit", "amount": 180, "per": "month"}
+  ],
+  "spending": [
+    {"kind": "rent", "amount": 1200, "per": "month"},
+    {"kind": "utilities", "amount": 630, "per": "quarter"},
+    {"kind": "food", "amount": 165, "per": "week"},
+    {"kind": "clothing", "amount": 900, "per": "year"},
+    {"kind": "transport", "amount": 410, "per": "month"},
+    {"kind": "leisure", "amount": 90, "per": "month"}
   ]
 }

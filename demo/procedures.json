@@ -1,7 +1,9 @@
 {
   "kinds": {
     "debts": ["card", "loan", "utility", "tax", "fine", "student loan", "child support"],
-    "belongings": ["home", "vehicle", "household goods", "work tools", "savings", "pension"]
+    "belongings": ["home", "vehicle", "household goods", "work tools", "savings", "pension"],
+    "income": ["wages", "pension", "disability benefit"],
+    "spending": ["rent", "utilities", "food", "clothing", "transport", "leisure"]
   },
   "procedures": [
     {
@@ -11,7 +13,13 @@
         {"name": "Modest vehicle", "kinds": ["vehicle"], "max_item_value": 4000, "one_item": true},
         {"name": "Essentials", "kinds": ["household goods", "work tools", "pension"]}
       ],
-      "unprotected_belongings": "kept"
+      "unprotected_belongings": "kept",
+      "ignored_income": ["disability benefit"],
+      "allowances": [
+        {"name": "Housing", "kinds": ["rent", "utilities"], "allows": "actual"},
+        {"name": "Living costs", "kinds": ["food", "clothing"], "allows": {"up_to": {"per_adult": 320, "per_child": 190}}},
+        {"name": "Transport", "kinds": ["transport"], "allows": {"up_to": {"base": 350}}}
+      ]
     },
     {
       "name": "Bankruptcy",
@@ -28,7 +36,13 @@
         {"name": "Pension", "kinds": ["pension"]},
         {"name": "Wildcard", "kinds": ["vehicle", "household goods", "work tools", "savings"], "cap": 1200}
       ],
-      "unprotected_belongings": "sold"
+      "unprotected_belongings": "sold",
+      "ignored_income": ["disability benefit"],
+      "allowances": [
+        {"name": "Housing", "kinds": ["rent", "utilities"], "allows": "actual"},
+        {"name": "Living costs", "kinds": ["food", "clothing"], "allows": {"standard": {"per_adult": 320, "per_child": 190}}},
+        {"name": "Transport", "kinds": ["transport"], "allows": {"up_to": {"base": 350}}}
+      ]
     },
     {
       "name": "Court repayment plan",
@@ -39,12 +53,20 @@
         {"name": "Essentials", "kinds": ["household goods", "work tools", "pension"]},
         {"name": "Allowance", "kinds": ["home", "vehicle", "savings"], "cap": 4000}
       ],
-      "unprotected_belongings": "paid_for"
+      "unprotected_belongings": "paid_for",
+      "allowances": [
+        {"name": "Housing", "kinds": ["rent", "utilities"], "allows": "actual"},
+        {"name": "Living costs", "kinds": ["food", "clothing"], "allows": {"up_to": {"per_adult": 320, "per_child": 190}}},
+        {"name": "Transport", "kinds": ["transport"], "allows": {"up_to": {"base": 350}}}
+      ]
     },
     {
       "name": "Voluntary arrangement",
       "covers": [{"kinds": ["card", "loan"]}],
-      "unprotected_belongings": "kept"
+      "unprotected_belongings": "kept",
+      "allowances": [
+        {"name": "Essentials", "kinds": ["rent", "utilities", "food", "clothing", "transport"], "allows": "actual"}
+      ]
     }
   ]
 }

@@ -10,11 +10,13 @@ pub data Household {
   others: List<Name> = [],  // people outside the household who share a debt or a belonging
   debts: List<Debt>,
   belongings: List<Belonging>,
+  income: List<Flow>,
+  spending: List<Flow>,
 }
 
 pub Household is Json
 
-pub data Member { name: Name }
+pub data Member { name: Name, is_child: Bool = false }
 
 pub data Debt {
   name: Name,
@@ -28,5 +30,16 @@ pub data Debt {
 pub type Percent = Decimal(2) where 0 < it <= 100, "must be above 0 and at most 100"
 
 pub data Belonging { name: Name, kind: Name, value: Amount, owners: Map<Name, Percent> }
+
+// A regular income or expense of the whole household.
+pub data Flow { kind: Name, amount: Amount, per: Frequency }
+
+pub table Frequency | times_a_year: Int {
+  week              | 52
+  fortnight         | 26
+  month             | 12
+  quarter           | 4
+  year              | 1
+}
 
 pub fn Household.has_member(self, name: Str) -> Bool { @members.any(member => member.name == name) }

@@ -29,6 +29,8 @@ pub fn owing(debts: [Debt]) -> Household {
     others: ["Rosa"],
     debts: copy debts,
     belongings: [],
+    income: [],
+    spending: [],
   }
 }
 
@@ -45,6 +47,8 @@ pub fn tables_of(procedures: [Procedure]) -> Tables {
   kinds = Kinds {
     debts: ["card", "loan", "tax", "fine"],
     belongings: ["home", "vehicle", "tools", "savings"],
+    income: ["wages", "benefit"],
+    spending: ["rent", "food"],
   }
 
   Tables { kinds, procedures: copy procedures }

@@ -2,6 +2,7 @@
 import json { Json }
 import time { Date }
 import ./belongings { BelongingOutcome, ExemptionUse }
+import ./budget { Budget }
 import ./debts { DebtOutcome }
 import ./equity
 import ./household { Household }
@@ -21,6 +22,7 @@ pub data ReliefOption {
   debts: List<DebtOutcome>,
   belongings: List<BelongingOutcome>,
   exemptions: List<ExemptionUse>,
+  budget: Budget,
 }
 
 // Returns an option for each procedure, in the tables' order. Fails with a
@@ -46,5 +48,6 @@ fn screen_for(procedure: Procedure, household: Household) -> ReliefOption {
     debts: outcomes,
     exemptions: belongings.exemption_uses(assessed, procedure.exemptions),
     belongings: assessed,
+    budget: budget.work_out(household, procedure),
   }
 }

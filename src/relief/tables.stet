@@ -1,14 +1,20 @@
 // The tables that describe the local relief procedures. No law is written into the code.
 import json { Json }
+import ./household { Member }
 import ./periods { Period }
-import ./values { Amount, Name }
+import ./values { Amount, Money, Name }
 
 pub data Tables { kinds: Kinds, procedures: List<Procedure> }
 
 pub Tables is Json
 
 // Every kind that a household or a procedure may name, so that a misspelled one is noticed.
-pub data Kinds { debts: List<Name>, belongings: List<Name> }
+pub data Kinds {
+  debts: List<Name>,
+  belongings: List<Name>,
+  income: List<Name>,
+  spending: List<Name>,
+}
 
 pub data Procedure {
   name: Name,
@@ -17,6 +23,8 @@ pub data Procedure {
   pauses_joint_collection: Bool = false,
   exemptions: List<Exemption> = [],
   unprotected_belongings: Fate,
+  ignored_income: List<Name> = [],
+  allowances: List<Allowance> = [],  // Spending of any other kind isn't allowed for.
 }
 
 pub data Coverage {
@@ -35,3 +43,19 @@ pub data Exemption {
 
 // What happens to a belonging that the exemptions don't fully protect.
 pub type Fate = sold | paid_for | kept
+
+pub data Allowance { name: Name, kinds: List<Name>, allows: Limit }
+
+pub type Limit =
+  | actual  // whatever is spent
+  | up_to(Scale)
+  | standard(Scale)  // this amount, whatever is spent
+
+// A monthly amount that grows with the household.
+pub data Scale { base: Amount = 0, per_adult: Amount = 0, per_child: Amount = 0 }
+
+pub fn Scale.amount_for(self, members: [Member]) -> Money { @parts_for(members).sum() }
+
+pub fn Scale.parts_for(self, members: [Member]) -> List<Money> {
+  [@base] + members.map(member => if member.is_child { @per_child } else { @per_adult })
+}

@@ -1,7 +1,7 @@
 // Refuses input that has more than one meaning, or that names something that wasn't declared.
 // Carrying on would turn a typing mistake into wrong advice.
 import time { Date }
-import ./household { Household }
+import ./household { Flow, Household }
 import ./tables { Kinds, Procedure, Tables }
 import ./values { Money, Name }
 
@@ -42,21 +42,39 @@ const max_total: Money = 1_000_000_000_000_000
 
 pub fn check(household: Household, tables: Tables) {
   check_distinct("procedures", tables.procedures.map(procedure => procedure.name))
-  for procedure in tables.procedures { check_procedure(procedure, tables.kinds) }
+  for procedure in tables.procedures {
+    check_procedure(procedure, tables.kinds)
+    check_allowances(procedure, tables.kinds, household)
+  }
+
   check_members(household)
   check_debts(household, tables.kinds)
   check_belongings(household, tables.kinds)
   check_total("debts", household.debts.map(debt => debt.balance))
   check_total("belongings", household.belongings.map(belonging => belonging.value))
+  check_flows("income", household.income, tables.kinds.income)
+  check_flows("spending", household.spending, tables.kinds.spending)
 }
 
 fn check_procedure(procedure: Procedure, kinds: Kinds) {
   place = "procedure \"{procedure.name}\""
   check_kinds("{place}, covers", procedure.covers.flat_map(rule => rule.kinds), kinds.debts)
+  check_kinds("{place}, ignored_income", procedure.ignored_income, kinds.income)
   check_distinct("{place}, exemptions", procedure.exemptions.map(exemption => exemption.name))
   for exemption in procedure.exemptions {
     check_kinds("{place}, exemption \"{exemption.name}\"", exemption.kinds, kinds.belongings)
   }
+}
+
+// A kind that was in two allowances would be deducted twice.
+fn check_allowances(procedure: Procedure, kinds: Kinds, household: Household) {
+  place = "procedure \"{procedure.name}\", allowances"
+  check_distinct(place, procedure.allowances.map(allowance => allowance.name))
+  check_kinds(place, procedure.allowances.flat_map(allowance => allowance.kinds), kinds.spending)
+  check_total(place, procedure.allowances.flat_map(allowance => match allowance.allows {
+    :actual => []
+    :up_to(scale) | :standard(scale) => scale.parts_for(household.members)
+  }))
 }
 
 fn check_members(household: Household) {
@@ -91,6 +109,11 @@ fn check_belongings(household: Household, kinds: Kinds) {
       fail InputError { place, problem: :shares_not_whole }
     }
   }
+}
+
+fn check_flows(place: Str, flows: [Flow], declared: [Name]) {
+  for flow in flows { check_kinds(place, [flow.kind], declared) }
+  check_total(place, flows.map(flow => flow.amount))
 }
 
 // The people who share something have to be known, and to include a member of the household.

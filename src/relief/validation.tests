@@ -1,6 +1,6 @@
 import ./household { Belonging, Debt }
 import ./samples { belonging, day, debt, order, owing, secured_loan, tables_of }
-import ./tables { Coverage, Exemption }
+import ./tables { Allowance, Coverage, Exemption, Scale }
 
 fn complaint(household: Household, procedures: [Procedure] = []) -> Text {
   check(household, tables_of(procedures)) catch e { return "{e}" }
@@ -63,4 +63,21 @@ test "an exemption that's listed twice is refused, since it would double the cap
   cars = Exemption { name: "Car", kinds: ["vehicle"], cap: 100 }
   expect complaint(owing([]), [Procedure { ..order(), exemptions: [cars, cars] }])
     == `procedure "Order", exemptions: "Car" is listed twice`
+}
+
+test "spending can't be deducted twice, or have an allowance that would overflow" {
+  food = Allowance { name: "Food", kinds: ["food"], allows: :actual }
+  twice = Procedure { ..order(), allowances: [food, Allowance { ..food, name: "Living" }] }
+  expect complaint(owing([]), [twice]) == `procedure "Order", allowances: "food" is listed twice`
+
+  huge = Allowance { ..food, allows: :standard(Scale { per_adult: 90_000_000_000_000_000 }) }
+  expect complaint(owing([]), [Procedure { ..order(), allowances: [huge] }])
+    == `procedure "Order", allowances: the amounts add up to more than 1000000000000000.00`
+}
+
+test "income and spending have kinds of their own" {
+  rent = Flow { kind: "rent", amount: 1, per: :month }
+  expect complaint(Household { ..owing([]), spending: [rent] }) == "accepted"
+  expect complaint(Household { ..owing([]), income: [rent] })
+    == `income: "rent" isn't one of the kinds that the tables list for it`
 }
