@@ -33,5 +33,11 @@
     {"kind": "clothing", "amount": 900, "per": "year"},
     {"kind": "transport", "amount": 410, "per": "month"},
     {"kind": "leisure", "amount": 90, "per": "month"}
+  ],
+  "transactions": [
+    {"date": "2026-09-20", "kind": "repayment", "by": ["Ana"], "party": "Rosa", "is_connected": true, "amount": 400},
+    {"date": "2026-11-20", "kind": "repayment", "by": ["Ana"], "party": "Rosa", "is_connected": true, "amount": 350},
+    {"date": "2026-12-02", "kind": "repayment", "by": ["Ana"], "party": "Visa", "is_connected": false, "amount": 120},
+    {"date": "2026-03-14", "kind": "transfer", "by": ["Ana"], "party": "Luis", "is_connected": true, "amount": 1500, "received": 500}
   ]
 }

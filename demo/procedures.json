@@ -3,7 +3,8 @@
     "debts": ["card", "loan", "utility", "tax", "fine", "student loan", "child support"],
     "belongings": ["home", "vehicle", "household goods", "work tools", "savings", "pension"],
     "income": ["wages", "pension", "disability benefit"],
-    "spending": ["rent", "utilities", "food", "clothing", "transport", "leisure"]
+    "spending": ["rent", "utilities", "food", "clothing", "transport", "leisure"],
+    "transactions": ["repayment", "transfer"]
   },
   "procedures": [
     {
@@ -19,6 +20,10 @@
         {"name": "Housing", "kinds": ["rent", "utilities"], "allows": "actual"},
         {"name": "Living costs", "kinds": ["food", "clothing"], "allows": {"up_to": {"per_adult": 320, "per_child": 190}}},
         {"name": "Transport", "kinds": ["transport"], "allows": {"up_to": {"base": 350}}}
+      ],
+      "reviews": [
+        {"name": "Favoring a relative", "kinds": ["repayment"], "within": {"months": 6}, "min_total": 500, "connected_only": true, "blocks_entry": true},
+        {"name": "Gift or cheap sale", "kinds": ["transfer"], "within": {"years": 2}}
       ]
     },
     {
@@ -42,6 +47,11 @@
         {"name": "Housing", "kinds": ["rent", "utilities"], "allows": "actual"},
         {"name": "Living costs", "kinds": ["food", "clothing"], "allows": {"standard": {"per_adult": 320, "per_child": 190}}},
         {"name": "Transport", "kinds": ["transport"], "allows": {"up_to": {"base": 350}}}
+      ],
+      "reviews": [
+        {"name": "Favoring a creditor", "kinds": ["repayment"], "within": {"days": 90}, "min_total": 600},
+        {"name": "Favoring a relative", "kinds": ["repayment"], "within": {"years": 1}, "min_total": 600, "connected_only": true},
+        {"name": "Gift or cheap sale", "kinds": ["transfer"], "within": {"years": 2}}
       ]
     },
     {

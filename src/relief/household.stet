@@ -12,6 +12,7 @@ pub data Household {
   belongings: List<Belonging>,
   income: List<Flow>,
   spending: List<Flow>,
+  transactions: List<Transaction>,
 }
 
 pub Household is Json
@@ -40,6 +41,17 @@ pub table Frequency | times_a_year: Int {
   month             | 12
   quarter           | 4
   year              | 1
+}
+
+// A repayment, a gift, a sale or anything else that a procedure may ask about.
+pub data Transaction {
+  date: Date,
+  kind: Name,
+  by: List<Name>,
+  party: Name,
+  is_connected: Bool,    // The party is a relative, a friend or a business associate.
+  amount: Amount,        // what was paid, or the worth of what was handed over
+  received: Amount = 0,  // what came back in exchange
 }
 
 pub fn Household.has_member(self, name: Str) -> Bool { @members.any(member => member.name == name) }

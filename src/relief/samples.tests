@@ -1,6 +1,6 @@
 // Small inputs for tests to start from.
 import time { Date }
-import ./household { Belonging, Debt, Household, Member }
+import ./household { Belonging, Debt, Household, Member, Transaction }
 import ./tables { Coverage, Kinds, Procedure, Tables }
 import ./values { Amount, Name }
 
@@ -20,6 +20,17 @@ pub fn belonging(name: Name, kind: Name, value: Amount) -> Belonging {
   Belonging { name, kind, value, owners: Map.of_pairs([("Ana", 100)]) }
 }
 
+pub fn repayment(date: Str, party: Name, amount: Amount) -> Transaction {
+  Transaction {
+    date: day(date),
+    kind: "repayment",
+    by: ["Ana"],
+    party,
+    is_connected: false,
+    amount,
+  }
+}
+
 // Ana is the client, Ben lives with her, and Rosa lives elsewhere.
 pub fn owing(debts: [Debt]) -> Household {
   Household {
@@ -31,6 +42,7 @@ pub fn owing(debts: [Debt]) -> Household {
     belongings: [],
     income: [],
     spending: [],
+    transactions: [],
   }
 }
 
@@ -49,6 +61,7 @@ pub fn tables_of(procedures: [Procedure]) -> Tables {
     belongings: ["home", "vehicle", "tools", "savings"],
     income: ["wages", "benefit"],
     spending: ["rent", "food"],
+    transactions: ["repayment", "transfer"],
   }
 
   Tables { kinds, procedures: copy procedures }

@@ -7,6 +7,7 @@ import ./debts { DebtOutcome }
 import ./equity
 import ./household { Household }
 import ./tables { Procedure, Tables }
+import ./transactions { Flag }
 import ./validation
 import ./values { Money, Name }
 
@@ -23,6 +24,7 @@ pub data ReliefOption {
   belongings: List<BelongingOutcome>,
   exemptions: List<ExemptionUse>,
   budget: Budget,
+  flags: List<Flag>,
 }
 
 // Returns an option for each procedure, in the tables' order. Fails with a
@@ -49,5 +51,6 @@ fn screen_for(procedure: Procedure, household: Household) -> ReliefOption {
     exemptions: belongings.exemption_uses(assessed, procedure.exemptions),
     belongings: assessed,
     budget: budget.work_out(household, procedure),
+    flags: transactions.flags(household, procedure),
   }
 }

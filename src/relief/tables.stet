@@ -14,6 +14,7 @@ pub data Kinds {
   belongings: List<Name>,
   income: List<Name>,
   spending: List<Name>,
+  transactions: List<Name>,
 }
 
 pub data Procedure {
@@ -25,6 +26,7 @@ pub data Procedure {
   unprotected_belongings: Fate,
   ignored_income: List<Name> = [],
   allowances: List<Allowance> = [],  // Spending of any other kind isn't allowed for.
+  reviews: List<Review> = [],
 }
 
 pub data Coverage {
@@ -58,4 +60,14 @@ pub fn Scale.amount_for(self, members: [Member]) -> Money { @parts_for(members).
 
 pub fn Scale.parts_for(self, members: [Member]) -> List<Money> {
   [@base] + members.map(member => if member.is_child { @per_child } else { @per_adult })
+}
+
+// A rule for which transactions need explaining.
+pub data Review {
+  name: Name,
+  kinds: List<Name>,
+  within: Period,
+  min_total: Amount = 0,  // for one party, over the whole window
+  connected_only: Bool = false,
+  blocks_entry: Bool = false,
 }

@@ -54,6 +54,7 @@ pub fn check(household: Household, tables: Tables) {
   check_total("belongings", household.belongings.map(belonging => belonging.value))
   check_flows("income", household.income, tables.kinds.income)
   check_flows("spending", household.spending, tables.kinds.spending)
+  check_transactions(household, tables.kinds)
 }
 
 fn check_procedure(procedure: Procedure, kinds: Kinds) {
@@ -63,6 +64,11 @@ fn check_procedure(procedure: Procedure, kinds: Kinds) {
   check_distinct("{place}, exemptions", procedure.exemptions.map(exemption => exemption.name))
   for exemption in procedure.exemptions {
     check_kinds("{place}, exemption \"{exemption.name}\"", exemption.kinds, kinds.belongings)
+  }
+
+  check_distinct("{place}, reviews", procedure.reviews.map(review => review.name))
+  for review in procedure.reviews {
+    check_kinds("{place}, review \"{review.name}\"", review.kinds, kinds.transactions)
   }
 }
 
@@ -114,6 +120,17 @@ fn check_belongings(household: Household, kinds: Kinds) {
 fn check_flows(place: Str, flows: [Flow], declared: [Name]) {
   for flow in flows { check_kinds(place, [flow.kind], declared) }
   check_total(place, flows.map(flow => flow.amount))
+}
+
+fn check_transactions(household: Household, kinds: Kinds) {
+  for transaction in household.transactions {
+    place = "transaction with \"{transaction.party}\" on {transaction.date}"
+    check_kinds(place, [transaction.kind], kinds.transactions)
+    check_people(place, transaction.by, household)
+    check_past(place, transaction.date, household)
+  }
+
+  check_total("transactions", household.transactions.map(transaction => transaction.amount))
 }
 
 // The people who share something have to be known, and to include a member of the household.

@@ -1,5 +1,5 @@
 import ./household { Belonging, Debt }
-import ./samples { belonging, day, debt, order, owing, secured_loan, tables_of }
+import ./samples { belonging, day, debt, order, owing, repayment, secured_loan, tables_of }
 import ./tables { Allowance, Coverage, Exemption, Scale }
 
 fn complaint(household: Household, procedures: [Procedure] = []) -> Text {
@@ -80,4 +80,9 @@ test "income and spending have kinds of their own" {
   expect complaint(Household { ..owing([]), spending: [rent] }) == "accepted"
   expect complaint(Household { ..owing([]), income: [rent] })
     == `income: "rent" isn't one of the kinds that the tables list for it`
+}
+
+test "a transaction can't date from after the screening" {
+  expect complaint(Household { ..owing([]), transactions: [repayment("2072-01-01", "Bank", 1)] })
+    == `transaction with "Bank" on 2072-01-01: 2072-01-01 is after the date of the screening`
 }

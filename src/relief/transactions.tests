@@ -1,0 +1,69 @@
+import ./samples { day, order, owing, repayment }
+
+const large = Review { name: "Large", kinds: ["repayment"], within: :days(90), min_total: 600 }
+
+fn flagged(transactions: [Transaction], review: Review = large) -> List<Text> {
+  household = Household { ..owing([]), transactions: copy transactions }
+  flags(household, Procedure { ..order(), reviews: [review] }).map(flag => {
+    "{flag.party} {flag.total} until {flag.lapses_on else panic("these windows end")}"
+  })
+}
+
+test "a repayment is flagged from the threshold up, through the last day of the window" {
+  expect flagged([repayment("2026-10-11", "Bank", 600)]) == ["Bank 600.00 until 2027-01-10"]
+  expect flagged([repayment("2026-10-10", "Bank", 600)]) == []
+  expect flagged([repayment("2027-01-09", "Bank", 599.99)]) == []
+}
+
+test "payments to one party add up, however the name is capitalized" {
+  first = repayment("2026-12-01", "Bank", 300)
+  expect flagged([repayment("2027-01-01", "BANK ", 300), first]) == ["Bank 600.00 until 2027-03-02"]
+  expect flagged([repayment("2027-01-01", "Shop", 300), first]) == []
+}
+
+type Cents = Int where 1 <= it <= 60_000
+
+test "splitting a payment doesn't hide it" (pieces: List<Cents>) {
+  var left: Money = 600, payments = List<Transaction>()
+  for piece in pieces {
+    amount = min(left, Money.units(piece))
+    payments.push(repayment("2026-12-01", "Bank", amount))
+    left -= amount
+  }
+
+  payments.push(repayment("2026-12-01", "Bank", left))
+  expect flagged(payments) == ["Bank 600.00 until 2027-03-02"]
+}
+
+test "a flag outlasts an old payment if the newer ones still reach the threshold" {
+  payments = [
+    repayment("2027-01-01", "Bank", 300),
+    repayment("2026-11-01", "Bank", 900),
+    repayment("2026-12-01", "Bank", 300),
+  ]
+  expect flagged(payments) == ["Bank 1500.00 until 2027-03-02"]
+}
+
+test "a party is connected if any entry says so, or if they live in the household" {
+  family = Review { ..large, connected_only: true }
+  to_rosa = repayment("2026-12-01", "Rosa", 600)
+  long_ago = Transaction { ..repayment("2020-01-01", "Rosa", 1), is_connected: true }
+  expect flagged([to_rosa], family) == []
+  expect flagged([to_rosa, long_ago], family) == ["Rosa 600.00 until 2027-03-02"]
+  expect flagged([repayment("2026-12-01", "ben", 600)], family) == ["ben 600.00 until 2027-03-02"]
+}
+
+test "a transfer counts for what it lost" {
+  gifts = Review { name: "Gifts", kinds: ["transfer"], within: :years(2) }
+  sale = Transaction { ..repayment("2026-06-01", "Rosa", 900), kind: "transfer", received: 200 }
+  bargain = Transaction { ..sale, received: 5000 }
+  expect flagged([sale, bargain], gifts) == ["Rosa 700.00 until 2028-06-02"]
+  expect flagged([bargain], gifts) == []
+}
+
+test "other kinds, and other members' transactions, aren't flagged" {
+  payment = repayment("2026-12-01", "Bank", 600)
+  expect flagged([Transaction { ..payment, kind: "transfer" }]) == []
+  expect flagged([Transaction { ..payment, by: ["Ben"] }]) == []
+  expect flagged([Transaction { ..payment, by: ["Ben", "Ana"] }]).size == 1
+}
