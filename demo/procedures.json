@@ -24,7 +24,13 @@
       "reviews": [
         {"name": "Favoring a relative", "kinds": ["repayment"], "within": {"months": 6}, "min_total": 500, "connected_only": true, "blocks_entry": true},
         {"name": "Gift or cheap sale", "kinds": ["transfer"], "within": {"years": 2}}
-      ]
+      ],
+      "entry": {
+        "max_debt": 30000,
+        "max_unprotected": 5000,
+        "barred_belongings": ["home"],
+        "max_surplus": 500
+      }
     },
     {
       "name": "Bankruptcy",
@@ -52,7 +58,12 @@
         {"name": "Favoring a creditor", "kinds": ["repayment"], "within": {"days": 90}, "min_total": 600},
         {"name": "Favoring a relative", "kinds": ["repayment"], "within": {"years": 1}, "min_total": 600, "connected_only": true},
         {"name": "Gift or cheap sale", "kinds": ["transfer"], "within": {"years": 2}}
-      ]
+      ],
+      "entry": {
+        "min_debt": 5000,
+        "debt_counted": "all",
+        "max_income": {"base": 2400, "per_adult": 700, "per_child": 500}
+      }
     },
     {
       "name": "Court repayment plan",
@@ -68,7 +79,8 @@
         {"name": "Housing", "kinds": ["rent", "utilities"], "allows": "actual"},
         {"name": "Living costs", "kinds": ["food", "clothing"], "allows": {"up_to": {"per_adult": 320, "per_child": 190}}},
         {"name": "Transport", "kinds": ["transport"], "allows": {"up_to": {"base": 350}}}
-      ]
+      ],
+      "entry": {"min_surplus": 150}
     },
     {
       "name": "Voluntary arrangement",
@@ -76,7 +88,8 @@
       "unprotected_belongings": "kept",
       "allowances": [
         {"name": "Essentials", "kinds": ["rent", "utilities", "food", "clothing", "transport"], "allows": "actual"}
-      ]
+      ],
+      "entry": {"min_debt": 7500, "min_surplus": 500}
     }
   ]
 }

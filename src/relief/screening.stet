@@ -1,10 +1,11 @@
 // The library's entry point: screens a household for each procedure in the tables.
 import json { Json }
 import time { Date }
+import ./barriers { Barrier, Findings }
 import ./belongings { BelongingOutcome, ExemptionUse }
 import ./budget { Budget }
 import ./debts { DebtOutcome }
-import ./equity
+import ./equity { Equity }
 import ./household { Household }
 import ./tables { Procedure, Tables }
 import ./transactions { Flag }
@@ -18,6 +19,8 @@ pub Screening is Json
 // What one procedure would do for the client.
 pub data ReliefOption {
   procedure: Name,
+  status: Status,
+  barriers: List<Barrier>,
   covered: Money,
   surviving: Money,
   debts: List<DebtOutcome>,
@@ -27,30 +30,39 @@ pub data ReliefOption {
   flags: List<Flag>,
 }
 
+pub type Status = available | blocked
+
 // Returns an option for each procedure, in the tables' order. Fails with a
 // validation.InputError if the input is inconsistent.
 pub fn screen(household: Household, tables: Tables) -> Screening {
   validation.check(household, tables)
+  divided = equity.divide(household)
   Screening {
     client: household.client,
     date: household.date,
     total_owed: household.debts.sum(debt => debt.balance),
-    options: tables.procedures.map(procedure => screen_for(procedure, household)),
+    options: tables.procedures.map(procedure => screen_for(procedure, household, divided)),
   }
 }
 
-fn screen_for(procedure: Procedure, household: Household) -> ReliefOption {
-  divided = equity.divide(household)
-  outcomes = debts.classify(household, procedure, divided)
-  assessed = belongings.assess(household, procedure, divided)
+fn screen_for(procedure: Procedure, household: Household, divided: Equity) -> ReliefOption {
+  findings = Findings {
+    debts: debts.classify(household, procedure, divided),
+    belongings: belongings.assess(household, procedure, divided),
+    budget: budget.work_out(household, procedure),
+  }
+
+  found = barriers.find(household, procedure.entry, findings)
   ReliefOption {
     procedure: procedure.name,
-    covered: outcomes.sum(debt => debt.covered),
-    surviving: outcomes.sum(debt => debt.surviving),
-    debts: outcomes,
-    exemptions: belongings.exemption_uses(assessed, procedure.exemptions),
-    belongings: assessed,
-    budget: budget.work_out(household, procedure),
+    status: if found.is_empty() { :available } else { :blocked },
+    barriers: found,
+    covered: findings.debts.sum(debt => debt.covered),
+    surviving: findings.debts.sum(debt => debt.surviving),
+    debts: findings.debts,
+    belongings: findings.belongings,
+    exemptions: belongings.exemption_uses(findings.belongings, procedure.exemptions),
+    budget: findings.budget,
     flags: transactions.flags(household, procedure),
   }
 }

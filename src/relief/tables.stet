@@ -27,6 +27,7 @@ pub data Procedure {
   ignored_income: List<Name> = [],
   allowances: List<Allowance> = [],  // Spending of any other kind isn't allowed for.
   reviews: List<Review> = [],
+  entry: Entry = Entry {},
 }
 
 pub data Coverage {
@@ -71,3 +72,18 @@ pub data Review {
   connected_only: Bool = false,
   blocks_entry: Bool = false,
 }
+
+// The conditions for entering a procedure. One that's left out doesn't apply.
+pub data Entry {
+  min_debt: Amount? = none,
+  max_debt: Amount? = none,
+  debt_counted: DebtCounted = :covered,
+  max_unprotected: Amount? = none,
+  barred_belongings: List<Name> = [],  // kinds that the client may not own any share of
+  max_income: Scale? = none,
+  min_surplus: Amount? = none,
+  max_surplus: Amount? = none,
+}
+
+// Which of the client's debts count toward the limits.
+pub type DebtCounted = covered | all

@@ -45,6 +45,7 @@ pub fn check(household: Household, tables: Tables) {
   for procedure in tables.procedures {
     check_procedure(procedure, tables.kinds)
     check_allowances(procedure, tables.kinds, household)
+    check_entry(procedure, tables.kinds, household)
   }
 
   check_members(household)
@@ -81,6 +82,13 @@ fn check_allowances(procedure: Procedure, kinds: Kinds, household: Household) {
     :actual => []
     :up_to(scale) | :standard(scale) => scale.parts_for(household.members)
   }))
+}
+
+fn check_entry(procedure: Procedure, kinds: Kinds, household: Household) {
+  place = "procedure \"{procedure.name}\", entry"
+  entry = procedure.entry
+  check_kinds(place, entry.barred_belongings, kinds.belongings)
+  if entry.max_income is some(scale) { check_total(place, scale.parts_for(household.members)) }
 }
 
 fn check_members(household: Household) {
