@@ -2,8 +2,8 @@
   "date": "2027-01-09",
   "client": "Ana",
   "members": [
-    {"name": "Ana"},
-    {"name": "Ben"},
+    {"name": "Ana", "resident_since": "2015-08-01", "earlier_relief": [{"kind": "small debt order", "date": "2021-06-30"}]},
+    {"name": "Ben", "resident_since": "2026-10-01"},
     {"name": "Cy", "is_child": true}
   ],
   "others": ["Rosa"],

@@ -4,7 +4,8 @@
     "belongings": ["home", "vehicle", "household goods", "work tools", "savings", "pension"],
     "income": ["wages", "pension", "disability benefit"],
     "spending": ["rent", "utilities", "food", "clothing", "transport", "leisure"],
-    "transactions": ["repayment", "transfer"]
+    "transactions": ["repayment", "transfer"],
+    "earlier_relief": ["small debt order", "bankruptcy"]
   },
   "procedures": [
     {
@@ -29,7 +30,8 @@
         "max_debt": 30000,
         "max_unprotected": 5000,
         "barred_belongings": ["home"],
-        "max_surplus": 500
+        "max_surplus": 500,
+        "waits": [{"after": ["small debt order", "bankruptcy"], "lasts": {"years": 6}}]
       }
     },
     {
@@ -62,7 +64,9 @@
       "entry": {
         "min_debt": 5000,
         "debt_counted": "all",
-        "max_income": {"base": 2400, "per_adult": 700, "per_child": 500}
+        "max_income": {"base": 2400, "per_adult": 700, "per_child": 500},
+        "residence": {"days": 180},
+        "waits": [{"after": ["bankruptcy"], "lasts": {"years": 8}}]
       }
     },
     {

@@ -1,12 +1,17 @@
-// Finds everything that keeps the client out of a procedure.
+// Finds everything that keeps the client out of a procedure, and when that will end.
+import time { Date }
 import ./belongings { BelongingOutcome }
 import ./budget { Budget }
 import ./debts { DebtOutcome }
-import ./household { Household }
+import ./household { EarlierRelief, Household }
 import ./tables { Entry }
+import ./transactions { Flag }
 import ./values { Money, Name }
 
-pub data Barrier { cause: Cause }
+pub data Barrier {
+  cause: Cause,
+  lapses_on: Date? = none,  // the first day without it, if waiting is enough
+}
 
 pub type Cause =
   | nothing_covered
@@ -17,16 +22,48 @@ pub type Cause =
   | income_too_high(Comparison)
   | surplus_too_low(Comparison)
   | surplus_too_high(Comparison)
+  | residence_unknown
+  | residence_too_short
+  | earlier_relief(EarlierRelief)
+  | flagged(Dealings)
 
 pub data Comparison { actual: Money, limit: Money }
+pub data Dealings { review: Name, party: Name }
+
+// A date assumes that nothing but the date changes.
+pub type Status = available | opens_on(Date) | blocked
 
 // What the procedure makes of the household, which its entry conditions are then tested against.
-pub data Findings { debts: List<DebtOutcome>, belongings: List<BelongingOutcome>, budget: Budget }
+pub data Findings {
+  debts: List<DebtOutcome>,
+  belongings: List<BelongingOutcome>,
+  budget: Budget,
+  flags: List<Flag>,
+}
 
 pub fn find(household: Household, entry: Entry, findings: Findings) -> List<Barrier> {
   debt_barriers(household, entry, findings.debts)
     + belonging_barriers(household, entry, findings.belongings)
     + budget_barriers(household, entry, findings.budget)
+    + history_barriers(household, entry)
+    + findings.flags.filter(flag => flag.blocks_entry).map(flag_barrier)
+}
+
+pub fn status(found: [Barrier]) -> Status {
+  claim agrees_with(result, found)
+
+  if found.any(barrier => barrier.lapses_on is none) { return :blocked }
+  last = found.filter_map(barrier => barrier.lapses_on).max() else return :available
+  :opens_on(last)
+}
+
+pub spec fn agrees_with(given: Status, found: [Barrier]) -> Bool {
+  match given {
+    :available => found.is_empty()
+    :opens_on(day) => found.any(barrier => barrier.lapses_on == day)
+      and found.all(barrier => barrier.lapses_on is some(lapse) and lapse <= day)
+    :blocked => found.any(barrier => barrier.lapses_on is none)
+  }
 }
 
 fn debt_barriers(household: Household, entry: Entry, outcomes: [DebtOutcome]) -> List<Barrier> {
@@ -76,6 +113,35 @@ fn budget_barriers(household: Household, entry: Entry, budget: Budget) -> List<B
   if below(budget.surplus, entry.min_surplus) is some(gap) { causes.push(:surplus_too_low(gap)) }
   if above(budget.surplus, entry.max_surplus) is some(gap) { causes.push(:surplus_too_high(gap)) }
   causes.map(cause => Barrier { cause })
+}
+
+fn history_barriers(household: Household, entry: Entry) -> List<Barrier> {
+  client = household.members.first_where(member => member.name == household.client)
+    else panic("validation found the client")
+
+  var found = List<Barrier>()
+  if entry.residence is some(period) {
+    match client.resident_since {
+      none => found.push(Barrier { cause: :residence_unknown })
+      some(since) => if not period.has_lapsed(since, household.date) {
+        found.push(Barrier { cause: :residence_too_short, lapses_on: period.lapses_on(since) })
+      }
+    }
+  }
+
+  for relief in client.earlier_relief {
+    wait = entry.waits.first_where(rule => rule.after.has(relief.kind)) else continue
+    if wait.lasts.has_lapsed(relief.date, household.date) { continue }
+    lapses_on = wait.lasts.lapses_on(relief.date)
+    found.push(Barrier { cause: :earlier_relief(relief), lapses_on })
+  }
+
+  found
+}
+
+fn flag_barrier(flag: Flag) -> Barrier {
+  dealings = Dealings { review: flag.review, party: flag.party }
+  Barrier { cause: :flagged(dealings), lapses_on: flag.lapses_on }
 }
 
 // An amount that's exactly on a limit meets it.

@@ -1,7 +1,7 @@
-import ./household { Belonging, Debt, Flow }
-import ./samples { belonging, debt, order, owing, tables_of }
+import ./household { Belonging, Debt, Flow, Member }
+import ./samples { belonging, day, debt, order, owing, repayment, tables_of }
 import ./screening
-import ./tables { Procedure, Scale }
+import ./tables { Procedure, Review, Scale, Wait }
 
 // Ana owes 1,200, of which the order covers 1,000. She has 300 of savings, and a surplus of 80.
 const ana = Household {
@@ -17,8 +17,12 @@ const ana = Household {
   income: [Flow { kind: "wages", amount: 80, per: :month }],
 }
 
+fn option_for(household: Household, procedure: Procedure) -> screening.ReliefOption {
+  screening.screen(household, tables_of([procedure])).options[0]
+}
+
 fn causes(entry: Entry, household: Household = ana) -> List<Cause> {
-  option = screening.screen(household, tables_of([Procedure { ..order(), entry }])).options[0]
+  option = option_for(household, Procedure { ..order(), entry })
   expect (option.status == :available) == option.barriers.is_empty()
   option.barriers.map(barrier => barrier.cause)
 }
@@ -64,4 +68,53 @@ test "only the client's own belongings can bar them" {
 test "a procedure that would cover nothing isn't an option" {
   expect causes(Entry {}, owing([debt("Parking", "fine", 200)])) == [:nothing_covered]
   expect causes(Entry {}, owing([])) == [:nothing_covered]
+}
+
+const earlier_order = EarlierRelief { kind: "order", date: day("2021-03-10") }
+const six_years = Wait { after: ["order"], lasts: :years(6) }
+
+// Ana moved here lately, after earlier relief. Ben's own history has no bearing on hers.
+const newcomer = Household {
+  ..ana,
+  members: [
+    Member { name: "Ben", earlier_relief: [EarlierRelief { ..earlier_order, date: ana.date }] },
+    Member { name: "Ana", resident_since: day("2026-10-01"), earlier_relief: [earlier_order] },
+  ],
+}
+
+test "an option opens when the last of its barriers lapses" {
+  procedure = Procedure { ..order(), entry: Entry { residence: :months(6), waits: [six_years] } }
+  option = option_for(newcomer, procedure)
+  expect option.barriers == [
+    Barrier { cause: :residence_too_short, lapses_on: day("2027-04-02") },
+    Barrier { cause: :earlier_relief(earlier_order), lapses_on: day("2027-03-11") },
+  ]
+  expect option.status == :opens_on(day("2027-04-02"))
+  expect option_for(Household { ..newcomer, date: day("2027-04-02") }, procedure).status
+    == :available
+}
+
+test "waiting doesn't open an option that something else blocks" {
+  entry = each(
+    Entry { waits: [six_years], max_debt: 1 },
+    Entry { waits: [Wait { ..six_years, lasts: :forever }] },
+  )
+  expect option_for(newcomer, Procedure { ..order(), entry }).status == :blocked
+}
+
+test "a wait only follows the kinds of relief that it names" {
+  expect causes(Entry { waits: [Wait { ..six_years, after: ["bankruptcy"] }] }, newcomer) == []
+}
+
+test "residence that wasn't entered isn't assumed" {
+  expect causes(Entry { residence: :months(6) }) == [:residence_unknown]
+}
+
+test "a flag blocks entry only if its rule says so" {
+  household = Household { ..ana, transactions: [repayment("2027-01-01", "Bank", 50)] }
+  review = Review { name: "Recent", kinds: ["repayment"], within: :days(30) }
+  expect option_for(household, Procedure { ..order(), reviews: [review] }).status == :available
+
+  strict = Procedure { ..order(), reviews: [Review { ..review, blocks_entry: true }] }
+  expect option_for(household, strict).status == :opens_on(day("2027-02-01"))
 }

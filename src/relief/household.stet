@@ -17,7 +17,14 @@ pub data Household {
 
 pub Household is Json
 
-pub data Member { name: Name, is_child: Bool = false }
+pub data Member {
+  name: Name,
+  is_child: Bool = false,
+  resident_since: Date? = none,
+  earlier_relief: List<EarlierRelief> = [],
+}
+
+pub data EarlierRelief { kind: Name, date: Date }
 
 pub data Debt {
   name: Name,

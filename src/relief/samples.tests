@@ -62,6 +62,7 @@ pub fn tables_of(procedures: [Procedure]) -> Tables {
     income: ["wages", "benefit"],
     spending: ["rent", "food"],
     transactions: ["repayment", "transfer"],
+    earlier_relief: ["order", "bankruptcy"],
   }
 
   Tables { kinds, procedures: copy procedures }

@@ -1,7 +1,7 @@
 // The library's entry point: screens a household for each procedure in the tables.
 import json { Json }
 import time { Date }
-import ./barriers { Barrier, Findings }
+import ./barriers { Barrier, Findings, Status }
 import ./belongings { BelongingOutcome, ExemptionUse }
 import ./budget { Budget }
 import ./debts { DebtOutcome }
@@ -30,8 +30,6 @@ pub data ReliefOption {
   flags: List<Flag>,
 }
 
-pub type Status = available | blocked
-
 // Returns an option for each procedure, in the tables' order. Fails with a
 // validation.InputError if the input is inconsistent.
 pub fn screen(household: Household, tables: Tables) -> Screening {
@@ -50,12 +48,13 @@ fn screen_for(procedure: Procedure, household: Household, divided: Equity) -> Re
     debts: debts.classify(household, procedure, divided),
     belongings: belongings.assess(household, procedure, divided),
     budget: budget.work_out(household, procedure),
+    flags: transactions.flags(household, procedure),
   }
 
   found = barriers.find(household, procedure.entry, findings)
   ReliefOption {
     procedure: procedure.name,
-    status: if found.is_empty() { :available } else { :blocked },
+    status: barriers.status(found),
     barriers: found,
     covered: findings.debts.sum(debt => debt.covered),
     surviving: findings.debts.sum(debt => debt.surviving),
@@ -63,6 +62,6 @@ fn screen_for(procedure: Procedure, household: Household, divided: Equity) -> Re
     belongings: findings.belongings,
     exemptions: belongings.exemption_uses(findings.belongings, procedure.exemptions),
     budget: findings.budget,
-    flags: transactions.flags(household, procedure),
+    flags: findings.flags,
   }
 }

@@ -15,6 +15,7 @@ pub data Kinds {
   income: List<Name>,
   spending: List<Name>,
   transactions: List<Name>,
+  earlier_relief: List<Name>,
 }
 
 pub data Procedure {
@@ -83,7 +84,12 @@ pub data Entry {
   max_income: Scale? = none,
   min_surplus: Amount? = none,
   max_surplus: Amount? = none,
+  residence: Period? = none,
+  waits: List<Wait> = [],
 }
+
+// How long the client has to wait after earlier relief of these kinds.
+pub data Wait { after: List<Name>, lasts: Period }
 
 // Which of the client's debts count toward the limits.
 pub type DebtCounted = covered | all

@@ -48,7 +48,7 @@ pub fn check(household: Household, tables: Tables) {
     check_entry(procedure, tables.kinds, household)
   }
 
-  check_members(household)
+  check_members(household, tables.kinds)
   check_debts(household, tables.kinds)
   check_belongings(household, tables.kinds)
   check_total("debts", household.debts.map(debt => debt.balance))
@@ -88,14 +88,24 @@ fn check_entry(procedure: Procedure, kinds: Kinds, household: Household) {
   place = "procedure \"{procedure.name}\", entry"
   entry = procedure.entry
   check_kinds(place, entry.barred_belongings, kinds.belongings)
+  check_kinds(place, entry.waits.flat_map(wait => wait.after), kinds.earlier_relief)
   if entry.max_income is some(scale) { check_total(place, scale.parts_for(household.members)) }
 }
 
-fn check_members(household: Household) {
+fn check_members(household: Household, kinds: Kinds) {
   names = household.members.map(member => member.name)
   check_distinct("members and others", names + household.others)
   if not household.has_member(household.client) {
     fail InputError { place: "client", problem: :not_a_member(household.client) }
+  }
+
+  for member in household.members {
+    place = "member \"{member.name}\""
+    check_past(place, member.resident_since, household)
+    for relief in member.earlier_relief {
+      check_kinds(place, [relief.kind], kinds.earlier_relief)
+      check_past(place, relief.date, household)
+    }
   }
 }
 

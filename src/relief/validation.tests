@@ -1,4 +1,4 @@
-import ./household { Belonging, Debt }
+import ./household { Belonging, Debt, EarlierRelief, Member }
 import ./samples { belonging, day, debt, order, owing, repayment, secured_loan, tables_of }
 import ./tables { Allowance, Coverage, Exemption, Scale }
 
@@ -85,4 +85,11 @@ test "income and spending have kinds of their own" {
 test "a transaction can't date from after the screening" {
   expect complaint(Household { ..owing([]), transactions: [repayment("2072-01-01", "Bank", 1)] })
     == `transaction with "Bank" on 2072-01-01: 2072-01-01 is after the date of the screening`
+}
+
+test "misspelled earlier relief is refused, since it would skip a wait" {
+  relief = EarlierRelief { kind: "bankrupcy", date: day("2026-01-01") }
+  members: List<Member> = [Member { name: "Ana", earlier_relief: [relief] }]
+  expect complaint(Household { ..owing([]), members })
+    == `member "Ana": "bankrupcy" isn't one of the kinds that the tables list for it`
 }
