@@ -17,6 +17,7 @@ pub type Cause =
   | nothing_covered
   | debt_too_small(Comparison)
   | debt_too_large(Comparison)
+  | debt_too_large_by_then(Comparison)  // once the other barriers have lapsed
   | too_much_unprotected(Comparison)
   | barred_belonging(Name)
   | income_too_high(Comparison)
@@ -42,11 +43,20 @@ pub data Findings {
 }
 
 pub fn find(household: Household, entry: Entry, findings: Findings) -> List<Barrier> {
-  debt_barriers(household, entry, findings.debts)
+  var found = debt_barriers(household, entry, findings.debts)
     + belonging_barriers(household, entry, findings.belongings)
     + budget_barriers(household, entry, findings.budget)
     + history_barriers(household, entry)
     + findings.flags.filter(flag => flag.blocks_entry).map(flag_barrier)
+
+  // Debts age into cover during a wait, and can take the total past the limit before it's over.
+  if entry.debt_counted == :covered and status(found) is :opens_on(day) {
+    if above(covered_on(day, findings.debts), entry.max_debt) is some(gap) {
+      found.push(Barrier { cause: :debt_too_large_by_then(gap) })
+    }
+  }
+
+  found
 }
 
 pub fn status(found: [Barrier]) -> Status {
@@ -75,9 +85,17 @@ fn debt_barriers(household: Household, entry: Entry, outcomes: [DebtOutcome]) ->
   }
 
   var found = List<Barrier>()
-  if covered == 0 { found.push(Barrier { cause: :nothing_covered }) }
+  if covered == 0 {
+    found.push(Barrier { cause: :nothing_covered, lapses_on: day_cover_reaches(0.01, outcomes) })
+  }
+
   if below(counted, entry.min_debt) is some(gap) {
-    found.push(Barrier { cause: :debt_too_small(gap) })
+    lapses_on = match entry.debt_counted {
+      :covered => day_cover_reaches(gap.limit, outcomes)
+      :all => none
+    }
+
+    found.push(Barrier { cause: :debt_too_small(gap), lapses_on })
   }
 
   if above(counted, entry.max_debt) is some(gap) {
@@ -85,6 +103,21 @@ fn debt_barriers(household: Household, entry: Entry, outcomes: [DebtOutcome]) ->
   }
 
   found
+}
+
+fn covered_on(day: Date, outcomes: [DebtOutcome]) -> Money {
+  added = debts.later_cover(outcomes).filter(((from, _)) => from <= day)
+  outcomes.sum(debt => debt.covered) + added.sum(((_, amount)) => amount)
+}
+
+fn day_cover_reaches(wanted: Money, outcomes: [DebtOutcome]) -> Date? {
+  var covered: Money = outcomes.sum(debt => debt.covered)
+  for (day, amount) in debts.later_cover(outcomes) {
+    covered += amount
+    if covered >= wanted { return day }
+  }
+
+  none
 }
 
 fn belonging_barriers(

@@ -1,7 +1,7 @@
 import ./household { Belonging, Debt, Flow, Member }
 import ./samples { belonging, day, debt, order, owing, repayment, tables_of }
 import ./screening
-import ./tables { Procedure, Review, Scale, Wait }
+import ./tables { Coverage, Procedure, Review, Scale, Wait }
 
 // Ana owes 1,200, of which the order covers 1,000. She has 300 of savings, and a surplus of 80.
 const ana = Household {
@@ -117,4 +117,33 @@ test "a flag blocks entry only if its rule says so" {
 
   strict = Procedure { ..order(), reviews: [Review { ..review, blocks_entry: true }] }
   expect option_for(household, strict).status == :opens_on(day("2027-02-01"))
+}
+
+// Tax is covered once it's a year old, which for these is from 2027-05-02 and 2027-02-02.
+const taxed = Household {
+  ..newcomer,
+  debts: [
+    Debt { ..debt("Newer", "tax", 700), owed_since: day("2026-05-01") },
+    Debt { ..debt("Older", "tax", 400), owed_since: day("2026-02-01") },
+  ],
+}
+
+fn tax_option(entry: Entry) -> screening.ReliefOption {
+  covers: List<Coverage> = [Coverage { kinds: ["tax"], older_than: :years(1) }]
+  option_for(taxed, Procedure { ..order(), covers, entry })
+}
+
+test "an option opens when enough debt is old enough" {
+  expect tax_option(Entry {}).status == :opens_on(day("2027-02-02"))
+  expect tax_option(Entry { min_debt: 1100 }).status == :opens_on(day("2027-05-02"))
+  expect tax_option(Entry { min_debt: 1100.01 }).status == :blocked
+}
+
+test "no opening day is promised if the debt will be over the limit by then" {
+  expect tax_option(Entry { max_debt: 1000, residence: :months(6) }).status
+    == :opens_on(day("2027-04-02"))
+
+  option = tax_option(Entry { max_debt: 1000, residence: :months(7) })
+  expect option.status == :blocked
+  expect option.barriers.last() == Barrier { cause: :debt_too_large_by_then(gap(1100, 1000)) }
 }

@@ -19,8 +19,11 @@ pub type Reason =
   | not_the_clients
   | secured_on(Name)
   | kind_not_covered
-  | too_recent(covered_from: Date?)
+  | too_recent(LaterCover)
   | age_unknown  // The procedure only covers old debts of this kind, and this one has no date.
+
+// What would be covered if the client waited for a debt to be old enough.
+pub data LaterCover { amount: Amount, from: Date? }
 
 // What a borrower other than the client owes after the client's relief.
 pub data Liability { borrower: Name, owes: Amount, is_collection_paused: Bool }
@@ -49,7 +52,7 @@ fn classify_debt(
     if covered < debt.balance { reasons.push(:secured_on(belonging)) }
   }
 
-  if exclusion(debt, household, procedure) is some(reason) {
+  if exclusion(debt, covered, household, procedure) is some(reason) {
     covered = 0
     reasons.push(reason)
   }
@@ -67,14 +70,31 @@ fn classify_debt(
   }
 }
 
-// Returns why the procedure covers none of this debt, or none if it applies to it.
-fn exclusion(debt: Debt, household: Household, procedure: Procedure) -> Reason? {
+// Returns why the procedure doesn't cover the part that security leaves, or none if it does.
+fn exclusion(debt: Debt, unsecured: Amount, household: Household, procedure: Procedure) -> Reason? {
   if not debt.borrowers.has(household.client) { return :not_the_clients }
   rule = procedure.covers.first_where(each_rule => each_rule.kinds.has(debt.kind))
     else return :kind_not_covered
   age = try rule.older_than
+  if unsecured == 0 { return none }
   since = debt.owed_since else return :age_unknown
-  if age.has_lapsed(since, household.date) { none } else { :too_recent(age.lapses_on(since)) }
+  if age.has_lapsed(since, household.date) { return none }
+  :too_recent(LaterCover { amount: unsecured, from: age.lapses_on(since) })
+}
+
+// Returns each day on which a debt becomes old enough, earliest first, with the amount it adds.
+pub fn later_cover(outcomes: [DebtOutcome]) -> List<(Date, Amount)> {
+  var additions = List<(Date, Amount)>()
+  for outcome in outcomes {
+    for reason in outcome.survives_because {
+      if reason is :too_recent(later) and later.from is some(day) {
+        additions.push((day, later.amount))
+      }
+    }
+  }
+
+  additions.sort_by(((day, _)) => day)
+  additions
 }
 
 // Every borrower but the client is named, and still owes the whole balance.

@@ -35,7 +35,7 @@ test "a debt that has to be old enough survives until it is" {
   tax = debt("Tax", "tax", 50)
   expect outcome_of(Debt { ..tax, owed_since: day("2024-01-08") }, procedure).covered == 50
   expect outcome_of(Debt { ..tax, owed_since: day("2024-01-09") }, procedure).survives_because
-    == [:too_recent(day("2027-01-10"))]
+    == [:too_recent(LaterCover { amount: 50, from: day("2027-01-10") })]
   expect outcome_of(tax, procedure).survives_because == [:age_unknown]
 }
 
