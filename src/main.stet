@@ -4,6 +4,7 @@ import io
 import json { Json }
 import system
 import ./relief/household { Household }
+import ./relief/report
 import ./relief/screening
 import ./relief/tables { Tables }
 import ./relief/values { Name }
@@ -13,6 +14,7 @@ data Options {
   tables: cli.File,     // the local procedures, as JSON
   household: cli.File,  // the household's facts, as JSON
   client: Name?,        // screen this member, in place of the file's client
+  json: Bool,           // print JSON, in place of the report
 }
 
 Options is cli.Cli {
@@ -33,7 +35,12 @@ fn run(options: Options) {
   var household = read_json<Household>(options.household)
   if options.client is some(name) { household.client = name }
   screened = screening.screen(household, tables) catch e { fail Failure.invalid_input("{e}") }
-  output = json.pretty(json.encode(screened)) + "\n"
+  output = if options.json {
+    json.pretty(json.encode(screened)) + "\n"
+  } else {
+    report.text(screened)
+  }
+
   io.with_stdout(printer => printer(output)) catch e {
     fail Failure.write_failed("the output is incomplete: {e.text()}")
   }

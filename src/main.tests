@@ -2,6 +2,7 @@
 import server/scenarios { CommandResult, run_command, start_command, write_file }
 
 const demo_tables: [u8] = embed "../demo/procedures.json"
+const demo_report: [u8] = embed "../demo/report.txt"
 const demo_household: [u8] = embed "../demo/household.json"
 
 // Runs a test's commands on a machine that has the demo's two files.
@@ -26,9 +27,16 @@ fn refusal(message: Str) -> CommandResult {
   CommandResult { exit_code: 1, stderr: "debt-relief: {message}\n" }
 }
 
+test "the demo's report is as recorded" with scenarios {
+  with_demo(() => {
+    expect run_command("tables household") == CommandResult { stdout: demo_report.utf8_lossy() }
+  })
+}
+
 test "the demo is screened as JSON" with scenarios {
   with_demo(() => {
-    screened = json.decode_strict<screening.Screening>(run_command("tables household").stdout)
+    screened =
+      json.decode_strict<screening.Screening>(run_command("tables household --json").stdout)
     expect screened.total_owed == 31070.55
     expect screened.options.map(option => option.covered)
       == [16720.55, 14920.55, 17220.55, 14420.55]
@@ -37,7 +45,7 @@ test "the demo is screened as JSON" with scenarios {
 
 test "--client screens another member" with scenarios {
   with_demo(() => {
-    output = run_command("tables household --client Ben").stdout
+    output = run_command("tables household --json --client Ben").stdout
     expect json.decode_strict<screening.Screening>(output).options[0].covered == 6000
     expect run_command("tables household --client Rosa")
       == refusal(`client: "Rosa" isn't a member of the household`)

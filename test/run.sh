@@ -4,7 +4,7 @@ set -eu
 demo=$(dirname "$0")/../demo
 
 "$PROGRAM" "$demo/procedures.json" "$demo/household.json" > out
-grep -qF '"procedure": "Bankruptcy"' out
+diff "$demo/report.txt" out
 
 code=0
 "$PROGRAM" "$demo/procedures.json" missing 2> err || code=$?

@@ -1,0 +1,41 @@
+import ./household { Belonging, Debt, Household }
+import ./samples { belonging, debt, order, owing, tables_of }
+import ./tables { Entry, Procedure }
+
+fn report_for(household: Household, procedure: Procedure = order()) -> Text {
+  text(screening.screen(household, tables_of([procedure])))
+}
+
+test "every other borrower is named, even under an option that's blocked" {
+  loan = Debt { ..debt("Bank", "loan", 1234.5), borrowers: ["Rosa", "Ana", "Ben"] }
+  report = report_for(owing([loan]), Procedure { ..order(), entry: Entry { max_debt: 1000 } })
+  expect report.contains("- The debt that counts is 1,234.50, above the maximum of 1,000.00.\n")
+  expect report.contains("- Rosa still owes the full 1,234.50 on Bank.\n")
+  expect report.contains("- Ben still owes the full 1,234.50 on Bank.\n")
+}
+
+test "a risk to a shared belonging names its other owners" {
+  house = Belonging {
+    ..belonging("House", "home", 100),
+    owners: Map.of_pairs([("Ana", 50), ("Rosa", 50)]),
+  }
+
+  expect report_for(Household { ..owing([]), belongings: [house] })
+    .contains("could be sold (affects Rosa)\n")
+}
+
+test "sections with nothing in them are left out" {
+  expect report_for(owing([debt("Visa", "card", 5)])).cut_text("== Order: available ==\n\n").1
+    == """
+      Debt   Covered  Surviving  Why it survives
+      Visa      5.00       0.00
+      Total     5.00       0.00
+
+      Each month  Actual  Counted
+      Income        0.00     0.00
+      Surplus       0.00     0.00
+
+      """
+}
+
+expect money(-123456.7) == "-123,456.70"
