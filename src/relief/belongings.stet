@@ -32,8 +32,8 @@ pub fn assess(
   claim result.size == household.belongings.size
   claim respects_exemptions(result, procedure.exemptions)
 
-  var ledger = open_ledger(household.belongings, equity.stakes, procedure.exemptions)
-  allocation.allocate(edit ledger)
+  chosen = choose_single_items(household.belongings, equity.stakes, procedure.exemptions)
+  ledger = protect(household.belongings, equity.stakes, procedure.exemptions, chosen)
   List.filled_by(ledger.rows.size, at => {
     belonging = household.belongings[at]
     unprotected = ledger.unprotected(at)
@@ -56,7 +56,13 @@ pub fn exemption_uses(outcomes: [BelongingOutcome], exemptions: [Exemption]) -> 
   })
 }
 
-fn open_ledger(belongings: [Belonging], stakes: [Amount], exemptions: [Exemption]) -> Ledger {
+// `chosen` has the belonging that each exemption goes to, if it's for one item.
+fn protect(
+  belongings: [Belonging],
+  stakes: [Amount],
+  exemptions: [Exemption],
+  chosen: [Size?],
+) -> Ledger {
   claim result.rows.size == belongings.size and result.caps.size == exemptions.size
   claim every column, exemption in exemptions {
     (if exemption.cap is some(cap) { result.caps[column] == cap })
@@ -68,7 +74,6 @@ fn open_ledger(belongings: [Belonging], stakes: [Amount], exemptions: [Exemption
   // An exemption with no cap can protect everything that the client has.
   everything: Amount = stakes.sum()
   var ledger = Ledger.new(exemptions.map(exemption => exemption.cap else everything))
-  chosen = exemptions.map(exemption => first_to_qualify(belongings, stakes, exemption))
   for at, belonging in belongings {
     limits = List<Amount>.filled_by(exemptions.size, column => {
       exemption = exemptions[column]
@@ -84,6 +89,7 @@ fn open_ledger(belongings: [Belonging], stakes: [Amount], exemptions: [Exemption
     ledger.add_item(stakes[at], limits)
   }
 
+  allocation.allocate(edit ledger)
   ledger
 }
 
@@ -92,13 +98,50 @@ fn qualifies(belonging: Belonging, exemption: Exemption) -> Bool {
   exemption.kinds.has(belonging.kind) and not is_too_valuable
 }
 
-// A belonging in which the client has no stake needs no protection, so it's passed over.
-fn first_to_qualify(belongings: [Belonging], stakes: [Amount], exemption: Exemption) -> Size? {
+// Picks a belonging for each exemption that's for one item, and changes one pick at a time for as
+// long as that helps. Trying every combination would take exponential time.
+fn choose_single_items(
+  belongings: [Belonging],
+  stakes: [Amount],
+  exemptions: [Exemption],
+) -> List<Size?> {
+  candidates = exemptions.map(exemption => candidates_for(exemption, belongings, stakes))
+  var chosen = candidates.map(positions => positions.first())
+  var best = merit(protect(belongings, stakes, exemptions, chosen))
+  loop {
+    before = copy chosen
+    for column, positions in candidates {
+      for position in positions {
+        if chosen[column] == position { continue }
+        var trial = chosen
+        trial[column] = position
+        result = merit(protect(belongings, stakes, exemptions, trial))
+        if result > best {
+          best = result
+          chosen = trial
+        }
+      }
+    }
+
+    if chosen == before { return chosen }
+  }
+}
+
+fn candidates_for(exemption: Exemption, belongings: [Belonging], stakes: [Amount]) -> List<Size> {
+  var positions = List<Size>()
   for at, belonging in belongings {
-    if stakes[at] > 0 and qualifies(belonging, exemption) { return at }
+    if exemption.one_item and stakes[at] > 0 and qualifies(belonging, exemption) {
+      positions.push(at)
+    }
   }
 
-  none
+  positions
+}
+
+// Protecting more is better, and after that, keeping earlier belongings whole.
+fn merit(ledger: Ledger) -> (Money, List<Bool>) {
+  protected = ledger.rows.sum(row => row.draws.sum())
+  (protected, List.filled_by(ledger.rows.size, item => ledger.unprotected(item) == 0))
 }
 
 fn risks_to(

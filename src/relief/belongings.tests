@@ -34,11 +34,25 @@ test "a belonging that's worth too much gets nothing from the exemption" {
   expect unprotected(cars, [Exemption { ..vehicles, max_item_value: 3000 }]) == [0, 0]
 }
 
-test "an exemption for one item goes to the first that qualifies and needs it" {
+test "an exemption for one item protects just one that qualifies" {
   single = Exemption { ..vehicles, one_item: true }
   bens = Belonging { ..belonging("Bike", "vehicle", 90), owners: Map.of_pairs([("Ben", 100)]) }
   expect unprotected([bens] + cars, [single]) == [0, 0, 1500]
   expect unprotected(cars, [Exemption { ..single, max_item_value: 2000 }]) == [3000, 0]
+}
+
+test "an exemption for one item goes where it protects the most, or else to the first listed" {
+  bike_first = [belonging("Bike", "vehicle", 90), belonging("Car", "vehicle", 3000)]
+  single = Exemption { ..vehicles, one_item: true }
+  wildcard = Exemption { name: "Anything", kinds: ["vehicle"], cap: 100 }
+  expect unprotected(bike_first, [single]) == [90, 0]
+  expect unprotected(bike_first, [single, wildcard]) == [0, 0]
+  expect unprotected(bike_first, [Exemption { ..single, cap: 90 }]) == [0, 3000]
+}
+
+test "two exemptions for one item go to different belongings" {
+  single = Exemption { ..vehicles, one_item: true }
+  expect unprotected(cars, [single, Exemption { ..single, name: "Second vehicle" }]) == [0, 0]
 }
 
 test "the procedure decides what happens to an unprotected belonging" {
