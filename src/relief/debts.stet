@@ -31,6 +31,7 @@ pub data Liability { borrower: Name, owes: Amount, is_collection_paused: Bool }
 // Returns an outcome for each of the household's debts, in the same order.
 pub fn classify(household: Household, procedure: Procedure, equity: Equity) -> List<DebtOutcome> {
   require equity.collateral.size == household.debts.size
+  claim accounts_for_all(result, household, procedure)
 
   List.filled_by(household.debts.size, at => {
     classify_debt(household.debts[at], equity.collateral[at], household, procedure)
@@ -43,8 +44,7 @@ fn classify_debt(
   household: Household,
   procedure: Procedure,
 ) -> DebtOutcome {
-  claim result.covered + result.surviving == debt.balance
-  claim keeps_others_liable(result, debt, household.client)
+  claim accounts_for(result, debt, household.client, procedure)
 
   var covered = debt.balance, reasons = List<Reason>()
   if debt.secured_on is some(belonging) {
@@ -97,8 +97,38 @@ pub fn later_cover(outcomes: [DebtOutcome]) -> List<(Date, Amount)> {
   additions
 }
 
+pub spec fn accounts_for_all(
+  outcomes: [DebtOutcome],
+  household: Household,
+  procedure: Procedure,
+) -> Bool {
+  outcomes.size == household.debts.size and every at, debt in household.debts {
+    accounts_for(outcomes[at], debt, household.client, procedure)
+  }
+}
+
+spec fn accounts_for(outcome: DebtOutcome, debt: Debt, client: Str, procedure: Procedure) -> Bool {
+  outcome.name == debt.name
+    and outcome.balance == debt.balance
+    and outcome.covered + outcome.surviving == debt.balance
+    and keeps_others_liable(outcome, debt, client)
+    and follows_table(outcome, debt, client, procedure)
+}
+
+// Only the client's debts of the listed kinds are covered. One that's unsecured is covered in full,
+// unless its kind has to be of some age.
+spec fn follows_table(outcome: DebtOutcome, debt: Debt, client: Str, procedure: Procedure) -> Bool {
+  is_listed = any rule in procedure.covers { rule.kinds.has(debt.kind) }
+  needs_age = any rule in procedure.covers {
+    rule.kinds.has(debt.kind) and rule.older_than is not none
+  }
+
+  if not is_listed or not debt.borrowers.has(client) { return outcome.covered == 0 }
+  debt.secured_on is not none or needs_age or outcome.covered == debt.balance
+}
+
 // Every borrower but the client is named, and still owes the whole balance.
-pub spec fn keeps_others_liable(outcome: DebtOutcome, debt: Debt, client: Str) -> Bool {
+spec fn keeps_others_liable(outcome: DebtOutcome, debt: Debt, client: Str) -> Bool {
   every borrower in debt.borrowers {
     borrower == client or any liability in outcome.still_liable {
       liability.borrower == borrower and liability.owes == debt.balance

@@ -33,6 +33,14 @@ pub data ReliefOption {
 // Returns an option for each procedure, in the tables' order. Fails with a
 // validation.InputError if the input is inconsistent.
 pub fn screen(household: Household, tables: Tables) -> Screening {
+  claim if succeeds {
+    result.total_owed == household.debts.sum(debt => debt.balance)
+      and result.options.size == tables.procedures.size
+      and every at, option in result.options {
+        keeps_the_rules(option, household, tables.procedures[at])
+      }
+  }
+
   validation.check(household, tables)
   divided = equity.divide(household)
   Screening {
@@ -44,6 +52,8 @@ pub fn screen(household: Household, tables: Tables) -> Screening {
 }
 
 fn screen_for(procedure: Procedure, household: Household, divided: Equity) -> ReliefOption {
+  claim keeps_the_rules(result, household, procedure)
+
   findings = Findings {
     debts: debts.classify(household, procedure, divided),
     belongings: belongings.assess(household, procedure, divided),
@@ -64,4 +74,13 @@ fn screen_for(procedure: Procedure, household: Household, divided: Equity) -> Re
     budget: findings.budget,
     flags: findings.flags,
   }
+}
+
+spec fn keeps_the_rules(option: ReliefOption, household: Household, procedure: Procedure) -> Bool {
+  option.covered + option.surviving == household.debts.sum(debt => debt.balance)
+    and option.covered == option.debts.sum(debt => debt.covered)
+    and debts.accounts_for_all(option.debts, household, procedure)
+    and option.belongings.size == household.belongings.size
+    and belongings.respects_exemptions(option.belongings, procedure.exemptions)
+    and barriers.agrees_with(option.status, option.barriers)
 }
