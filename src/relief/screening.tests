@@ -1,5 +1,11 @@
-import ./samples { debt, order, owing, tables_of }
-import ./tables { Coverage }
+import random
+import ./barriers { Cause }
+import ./generated { any_household, any_procedure }
+import ./household { Belonging, Flow }
+import ./report
+import ./samples { belonging, debt, order, owing, repayment, tables_of }
+import ./tables { Allowance, Coverage, Exemption, Review, Scale }
+import ./values { Amount }
 
 test "each procedure classifies the debts separately" {
   household = owing([debt("Visa", "card", 900.10), debt("Parking", "fine", 60.05)])
@@ -10,4 +16,99 @@ test "each procedure classifies the debts separately" {
   expect screening.options.map(option => "{option.covered} {option.surviving}")
     == ["900.10 60.05", "960.15 0.00"]
   expect screening.options[0].debts[1].survives_because == [:kind_not_covered]
+}
+
+fn option_on(date: Date, household: Household, procedure: Procedure) -> ReliefOption {
+  screen(Household { ..household, date }, tables_of([procedure])).options[0]
+}
+
+// A barrier's amounts change as debts age, and it's still the same barrier.
+fn is_same_barrier(a: Cause, b: Cause) -> Bool {
+  a == b or (a is :debt_too_small(_) and b is :debt_too_small(_))
+}
+
+// The plain way to find out when things change is to screen again on every day.
+test "every promised date is the day that a fresh screening would first agree" (seed: u64) {
+  var rng = random.new(seed)
+  household = any_household(edit rng)
+  procedure = any_procedure(edit rng)
+  now = option_on(household.date, household, procedure)
+
+  var first_available: Date? = none
+  horizon = household.date.plus_days(generated.longest_days) else panic("it's within the calendar")
+  for date in household.date.through(horizon) {
+    then = option_on(date, household, procedure)
+    if then.status == :available and first_available is none { first_available = date }
+    for barrier in now.barriers {
+      if barrier.cause is :debt_too_large(_) | :debt_too_large_by_then(_) { continue }
+      has_lapsed = barrier.lapses_on is some(lapse) and lapse <= date
+      expect then.barriers.any(other => is_same_barrier(other.cause, barrier.cause)) != has_lapsed
+    }
+  }
+
+  expect first_available == match now.status {
+    :available => household.date
+    :opens_on(date) => date
+    :blocked => none
+  }
+}
+
+test "exemptions only protect what qualifies, and report what they used" (seed: u64) {
+  var rng = random.new(seed)
+  household = any_household(edit rng)
+  procedure = any_procedure(edit rng)
+  option = option_on(household.date, household, procedure)
+  for column, exemption in procedure.exemptions {
+    amounts = option.belongings.map(outcome => outcome.exempt[column])
+    expect option.exemptions[column].used == amounts.sum()
+    expect not exemption.one_item or amounts.count(amount => amount > 0) <= 1
+    for at, item in household.belongings {
+      if amounts[at] == 0 { continue }
+      expect exemption.kinds.has(item.kind) and item.owners.has("Ana")
+      expect item.value <= (exemption.max_item_value else item.value)
+    }
+  }
+}
+
+test "no value is both a lender's security and the client's stake, or is covered" (seed: u64) {
+  var rng = random.new(seed)
+  household = any_household(edit rng)
+  option = option_on(household.date, household, any_procedure(edit rng))
+  for at, item in household.belongings {
+    loans = household.debts.filter(owed => owed.secured_on == item.name)
+    pledged = min(item.value, loans.sum(loan => loan.balance))
+    outcomes = option.debts.filter(outcome => loans.any(loan => loan.name == outcome.name))
+    expect outcomes.sum(outcome => outcome.surviving) >= pledged
+    expect option.belongings[at].stake <= item.value - pledged
+  }
+}
+
+test "the largest amounts that are accepted don't overflow" {
+  most: Amount = 1_000_000_000_000_000
+  household = Household {
+    ..owing([debt("Visa", "card", most)]),
+    belongings: [
+      Belonging {
+        ..belonging("House", "home", most),
+        owners: Map.of_pairs([("Ana", 99.99), ("Ben", 0.01)]),
+      },
+    ],
+    income: [Flow { kind: "wages", amount: most, per: :week }],
+    spending: [Flow { kind: "rent", amount: most, per: :week }],
+    transactions: [repayment("2027-01-01", "Bank", most)],
+  }
+
+  procedure = Procedure {
+    ..order(),
+    exemptions: [Exemption { name: "Home", kinds: ["home"], cap: Amount.units(Int.max_value()) }],
+    allowances: [
+      Allowance { name: "Rent", kinds: ["rent"], allows: :actual },
+      Allowance { name: "Food", kinds: ["food"], allows: :standard(Scale { base: most }) },
+    ],
+    reviews: [Review { name: "Any", kinds: ["repayment"], within: :forever }],
+  }
+
+  screening = screen(household, tables_of([procedure]))
+  expect screening.options[0].budget.surplus == -most
+  expect report.text(screening).contains("Home: 999,900,000,000,000.00 of ")
 }

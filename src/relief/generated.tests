@@ -1,0 +1,129 @@
+// Makes valid households and tables from a seed. The amounts are small and the dates are close
+// together, so that limits and windows are often only just met or missed.
+import random { Rng }
+import time { Date }
+import ./household { Belonging, Debt, EarlierRelief, Flow, Household, Member, Transaction }
+import ./periods { Period }
+import ./samples { order, owing, repayment }
+import ./tables { Coverage, Entry, Exemption, Procedure, Review, Wait }
+import ./values { Amount, Name }
+
+// No period is longer than this, unless it's forever.
+pub const longest_days = 32
+
+pub fn any_household(edit rng: Rng) -> Household {
+  var made = owing([])
+  for at in 0..rng.below(5) { made.belongings.push(any_belonging(edit rng, "Item {at}")) }
+  for at in 0..=rng.below(6) {
+    made.debts.push(any_debt(edit rng, "Debt {at}", made.belongings))
+  }
+
+  for _ in 0..rng.below(5) {
+    payment = repayment("{recent_day(edit rng)}", pick(edit rng, ["Bank", "Ben"]), amount(edit rng))
+    made.transactions.push(Transaction { ..payment, by: people(edit rng) })
+  }
+
+  made.income = [Flow { kind: "wages", amount: amount(edit rng), per: :month }]
+  made.members[0] = Member {
+    name: "Ana",
+    resident_since: recent_day(edit rng),
+    earlier_relief: [EarlierRelief { kind: "order", date: recent_day(edit rng) }],
+  }
+
+  made
+}
+
+pub fn any_procedure(edit rng: Rng) -> Procedure {
+  var exemptions = List<Exemption>()
+  for at in 0..rng.below(4) { exemptions.push(any_exemption(edit rng, "Exemption {at}")) }
+  review = Review {
+    name: "Review",
+    kinds: ["repayment"],
+    within: period(edit rng),
+    min_total: amount(edit rng) * 2,
+    connected_only: flip(edit rng),
+    blocks_entry: flip(edit rng),
+  }
+
+  Procedure {
+    ..order(),
+    covers: [
+      Coverage { kinds: ["card"] },
+      Coverage { kinds: ["tax"], older_than: period(edit rng) },
+    ],
+    covers_shortfalls: flip(edit rng),
+    exemptions,
+    reviews: [review],
+    entry: Entry {
+      min_debt: maybe_amount(edit rng),
+      max_debt: maybe_amount(edit rng).map(limit => limit * 3),
+      debt_counted: if rng.below(4) == 0 { :all } else { :covered },
+      max_surplus: if rng.below(8) == 0 { amount(edit rng) } else { none },
+      residence: if flip(edit rng) { period(edit rng) } else { none },
+      waits: [Wait { after: ["order"], lasts: period(edit rng) }],
+    },
+  }
+}
+
+fn any_belonging(edit rng: Rng, name: Name) -> Belonging {
+  Belonging {
+    name,
+    kind: pick(edit rng, ["vehicle", "tools"]),
+    value: amount(edit rng),
+    owners: match rng.below(4) {
+      0 => Map.of_pairs([("Ben", 100)])
+      1 => Map.of_pairs([("Ana", 33.33), ("Rosa", 66.67)])
+      else => Map.of_pairs([("Ana", 100)])
+    },
+  }
+}
+
+fn any_debt(edit rng: Rng, name: Name, belongings: [Belonging]) -> Debt {
+  Debt {
+    name,
+    kind: pick(edit rng, ["card", "tax", "tax", "fine"]),
+    balance: amount(edit rng),
+    borrowers: people(edit rng),
+    owed_since: if rng.below(8) == 0 { none } else { recent_day(edit rng) },
+    secured_on: belongings.get(rng.below(8))?.name,
+  }
+}
+
+fn any_exemption(edit rng: Rng, name: Name) -> Exemption {
+  Exemption {
+    name,
+    kinds: if flip(edit rng) { ["vehicle"] } else { ["vehicle", "tools"] },
+    cap: maybe_amount(edit rng),
+    item_cap: maybe_amount(edit rng),
+    max_item_value: maybe_amount(edit rng),
+    one_item: flip(edit rng),
+  }
+}
+
+fn people(edit rng: Rng) -> List<Name> {
+  match rng.below(5) {
+    0 => ["Ben"]
+    1 => ["Rosa", "Ana", "Ben"]
+    else => ["Ana"]
+  }
+}
+
+fn period(edit rng: Rng) -> Period {
+  match rng.below(12) {
+    0 => :forever
+    1 => :months(1)
+    else => :days(rng.below(20))
+  }
+}
+
+fn recent_day(edit rng: Rng) -> Date {
+  owing([]).date.plus_days(-rng.below(20)) else panic("it's within the calendar")
+}
+
+fn pick(edit rng: Rng, names: [Str]) -> Name { names[rng.below(names.size)] }
+fn flip(edit rng: Rng) -> Bool { rng.below(2) == 0 }
+fn amount(edit rng: Rng) -> Amount { Amount(rng.below(10)) }
+
+fn maybe_amount(edit rng: Rng) -> Amount? {
+  if flip(edit rng) { amount(edit rng) } else { none }
+}
