@@ -39,3 +39,21 @@ test "sections with nothing in them are left out" {
 }
 
 expect money(-123456.7) == "-123,456.70"
+
+const over = Comparison { actual: 9, limit: 5 }
+
+test cause_text {
+  :debt_too_small(Comparison { actual: 5, limit: 9 }) => "The debt that counts is 5.00, below the minimum of 9.00"
+  :debt_too_large_by_then(over)                       => "After waiting, the debt that counts would be 9.00, above the maximum of 5.00"
+  :too_much_unprotected(over)                         => "Unprotected belongings come to 9.00, above the maximum of 5.00"
+  :income_too_high(over)                              => "Monthly income is 9.00, above the maximum of 5.00"
+  :barred_belonging("House")                          => "Owning House rules it out"
+  :residence_unknown                                  => "It needs a period of residence, and resident_since wasn't entered"
+  :residence_too_short                                => "The client hasn't lived here long enough"
+}
+
+test reason_text {
+  :not_the_clients => "not the client's debt"
+  :too_recent(debts.LaterCover { amount: 5, from: none }) => "too recent"
+  :age_unknown     => "its age matters, and owed_since wasn't entered"
+}
