@@ -7,7 +7,7 @@ import ./values { Amount }
 
 // Protects as much in total as the exemptions allow. A belonging that's only partly protected can
 // still be sold, so each that can be kept whole is, with earlier ones first.
-pub fn allocate(edit ledger: Ledger) {
+internal fn allocate(edit ledger: Ledger) {
   claim ledger.has_terms_of(old ledger)
 
   for item in 0..ledger.rows.size {

@@ -42,7 +42,7 @@ pub data Findings {
   flags: List<Flag>,
 }
 
-pub fn find(household: Household, entry: Entry, findings: Findings) -> List<Barrier> {
+internal fn find(household: Household, entry: Entry, findings: Findings) -> List<Barrier> {
   var found = debt_barriers(household, entry, findings.debts)
     + belonging_barriers(household, entry, findings.belongings)
     + budget_barriers(household, entry, findings.budget)
@@ -59,7 +59,7 @@ pub fn find(household: Household, entry: Entry, findings: Findings) -> List<Barr
   found
 }
 
-pub fn status(found: [Barrier]) -> Status {
+internal fn status(found: [Barrier]) -> Status {
   claim agrees_with(result, found)
 
   if found.any(barrier => barrier.lapses_on is none) { return :blocked }

@@ -23,7 +23,7 @@ pub type Risk =
 pub data ExemptionUse { name: Name, cap: Amount?, used: Money }
 
 // Returns an outcome for each of the household's belongings, in the same order.
-pub fn assess(
+internal fn assess(
   household: Household,
   procedure: Procedure,
   equity: Equity,
@@ -48,7 +48,10 @@ pub fn assess(
   })
 }
 
-pub fn exemption_uses(outcomes: [BelongingOutcome], exemptions: [Exemption]) -> List<ExemptionUse> {
+internal fn exemption_uses(
+  outcomes: [BelongingOutcome],
+  exemptions: [Exemption],
+) -> List<ExemptionUse> {
   List.filled_by(exemptions.size, at => ExemptionUse {
     name: exemptions[at].name,
     cap: exemptions[at].cap,

@@ -14,7 +14,7 @@ pub data Budget {
 // One allowance, or one kind of spending that no allowance covers.
 pub data SpendingLine { name: Name, spent: Money, allowed: Money }
 
-pub fn work_out(household: Household, procedure: Procedure) -> Budget {
+internal fn work_out(household: Household, procedure: Procedure) -> Budget {
   var spending = procedure.allowances.map(allowance => apply(allowance, household))
   for kind, flows in household.spending.group_by(flow => flow.kind) {
     if not procedure.allowances.any(allowance => allowance.kinds.has(kind)) {

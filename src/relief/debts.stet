@@ -29,7 +29,11 @@ pub data LaterCover { amount: Amount, from: Date? }
 pub data Liability { borrower: Name, owes: Amount, is_collection_paused: Bool }
 
 // Returns an outcome for each of the household's debts, in the same order.
-pub fn classify(household: Household, procedure: Procedure, equity: Equity) -> List<DebtOutcome> {
+internal fn classify(
+  household: Household,
+  procedure: Procedure,
+  equity: Equity,
+) -> List<DebtOutcome> {
   require equity.collateral.size == household.debts.size
   claim accounts_for_all(result, household, procedure)
 
@@ -83,7 +87,7 @@ fn exclusion(debt: Debt, unsecured: Amount, household: Household, procedure: Pro
 }
 
 // Returns each day on which a debt becomes old enough, earliest first, with the amount it adds.
-pub fn later_cover(outcomes: [DebtOutcome]) -> List<(Date, Amount)> {
+internal fn later_cover(outcomes: [DebtOutcome]) -> List<(Date, Amount)> {
   var additions = List<(Date, Amount)>()
   for outcome in outcomes {
     for reason in outcome.survives_because {

@@ -8,7 +8,7 @@ pub data Equity {
 }
 
 // Debts that are secured on the same belonging rank in the order that they're listed.
-pub fn divide(household: Household) -> Equity {
+internal fn divide(household: Household) -> Equity {
   claim result.collateral.size == household.debts.size
   claim result.stakes.size == household.belongings.size
 

@@ -15,7 +15,7 @@ pub data Flag {
   lapses_on: Date?,
 }
 
-pub fn flags(household: Household, procedure: Procedure) -> List<Flag> {
+internal fn flags(household: Household, procedure: Procedure) -> List<Flag> {
   members = Set.of(household.members.map(member => unicode.name_key(member.name)))
   by_party = household.transactions
     .sorted_by(transaction => transaction.date)

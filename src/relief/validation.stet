@@ -40,7 +40,7 @@ pub InputError is Shown {
 // Below this, no total can overflow, even when a weekly amount is multiplied into a yearly one.
 const max_total: Money = 1_000_000_000_000_000
 
-pub fn check(household: Household, tables: Tables) {
+internal fn check(household: Household, tables: Tables) {
   check_distinct("procedures", tables.procedures.map(procedure => procedure.name))
   for procedure in tables.procedures {
     check_procedure(procedure, tables.kinds)
