@@ -6,6 +6,7 @@
 - **May a procedure release a joint borrower openly?** SPEC.md only forbids doing it silently. Here no procedure releases one at all.
 - **What is "the total owed"?** Here it's every debt that was entered for the household, with a joint debt counted once. A debt that only another member owes is shown as surviving.
 - **Does a time limit include its last day?** Local law differs. Here it does, so that nobody is told to apply a day early: six years from 2021-03-10 runs through 2027-03-10, and lapses on 2027-03-11.
+- **Which barriers lapse?** Here it's those that the calendar alone removes: waits, residence, flagged transactions, and debts that aren't old enough. Balances, values and income are assumed to stay as entered, so an income test that averages past months isn't modeled.
 
 ## Rules that must always hold
 1. Under every option, my covered and surviving debts add up to exactly what we owe. No debt goes missing.
@@ -14,4 +15,20 @@
 4. I'm never told that a debt is covered unless the procedure's table says so.
 5. I'm never told that an option is available while something blocks it. If I'm told that it opens on a date, it does, as long as nothing else changes.
 6. Splitting a payment into small ones doesn't keep it from being flagged.
-7. A misspelled name, kind or field is refused, and never quietly changes my answer.
+7. A misspelled borrower, owner, kind or field is refused, and never quietly changes my answer.
+
+## Other rules
+- An amount that's exactly on a limit meets it, and a total that's exactly a review's `min_total` is flagged.
+- A procedure that would cover none of the client's debts is blocked.
+- A fact that's needed and wasn't entered counts against the client, and the report says so. Without `owed_since`, a debt that has to be old enough survives. Without `resident_since`, a residence rule blocks entry.
+- No opening day is given if debts that age into cover would pass `max_debt` by then.
+- A period in months or years that has no anniversary runs through the end of that month.
+- The client's stake is their percentage of what secured lenders leave, rounded up to a cent. `max_item_value` is compared with the whole belonging's value, before loans.
+- Exemptions protect as much in total as they can. Within that, they keep whole belongings, in the order listed, before they protect part of one.
+- A `one_item` exemption goes where it protects the most, and then by that same order. If a procedure has several, their picks are improved one at a time, which can miss the best combination.
+- A belonging that secures an unpaid debt is at risk under every option, even if it's exempt.
+- Owning any share of a barred kind of belonging blocks entry, even with no equity in it.
+- Income and spending are the whole household's. Each entry is turned into a monthly amount and rounded to the nearest cent, with 52 weeks in a year.
+- Only transactions that the client took part in are flagged, for the amount less what was received. Those with one party add up, ignoring case and spaces around the name. A party is connected if they're a member, or if any entry for them says so.
+- Input is refused if it has a date after the screening's, a repeated name, a kind in two of a procedure's `covers`, `allowances` or `waits`, owners that don't add up to 100, or a debt, belonging or transaction with no member in it.
+- So that nothing overflows, input is also refused if one list's amounts add up to more than 10^15.

@@ -1,6 +1,80 @@
 # Debt Relief Options
 
-Screens a household for the debt relief procedures that a set of tables describes.
+Screens a household for several forms of debt relief. For each one, it shows which debts would be covered and which would survive, who else stays liable, which belongings are at risk, which transactions need explaining, what blocks entry, and the day that a barrier lapses.
+
+No law is built in. The counselor supplies tables for the local procedures, and **the ones in demo/ are made up.**
+
+## Running it
 
     stet build
     tmp/main demo/procedures.json demo/household.json
+    tmp/main demo/procedures.json demo/household.json --client Ben --json
+
+The first prints [demo/report.txt](demo/report.txt), which has this summary and then the details of each option:
+
+    Option                 Status                 Covered  Surviving  At risk       Still liable
+    Small debt order       opens on 2027-07-01  16,720.55  14,350.00  1 belonging   Ben, Rosa
+    Bankruptcy             available            14,920.55  16,150.00  2 belongings  Ben, Rosa
+    Court repayment plan   available            17,220.55  13,850.00  2 belongings  Ben, Rosa
+    Voluntary arrangement  blocked              14,420.55  16,650.00  1 belonging   Ben, Rosa
+
+It exits with 1 for a mistake in a file, 2 for a wrong option or a file that can't be read, and 3 if the output was lost.
+
+## The library
+The library is src/relief/, and does no input or output. Build a `Household` and `Tables`, or read them from JSON, and call `screen`. It fails with an `InputError` if they're inconsistent. `report.text` lays the result out, and `--json` prints it as it is.
+
+```stet
+import json
+import ./relief/household { Household }
+import ./relief/screening
+import ./relief/tables { Tables }
+
+fn available_options(household_json: Str, tables_json: Str) -> List<Text> {
+  household = json.decode_strict<Household>(household_json)
+  tables = json.decode_strict<Tables>(tables_json)
+  screening.screen(household, tables).options
+    .filter(option => option.status == :available)
+    .map(option => "{option.procedure} covers {option.covered}")
+}
+```
+
+## The two files
+Start from the demo's. A field marked ? may be left out. Amounts have at most two decimal places, and dates look like 2027-01-09. A period is `{"days": 90}`, `{"months": 6}`, `{"years": 6}` or `"forever"`. A scale is a monthly amount of `base`?, plus `per_adult`? and `per_child`? for each member.
+
+| The household | |
+|-|-|
+| `date`, `client` | The day to screen for, and the member who would apply. |
+| `members` | `name`, `is_child`?, `resident_since`? and `earlier_relief`?, a list of `kind` and `date`. |
+| `others`? | The names of borrowers and owners outside the household. |
+| `debts` | `name`, `kind`, `balance`, `borrowers` (with any guarantors), `owed_since`? and `secured_on`?, a belonging. List a first mortgage before a second. |
+| `belongings` | `name`, `kind`, `value` and `owners`, with the percentage of each. List first what the client most wants to keep. |
+| `income`, `spending` | `kind`, `amount` and `per`: week, fortnight, month, quarter or year. |
+| `transactions` | `date`, `kind`, `by`, `party`, `is_connected` (a relative, friend or associate), `amount`, and what was `received`? for a sale. |
+
+The tables have `kinds`, which lists every kind of `debts`, `belongings`, `income`, `spending`, `transactions` and `earlier_relief` that either file may name, and `procedures`.
+
+| A procedure | |
+|-|-|
+| `name`, `covers` | Each entry of `covers` has `kinds` of debt, and a period that they must be `older_than`?. Other debts survive. |
+| `covers_shortfalls`? | Covers the part of a secured debt that its security wouldn't pay. Otherwise all of it survives. |
+| `pauses_joint_collection`? | Lenders must pause collecting a covered debt from its other borrowers, who still owe it. |
+| `exemptions`? | `name`, `kinds` of belonging, a `cap`? for all of them together, an `item_cap`? for each, a `max_item_value`? above which one doesn't qualify, and `one_item`?. |
+| `unprotected_belongings` | Whether they're `"sold"`, `"paid_for"` by the client or `"kept"`. |
+| `ignored_income`? | Kinds of income that don't count. |
+| `allowances`? | `name`, `kinds` of spending, and what it `allows`: `"actual"`, `{"up_to": scale}` or `{"standard": scale}`, whatever is spent. Other spending isn't deducted. |
+| `reviews`? | `name`, `kinds` of transaction to flag `within` a period, a `min_total`? for one party, `connected_only`? and `blocks_entry`?. |
+| `entry`? | Any of `min_debt`, `max_debt`, `debt_counted` (`"covered"`, the default, or `"all"` of the client's), `max_unprotected`, `barred_belongings` (kinds), `max_income` (a scale), `min_surplus`, `max_surplus`, `residence` (a period) and `waits`, each of which `lasts` a period `after` some kinds of earlier relief. |
+
+In the JSON output, a belonging's `exempt` has an amount for each of the option's `exemptions`, in the same order.
+
+## What's proved, and what's only tested
+Proved of every screening that `screen` returns, under every option:
+- Covered and surviving amounts add up exactly, for each debt and to the total owed. Every debt and every procedure is in the answer.
+- Every borrower other than the client is listed as owing the debt's whole balance.
+- No exemption is used beyond its cap across all belongings, or beyond its item cap for one. What's exempt and what's unprotected add up to the stake that's shown. Working out that stake is only tested.
+- Only the client's debts of the kinds that the table lists are covered, and one that's unsecured and needs no age is covered in full. Ages and shortfalls are only tested.
+- An option is called available only if no barrier was found, and opens on a day only if that's when the last of them lapses. Finding the barriers and their dates is only tested.
+
+The rest is only tested: which belongings qualify and are at risk, that exemptions protect as much as they can (against a separate formula), promised dates (against screening again on each day), budgets, flags, refusing bad input, the report and the JSON. Arithmetic is checked for overflow at run time.
+
+A thousand entries of each sort take a fraction of a second. Belongings that compete for a `one_item` exemption are slower: 100 take 0.05 s, and 1,000 take 14 s.
