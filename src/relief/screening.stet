@@ -77,7 +77,8 @@ fn screen_for(procedure: Procedure, household: Household, divided: Equity) -> Re
 }
 
 spec fn keeps_the_rules(option: ReliefOption, household: Household, procedure: Procedure) -> Bool {
-  option.covered + option.surviving == household.debts.sum(debt => debt.balance)
+  option.procedure == procedure.name
+    and option.covered + option.surviving == household.debts.sum(debt => debt.balance)
     and option.covered == option.debts.sum(debt => debt.covered)
     and debts.accounts_for_all(option.debts, household, procedure)
     and option.belongings.size == household.belongings.size
