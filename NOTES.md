@@ -24,8 +24,8 @@
 - No opening day is given if debts that age into cover would pass `max_debt` by then.
 - A period in months or years that has no anniversary runs through the end of that month.
 - The client's stake is their percentage of what secured lenders leave, rounded up to a cent. `max_item_value` is compared with the whole belonging's value, before loans.
-- Exemptions protect as much in total as they can. Within that, they keep whole belongings, in the order listed, before they protect part of one.
-- A `one_item` exemption goes where it protects the most, and then by that same order. If a procedure has several, their picks are improved one at a time, which can miss the best combination.
+- Exemptions protect as much in total as they can. Within that, they keep whole belongings, in the order listed, before they protect part of one. What's left also goes to earlier ones first.
+- That includes the belonging that each `one_item` exemption goes to. If so many of those compete that the search reaches its limit, the option shows the best combination that was found, and says that another may protect more.
 - A belonging that secures an unpaid debt is at risk under every option, even if it's exempt.
 - Owning any share of a barred kind of belonging blocks entry, even with no equity in it.
 - Income and spending are the whole household's. Each entry is turned into a monthly amount and rounded to the nearest cent, with 52 weeks in a year.

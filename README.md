@@ -65,7 +65,7 @@ The tables have `kinds`, which lists every kind of `debts`, `belongings`, `incom
 | `reviews`? | `name`, `kinds` of transaction to flag `within` a period, a `min_total`? for one party, `connected_only`? and `blocks_entry`?. |
 | `entry`? | Any of `min_debt`, `max_debt`, `debt_counted` (`"covered"`, the default, or `"all"` of the client's), `max_unprotected`, `barred_belongings` (kinds), `max_income` (a scale), `min_surplus`, `max_surplus`, `residence` (a period) and `waits`, each of which `lasts` a period `after` some kinds of earlier relief. |
 
-In the JSON output, a belonging's `exempt` has an amount for each of the option's `exemptions`, in the same order.
+In the JSON output, a belonging's `exempt` has an amount for each of the option's `exemptions`, in the same order. An option's `may_protect_more` is true if its `one_item` exemptions had too many combinations to try, and the report then says so too.
 
 ## What's proved, and what's only tested
 Proved of every screening that `screen` returns, under every option:
@@ -77,4 +77,4 @@ Proved of every screening that `screen` returns, under every option:
 
 The rest is only tested: which belongings qualify and are at risk, that exemptions protect as much as they can (against a separate formula), promised dates (against screening again on each day), budgets, flags, refusing bad input, the report and the JSON. Arithmetic is checked for overflow at run time.
 
-A thousand entries of each sort take a fraction of a second. Belongings that compete for a `one_item` exemption are slower: 100 take 0.05 s, and 1,000 take 14 s.
+A thousand entries of each sort take a fraction of a second. So do a thousand belongings that compete for two `one_item` exemptions. With about eight or more of those for the same belongings, the search can reach its limit, after a second or two.

@@ -1,8 +1,7 @@
-// Applies a procedure's exemptions, and says which belongings it puts at risk.
-import ./allocation
-import ./equity { Equity }
+// Says what a procedure's exemptions protect of each belonging, and which are at risk.
 import ./household { Belonging, Household }
 import ./ledger { Ledger }
+import ./protection
 import ./tables { Exemption, Procedure }
 import ./values { Amount, Money, Name }
 
@@ -26,14 +25,12 @@ pub data ExemptionUse { name: Name, cap: Amount?, used: Money }
 internal fn assess(
   household: Household,
   procedure: Procedure,
-  equity: Equity,
+  ledger: Ledger,
 ) -> List<BelongingOutcome> {
-  require equity.stakes.size == household.belongings.size
+  proved require protection.has_terms(ledger, household.belongings, procedure.exemptions)
   claim result.size == household.belongings.size
   claim respects_exemptions(result, procedure.exemptions)
 
-  chosen = choose_single_items(household.belongings, equity.stakes, procedure.exemptions)
-  ledger = protect(household.belongings, equity.stakes, procedure.exemptions, chosen)
   List.filled_by(ledger.rows.size, at => {
     belonging = household.belongings[at]
     unprotected = ledger.unprotected(at)
@@ -57,94 +54,6 @@ internal fn exemption_uses(
     cap: exemptions[at].cap,
     used: outcomes.sum(outcome => outcome.exempt[at]),
   })
-}
-
-// `chosen` has the belonging that each exemption goes to, if it's for one item.
-fn protect(
-  belongings: [Belonging],
-  stakes: [Amount],
-  exemptions: [Exemption],
-  chosen: [Size?],
-) -> Ledger {
-  claim result.rows.size == belongings.size and result.caps.size == exemptions.size
-  claim every column, exemption in exemptions {
-    (if exemption.cap is some(cap) { result.caps[column] == cap })
-      and if exemption.item_cap is some(cap) {
-        every row in result.rows { row.limits[column] <= cap }
-      }
-  }
-
-  // An exemption with no cap can protect everything that the client has.
-  everything: Amount = stakes.sum()
-  var ledger = Ledger.new(exemptions.map(exemption => exemption.cap else everything))
-  for at, belonging in belongings {
-    limits = List<Amount>.filled_by(exemptions.size, column => {
-      exemption = exemptions[column]
-      applies = if exemption.one_item {
-        chosen[column] == at
-      } else {
-        qualifies(belonging, exemption)
-      }
-
-      if applies { exemption.item_cap else stakes[at] } else { 0 }
-    })
-
-    ledger.add_item(stakes[at], limits)
-  }
-
-  allocation.allocate(edit ledger)
-  ledger
-}
-
-fn qualifies(belonging: Belonging, exemption: Exemption) -> Bool {
-  is_too_valuable = exemption.max_item_value is some(most) and belonging.value > most
-  exemption.kinds.has(belonging.kind) and not is_too_valuable
-}
-
-// Picks a belonging for each exemption that's for one item, and changes one pick at a time for as
-// long as that helps. Trying every combination would take exponential time.
-fn choose_single_items(
-  belongings: [Belonging],
-  stakes: [Amount],
-  exemptions: [Exemption],
-) -> List<Size?> {
-  candidates = exemptions.map(exemption => candidates_for(exemption, belongings, stakes))
-  var chosen = candidates.map(positions => positions.first())
-  var best = merit(protect(belongings, stakes, exemptions, chosen))
-  loop {
-    before = copy chosen
-    for column, positions in candidates {
-      for position in positions {
-        if chosen[column] == position { continue }
-        var trial = chosen
-        trial[column] = position
-        result = merit(protect(belongings, stakes, exemptions, trial))
-        if result > best {
-          best = result
-          chosen = trial
-        }
-      }
-    }
-
-    if chosen == before { return chosen }
-  }
-}
-
-fn candidates_for(exemption: Exemption, belongings: [Belonging], stakes: [Amount]) -> List<Size> {
-  var positions = List<Size>()
-  for at, belonging in belongings {
-    if exemption.one_item and stakes[at] > 0 and qualifies(belonging, exemption) {
-      positions.push(at)
-    }
-  }
-
-  positions
-}
-
-// Protecting more is better, and after that, keeping earlier belongings whole.
-fn merit(ledger: Ledger) -> (Money, List<Bool>) {
-  protected = ledger.rows.sum(row => row.draws.sum())
-  (protected, List.filled_by(ledger.rows.size, item => ledger.unprotected(item) == 0))
 }
 
 fn risks_to(

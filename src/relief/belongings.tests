@@ -1,10 +1,16 @@
+import ./equity
 import ./samples { belonging, order, owing, secured_loan }
 
 const cars: List<Belonging> = [belonging("Car", "vehicle", 3000), belonging("Van", "vehicle", 1500)]
 const vehicles = Exemption { name: "Vehicles", kinds: ["vehicle"] }
 
 fn outcomes(household: Household, procedure: Procedure) -> List<BelongingOutcome> {
-  assess(household, procedure, equity.divide(household))
+  stakes = equity.divide(household).stakes
+  assess(
+    household,
+    procedure,
+    protection.find(household.belongings, stakes, procedure.exemptions).ledger,
+  )
 }
 
 fn unprotected(items: [Belonging], exemptions: [Exemption]) -> List<Amount> {

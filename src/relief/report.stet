@@ -36,6 +36,9 @@ fn summary(options: [ReliefOption]) -> Text {
   unicode.format_table(rows, [:left, :left, :right, :right])
 }
 
+const unfinished_search =
+  "The exemptions for one item had too many combinations to try. Another may protect more.\n"
+
 fn details(option: ReliefOption) -> Text {
   liabilities =
     option.debts.flat_map(debt => debt.still_liable.map(who => liability_line(who, debt)))
@@ -46,6 +49,7 @@ fn details(option: ReliefOption) -> Text {
     bullets("Other borrowers aren't released", liabilities),
     belonging_table(option.belongings),
     bullets("Exemptions used", option.exemptions.filter(use => use.used > 0).map(exemption_line)),
+    if option.may_protect_more { unfinished_search } else { "" },
     budget_table(option.budget),
     bullets("Transactions to explain", option.flags.map(flag_lines)),
   ]

@@ -7,6 +7,7 @@ import ./budget { Budget }
 import ./debts { DebtOutcome }
 import ./equity { Equity }
 import ./household { Household }
+import ./protection
 import ./tables { Procedure, Tables }
 import ./transactions { Flag }
 import ./validation
@@ -26,6 +27,7 @@ pub data ReliefOption {
   debts: List<DebtOutcome>,
   belongings: List<BelongingOutcome>,
   exemptions: List<ExemptionUse>,
+  may_protect_more: Bool,  // The exemptions for one item had too many combinations to try.
   budget: Budget,
   flags: List<Flag>,
 }
@@ -54,9 +56,10 @@ pub fn screen(household: Household, tables: Tables) -> Screening {
 fn screen_for(procedure: Procedure, household: Household, divided: Equity) -> ReliefOption {
   claim keeps_the_rules(result, household, procedure)
 
+  protected = protection.find(household.belongings, divided.stakes, procedure.exemptions)
   findings = Findings {
     debts: debts.classify(household, procedure, divided),
-    belongings: belongings.assess(household, procedure, divided),
+    belongings: belongings.assess(household, procedure, protected.ledger),
     budget: budget.work_out(household, procedure),
     flags: transactions.flags(household, procedure),
   }
@@ -71,6 +74,7 @@ fn screen_for(procedure: Procedure, household: Household, divided: Equity) -> Re
     debts: findings.debts,
     belongings: findings.belongings,
     exemptions: belongings.exemption_uses(findings.belongings, procedure.exemptions),
+    may_protect_more: not protected.is_best,
     budget: findings.budget,
     flags: findings.flags,
   }

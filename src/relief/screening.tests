@@ -4,7 +4,7 @@ import ./generated { any_household, any_procedure }
 import ./household { Belonging, Flow }
 import ./report
 import ./samples { belonging, debt, order, owing, repayment, tables_of }
-import ./tables { Allowance, Coverage, Exemption, Review, Scale }
+import ./tables { Allowance, Coverage, Entry, Exemption, Review, Scale }
 import ./values { Amount }
 
 test "each procedure classifies the debts separately" {
@@ -16,6 +16,21 @@ test "each procedure classifies the debts separately" {
   expect screening.options.map(option => "{option.covered} {option.surviving}")
     == ["900.10 60.05", "960.15 0.00"]
   expect screening.options[0].debts[1].survives_because == [:kind_not_covered]
+}
+
+test "two exemptions for one item are swapped if that keeps both belongings" {
+  household = Household {
+    ..owing([debt("Visa", "card", 900)]),
+    belongings: [belonging("Car", "vehicle", 2200), belonging("Van", "vehicle", 1400)],
+  }
+
+  vehicle = Exemption { name: "Vehicle", kinds: ["vehicle"], cap: 4000, one_item: true }
+  any_item = Exemption { ..vehicle, name: "Any one item", cap: 1500 }
+  exemptions: List<Exemption> = each([vehicle, any_item], [any_item, vehicle])
+  procedure = Procedure { ..order(), exemptions, entry: Entry { max_unprotected: 500 } }
+  option = option_on(household.date, household, procedure)
+  expect option.belongings.all(outcome => outcome.unprotected == 0 and outcome.risks == [])
+  expect option.status == :available and not option.may_protect_more
 }
 
 fn option_on(date: Date, household: Household, procedure: Procedure) -> ReliefOption {

@@ -1,0 +1,192 @@
+// Applies a procedure's exemptions, and picks the belonging for each one that's for one item.
+import ./allocation
+import ./household { Belonging }
+import ./ledger { Ledger }
+import ./tables { Exemption }
+import ./values { Amount, Money }
+
+pub data Protection {
+  ledger: Ledger,
+  is_best: Bool,  // false if the search reached its limit
+}
+
+// For each exemption that's for one item, the belongings that it may go to, largest stake first.
+type Shortlists = List<List<Size>>
+
+// Picking well is bin covering, which can take exponential time. So the search stops once its
+// ledgers add up to this many rows, which takes about a second for a real household.
+const row_limit = 1_000_000
+
+// Finds the best picks by branch and bound.
+//
+// An exemption that may spread over its whole shortlist does at least as well as any one pick. So
+// if that doesn't beat the best so far, no pick from these shortlists does. If it does, and nothing
+// was spread, it's the new best. Otherwise one shortlist is cut in two, and each part is tried.
+internal fn find(
+  belongings: [Belonging],
+  stakes: [Amount],
+  exemptions: [Exemption],
+  max_rows: Size = row_limit,
+) -> Protection {
+  claim has_terms(result.ledger, belongings, exemptions)
+
+  candidates = exemptions.map(exemption => candidates_for(exemption, belongings, stakes))
+  var best = protect(belongings, stakes, exemptions, first_picks(candidates))
+  var pending: List<Shortlists> = [candidates.map(all => all.sorted_by(at => -stakes[at]))]
+  var rows_tried = 0
+  while pending.pop() is some(shortlists) {
+    if rows_tried > max_rows {
+      improved = improve_picks(belongings, stakes, exemptions, candidates)
+      if merit(improved) > merit(best) { best = improved }
+      return Protection { ledger: best, is_best: false }
+    }
+
+    rows_tried += belongings.size
+    trial = protect(belongings, stakes, exemptions, shortlists)
+    if merit(trial) <= merit(best) { continue }
+    if most_spread(trial, exemptions) is some(column) {
+      for shorter in cut(shortlists[column], trial, column) {
+        var narrowed = copy shortlists
+        narrowed[column] = shorter
+        pending.push(narrowed)
+      }
+    } else {
+      best = trial
+    }
+  }
+
+  Protection { ledger: best, is_best: true }
+}
+
+// Changes one pick at a time for as long as that helps, which is quick but can miss the best.
+fn improve_picks(
+  belongings: [Belonging],
+  stakes: [Amount],
+  exemptions: [Exemption],
+  candidates: [List<Size>],
+) -> Ledger {
+  claim has_terms(result, belongings, exemptions)
+
+  var picks = first_picks(candidates)
+  var best = protect(belongings, stakes, exemptions, picks)
+  loop {
+    before = copy picks
+    for column, positions in candidates {
+      for position in positions {
+        var changed = picks
+        changed[column] = [position]
+        trial = protect(belongings, stakes, exemptions, changed)
+        if merit(trial) > merit(best) {
+          best = trial
+          picks = changed
+        }
+      }
+    }
+
+    if picks == before { return best }
+  }
+}
+
+fn protect(
+  belongings: [Belonging],
+  stakes: [Amount],
+  exemptions: [Exemption],
+  shortlists: Shortlists,
+) -> Ledger {
+  claim has_terms(result, belongings, exemptions)
+
+  var ledger = Ledger.new(List<Amount>.filled_by(exemptions.size, column => {
+    usable_cap(exemptions[column], shortlists[column], stakes)
+  }))
+
+  for at, belonging in belongings {
+    limits = List<Amount>.filled_by(exemptions.size, column => {
+      exemption = exemptions[column]
+      applies =
+        (not exemption.one_item or shortlists[column].has(at)) and qualifies(belonging, exemption)
+      if applies { exemption.item_cap else stakes[at] } else { 0 }
+    })
+
+    ledger.add_item(stakes[at], limits)
+  }
+
+  allocation.allocate(edit ledger)
+  ledger
+}
+
+// An exemption for one item is held to what its largest pick could use, however it's spread.
+fn usable_cap(exemption: Exemption, shortlist: [Size], stakes: [Amount]) -> Amount {
+  claim if exemption.cap is some(cap) { result <= cap }
+
+  if not exemption.one_item { return exemption.cap else stakes.sum() }
+  largest = stakes[shortlist.first() else return 0]
+  min(largest, min(exemption.cap else largest, exemption.item_cap else largest))
+}
+
+fn qualifies(belonging: Belonging, exemption: Exemption) -> Bool {
+  is_too_valuable = exemption.max_item_value is some(most) and belonging.value > most
+  exemption.kinds.has(belonging.kind) and not is_too_valuable
+}
+
+fn candidates_for(exemption: Exemption, belongings: [Belonging], stakes: [Amount]) -> List<Size> {
+  var positions = List<Size>()
+  for at, belonging in belongings {
+    if exemption.one_item and stakes[at] > 0 and qualifies(belonging, exemption) {
+      positions.push(at)
+    }
+  }
+
+  positions
+}
+
+fn first_picks(candidates: [List<Size>]) -> Shortlists {
+  candidates.map(positions => copy positions.first_items(1))
+}
+
+// Returns the exemption for one item that gives the most to further belongings, if any does.
+fn most_spread(ledger: Ledger, exemptions: [Exemption]) -> Size? {
+  var found: Size? = none, most: Money = 0
+  for column, exemption in exemptions {
+    if not exemption.one_item or ledger.rows.count(row => row.draws[column] > 0) <= 1 { continue }
+    draws = ledger.rows.map(row => row.draws[column])
+    spread = draws.sum() - (draws.max() else 0)
+    if found is none or spread > most {
+      found = column
+      most = spread
+    }
+  }
+
+  found
+}
+
+// Cuts a shortlist amid the belongings that its exemption was spread over. The part with the larger
+// stakes comes last, so that it's tried first.
+fn cut(shortlist: [Size], ledger: Ledger, column: Size) -> List<List<Size>> {
+  var ranks = List<Size>()
+  for rank, at in shortlist {
+    if ledger.rows[at].draws[column] > 0 { ranks.push(rank) }
+  }
+
+  middle = ranks[ranks.size / 2]
+  [copy shortlist[middle..], copy shortlist[..middle]]
+}
+
+// Protecting more is better, then keeping earlier belongings whole, then protecting more of them.
+// The search relies on `allocate` giving the highest merit that a ledger's terms allow.
+fn merit(ledger: Ledger) -> (Money, List<Bool>, List<Money>) {
+  protected = ledger.rows.map(row => row.draws.sum())
+  is_whole = List.filled_by(ledger.rows.size, item => ledger.unprotected(item) == 0)
+  (protected.sum(), is_whole, protected)
+}
+
+// The ledger has a row for each belonging, and allows no more than the exemptions do.
+pub spec fn has_terms(ledger: Ledger, belongings: [Belonging], exemptions: [Exemption]) -> Bool {
+  ledger.rows.size == belongings.size
+    and ledger.caps.size == exemptions.size
+    and every column, exemption in exemptions {
+      (if exemption.cap is some(cap) { ledger.caps[column] <= cap })
+        and if exemption.item_cap is some(cap) {
+          every row in ledger.rows { row.limits[column] <= cap }
+        }
+    }
+}

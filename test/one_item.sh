@@ -1,0 +1,37 @@
+#!/bin/sh
+# Runs the built program, $PROGRAM, on belongings that compete for exemptions for one item. Many
+# belongings get the best answer, and too many exemptions get an answer that says it may not be.
+set -eu
+
+python3 - <<'PYTHON'
+import json, os, random, subprocess
+
+def screen(values, caps, *flags):
+    kinds = dict.fromkeys(["debts", "income", "spending", "transactions", "earlier_relief"], [])
+    with open("tables.json", "w") as file:
+        json.dump({"kinds": {**kinds, "belongings": ["vehicle"]}, "procedures": [{
+            "name": "Order", "covers": [], "unprotected_belongings": "sold",
+            "exemptions": [
+                {"name": f"Exemption {i}", "kinds": ["vehicle"], "cap": cap, "one_item": True}
+                for i, cap in enumerate(caps)],
+        }]}, file)
+    with open("household.json", "w") as file:
+        json.dump({
+            "date": "2027-01-09", "client": "Ana", "members": [{"name": "Ana"}],
+            "debts": [], "income": [], "spending": [], "transactions": [],
+            "belongings": [
+                {"name": f"Item {i}", "kind": "vehicle", "value": value, "owners": {"Ana": 100}}
+                for i, value in enumerate(values)],
+        }, file)
+    command = [os.environ["PROGRAM"], "tables.json", "household.json", *flags]
+    return subprocess.check_output(command, text=True)
+
+values = random.Random(1).sample(range(1, 9000), 1000)
+[option] = json.loads(screen(values, [None, None], "--json"))["options"]
+assert sorted(use["used"] for use in option["exemptions"]) == sorted(values)[-2:]
+assert not option["may_protect_more"]
+
+warning = "too many combinations to try. Another may protect more."
+assert warning not in screen(values[:30], [None] * 3)
+assert warning in screen(values[:30], [None] * 15)
+PYTHON
