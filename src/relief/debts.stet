@@ -115,7 +115,7 @@ spec fn accounts_for(outcome: DebtOutcome, debt: Debt, client: Str, procedure: P
   outcome.name == debt.name
     and outcome.balance == debt.balance
     and outcome.covered + outcome.surviving == debt.balance
-    and keeps_others_liable(outcome, debt, client)
+    and keeps_others_liable(outcome, debt, client, procedure)
     and follows_table(outcome, debt, client, procedure)
 }
 
@@ -131,11 +131,18 @@ spec fn follows_table(outcome: DebtOutcome, debt: Debt, client: Str, procedure: 
   debt.secured_on is not none or needs_age or outcome.covered == debt.balance
 }
 
-// Every borrower but the client is named, and still owes the whole balance.
-spec fn keeps_others_liable(outcome: DebtOutcome, debt: Debt, client: Str) -> Bool {
-  every borrower in debt.borrowers {
-    borrower == client or any liability in outcome.still_liable {
-      liability.borrower == borrower and liability.owes == debt.balance
-    }
+// The borrowers but the client are named, and nobody else is. Each still owes the whole balance.
+spec fn keeps_others_liable(
+  outcome: DebtOutcome,
+  debt: Debt,
+  client: Str,
+  procedure: Procedure,
+) -> Bool {
+  others = debt.borrowers.filter(borrower => borrower != client)
+  is_paused = procedure.pauses_joint_collection and outcome.covered > 0
+  outcome.still_liable.size == others.size and every at, liability in outcome.still_liable {
+    liability.borrower == others[at]
+      and liability.owes == debt.balance
+      and liability.is_collection_paused == is_paused
   }
 }

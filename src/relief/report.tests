@@ -1,3 +1,5 @@
+import random
+import ./generated { any_household, any_procedure }
 import ./household { Belonging, Debt, Household }
 import ./samples { belonging, debt, order, owing, tables_of }
 import ./tables { Entry, Procedure }
@@ -12,6 +14,21 @@ test "every other borrower is named, even under an option that's blocked" {
   expect report.contains("- The debt that counts is 1,234.50, above the maximum of 1,000.00.\n")
   expect report.contains("- Rosa still owes the full 1,234.50 on Bank.\n")
   expect report.contains("- Ben still owes the full 1,234.50 on Bank.\n")
+}
+
+test "the report has one line for each other borrower of each debt, and no more" (seed: u64) {
+  var rng = random.new(seed)
+  household = any_household(edit rng)
+  report = report_for(household, any_procedure(edit rng))
+  var expected = 0
+  for owed in household.debts {
+    for other in owed.borrowers.filter(borrower => borrower != "Ana") {
+      expect report.count("- {other} still owes the full {owed.balance} on {owed.name}.") == 1
+      expected += 1
+    }
+  }
+
+  expect report.count(" still owes ") == expected
 }
 
 test "a risk to a shared belonging names its other owners" {
