@@ -63,6 +63,37 @@ test "a malformed file is refused, with the place of the mistake" with scenarios
   })
 }
 
+// Returns each distinct name that a JSON file has before a colon.
+fn keys_of(contents: [u8]) -> List<Text> {
+  pieces: List<Text> = contents.utf8_lossy().split('"').map(piece => "{piece}")
+  var keys = List<Text>()
+  for at in 1..pieces.size {
+    if pieces[at].starts_with(":") { keys.push_unique(pieces[at - 1]) }
+  }
+
+  keys
+}
+
+test "whichever field or owner is misspelled, the file is refused" with scenarios {
+  with_demo(() => {
+    file = each("tables", "household")
+    keys = keys_of(if file == "tables" { demo_tables } else { demo_household })
+    expect keys.has("kind") or keys.has("kinds")
+    for key in keys {
+      result = run_edited(file, "\"{key}\":", "\"{key}x\":")
+      expect (key, result.exit_code, result.stdout) == (key, 1, "")
+    }
+  })
+}
+
+test "a field or an owner that's given twice is refused" with scenarios {
+  with_demo(() => {
+    expect run_edited("household", `"balance": 6000`, `"balance": 1, "balance": 6000`).exit_code
+      == 1
+    expect run_edited("household", `{"Ana": 100}`, `{"Ana": 40, "Ana": 100}`).exit_code == 1
+  })
+}
+
 test "inconsistent input is refused" with scenarios {
   with_demo(() => {
     expect run_edited("household", "Credit union loan", "Visa card")

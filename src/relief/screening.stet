@@ -11,6 +11,7 @@ import ./protection
 import ./tables { Procedure, Tables }
 import ./transactions { Flag }
 import ./validation
+import ./validity
 import ./values { Money, Name }
 
 pub data Screening { client: Name, date: Date, total_owed: Money, options: List<ReliefOption> }
@@ -35,12 +36,20 @@ pub data ReliefOption {
 // Returns an option for each procedure, in the tables' order. Fails with a
 // validation.InputError if the input is inconsistent.
 pub fn screen(household: Household, tables: Tables) -> Screening {
+  claim succeeds == validity.is_valid(household, tables)
   claim if succeeds {
     result.total_owed == household.debts.sum(debt => debt.balance)
       and result.options.size == tables.procedures.size
       and every at, option in result.options {
         keeps_the_rules(option, household, tables.procedures[at])
       }
+  }
+
+  // Nobody is listed twice for one debt, which would leave it unclear what they owe.
+  claim if succeeds {
+    every option in result.options {
+      option.debts.all(debt => debt.still_liable.all_distinct(liability => liability.borrower))
+    }
   }
 
   validation.check(household, tables)

@@ -60,8 +60,14 @@ pub data Scale { base: Amount = 0, per_adult: Amount = 0, per_child: Amount = 0 
 
 pub fn Scale.amount_for(self, members: [Member]) -> Money { @parts_for(members).sum() }
 
-pub fn Scale.parts_for(self, members: [Member]) -> List<Money> {
+pub fn Scale.parts_for(self, members: [Member]) -> List<Amount> {
+  claim result.sum() == @exact_amount_for(members)
+
   [@base] + members.map(member => if member.is_child { @per_child } else { @per_adult })
+}
+
+pub spec fn Scale.exact_amount_for(self, members: [Member]) -> Money {
+  @base + members.sum(member => if member.is_child { @per_child } else { @per_adult })
 }
 
 // A rule for which transactions need explaining.

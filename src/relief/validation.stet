@@ -1,9 +1,10 @@
 // Refuses input that has more than one meaning, or that names something that wasn't declared.
 // Carrying on would turn a typing mistake into wrong advice.
 import time { Date }
-import ./household { Flow, Household }
-import ./tables { Kinds, Procedure, Tables }
-import ./values { Money, Name }
+import ./household { Flow, Household, Member }
+import ./tables { Allowance, Kinds, Procedure, Tables }
+import ./validity
+import ./values { Amount, Money, Name }
 
 // `place` says which entry is at fault, as in `debt "Visa"`.
 pub data InputError { place: Text, problem: Problem }
@@ -41,6 +42,8 @@ pub InputError is Shown {
 const max_total: Money = 1_000_000_000_000_000
 
 internal fn check(household: Household, tables: Tables) {
+  claim succeeds == validity.is_valid(household, tables)
+
   check_distinct("procedures", tables.procedures.map(procedure => procedure.name))
   for procedure in tables.procedures {
     check_procedure(procedure, tables.kinds)
@@ -59,6 +62,8 @@ internal fn check(household: Household, tables: Tables) {
 }
 
 fn check_procedure(procedure: Procedure, kinds: Kinds) {
+  claim succeeds == validity.has_valid_rules(procedure, kinds)
+
   place = "procedure \"{procedure.name}\""
   check_kinds("{place}, covers", procedure.covers.flat_map(rule => rule.kinds), kinds.debts)
   check_kinds("{place}, ignored_income", procedure.ignored_income, kinds.income)
@@ -75,16 +80,28 @@ fn check_procedure(procedure: Procedure, kinds: Kinds) {
 
 // A kind that was in two allowances would be deducted twice.
 fn check_allowances(procedure: Procedure, kinds: Kinds, household: Household) {
+  claim succeeds == validity.has_valid_allowances(procedure, kinds, household)
+
   place = "procedure \"{procedure.name}\", allowances"
   check_distinct(place, procedure.allowances.map(allowance => allowance.name))
   check_kinds(place, procedure.allowances.flat_map(allowance => allowance.kinds), kinds.spending)
-  check_total(place, procedure.allowances.flat_map(allowance => match allowance.allows {
-    :actual => []
-    :up_to(scale) | :standard(scale) => scale.parts_for(household.members)
-  }))
+  check_total(place, scaled_parts(procedure.allowances, household.members))
+}
+
+fn scaled_parts(allowances: [Allowance], members: [Member]) -> List<Amount> {
+  claim result.sum() == allowances.sum(allowance => validity.scaled_limit(allowance, members))
+
+  var parts = List<Amount>()
+  for allowance in allowances {
+    if allowance.allows is :up_to(scale) | :standard(scale) { parts += scale.parts_for(members) }
+  }
+
+  parts
 }
 
 fn check_entry(procedure: Procedure, kinds: Kinds, household: Household) {
+  claim succeeds == validity.is_valid_entry(procedure.entry, kinds, household)
+
   place = "procedure \"{procedure.name}\", entry"
   entry = procedure.entry
   check_kinds(place, entry.barred_belongings, kinds.belongings)
@@ -93,6 +110,8 @@ fn check_entry(procedure: Procedure, kinds: Kinds, household: Household) {
 }
 
 fn check_members(household: Household, kinds: Kinds) {
+  claim succeeds == validity.has_valid_members(household, kinds)
+
   names = household.members.map(member => member.name)
   check_distinct("members and others", names + household.others)
   if not household.has_member(household.client) {
@@ -110,6 +129,8 @@ fn check_members(household: Household, kinds: Kinds) {
 }
 
 fn check_debts(household: Household, kinds: Kinds) {
+  claim succeeds == validity.has_valid_debts(household, kinds)
+
   check_distinct("debts", household.debts.map(debt => debt.name))
   belongings = Set.of(household.belongings.map(belonging => belonging.name))
   for debt in household.debts {
@@ -124,6 +145,8 @@ fn check_debts(household: Household, kinds: Kinds) {
 }
 
 fn check_belongings(household: Household, kinds: Kinds) {
+  claim succeeds == validity.has_valid_belongings(household, kinds)
+
   check_distinct("belongings", household.belongings.map(belonging => belonging.name))
   for belonging in household.belongings {
     place = "belonging \"{belonging.name}\""
@@ -136,11 +159,15 @@ fn check_belongings(household: Household, kinds: Kinds) {
 }
 
 fn check_flows(place: Str, flows: [Flow], declared: [Name]) {
+  claim succeeds == validity.are_valid_flows(flows, declared)
+
   for flow in flows { check_kinds(place, [flow.kind], declared) }
   check_total(place, flows.map(flow => flow.amount))
 }
 
 fn check_transactions(household: Household, kinds: Kinds) {
+  claim succeeds == validity.has_valid_transactions(household, kinds)
+
   for transaction in household.transactions {
     place = "transaction with \"{transaction.party}\" on {transaction.date}"
     check_kinds(place, [transaction.kind], kinds.transactions)
@@ -153,6 +180,8 @@ fn check_transactions(household: Household, kinds: Kinds) {
 
 // The people who share something have to be known, and to include a member of the household.
 fn check_people(place: Str, names: [Name], household: Household) {
+  claim succeeds == validity.are_valid_people(names, household)
+
   check_distinct(place, names)
   for name in names {
     if not household.has_member(name) and not household.others.has(name) {
@@ -172,6 +201,8 @@ fn check_past(place: Str, date: Date?, household: Household) {
 }
 
 fn check_kinds(place: Str, named: [Name], declared: [Name]) {
+  claim succeeds == validity.are_valid_kinds(named, declared)
+
   check_distinct(place, named)
   if named.first_where(kind => not declared.has(kind)) is some(kind) {
     fail InputError { place, problem: :unknown_kind(kind) }
@@ -179,13 +210,17 @@ fn check_kinds(place: Str, named: [Name], declared: [Name]) {
 }
 
 fn check_distinct(place: Str, names: [Name]) {
+  claim succeeds == validity.has_no_repeats(names)
+
   var seen = Set<Text>()
   for name in names {
     if not seen.add(name) { fail InputError { place, problem: :repeated(name) } }
   }
 }
 
-fn check_total(place: Str, amounts: [Money]) {
+fn check_total(place: Str, amounts: [Amount]) {
+  claim succeeds == validity.is_small_enough(amounts.sum())
+
   var room = max_total
   for amount in amounts {
     if amount > room { fail InputError { place, problem: :too_large } }
