@@ -4,7 +4,7 @@ import time { Date }
 import ./equity { Equity }
 import ./household { Debt, Household }
 import ./tables { Procedure }
-import ./values { Amount, Name }
+import ./values { Amount, Money, Name }
 
 pub data DebtOutcome {
   name: Name,
@@ -32,13 +32,15 @@ pub data Liability { borrower: Name, owes: Amount, is_collection_paused: Bool }
 internal fn classify(
   household: Household,
   procedure: Procedure,
-  equity: Equity,
+  divided: Equity,
 ) -> List<DebtOutcome> {
-  require equity.collateral.size == household.debts.size
+  require divided.collateral.size == household.debts.size
+  proved require divided.is_for(household)
+  proved require household.debts.all(debt => debt.borrowers.all_distinct(name => name))
   claim accounts_for_all(result, household, procedure)
 
   List.filled_by(household.debts.size, at => {
-    classify_debt(household.debts[at], equity.collateral[at], household, procedure)
+    classify_debt(household.debts[at], divided.collateral[at], household, procedure)
   })
 }
 
@@ -48,7 +50,8 @@ fn classify_debt(
   household: Household,
   procedure: Procedure,
 ) -> DebtOutcome {
-  claim accounts_for(result, debt, household.client, procedure)
+  proved require debt.borrowers.all_distinct(name => name)
+  claim accounts_for(result, debt, collateral, household, procedure)
 
   var covered = debt.balance, reasons = List<Reason>()
   if debt.secured_on is some(belonging) {
@@ -107,16 +110,61 @@ pub spec fn accounts_for_all(
   procedure: Procedure,
 ) -> Bool {
   outcomes.size == household.debts.size and every at, debt in household.debts {
-    accounts_for(outcomes[at], debt, household.client, procedure)
+    accounts_for(outcomes[at], debt, equity.collateral_for(at, household), household, procedure)
   }
 }
 
-spec fn accounts_for(outcome: DebtOutcome, debt: Debt, client: Str, procedure: Procedure) -> Bool {
+spec fn accounts_for(
+  outcome: DebtOutcome,
+  debt: Debt,
+  collateral: Money,
+  household: Household,
+  procedure: Procedure,
+) -> Bool {
+  client = household.client
   outcome.name == debt.name
     and outcome.balance == debt.balance
     and outcome.covered + outcome.surviving == debt.balance
     and keeps_others_liable(outcome, debt, client, procedure)
     and follows_table(outcome, debt, client, procedure)
+    and outcome.covered == cover_on(household.date, debt, collateral, client, procedure)
+    and every day: Date {
+      if day >= household.date {
+        outcome.promised_for(day) == cover_on(day, debt, collateral, client, procedure)
+      }
+    }
+}
+
+// What the procedure's table covers of a debt, if the client applies on this day.
+spec fn cover_on(
+  day: Date,
+  debt: Debt,
+  collateral: Money,
+  client: Str,
+  procedure: Procedure,
+) -> Money {
+  if not debt.borrowers.has(client) { return 0 }
+  rule = procedure.covers.first_where(each_rule => each_rule.kinds.has(debt.kind)) else return 0
+  if rule.older_than is some(age) {
+    since = debt.owed_since else return 0
+    if not age.is_over(since, day) { return 0 }
+  }
+
+  if debt.secured_on is none { return debt.balance }
+  if procedure.covers_shortfalls { max(debt.balance - collateral, 0) } else { 0 }
+}
+
+// What the client is told would be covered if they waited for this day.
+pub spec fn DebtOutcome.promised_for(self, day: Date) -> Money {
+  @covered + @survives_because.sum(reason => added_by(day, reason))
+}
+
+spec fn added_by(day: Date, reason: Reason) -> Money {
+  if reason is :too_recent(later) and later.from is some(first) and first <= day {
+    later.amount
+  } else {
+    0
+  }
 }
 
 // Only the client's debts of the listed kinds are covered. One that's unsecured is covered in full,
@@ -131,7 +179,7 @@ spec fn follows_table(outcome: DebtOutcome, debt: Debt, client: Str, procedure: 
   debt.secured_on is not none or needs_age or outcome.covered == debt.balance
 }
 
-// The borrowers but the client are named, and nobody else is. Each still owes the whole balance.
+// Each borrower but the client is named once, and nobody else is. Each owes the whole balance.
 spec fn keeps_others_liable(
   outcome: DebtOutcome,
   debt: Debt,
@@ -140,9 +188,11 @@ spec fn keeps_others_liable(
 ) -> Bool {
   others = debt.borrowers.filter(borrower => borrower != client)
   is_paused = procedure.pauses_joint_collection and outcome.covered > 0
-  outcome.still_liable.size == others.size and every at, liability in outcome.still_liable {
-    liability.borrower == others[at]
-      and liability.owes == debt.balance
-      and liability.is_collection_paused == is_paused
-  }
+  outcome.still_liable.all_distinct(liability => liability.borrower)
+    and outcome.still_liable.size == others.size
+    and every at, liability in outcome.still_liable {
+      liability.borrower == others[at]
+        and liability.owes == debt.balance
+        and liability.is_collection_paused == is_paused
+    }
 }

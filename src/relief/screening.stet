@@ -45,13 +45,6 @@ pub fn screen(household: Household, tables: Tables) -> Screening {
       }
   }
 
-  // Nobody is listed twice for one debt, which would leave it unclear what they owe.
-  claim if succeeds {
-    every option in result.options {
-      option.debts.all(debt => debt.still_liable.all_distinct(liability => liability.borrower))
-    }
-  }
-
   validation.check(household, tables)
   divided = equity.divide(household)
   Screening {
@@ -63,6 +56,8 @@ pub fn screen(household: Household, tables: Tables) -> Screening {
 }
 
 fn screen_for(procedure: Procedure, household: Household, divided: Equity) -> ReliefOption {
+  proved require divided.is_for(household)
+  proved require household.debts.all(debt => debt.borrowers.all_distinct(name => name))
   claim keeps_the_rules(result, household, procedure)
 
   protected = protection.find(household.belongings, divided.stakes, procedure.exemptions)
