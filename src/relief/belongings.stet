@@ -1,4 +1,5 @@
 // Says what a procedure's exemptions protect of each belonging, and which are at risk.
+import ./equity
 import ./household { Belonging, Household }
 import ./ledger { Ledger }
 import ./protection
@@ -28,8 +29,12 @@ internal fn assess(
   ledger: Ledger,
 ) -> List<BelongingOutcome> {
   proved require protection.has_terms(ledger, household.belongings, procedure.exemptions)
-  claim result.size == household.belongings.size
-  claim respects_exemptions(result, procedure.exemptions)
+  proved require every at, item in household.belongings {
+    ledger.rows.get(at)?.stake == equity.stake_in(item, household)
+  }
+
+  proved require protection.spreads_nothing(ledger, procedure.exemptions)
+  claim accounts_for_all(result, household, procedure)
 
   List.filled_by(ledger.rows.size, at => {
     belonging = household.belongings[at]
@@ -49,6 +54,8 @@ internal fn exemption_uses(
   outcomes: [BelongingOutcome],
   exemptions: [Exemption],
 ) -> List<ExemptionUse> {
+  claim are_true_uses(result, outcomes, exemptions)
+
   List.filled_by(exemptions.size, at => ExemptionUse {
     name: exemptions[at].name,
     cap: exemptions[at].cap,
@@ -62,6 +69,8 @@ fn risks_to(
   household: Household,
   procedure: Procedure,
 ) -> List<Risk> {
+  claim are_the_risks(result, belonging, unprotected, household, procedure)
+
   var risks = List<Risk>()
   if unprotected > 0 {
     match procedure.unprotected_belongings {
@@ -81,15 +90,71 @@ fn risks_to(
   risks
 }
 
-// No cap is exceeded, and each stake is exactly what's exempt plus what's unprotected.
-pub spec fn respects_exemptions(outcomes: [BelongingOutcome], exemptions: [Exemption]) -> Bool {
-  outcomes.all(outcome => outcome.exempt.sum() + outcome.unprotected == outcome.stake)
-    and every at in 0..exemptions.size { is_within_caps(outcomes, at, exemptions[at]) }
+pub spec fn accounts_for_all(
+  outcomes: [BelongingOutcome],
+  household: Household,
+  procedure: Procedure,
+) -> Bool {
+  outcomes.size == household.belongings.size
+    and (every at, item in household.belongings {
+      accounts_for(outcomes[at], item, household, procedure)
+    })
+    and every column, exemption in procedure.exemptions {
+      is_not_overused(exemption, column, outcomes)
+    }
 }
 
-spec fn is_within_caps(outcomes: [BelongingOutcome], at: Int, exemption: Exemption) -> Bool {
-  (if exemption.cap is some(cap) { outcomes.sum(outcome => outcome.exempt_by(at)) <= cap })
-    and if exemption.item_cap is some(cap) { outcomes.all(outcome => outcome.exempt_by(at) <= cap) }
+// The client's stake is exactly what's exempt plus what's unprotected.
+spec fn accounts_for(
+  outcome: BelongingOutcome,
+  item: Belonging,
+  household: Household,
+  procedure: Procedure,
+) -> Bool {
+  outcome.name == item.name
+    and outcome.stake == equity.stake_in(item, household)
+    and outcome.exempt.sum() + outcome.unprotected == outcome.stake
+    and outcome.exempt.size == procedure.exemptions.size
+    and (every column, exemption in procedure.exemptions {
+      exemption.allows(outcome.exempt[column], item)
+    })
+    and are_the_risks(outcome.risks, item, outcome.unprotected, household, procedure)
+}
+
+spec fn is_not_overused(exemption: Exemption, column: Int, outcomes: [BelongingOutcome]) -> Bool {
+  (if exemption.cap is some(cap) { outcomes.sum(outcome => outcome.exempt_by(column)) <= cap })
+    and if exemption.one_item {
+      outcomes.count(outcome => outcome.exempt_by(column) > 0) <= 1
+    }
+}
+
+spec fn are_the_risks(
+  risks: [Risk],
+  item: Belonging,
+  unprotected: Money,
+  household: Household,
+  procedure: Procedure,
+) -> Bool {
+  fate = procedure.unprotected_belongings
+  loans = household.debts.filter(debt => debt.secured_on == item.name and debt.balance > 0)
+  risks.has(:sale) == (unprotected > 0 and fate == :sold)
+    and risks.has(:buyout) == (unprotected > 0 and fate == :paid_for)
+    and loans.all(loan => risks.has(:repossession(loan.name)))
+    and every risk in risks {
+      if risk is :repossession(name) { loans.any(loan => loan.name == name) }
+    }
+}
+
+pub spec fn are_true_uses(
+  reported: [ExemptionUse],
+  outcomes: [BelongingOutcome],
+  exemptions: [Exemption],
+) -> Bool {
+  reported.size == exemptions.size and every column, use in reported {
+    use.name == exemptions[column].name
+      and use.cap == exemptions[column].cap
+      and use.used == outcomes.sum(outcome => outcome.exempt_by(column))
+  }
 }
 
 spec fn BelongingOutcome.exempt_by(self, exemption: Int) -> Money { @exempt.get(exemption) else 0 }

@@ -1,7 +1,7 @@
 // Applies a procedure's exemptions, and picks the belonging for each one that's for one item.
 import ./allocation
 import ./household { Belonging }
-import ./ledger { Ledger }
+import ./ledger { Ledger, Row }
 import ./tables { Exemption }
 import ./values { Amount, Money }
 
@@ -28,7 +28,8 @@ internal fn find(
   exemptions: [Exemption],
   max_rows: Size = row_limit,
 ) -> Protection {
-  claim has_terms(result.ledger, belongings, exemptions)
+  claim has_terms(result.ledger, belongings, exemptions), has_stakes(result.ledger, stakes)
+  claim spreads_nothing(result.ledger, exemptions)
 
   candidates = exemptions.map(exemption => candidates_for(exemption, belongings, stakes))
   var best = protect(belongings, stakes, exemptions, first_picks(candidates))
@@ -65,14 +66,21 @@ fn improve_picks(
   exemptions: [Exemption],
   candidates: [List<Size>],
 ) -> Ledger {
-  claim has_terms(result, belongings, exemptions)
+  claim has_terms(result, belongings, exemptions), has_stakes(result, stakes)
+  claim spreads_nothing(result, exemptions)
 
   var picks = first_picks(candidates)
   var best = protect(belongings, stakes, exemptions, picks)
   loop {
+    invariant are_picks(picks), spreads_nothing(best, exemptions)
+
     before = copy picks
     for column, positions in candidates {
+      invariant are_picks(picks), spreads_nothing(best, exemptions)
+
       for position in positions {
+        invariant are_picks(picks), spreads_nothing(best, exemptions)
+
         var changed = picks
         changed[column] = [position]
         trial = protect(belongings, stakes, exemptions, changed)
@@ -93,13 +101,17 @@ fn protect(
   exemptions: [Exemption],
   shortlists: Shortlists,
 ) -> Ledger {
-  claim has_terms(result, belongings, exemptions)
+  claim has_terms(result, belongings, exemptions), has_stakes(result, stakes)
+  claim if are_picks(shortlists) { spreads_nothing(result, exemptions) }
 
   var ledger = Ledger.new(List<Amount>.filled_by(exemptions.size, column => {
     usable_cap(exemptions[column], shortlists[column], stakes)
   }))
 
   for at, belonging in belongings {
+    invariant ledger.rows.size == at and ledger.caps.size == exemptions.size
+    invariant keeps_to(shortlists, ledger, exemptions)
+
     limits = List<Amount>.filled_by(exemptions.size, column => {
       exemption = exemptions[column]
       applies =
@@ -111,6 +123,7 @@ fn protect(
   }
 
   allocation.allocate(edit ledger)
+  proof picks_spread_nothing(shortlists, ledger, exemptions)
   ledger
 }
 
@@ -145,6 +158,8 @@ fn first_picks(candidates: [List<Size>]) -> Shortlists {
 
 // Returns the exemption for one item that gives the most to further belongings, if any does.
 fn most_spread(ledger: Ledger, exemptions: [Exemption]) -> Size? {
+  claim if result is none { spreads_nothing(ledger, exemptions) }
+
   var found: Size? = none, most: Money = 0
   for column, exemption in exemptions {
     if not exemption.one_item or ledger.rows.count(row => row.draws[column] > 0) <= 1 { continue }
@@ -185,8 +200,55 @@ pub spec fn has_terms(ledger: Ledger, belongings: [Belonging], exemptions: [Exem
     and ledger.caps.size == exemptions.size
     and every column, exemption in exemptions {
       (if exemption.cap is some(cap) { ledger.caps[column] <= cap })
-        and if exemption.item_cap is some(cap) {
-          every row in ledger.rows { row.limits[column] <= cap }
-        }
+        and every at, row in ledger.rows { exemption.allows(row.limits[column], belongings[at]) }
     }
+}
+
+pub spec fn has_stakes(ledger: Ledger, stakes: [Amount]) -> Bool {
+  every at, row in ledger.rows { stakes.get(at) == row.stake }
+}
+
+// No exemption for one item protects two belongings.
+pub spec fn spreads_nothing(ledger: Ledger, exemptions: [Exemption]) -> Bool {
+  every column, exemption in exemptions {
+    if exemption.one_item { ledger.rows.count(row => row.drawn_from(column) > 0) <= 1 }
+  }
+}
+
+spec fn are_picks(shortlists: [List<Size>]) -> Bool {
+  shortlists.all(shortlist => shortlist.size <= 1)
+}
+
+// An exemption for one item allows nothing for a belonging that isn't on its shortlist.
+spec fn keeps_to(shortlists: [List<Size>], ledger: Ledger, exemptions: [Exemption]) -> Bool {
+  ledger.caps.size == exemptions.size and every column, exemption in exemptions {
+    every at, row in ledger.rows {
+      if exemption.one_item and row.limits[column] > 0 {
+        column < shortlists.size and shortlists[column].has(at)
+      }
+    }
+  }
+}
+
+proof fn picks_spread_nothing(shortlists: [List<Size>], ledger: Ledger, exemptions: [Exemption]) {
+  require keeps_to(shortlists, ledger, exemptions)
+  claim if are_picks(shortlists) { spreads_nothing(ledger, exemptions) }
+
+  if are_picks(shortlists) {
+    prove every column, exemption in exemptions {
+      if exemption.one_item { ledger.rows.count(row => row.drawn_from(column) > 0) <= 1 }
+    } by {
+      one_row_draws(ledger.rows, column, shortlists.get(column)?.first() else 0)
+    }
+  }
+}
+
+proof fn one_row_draws(rows: [Row], column: Int, pick: Int) {
+  require every at, row in rows {
+    if row.drawn_from(column) > 0 { at == pick }
+  }
+
+  claim rows.count(row => row.drawn_from(column) > 0) <= if pick < rows.size { 1 } else { 0 }
+
+  if rows.size > 0 { one_row_draws(rows[..rows.size - 1], column, pick) }
 }

@@ -89,7 +89,7 @@ spec fn keeps_the_rules(option: ReliefOption, household: Household, procedure: P
     and option.covered + option.surviving == household.debts.sum(debt => debt.balance)
     and option.covered == option.debts.sum(debt => debt.covered)
     and debts.accounts_for_all(option.debts, household, procedure)
-    and option.belongings.size == household.belongings.size
-    and belongings.respects_exemptions(option.belongings, procedure.exemptions)
+    and belongings.accounts_for_all(option.belongings, household, procedure)
+    and belongings.are_true_uses(option.exemptions, option.belongings, procedure.exemptions)
     and barriers.agrees_with(option.status, option.barriers)
 }

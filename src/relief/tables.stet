@@ -1,6 +1,6 @@
 // The tables that describe the local relief procedures. No law is written into the code.
 import json { Json }
-import ./household { Member }
+import ./household { Belonging, Member }
 import ./periods { Period }
 import ./values { Amount, Money, Name }
 
@@ -43,6 +43,14 @@ pub data Exemption {
   item_cap: Amount? = none,        // for each belonging
   max_item_value: Amount? = none,  // A belonging that's worth more doesn't qualify at all.
   one_item: Bool = false,
+}
+
+// This exemption may protect so much of the belonging, leaving aside what it gives to others.
+pub spec fn Exemption.allows(self, amount: Money, item: Belonging) -> Bool {
+  amount == 0
+    or @kinds.has(item.kind)
+      and (if @item_cap is some(cap) { amount <= cap })
+      and if @max_item_value is some(most) { item.value <= most }
 }
 
 // What happens to a belonging that the exemptions don't fully protect.
