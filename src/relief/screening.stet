@@ -91,5 +91,6 @@ spec fn keeps_the_rules(option: ReliefOption, household: Household, procedure: P
     and debts.accounts_for_all(option.debts, household, procedure)
     and belongings.accounts_for_all(option.belongings, household, procedure)
     and belongings.are_true_uses(option.exemptions, option.belongings, procedure.exemptions)
+    and option.budget.is_for(household, procedure)
     and barriers.agrees_with(option.status, option.barriers)
 }
