@@ -85,6 +85,7 @@ fn screen_for(procedure: Procedure, household: Household, divided: Equity) -> Re
 }
 
 spec fn keeps_the_rules(option: ReliefOption, household: Household, procedure: Procedure) -> Bool {
+  opaque
   option.procedure == procedure.name
     and option.covered + option.surviving == household.debts.sum(debt => debt.balance)
     and option.covered == option.debts.sum(debt => debt.covered)
@@ -92,5 +93,6 @@ spec fn keeps_the_rules(option: ReliefOption, household: Household, procedure: P
     and belongings.accounts_for_all(option.belongings, household, procedure)
     and belongings.are_true_uses(option.exemptions, option.belongings, procedure.exemptions)
     and option.budget.is_for(household, procedure)
+    and transactions.are_the_flags(option.flags, household, procedure)
     and barriers.agrees_with(option.status, option.barriers)
 }
