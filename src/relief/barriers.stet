@@ -1,12 +1,15 @@
 // Finds everything that keeps the client out of a procedure, and when that will end.
+part proofs/barriers
+
 import time { Date }
 import ./belongings { BelongingOutcome }
 import ./budget { Budget }
 import ./debts { DebtOutcome }
+import ./eligibility
 import ./household { EarlierRelief, Household }
-import ./tables { Entry }
+import ./tables { Entry, Procedure }
 import ./transactions { Flag }
-import ./values { Money, Name }
+import ./values { Amount, Money, Name }
 
 pub data Barrier {
   cause: Cause,
@@ -42,17 +45,72 @@ pub data Findings {
   flags: List<Flag>,
 }
 
-internal fn find(household: Household, entry: Entry, findings: Findings) -> List<Barrier> {
-  var found = debt_barriers(household, entry, findings.debts)
-    + belonging_barriers(household, entry, findings.belongings)
-    + budget_barriers(household, entry, findings.budget)
-    + history_barriers(household, entry)
-    + findings.flags.filter(flag => flag.blocks_entry).map(flag_barrier)
+internal fn find(household: Household, procedure: Procedure, findings: Findings) -> List<Barrier> {
+  proved require debts.accounts_for_all(findings.debts, household, procedure)
+  proved require transactions.are_the_flags(findings.flags, household, procedure)
+  spec unprotected = findings.belongings.sum(outcome => outcome.unprotected)
+  claim every given: Status {
+    if agrees_with(given, result) {
+      eligibility.is_true(given, household, procedure, unprotected, findings.budget)
+    }
+  }
+
+  found = barriers_today(household, procedure, findings)
 
   // Debts age into cover during a wait, and can take the total past the limit before it's over.
-  if entry.debt_counted == :covered and status(found) is :opens_on(day) {
-    if above(covered_on(day, findings.debts), entry.max_debt) is some(gap) {
-      found.push(Barrier { cause: :debt_too_large_by_then(gap) })
+  if procedure.entry.debt_counted == :covered and status(found) is :opens_on(day) {
+    if above(covered_on(day, findings.debts), procedure.entry.max_debt) is some(gap) {
+      proof never_opens(day, found, household, procedure, findings)
+      return found + [Barrier { cause: :debt_too_large_by_then(gap) }]
+    }
+  }
+
+  prove every given: Status {
+    if agrees_with(given, found) {
+      eligibility.is_true(given, household, procedure, unprotected, findings.budget)
+    }
+  } by {
+    status_is_true(given, found, household, procedure, findings)
+  }
+
+  found
+}
+
+fn barriers_today(household: Household, procedure: Procedure, findings: Findings) -> List<Barrier> {
+  proved require debts.accounts_for_all(findings.debts, household, procedure)
+  proved require transactions.are_the_flags(findings.flags, household, procedure)
+  claim all_stand(result, household.date)
+  claim every day: Date {
+    if day >= household.date { explains(result, day, household, procedure, findings) }
+  }
+
+  proof debts.promises_add_up(household.date, findings.debts, household, procedure)
+  entry = procedure.entry
+  var found = debt_barriers(household, entry, findings.debts)
+  spec of_debts = found
+  of_means = belonging_barriers(household, entry, findings.belongings)
+    + budget_barriers(household, entry, findings.budget)
+  of_history = history_barriers(household, entry)
+  of_flags = flag_barriers(findings.flags)
+  found.extend(of_means)
+  found.extend(of_history)
+  found.extend(of_flags)
+
+  prove every day: Date {
+    if day >= household.date { explains(found, day, household, procedure, findings) }
+  } by {
+    debts.promises_add_up(day, findings.debts, household, procedure)
+    debts.cover_only_grows(household.date, day, findings.debts)
+    transactions.flags_say_what_bars_entry(day, findings.flags, household, procedure)
+    prove have_lapsed(found, day)
+      == (have_lapsed(of_debts, day)
+        and of_means.is_empty()
+        and have_lapsed(of_history, day)
+        and have_lapsed(of_flags, day))
+    prove have_lapsed(of_flags, day) == not transactions.bars_entry_on(day, household, procedure)
+    prove have_lapsed(of_history, day) == eligibility.has_waited(day, household, entry)
+    prove if is_under_max(day, household, entry, findings.debts) {
+      is_under_max(household.date, household, entry, findings.debts)
     }
   }
 
@@ -77,11 +135,28 @@ pub spec fn agrees_with(given: Status, found: [Barrier]) -> Bool {
 }
 
 fn debt_barriers(household: Household, entry: Entry, outcomes: [DebtOutcome]) -> List<Barrier> {
+  proved require debts.promised_total(household.date, outcomes)
+    == outcomes.sum(debt => debt.covered)
+  claim all_stand(result, household.date)
+  claim every day: Date {
+    if day >= household.date {
+      have_lapsed(result, day)
+        == (eligibility.has_enough_debt(debts.promised_total(day, outcomes), household, entry)
+          and is_under_max(household.date, household, entry, outcomes))
+    }
+  }
+
   covered = outcomes.sum(debt => debt.covered)
   counted = match entry.debt_counted {
     :covered => covered
     :all =>
       household.debts.filter(debt => debt.borrowers.has(household.client)).sum(debt => debt.balance)
+  }
+
+  prove every day: Date {
+    if day >= household.date { debts.promised_total(day, outcomes) >= covered }
+  } by {
+    debts.cover_only_grows(household.date, day, outcomes)
   }
 
   var found = List<Barrier>()
@@ -106,15 +181,39 @@ fn debt_barriers(household: Household, entry: Entry, outcomes: [DebtOutcome]) ->
 }
 
 fn covered_on(day: Date, outcomes: [DebtOutcome]) -> Money {
+  claim result == debts.promised_total(day, outcomes)
+
   added = debts.later_cover(outcomes).filter(((from, _)) => from <= day)
   outcomes.sum(debt => debt.covered) + added.sum(((_, amount)) => amount)
 }
 
 fn day_cover_reaches(wanted: Money, outcomes: [DebtOutcome]) -> Date? {
+  proved require outcomes.sum(debt => debt.covered) < wanted
+  claim every day: Date {
+    (result is some(first) and first <= day) == (debts.promised_total(day, outcomes) >= wanted)
+  }
+
   var covered: Money = outcomes.sum(debt => debt.covered)
-  for (day, amount) in debts.later_cover(outcomes) {
+  additions = debts.later_cover(outcomes)
+  for at, (day, amount) in additions {
+    invariant covered
+      == outcomes.sum(debt => debt.covered) + additions[..at].sum(addition => addition.1)
+    invariant covered < wanted
+
     covered += amount
-    if covered >= wanted { return day }
+    if covered >= wanted {
+      prove every other: Date {
+        (day <= other) == (debts.promised_total(other, outcomes) >= wanted)
+      } by {
+        added_around(other, additions, at)
+      }
+
+      return day
+    }
+  }
+
+  prove every day: Date {
+    debts.added_up_to(day, additions) <= additions.sum(addition => addition.1)
   }
 
   none
@@ -125,6 +224,13 @@ fn belonging_barriers(
   entry: Entry,
   outcomes: [BelongingOutcome],
 ) -> List<Barrier> {
+  claim result.all(barrier => barrier.lapses_on is none)
+  claim result.is_empty() == eligibility.owns_little_enough(
+    outcomes.sum(outcome => outcome.unprotected),
+    household,
+    entry,
+  )
+
   var found = List<Barrier>()
   if above(outcomes.sum(outcome => outcome.unprotected), entry.max_unprotected) is some(gap) {
     found.push(Barrier { cause: :too_much_unprotected(gap) })
@@ -140,6 +246,9 @@ fn belonging_barriers(
 }
 
 fn budget_barriers(household: Household, entry: Entry, budget: Budget) -> List<Barrier> {
+  claim result.all(barrier => barrier.lapses_on is none)
+  claim result.is_empty() == eligibility.has_fitting_budget(budget, household, entry)
+
   max_income = entry.max_income.map(scale => scale.amount_for(household.members))
   var causes = List<Cause>()
   if above(budget.income, max_income) is some(gap) { causes.push(:income_too_high(gap)) }
@@ -149,6 +258,13 @@ fn budget_barriers(household: Household, entry: Entry, budget: Budget) -> List<B
 }
 
 fn history_barriers(household: Household, entry: Entry) -> List<Barrier> {
+  claim all_stand(result, household.date)
+  claim every day: Date {
+    if day >= household.date {
+      have_lapsed(result, day) == eligibility.has_waited(day, household, entry)
+    }
+  }
+
   client = household.members.first_where(member => member.name == household.client)
     else panic("validation found the client")
 
@@ -162,7 +278,18 @@ fn history_barriers(household: Household, entry: Entry) -> List<Barrier> {
     }
   }
 
-  for relief in client.earlier_relief {
+  for done, relief in client.earlier_relief {
+    invariant all_stand(found, household.date)
+    invariant every day: Date {
+      if day >= household.date {
+        have_lapsed(found, day)
+          == (eligibility.has_lived_here(day, client, entry)
+            and client.earlier_relief[..done].all(
+              earlier => eligibility.has_waited_after(earlier, day, entry)
+            ))
+      }
+    }
+
     wait = entry.waits.first_where(rule => rule.after.has(relief.kind)) else continue
     if wait.lasts.has_lapsed(relief.date, household.date) { continue }
     lapses_on = wait.lasts.lapses_on(relief.date)
@@ -170,6 +297,18 @@ fn history_barriers(household: Household, entry: Entry) -> List<Barrier> {
   }
 
   found
+}
+
+fn flag_barriers(flags: [Flag]) -> List<Barrier> {
+  claim every day: Date {
+    have_lapsed(result, day) == not flags.any(flag => flag.blocks_entry and flag.stands_on(day))
+  }
+
+  claim every day: Date {
+    if flags.all(flag => flag.stands_on(day)) { all_stand(result, day) }
+  }
+
+  flags.filter(flag => flag.blocks_entry).map(flag_barrier)
 }
 
 fn flag_barrier(flag: Flag) -> Barrier {

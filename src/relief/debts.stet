@@ -91,9 +91,27 @@ fn exclusion(debt: Debt, unsecured: Amount, household: Household, procedure: Pro
 
 // Returns each day on which a debt becomes old enough, earliest first, with the amount it adds.
 internal fn later_cover(outcomes: [DebtOutcome]) -> List<(Date, Amount)> {
+  claim is_earliest_first(result)
+  claim every day: Date {
+    promised_total(day, outcomes)
+      == outcomes.sum(outcome => outcome.covered) + added_up_to(day, result)
+  }
+
   var additions = List<(Date, Amount)>()
-  for outcome in outcomes {
-    for reason in outcome.survives_because {
+  for done, outcome in outcomes {
+    invariant every day: Date {
+      promised_total(day, outcomes[..done])
+        == outcomes[..done].sum(each_one => each_one.covered) + added_up_to(day, additions)
+    }
+
+    spec earlier = additions
+    for at, reason in outcome.survives_because {
+      invariant every day: Date {
+        added_up_to(day, additions)
+          == added_up_to(day, earlier)
+            + outcome.survives_because[..at].sum(each_one => added_by(day, each_one))
+      }
+
       if reason is :too_recent(later) and later.from is some(day) {
         additions.push((day, later.amount))
       }
@@ -135,6 +153,14 @@ spec fn accounts_for(
     }
 }
 
+pub spec fn total_cover_on(day: Date, household: Household, procedure: Procedure) -> Money {
+  range_list(0, household.debts.size).sum(at => match household.debts.get(at) {
+    some(debt) =>
+      cover_on(day, debt, equity.collateral_for(at, household), household.client, procedure)
+    none => 0
+  })
+}
+
 // What the procedure's table covers of a debt, if the client applies on this day.
 spec fn cover_on(
   day: Date,
@@ -157,6 +183,20 @@ spec fn cover_on(
 // What the client is told would be covered if they waited for this day.
 pub spec fn DebtOutcome.promised_for(self, day: Date) -> Money {
   @covered + @survives_because.sum(reason => added_by(day, reason))
+}
+
+pub spec fn promised_total(day: Date, outcomes: [DebtOutcome]) -> Money {
+  outcomes.sum(outcome => outcome.promised_for(day))
+}
+
+pub spec fn added_up_to(day: Date, additions: [(Date, Amount)]) -> Money {
+  additions.sum(addition => if addition.0 <= day { addition.1 } else { 0 })
+}
+
+pub spec fn is_earliest_first(additions: [(Date, Amount)]) -> Bool {
+  every later in 0..additions.size {
+    every at in 0..later { additions[at].0 <= additions[later].0 }
+  }
 }
 
 spec fn added_by(day: Date, reason: Reason) -> Money {
@@ -195,4 +235,25 @@ spec fn keeps_others_liable(
         and liability.owes == debt.balance
         and liability.is_collection_paused == is_paused
     }
+}
+
+pub proof fn promises_add_up(
+  day: Date,
+  outcomes: [DebtOutcome],
+  household: Household,
+  procedure: Procedure,
+) {
+  require accounts_for_all(outcomes, household, procedure), day >= household.date
+  claim promised_total(day, outcomes) == total_cover_on(day, household, procedure)
+  claim promised_total(household.date, outcomes) == outcomes.sum(outcome => outcome.covered)
+}
+
+pub proof fn cover_only_grows(day: Date, later: Date, outcomes: [DebtOutcome]) {
+  claim if day <= later {
+    promised_total(day, outcomes) <= promised_total(later, outcomes)
+  }
+
+  if day <= later {
+    prove every outcome in outcomes { outcome.promised_for(day) <= outcome.promised_for(later) }
+  }
 }

@@ -5,6 +5,7 @@ import ./barriers { Barrier, Findings, Status }
 import ./belongings { BelongingOutcome, ExemptionUse }
 import ./budget { Budget }
 import ./debts { DebtOutcome }
+import ./eligibility
 import ./equity { Equity }
 import ./household { Household }
 import ./protection
@@ -68,7 +69,7 @@ fn screen_for(procedure: Procedure, household: Household, divided: Equity) -> Re
     flags: transactions.flags(household, procedure),
   }
 
-  found = barriers.find(household, procedure.entry, findings)
+  found = barriers.find(household, procedure, findings)
   ReliefOption {
     procedure: procedure.name,
     status: barriers.status(found),
@@ -95,4 +96,11 @@ spec fn keeps_the_rules(option: ReliefOption, household: Household, procedure: P
     and option.budget.is_for(household, procedure)
     and transactions.are_the_flags(option.flags, household, procedure)
     and barriers.agrees_with(option.status, option.barriers)
+    and eligibility.is_true(
+      option.status,
+      household,
+      procedure,
+      option.belongings.sum(outcome => outcome.unprotected),
+      option.budget,
+    )
 }

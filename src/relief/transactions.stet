@@ -215,6 +215,13 @@ pub spec fn Flag.stands_on(self, day: Date) -> Bool {
   if @lapses_on is some(lapse) { day < lapse }
 }
 
+pub spec fn bars_entry_on(day: Date, household: Household, procedure: Procedure) -> Bool {
+  any review in procedure.reviews {
+    review.blocks_entry
+      and household.transactions.any(each_one => catches(review, key_of(each_one), day, household))
+  }
+}
+
 // Only the total counts, so it makes no difference how a payment is split.
 spec fn catches(review: Review, party: Str, day: Date, household: Household) -> Bool {
   (not review.connected_only or is_close(party, household))

@@ -71,3 +71,49 @@ proof fn reviewed_total(
   prove loss_within(review, day, reviewed)
     == dealings.sum(each_one => counted_loss(each_one, review, day, household.client))
 }
+
+pub proof fn flags_say_what_bars_entry(
+  day: Date,
+  found: [Flag],
+  household: Household,
+  procedure: Procedure,
+) {
+  require are_the_flags(found, household, procedure), day >= household.date
+  claim bars_entry_on(day, household, procedure)
+    == found.any(flag => flag.blocks_entry and flag.stands_on(day))
+
+  prove every review in procedure.reviews {
+    every each_one in household.transactions {
+      if review.blocks_entry and catches(review, key_of(each_one), day, household) {
+        found.any(flag => flag.blocks_entry and flag.stands_on(day))
+      }
+    }
+  } by {
+    was_caught_before(review, key_of(each_one), day, household)
+  }
+
+  prove every flag in found {
+    every review in procedure.reviews {
+      if is_true_flag(flag, review, household) and flag.blocks_entry and flag.stands_on(day) {
+        bars_entry_on(day, household, procedure)
+      }
+    }
+  } by {
+    was_caught_before(review, unicode.name_key(flag.party), day, household)
+  }
+}
+
+proof fn was_caught_before(review: Review, party: Str, day: Date, household: Household) {
+  require day >= household.date
+  claim if catches(review, party, day, household) {
+    catches(review, party, household.date, household)
+      and household.transactions.any(each_one => key_of(each_one) == party)
+  }
+
+  prove every each_one in dealings_with(party, household) {
+    counted_loss(each_one, review, day, household.client)
+      <= counted_loss(each_one, review, household.date, household.client)
+  } by {
+    periods.stays_over(review.within, each_one.date, household.date, day)
+  }
+}
