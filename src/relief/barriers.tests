@@ -1,4 +1,7 @@
+import random
+import ./generated { any_household, any_procedure }
 import ./household { Belonging, Debt, Flow, Member }
+import ./model
 import ./samples { belonging, day, debt, order, owing, repayment, tables_of }
 import ./screening
 import ./tables { Coverage, Procedure, Review, Scale, Wait }
@@ -146,4 +149,43 @@ test "no opening day is promised if the debt will be over the limit by then" {
   option = tax_option(Entry { max_debt: 1000, residence: :months(7) })
   expect option.status == :blocked
   expect option.barriers.last() == Barrier { cause: :debt_too_large_by_then(gap(1100, 1000)) }
+}
+
+// The claims fix the status, and not the reasons that are given for it.
+test "the reasons given are those of a plain model, and so is the first day" (seed: u64) {
+  var rng = random.new(seed)
+  for _ in 0..10 {
+    household = any_household(edit rng)
+    procedure = any_procedure(edit rng)
+    option = option_for(household, procedure)
+    unprotected = option.belongings.sum(outcome => outcome.unprotected)
+
+    var expected = model.causes_on(household.date, household, procedure, unprotected)
+    for barrier in option.barriers {
+      if barrier.cause is :debt_too_large_by_then(_) { continue }
+      expect expected.has(barrier.cause)
+      expected.remove(expected.find(barrier.cause) else panic("it was just found"))
+    }
+
+    expect expected == []
+    horizon =
+      household.date.plus_days(generated.longest_days) else panic("it's within the calendar")
+    first = household.date.through(horizon)
+      .first_where(date => model.causes_on(date, household, procedure, unprotected).is_empty())
+    expect option.status == match first {
+      none => Status.blocked
+      some(date) => if date == household.date { Status.available } else { Status.opens_on(date) }
+    }
+  }
+}
+
+test "the generated cases reach every status and every kind of barrier" {
+  var rng = random.new(1), seen = Set<Text>()
+  for _ in 0..500 {
+    option = option_for(any_household(edit rng), any_procedure(edit rng))
+    seen.add("{option.status}".cut('(').0)
+    for barrier in option.barriers { seen.add("{barrier.cause}".cut('(').0) }
+  }
+
+  expect seen.size == 3 + 13
 }

@@ -2,10 +2,12 @@
 // together, so that limits and windows are often only just met or missed.
 import random { Rng }
 import time { Date }
-import ./household { Belonging, Debt, EarlierRelief, Flow, Household, Member, Transaction }
+import ./household {
+  Belonging, Debt, EarlierRelief, Flow, Frequency, Household, Member, Transaction,
+}
 import ./periods { Period }
-import ./samples { order, owing, repayment }
-import ./tables { Coverage, Entry, Exemption, Procedure, Review, Wait }
+import ./samples { order, owing }
+import ./tables { Allowance, Coverage, Entry, Exemption, Limit, Procedure, Review, Scale, Wait }
 import ./values { Amount, Name }
 
 // No period is longer than this, unless it's forever.
@@ -18,33 +20,18 @@ pub fn any_household(edit rng: Rng) -> Household {
     made.debts.push(any_debt(edit rng, "Debt {at}", made.belongings))
   }
 
-  for _ in 0..rng.below(5) {
-    payment = repayment("{recent_day(edit rng)}", pick(edit rng, ["Bank", "Ben"]), amount(edit rng))
-    made.transactions.push(Transaction { ..payment, by: people(edit rng) })
-  }
+  for _ in 0..rng.below(5) { made.transactions.push(any_transaction(edit rng)) }
 
-  made.income = [Flow { kind: "wages", amount: amount(edit rng), per: :month }]
-  made.members[0] = Member {
-    name: "Ana",
-    resident_since: recent_day(edit rng),
-    earlier_relief: [EarlierRelief { kind: "order", date: recent_day(edit rng) }],
-  }
-
+  made.income = [any_flow(edit rng, ["wages"]), any_flow(edit rng, ["wages", "benefit"])]
+  for _ in 0..rng.below(3) { made.spending.push(any_flow(edit rng, ["rent", "food"])) }
+  made.members = [any_member(edit rng, "Ana"), any_member(edit rng, "Ben")]
+  rng.shuffle(edit made.members)
   made
 }
 
 pub fn any_procedure(edit rng: Rng) -> Procedure {
   var exemptions = List<Exemption>()
   for at in 0..rng.below(4) { exemptions.push(any_exemption(edit rng, "Exemption {at}")) }
-  review = Review {
-    name: "Review",
-    kinds: ["repayment"],
-    within: period(edit rng),
-    min_total: amount(edit rng) * 2,
-    connected_only: flip(edit rng),
-    blocks_entry: flip(edit rng),
-  }
-
   Procedure {
     ..order(),
     covers: [
@@ -52,17 +39,79 @@ pub fn any_procedure(edit rng: Rng) -> Procedure {
       Coverage { kinds: ["tax"], older_than: period(edit rng) },
     ],
     covers_shortfalls: flip(edit rng),
+    pauses_joint_collection: flip(edit rng),
     exemptions,
-    reviews: [review],
+    ignored_income: if flip(edit rng) { ["benefit"] } else { [] },
+    allowances: [Allowance { name: "Food", kinds: ["food"], allows: any_limit(edit rng) }],
+    reviews: [any_review(edit rng, "Review"), any_review(edit rng, "Other review")],
     entry: Entry {
       min_debt: maybe_amount(edit rng),
       max_debt: maybe_amount(edit rng).map(limit => limit * 3),
       debt_counted: if rng.below(4) == 0 { :all } else { :covered },
-      max_surplus: if rng.below(8) == 0 { amount(edit rng) } else { none },
+      max_unprotected: if is_rare(edit rng) { amount(edit rng) } else { none },
+      barred_belongings: if is_rare(edit rng) { ["tools"] } else { [] },
+      max_income: if is_rare(edit rng) { any_scale(edit rng) } else { none },
+      min_surplus: if is_rare(edit rng) { amount(edit rng) } else { none },
+      max_surplus: if is_rare(edit rng) { amount(edit rng) } else { none },
       residence: if flip(edit rng) { period(edit rng) } else { none },
-      waits: [Wait { after: ["order"], lasts: period(edit rng) }],
+      waits: [
+        Wait { after: ["order"], lasts: period(edit rng) },
+        Wait { after: ["bankruptcy"], lasts: period(edit rng) },
+      ],
     },
   }
+}
+
+fn any_member(edit rng: Rng, name: Name) -> Member {
+  Member {
+    name,
+    is_child: is_rare(edit rng),
+    resident_since: if is_rare(edit rng) { none } else { recent_day(edit rng) },
+    earlier_relief: List.filled_by(rng.below(3), _ => EarlierRelief {
+      kind: pick(edit rng, ["order", "bankruptcy"]),
+      date: recent_day(edit rng),
+    }),
+  }
+}
+
+fn any_flow(edit rng: Rng, kinds: [Str]) -> Flow {
+  per: Frequency = if is_rare(edit rng) { Frequency.all[rng.below(5)] } else { :month }
+  Flow { kind: pick(edit rng, kinds), amount: amount(edit rng), per }
+}
+
+fn any_transaction(edit rng: Rng) -> Transaction {
+  Transaction {
+    date: recent_day(edit rng),
+    kind: if is_rare(edit rng) { "transfer" } else { "repayment" },
+    by: people(edit rng),
+    party: pick(edit rng, ["Bank", " BANK", "Ben"]),
+    is_connected: is_rare(edit rng),
+    amount: amount(edit rng),
+    received: if is_rare(edit rng) { amount(edit rng) } else { 0 },
+  }
+}
+
+fn any_review(edit rng: Rng, name: Name) -> Review {
+  Review {
+    name,
+    kinds: if flip(edit rng) { ["repayment"] } else { ["repayment", "transfer"] },
+    within: period(edit rng),
+    min_total: amount(edit rng) * 2,
+    connected_only: flip(edit rng),
+    blocks_entry: flip(edit rng),
+  }
+}
+
+fn any_limit(edit rng: Rng) -> Limit {
+  match rng.below(3) {
+    0 => :actual
+    1 => :up_to(any_scale(edit rng))
+    else => :standard(any_scale(edit rng))
+  }
+}
+
+fn any_scale(edit rng: Rng) -> Scale {
+  Scale { base: amount(edit rng), per_adult: Amount(rng.below(3)), per_child: Amount(rng.below(3)) }
 }
 
 fn any_belonging(edit rng: Rng, name: Name) -> Belonging {
@@ -122,6 +171,7 @@ fn recent_day(edit rng: Rng) -> Date {
 
 fn pick(edit rng: Rng, names: [Str]) -> Name { names[rng.below(names.size)] }
 fn flip(edit rng: Rng) -> Bool { rng.below(2) == 0 }
+fn is_rare(edit rng: Rng) -> Bool { rng.below(8) == 0 }
 fn amount(edit rng: Rng) -> Amount { Amount(rng.below(10)) }
 
 fn maybe_amount(edit rng: Rng) -> Amount? {

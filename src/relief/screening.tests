@@ -1,4 +1,5 @@
 import random
+import unicode
 import ./barriers { Cause }
 import ./generated { any_household, any_procedure }
 import ./household { Belonging, Flow }
@@ -37,8 +38,14 @@ fn option_on(date: Date, household: Household, procedure: Procedure) -> ReliefOp
   screen(Household { ..household, date }, tables_of([procedure])).options[0]
 }
 
-// A barrier's amounts change as debts age, and it's still the same barrier.
+// A barrier's amounts change as debts age, and a party's name is spelled as in the oldest
+// transaction that still counts. It's still the same barrier.
 fn is_same_barrier(a: Cause, b: Cause) -> Bool {
+  if a is :flagged(one) and b is :flagged(other) {
+    return one.review == other.review
+      and unicode.name_key(one.party) == unicode.name_key(other.party)
+  }
+
   a == b or (a is :debt_too_small(_) and b is :debt_too_small(_))
 }
 

@@ -1,0 +1,174 @@
+// A plain model of what blocks entry on one day, written from README.md and NOTES.md. It calls
+// none of the library's functions, and never works out when something will lapse.
+import time { Date }
+import ./barriers { Cause, Comparison, Dealings }
+import ./household { Debt, Flow, Household, Transaction }
+import ./periods { Period }
+import ./tables { Procedure, Review, Scale }
+import ./values { Money }
+
+// protection.tests has its own model of what's left unprotected.
+pub fn causes_on(
+  day: Date,
+  household: Household,
+  procedure: Procedure,
+  unprotected: Money,
+) -> List<Cause> {
+  var causes = debt_causes(day, household, procedure) + budget_causes(household, procedure)
+  if procedure.entry.max_unprotected is some(limit) and unprotected > limit {
+    causes.push(:too_much_unprotected(Comparison { actual: unprotected, limit }))
+  }
+
+  for item in household.belongings {
+    if item.owners.has(household.client) and procedure.entry.barred_belongings.has(item.kind) {
+      causes.push(:barred_belonging(item.name))
+    }
+  }
+
+  for review in procedure.reviews {
+    if review.blocks_entry { causes += review_causes(day, household, review) }
+  }
+
+  causes + history_causes(day, household, procedure)
+}
+
+fn is_within(period: Period, start: Date, day: Date) -> Bool {
+  last_day: Date? = match period {
+    :days(count) => start.plus_days(count)
+    :months(count) => start.plus_months(count)
+    :years(count) => start.plus_months(count * 12)
+    :forever => none
+  }
+
+  day <= (last_day else day)
+}
+
+fn debt_causes(day: Date, household: Household, procedure: Procedure) -> List<Cause> {
+  var covered: Money = 0, owed: Money = 0
+  for at, debt in household.debts {
+    if not debt.borrowers.has(household.client) { continue }
+    owed += debt.balance
+    if not is_listed(day, debt, procedure) { continue }
+    if debt.secured_on is none {
+      covered += debt.balance
+    } else if procedure.covers_shortfalls {
+      value = household.belongings.filter(item => item.name == debt.secured_on)[0].value
+      so_far = household.debts[..=at].filter(other => other.secured_on == debt.secured_on)
+      covered += (so_far.sum(loan => loan.balance) - value).clamp(0, debt.balance)
+    }
+  }
+
+  entry = procedure.entry
+  actual = if entry.debt_counted == :all { owed } else { covered }
+  var causes = List<Cause>()
+  if covered == 0 { causes.push(:nothing_covered) }
+  if entry.min_debt is some(limit) and actual < limit {
+    causes.push(:debt_too_small(Comparison { actual, limit }))
+  }
+
+  if entry.max_debt is some(limit) and actual > limit {
+    causes.push(:debt_too_large(Comparison { actual, limit }))
+  }
+
+  causes
+}
+
+fn is_listed(day: Date, debt: Debt, procedure: Procedure) -> Bool {
+  procedure.covers.any(
+    rule => rule.kinds.has(debt.kind) and match rule.older_than {
+      none => true
+      some(age) => debt.owed_since is some(since) and not is_within(age, since, day)
+    }
+  )
+}
+
+fn budget_causes(household: Household, procedure: Procedure) -> List<Cause> {
+  income = household.income.filter(flow => not procedure.ignored_income.has(flow.kind)).sum(a_month)
+  var surplus = income
+  for allowance in procedure.allowances {
+    spent = household.spending.filter(flow => allowance.kinds.has(flow.kind)).sum(a_month)
+    surplus -= match allowance.allows {
+      :actual => spent
+      :up_to(scale) => min(spent, scaled(scale, household))
+      :standard(scale) => scaled(scale, household)
+    }
+  }
+
+  entry = procedure.entry
+  var causes = List<Cause>()
+  if entry.max_income is some(scale) and income > scaled(scale, household) {
+    causes.push(:income_too_high(Comparison { actual: income, limit: scaled(scale, household) }))
+  }
+
+  if entry.min_surplus is some(limit) and surplus < limit {
+    causes.push(:surplus_too_low(Comparison { actual: surplus, limit }))
+  }
+
+  if entry.max_surplus is some(limit) and surplus > limit {
+    causes.push(:surplus_too_high(Comparison { actual: surplus, limit }))
+  }
+
+  causes
+}
+
+fn a_month(flow: Flow) -> Money {
+  match flow.per {
+    :week => (flow.amount * 13).div(3, :half_up)
+    :fortnight => (flow.amount * 13).div(6, :half_up)
+    :month => flow.amount
+    :quarter => flow.amount.div(3, :half_up)
+    :year => flow.amount.div(12, :half_up)
+  }
+}
+
+fn scaled(scale: Scale, household: Household) -> Money {
+  children = household.members.count(member => member.is_child)
+  scale.base + scale.per_child * children + scale.per_adult * (household.members.size - children)
+}
+
+fn history_causes(day: Date, household: Household, procedure: Procedure) -> List<Cause> {
+  client = household.members.filter(member => member.name == household.client)[0]
+  var causes = List<Cause>()
+  if procedure.entry.residence is some(period) {
+    match client.resident_since {
+      none => causes.push(:residence_unknown)
+      some(since) => if is_within(period, since, day) { causes.push(:residence_too_short) }
+    }
+  }
+
+  for wait in procedure.entry.waits {
+    for relief in client.earlier_relief {
+      if wait.after.has(relief.kind) and is_within(wait.lasts, relief.date, day) {
+        causes.push(:earlier_relief(relief))
+      }
+    }
+  }
+
+  causes
+}
+
+fn plain_name(name: Str) -> Text { name.trim().lower_ascii() }
+
+fn review_causes(day: Date, household: Household, review: Review) -> List<Cause> {
+  var causes = List<Cause>()
+  for party in Set.of(household.transactions.map(made => plain_name(made.party))) {
+    all = household.transactions.filter(made => plain_name(made.party) == party)
+    is_connected = all.any(made => made.is_connected)
+      or household.members.any(member => plain_name(member.name) == party)
+    counted = all.filter(made => counts(made, day, household, review))
+    oldest = counted.min_by(made => made.date) else continue
+    is_enough = counted.sum(made => made.amount - made.received) >= review.min_total
+    if is_enough and (is_connected or not review.connected_only) {
+      causes.push(:flagged(Dealings { review: review.name, party: oldest.party }))
+    }
+  }
+
+  causes
+}
+
+fn counts(made: Transaction, day: Date, household: Household, review: Review) -> Bool {
+  made.by.has(household.client)
+    and made.amount > made.received
+    and review.kinds.has(made.kind)
+    and is_within(review.within, made.date, day)
+}
