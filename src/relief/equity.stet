@@ -66,6 +66,10 @@ pub spec fn collateral_for(at: Int, household: Household) -> Money {
 
 // The client's percentage of what secured lenders leave.
 pub spec fn stake_in(item: Belonging, household: Household) -> Money {
+  // Rounding up never gives the client value that's pledged, or that isn't there.
+  claim 0 <= result <= left_by(household.debts, item)
+  claim result <= item.value
+
   exact_share(left_by(household.debts, item), item, household.client)
 }
 

@@ -39,7 +39,9 @@ pub data ReliefOption {
 pub fn screen(household: Household, tables: Tables) -> Screening {
   claim succeeds == validity.is_valid(household, tables)
   claim if succeeds {
-    result.total_owed == household.debts.sum(debt => debt.balance)
+    result.client == household.client
+      and result.date == household.date
+      and result.total_owed == household.debts.sum(debt => debt.balance)
       and result.options.size == tables.procedures.size
       and every at, option in result.options {
         keeps_the_rules(option, household, tables.procedures[at])
