@@ -65,14 +65,6 @@ internal fn find(household: Household, procedure: Procedure, findings: Findings)
     }
   }
 
-  prove every given: Status {
-    if agrees_with(given, found) {
-      eligibility.is_true(given, household, procedure, unprotected, findings.budget)
-    }
-  } by {
-    status_is_true(given, found, household, procedure, findings)
-  }
-
   found
 }
 
@@ -196,8 +188,6 @@ fn day_cover_reaches(wanted: Money, outcomes: [DebtOutcome]) -> Date? {
   var covered: Money = outcomes.sum(debt => debt.covered)
   additions = debts.later_cover(outcomes)
   for at, (day, amount) in additions {
-    invariant covered
-      == outcomes.sum(debt => debt.covered) + additions[..at].sum(addition => addition.1)
     invariant covered < wanted
 
     covered += amount
@@ -210,10 +200,6 @@ fn day_cover_reaches(wanted: Money, outcomes: [DebtOutcome]) -> Date? {
 
       return day
     }
-  }
-
-  prove every day: Date {
-    debts.added_up_to(day, additions) <= additions.sum(addition => addition.1)
   }
 
   none

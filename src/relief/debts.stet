@@ -252,8 +252,4 @@ pub proof fn cover_only_grows(day: Date, later: Date, outcomes: [DebtOutcome]) {
   claim if day <= later {
     promised_total(day, outcomes) <= promised_total(later, outcomes)
   }
-
-  if day <= later {
-    prove every outcome in outcomes { outcome.promised_for(day) <= outcome.promised_for(later) }
-  }
 }

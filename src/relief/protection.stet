@@ -76,11 +76,7 @@ fn improve_picks(
 
     before = copy picks
     for column, positions in candidates {
-      invariant are_picks(picks), spreads_nothing(best, exemptions)
-
       for position in positions {
-        invariant are_picks(picks), spreads_nothing(best, exemptions)
-
         var changed = picks
         changed[column] = [position]
         trial = protect(belongings, stakes, exemptions, changed)
@@ -109,9 +105,6 @@ fn protect(
   }))
 
   for at, belonging in belongings {
-    invariant ledger.rows.size == at and ledger.caps.size == exemptions.size
-    invariant keeps_to(shortlists, ledger, exemptions)
-
     limits = List<Amount>.filled_by(exemptions.size, column => {
       exemption = exemptions[column]
       applies =

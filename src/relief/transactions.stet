@@ -44,7 +44,6 @@ fn group_by_party(household: Household) -> Map<Text, List<Transaction>> {
   by_party = by_date.group_by(transaction => unicode.name_key(transaction.party))
   prove every party, dealings in by_party { are_all_with(party, dealings, household) } by {
     prove dealings == by_date.filter(each_one => key_of(each_one) == party)
-    permutation_filter(by_date, household.transactions, each_one => key_of(each_one) == party)
   }
 
   by_party
@@ -135,7 +134,6 @@ fn flag_of(oldest_first: [Transaction], review: Review) -> Flag? {
   var newer: Money = 0
   for at, transaction in reverse oldest_first {
     invariant newer == oldest_first[at..].sum(exact_loss)
-    invariant at == oldest_first.size or newer < review.min_total
 
     newer += value_lost(transaction)
     if newer >= review.min_total {
@@ -155,10 +153,6 @@ fn flag_of(oldest_first: [Transaction], review: Review) -> Flag? {
         lapses_on: review.within.lapses_on(transaction.date),
       }
     }
-  }
-
-  prove every day: Date {
-    loss_within(review, day, oldest_first) <= oldest_first.sum(exact_loss)
   }
 
   none

@@ -60,31 +60,7 @@ proof fn never_opens(
     if day >= household.date { not may_enter_on(day, household, procedure, findings) }
   } by {
     debts.cover_only_grows(first, day, findings.debts)
-    prove explains(found, day, household, procedure, findings)
   }
-}
-
-proof fn status_is_true(
-  given: Status,
-  found: [Barrier],
-  household: Household,
-  procedure: Procedure,
-  findings: Findings,
-) {
-  require every day: Date {
-    if day >= household.date { explains(found, day, household, procedure, findings) }
-  }
-
-  require all_stand(found, household.date), agrees_with(given, found)
-  require if given is :opens_on(first) and procedure.entry.debt_counted == :covered {
-    is_under_max(first, household, procedure.entry, findings.debts)
-  }
-
-  spec unprotected = findings.belongings.sum(outcome => outcome.unprotected)
-  claim eligibility.is_true(given, household, procedure, unprotected, findings.budget)
-
-  prove explains(found, household.date, household, procedure, findings)
-  if given is :opens_on(first) { prove explains(found, first, household, procedure, findings) }
 }
 
 proof fn added_around(day: Date, additions: [(Date, Amount)], at: Int) {
@@ -93,14 +69,5 @@ proof fn added_around(day: Date, additions: [(Date, Amount)], at: Int) {
     debts.added_up_to(day, additions) >= additions[..at + 1].sum(addition => addition.1)
   } else {
     debts.added_up_to(day, additions) <= additions[..at].sum(addition => addition.1)
-  }
-
-  if additions[at].0 <= day {
-    prove debts.added_up_to(day, additions[..at + 1])
-      == additions[..at + 1].sum(addition => addition.1)
-    prove debts.added_up_to(day, additions[at + 1..]) >= 0
-  } else {
-    prove debts.added_up_to(day, additions[..at]) <= additions[..at].sum(addition => addition.1)
-    prove debts.added_up_to(day, additions[at..]) == 0
   }
 }

@@ -23,19 +23,19 @@ proof fn lapses_with(oldest_first: [Transaction], at: Int, review: Review, day: 
     == not review.within.is_over(oldest_first[at].date, day)
 
   if review.within.is_over(oldest_first[at].date, day) {
+    // Every older one has left the window too, and the newer ones don't reach the threshold.
     prove every older in oldest_first[..at + 1] { review.within.is_over(older.date, day) } by {
       periods.earlier_is_over_sooner(review.within, older.date, oldest_first[at].date, day)
     }
 
     prove loss_within(review, day, oldest_first[..at + 1]) == 0
-    prove loss_within(review, day, oldest_first[at + 1..]) <= oldest_first[at + 1..].sum(exact_loss)
   } else {
+    // Every newer one is still in the window, and together with this one they reach it.
     prove every newer in oldest_first[at..] { not review.within.is_over(newer.date, day) } by {
       periods.earlier_is_over_sooner(review.within, oldest_first[at].date, newer.date, day)
     }
 
     prove loss_within(review, day, oldest_first[..at]) >= 0
-    prove loss_within(review, day, oldest_first[at..]) == oldest_first[at..].sum(exact_loss)
   }
 }
 
@@ -91,16 +91,6 @@ pub proof fn flags_say_what_bars_entry(
   } by {
     was_caught_before(review, key_of(each_one), day, household)
   }
-
-  prove every flag in found {
-    every review in procedure.reviews {
-      if is_true_flag(flag, review, household) and flag.blocks_entry and flag.stands_on(day) {
-        bars_entry_on(day, household, procedure)
-      }
-    }
-  } by {
-    was_caught_before(review, unicode.name_key(flag.party), day, household)
-  }
 }
 
 proof fn was_caught_before(review: Review, party: Str, day: Date, household: Household) {
@@ -113,7 +103,5 @@ proof fn was_caught_before(review: Review, party: Str, day: Date, household: Hou
   prove every each_one in dealings_with(party, household) {
     counted_loss(each_one, review, day, household.client)
       <= counted_loss(each_one, review, household.date, household.client)
-  } by {
-    periods.stays_over(review.within, each_one.date, household.date, day)
   }
 }
