@@ -1,8 +1,8 @@
 import random
 import ./generated { any_household, any_procedure }
 import ./household { Belonging, Debt, Household }
-import ./samples { belonging, debt, order, owing, tables_of }
-import ./tables { Entry, Procedure }
+import ./samples { belonging, day, debt, order, owing, tables_of }
+import ./tables { Coverage, Entry, Procedure }
 
 fn report_for(household: Household, procedure: Procedure = order()) -> Text {
   text(screening.screen(household, tables_of([procedure])))
@@ -29,6 +29,22 @@ test "the report has one line for each other borrower of each debt, and no more"
   }
 
   expect report.count(" still owes ") == expected
+}
+
+test "the client isn't told to wait for a day on which the debt is over the limit" {
+  tax = Debt { ..debt("Tax", "tax", 2300), owed_since: day("2024-04-15") }
+  household = owing([debt("Visa", "card", 28000), tax])
+  procedure = Procedure {
+    ..order(),
+    covers: [Coverage { kinds: ["card"] }, Coverage { kinds: ["tax"], older_than: :years(3) }],
+    entry: Entry { max_debt: 30000 },
+  }
+
+  expect report_for(Household { ..household, date: day("2027-04-16") }, procedure)
+    .contains("== Order: blocked ==")
+  report = report_for(household, procedure)
+  expect not report.contains("applying from 2027-04-16")
+  expect report.contains("== Order: available, apply before 2027-04-16 ==")
 }
 
 test "a risk to a shared belonging names its other owners" {
