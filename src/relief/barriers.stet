@@ -37,6 +37,14 @@ pub data Dealings { review: Name, party: Name }
 // A date assumes that nothing but the date changes.
 pub type Status = available | opens_on(Date) | blocked
 
+pub fn Status.has_opened_by(self, day: Date) -> Bool {
+  match self {
+    :available => true
+    :opens_on(first) => first <= day
+    :blocked => false
+  }
+}
+
 // What the procedure makes of the household, which its entry conditions are then tested against.
 pub data Findings {
   debts: List<DebtOutcome>,

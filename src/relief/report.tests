@@ -1,4 +1,5 @@
 import random
+import time { Date }
 import ./generated { any_household, any_procedure }
 import ./household { Belonging, Debt, Household }
 import ./samples { belonging, day, debt, order, owing, tables_of }
@@ -45,6 +46,35 @@ test "the client isn't told to wait for a day on which the debt is over the limi
   report = report_for(household, procedure)
   expect not report.contains("applying from 2027-04-16")
   expect report.contains("== Order: available, apply before 2027-04-16 ==")
+}
+
+// Returns each date that follows these words in the report.
+fn days_after(words: Str, report: Str) -> List<Date> {
+  pieces = report.split_text(words).list()
+  pieces[1..].map(piece => day(piece.first_bytes(10)))
+}
+
+test "the client may apply on each day that the report says, and is told the last" (seed: u64) {
+  var rng = random.new(seed)
+  for _ in 0..20 {
+    household = any_household(edit rng)
+    procedure = any_procedure(edit rng)
+    horizon =
+      household.date.plus_days(generated.longest_days) else panic("it's within the calendar")
+    open_days = household.date.through(horizon).filter(date => {
+      screened = screening.screen(Household { ..household, date }, tables_of([procedure]))
+      screened.options[0].status == :available
+    })
+
+    report = report_for(household, procedure)
+    for date in days_after("applying from ", report) + days_after("opens on ", report) {
+      expect open_days.has(date)
+    }
+
+    closing = open_days.last().map(last => last.plus_days(1) else panic("it's within the calendar"))
+    expect days_after("apply before ", report).first()
+      == if open_days.has(horizon) { none } else { closing }
+  }
 }
 
 test "a risk to a shared belonging names its other owners" {

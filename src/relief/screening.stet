@@ -34,6 +34,9 @@ pub data ReliefOption {
   flags: List<Flag>,
 }
 
+// Returns whether the client may apply on this day, which is the screening's or a later one.
+pub fn ReliefOption.is_open_on(self, day: Date) -> Bool { @status.has_opened_by(day) }
+
 // Returns an option for each procedure, in the tables' order. Fails with a
 // validation.InputError if the input is inconsistent.
 pub fn screen(household: Household, tables: Tables) -> Screening {
@@ -89,6 +92,7 @@ fn screen_for(procedure: Procedure, household: Household, divided: Equity) -> Re
 
 spec fn keeps_the_rules(option: ReliefOption, household: Household, procedure: Procedure) -> Bool {
   opaque
+  unprotected = option.belongings.sum(outcome => outcome.unprotected)
   option.procedure == procedure.name
     and option.covered + option.surviving == household.debts.sum(debt => debt.balance)
     and option.covered == option.debts.sum(debt => debt.covered)
@@ -98,11 +102,11 @@ spec fn keeps_the_rules(option: ReliefOption, household: Household, procedure: P
     and option.budget.is_for(household, procedure)
     and transactions.are_the_flags(option.flags, household, procedure)
     and barriers.agrees_with(option.status, option.barriers)
-    and eligibility.is_true(
-      option.status,
-      household,
-      procedure,
-      option.belongings.sum(outcome => outcome.unprotected),
-      option.budget,
-    )
+    and eligibility.is_true(option.status, household, procedure, unprotected, option.budget)
+    and every day: Date {
+      if day >= household.date {
+        option.is_open_on(day)
+          == eligibility.may_enter(day, household, procedure, unprotected, option.budget)
+      }
+    }
 }
