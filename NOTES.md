@@ -13,7 +13,7 @@
 2. My relief never lets a joint borrower off. Each of them is named, with the whole balance that they still owe.
 3. An exemption is never used beyond its cap, even across several belongings, and no belonging is protected for more than my stake in it.
 4. I'm never told that a debt is covered unless the procedure's table says so.
-5. I'm never told that an option is available while something blocks it. If I'm told that it opens on a date, it does, as long as nothing else changes.
+5. I'm never told that an option is available while something blocks it. If I'm told that it opens on a date, or that I could apply on one, I can, as long as nothing else changes. If waiting would close it, I'm told the day.
 6. Splitting a payment into small ones doesn't keep it from being flagged.
 7. A misspelled borrower, owner, kind or field is refused, and never quietly changes my answer.
 
@@ -21,7 +21,7 @@
 - An amount that's exactly on a limit meets it, and a total that's exactly a review's `min_total` is flagged.
 - A procedure that would cover none of the client's debts is blocked.
 - A fact that's needed and wasn't entered counts against the client, and the report says so. Without `owed_since`, a debt that has to be old enough survives. Without `resident_since`, a residence rule blocks entry.
-- No opening day is given if debts that age into cover would pass `max_debt` by then.
+- Debts that age into cover can pass `max_debt`, which closes an option for good. It then says to apply before that day, or is blocked if it wouldn't have opened by then.
 - A period in months or years that has no anniversary runs through the end of that month.
 - The client's stake is their percentage of what secured lenders leave, rounded up to a cent. `max_item_value` is compared with the whole belonging's value, before loans.
 - Exemptions protect as much in total as they can. Within that, they keep whole belongings, in the order listed, before they protect part of one. What's left also goes to earlier ones first.

@@ -65,7 +65,7 @@ The tables have `kinds`, which lists every kind of `debts`, `belongings`, `incom
 | `reviews`? | `name`, `kinds` of transaction to flag `within` a period, a `min_total`? for one party, `connected_only`? and `blocks_entry`?. |
 | `entry`? | Any of `min_debt`, `max_debt`, `debt_counted` (`"covered"`, the default, or `"all"` of the client's), `max_unprotected`, `barred_belongings` (kinds), `max_income` (a scale), `min_surplus`, `max_surplus`, `residence` (a period) and `waits`, each of which `lasts` a period `after` some kinds of earlier relief. |
 
-In the JSON output, a belonging's `exempt` has an amount for each of the option's `exemptions`, in the same order. An option's `may_protect_more` is true if its `one_item` exemptions had too many combinations to try, and the report then says so too.
+In the JSON output, a belonging's `exempt` has an amount for each of the option's `exemptions`, in the same order. An option has `apply_before` if waiting would close it, and `is_open_on` answers for any later day. Its `may_protect_more` is true if its `one_item` exemptions had too many combinations to try, and the report then says so too.
 
 ## What's proved, and what's only tested
 The claims are on `screen`, in src/relief/screening.stet. This is what they prove, under every option:
@@ -80,7 +80,7 @@ The claims are on `screen`, in src/relief/screening.stet. This is what they prov
 | Exemptions | None is used beyond its cap across all belongings, or beyond its item cap for one. It protects only what qualifies, and at most one belonging if it's `one_item`. Its `used` amount is the true total. | **That they protect as much as they can,** in the order of preference, and `may_protect_more`. The claims would hold if nothing were exempt. The tests compare small cases with every way to hand out every cent, and with a separate formula. |
 | Budget | The monthly income and surplus follow from the entries and the allowances. | The lines of spending, and how many times a year each `per` comes, which the claims take from the code. |
 | Flags | A party is flagged just when their total within the window meets a review, however it was split. The flag has that total, and lapses on the first day that it no longer would. | Which spellings are one party, since the claims use the code's `unicode.name_key`. The transactions that a flag lists, and that no flag is repeated. |
-| Status | "Available" means that every entry condition in eligibility.stet is met today. "Opens on" gives the first day that they all are, which is when the last barrier lapses, and "blocked" means that no day is. `max_unprotected` is compared with the unprotected amounts that are shown. | Each barrier's own cause and amounts (against a plain model) and date, and that screening again on the promised day agrees. |
+| Status | "Available" means that every entry condition in eligibility.stet is met today. "Opens on" gives the first day that they all are, which is when the last barrier lapses, and "blocked" means that no day is. Once an option has opened, they stay met until its "apply before" day, and never from then on. Without that day, they stay met for good. `max_unprotected` is compared with the unprotected amounts that are shown. | Each barrier's own cause and amounts (against a plain model) and date, and that screening again on each day that the report names agrees. |
 
 The proofs stop at the `Screening`. Reading and writing JSON, the report and the command are only tested. They also cover only calls that end without a panic: overflow and indexes are checked at run time, and it's only tested that valid input never trips those checks, up to the largest amounts allowed.
 

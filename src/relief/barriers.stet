@@ -63,6 +63,14 @@ internal fn find(household: Household, procedure: Procedure, findings: Findings)
     }
   }
 
+  claim every given: Status {
+    if agrees_with(given, result) {
+      opens_until_too_large(given, household, procedure, findings)
+        and (given == :blocked
+          or is_under_max(household.date, household, procedure.entry, findings.debts))
+    }
+  }
+
   found = barriers_today(household, procedure, findings)
 
   // Debts age into cover during a wait, and can take the total past the limit before it's over.
@@ -125,6 +133,28 @@ internal fn status(found: [Barrier]) -> Status {
   :opens_on(last)
 }
 
+// Returns the day that debts which age into cover pass the limit, unless the option never opens.
+internal fn closing_day(
+  given: Status,
+  household: Household,
+  entry: Entry,
+  outcomes: [DebtOutcome],
+) -> Date? {
+  proved require debts.promised_total(household.date, outcomes)
+    == outcomes.sum(debt => debt.covered)
+  proved require given == :blocked or is_under_max(household.date, household, entry, outcomes)
+  claim if given == :blocked {
+    result is none
+  } else {
+    every day: Date {
+      (result is some(first) and first <= day) == not is_under_max(day, household, entry, outcomes)
+    }
+  }
+
+  if given == :blocked or entry.debt_counted == :all { return none }
+  day_cover_passes(try entry.max_debt, outcomes)
+}
+
 pub spec fn agrees_with(given: Status, found: [Barrier]) -> Bool {
   match given {
     :available => found.is_empty()
@@ -161,12 +191,12 @@ fn debt_barriers(household: Household, entry: Entry, outcomes: [DebtOutcome]) ->
 
   var found = List<Barrier>()
   if covered == 0 {
-    found.push(Barrier { cause: :nothing_covered, lapses_on: day_cover_reaches(0.01, outcomes) })
+    found.push(Barrier { cause: :nothing_covered, lapses_on: day_cover_passes(0, outcomes) })
   }
 
   if below(counted, entry.min_debt) is some(gap) {
     lapses_on = match entry.debt_counted {
-      :covered => day_cover_reaches(gap.limit, outcomes)
+      :covered => day_cover_passes(gap.limit - 0.01, outcomes)
       :all => none
     }
 
@@ -187,21 +217,21 @@ fn covered_on(day: Date, outcomes: [DebtOutcome]) -> Money {
   outcomes.sum(debt => debt.covered) + added.sum(((_, amount)) => amount)
 }
 
-fn day_cover_reaches(wanted: Money, outcomes: [DebtOutcome]) -> Date? {
-  proved require outcomes.sum(debt => debt.covered) < wanted
+fn day_cover_passes(limit: Money, outcomes: [DebtOutcome]) -> Date? {
+  proved require outcomes.sum(debt => debt.covered) <= limit
   claim every day: Date {
-    (result is some(first) and first <= day) == (debts.promised_total(day, outcomes) >= wanted)
+    (result is some(first) and first <= day) == (debts.promised_total(day, outcomes) > limit)
   }
 
   var covered: Money = outcomes.sum(debt => debt.covered)
   additions = debts.later_cover(outcomes)
   for at, (day, amount) in additions {
-    invariant covered < wanted
+    invariant covered <= limit
 
     covered += amount
-    if covered >= wanted {
+    if covered > limit {
       prove every other: Date {
-        (day <= other) == (debts.promised_total(other, outcomes) >= wanted)
+        (day <= other) == (debts.promised_total(other, outcomes) > limit)
       } by {
         added_around(other, additions, at)
       }

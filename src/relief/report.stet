@@ -1,6 +1,7 @@
 // Lays a screening out as plain text, for the counselor and the client to read together.
+import time { Date }
 import unicode
-import ./barriers { Barrier, Cause, Comparison, Status }
+import ./barriers { Barrier, Cause, Comparison }
 import ./belongings { BelongingOutcome, ExemptionUse, Risk }
 import ./budget { Budget }
 import ./debts { DebtOutcome, Liability, Reason }
@@ -25,7 +26,7 @@ fn summary(options: [ReliefOption]) -> Text {
     liable = option.debts.flat_map(debt => debt.still_liable.map(liability => liability.borrower))
     rows.push([
       option.procedure,
-      status_text(option.status),
+      status_text(option),
       money(option.covered),
       money(option.surviving),
       at_risk.size.with_noun("belonging", "belongings"),
@@ -43,7 +44,8 @@ fn details(option: ReliefOption) -> Text {
   liabilities =
     option.debts.flat_map(debt => debt.still_liable.map(who => liability_line(who, debt)))
   sections: List<Text> = [
-    "== {option.procedure}: {status_text(option.status)} ==\n",
+    "== {option.procedure}: {status_text(option)} ==\n",
+    if option.apply_before is some(day) { closing_line(day) } else { "" },
     bullets("What blocks entry", option.barriers.map(barrier_line)),
     debt_table(option),
     bullets("Other borrowers aren't released", liabilities),
@@ -56,12 +58,17 @@ fn details(option: ReliefOption) -> Text {
   sections.filter(section => not section.is_empty()).join("\n")
 }
 
-fn status_text(status: Status) -> Text {
-  match status {
-    :available => "available"
-    :opens_on(day) => "opens on {day}"
+fn status_text(option: ReliefOption) -> Text {
+  deadline = if option.apply_before is some(day) { ", apply before {day}" } else { "" }
+  match option.status {
+    :available => "available{deadline}"
+    :opens_on(day) => "opens on {day}{deadline}"
     :blocked => "blocked"
   }
+}
+
+fn closing_line(day: Date) -> Text {
+  "From {day}, debts that have aged into cover take the debt that counts above the maximum.\n"
 }
 
 fn barrier_line(barrier: Barrier) -> Text {
@@ -94,7 +101,7 @@ fn compared(gap: Comparison) -> Text {
 fn debt_table(option: ReliefOption) -> Text {
   var rows: List<List<Text>> = [["Debt", "Covered", "Surviving", "Why it survives"]]
   for debt in option.debts {
-    reasons = debt.survives_because.map(reason_text).join("; ")
+    reasons = debt.survives_because.map(reason => reason_text(reason, option)).join("; ")
     rows.push([debt.name, money(debt.covered), money(debt.surviving), reasons])
   }
 
@@ -102,13 +109,15 @@ fn debt_table(option: ReliefOption) -> Text {
   unicode.format_table(rows, [:left, :right, :right])
 }
 
-fn reason_text(reason: Reason) -> Text {
+fn reason_text(reason: Reason, option: ReliefOption) -> Text {
   match reason {
     :not_the_clients => "not the client's debt"
     :secured_on(belonging) => "secured on {belonging}"
     :kind_not_covered => "this kind isn't covered"
     :too_recent(later) => match later.from {
-      some(day) => "too recent: applying from {day} would cover {money(later.amount)}"
+      some(day) if option.is_open_on(day) =>
+        "too recent: applying from {day} would cover {money(later.amount)}"
+      some(day) => "too recent: {money(later.amount)} is old enough on {day}, when entry is blocked"
       none => "too recent"
     }
     :age_unknown => "its age matters, and owed_since wasn't entered"

@@ -1,5 +1,4 @@
 import random
-import time { Date }
 import ./generated { any_household, any_procedure }
 import ./household { Belonging, Debt, Household }
 import ./samples { belonging, day, debt, order, owing, tables_of }
@@ -46,6 +45,7 @@ test "the client isn't told to wait for a day on which the debt is over the limi
   report = report_for(household, procedure)
   expect not report.contains("applying from 2027-04-16")
   expect report.contains("== Order: available, apply before 2027-04-16 ==")
+  expect report.contains("\nFrom 2027-04-16, debts that have aged into cover take the debt")
 }
 
 // Returns each date that follows these words in the report.
@@ -115,7 +115,12 @@ test cause_text {
   :residence_too_short                                => "The client hasn't lived here long enough"
 }
 
-test reason_text {
+fn reason_if_blocked(reason: Reason) -> Text {
+  reason_text(reason, screening.screen(owing([]), tables_of([order()])).options[0])
+}
+
+test reason_if_blocked {
+  :too_recent(debts.LaterCover { amount: 5, from: day("2027-04-16") }) => "too recent: 5.00 is old enough on 2027-04-16, when entry is blocked"
   :not_the_clients => "not the client's debt"
   :too_recent(debts.LaterCover { amount: 5, from: none }) => "too recent"
   :age_unknown     => "its age matters, and owed_since wasn't entered"

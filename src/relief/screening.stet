@@ -23,6 +23,7 @@ pub Screening is Json
 pub data ReliefOption {
   procedure: Name,
   status: Status,
+  apply_before: Date?,  // the day that debts which age into cover close the option
   barriers: List<Barrier>,
   covered: Money,
   surviving: Money,
@@ -35,7 +36,9 @@ pub data ReliefOption {
 }
 
 // Returns whether the client may apply on this day, which is the screening's or a later one.
-pub fn ReliefOption.is_open_on(self, day: Date) -> Bool { @status.has_opened_by(day) }
+pub fn ReliefOption.is_open_on(self, day: Date) -> Bool {
+  @status.has_opened_by(day) and not (@apply_before is some(closing) and closing <= day)
+}
 
 // Returns an option for each procedure, in the tables' order. Fails with a
 // validation.InputError if the input is inconsistent.
@@ -75,9 +78,12 @@ fn screen_for(procedure: Procedure, household: Household, divided: Equity) -> Re
   }
 
   found = barriers.find(household, procedure, findings)
+  status = barriers.status(found)
+  proof debts.promises_add_up(household.date, findings.debts, household, procedure)
   ReliefOption {
     procedure: procedure.name,
-    status: barriers.status(found),
+    status,
+    apply_before: barriers.closing_day(status, household, procedure.entry, findings.debts),
     barriers: found,
     covered: findings.debts.sum(debt => debt.covered),
     surviving: findings.debts.sum(debt => debt.surviving),
@@ -102,6 +108,7 @@ spec fn keeps_the_rules(option: ReliefOption, household: Household, procedure: P
     and option.budget.is_for(household, procedure)
     and transactions.are_the_flags(option.flags, household, procedure)
     and barriers.agrees_with(option.status, option.barriers)
+    and (option.status != :blocked or option.apply_before is none)
     and eligibility.is_true(option.status, household, procedure, unprotected, option.budget)
     and every day: Date {
       if day >= household.date {

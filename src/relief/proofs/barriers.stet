@@ -43,6 +43,22 @@ spec fn explains(
     }
 }
 
+// Once an option has opened, only too much debt can close it.
+spec fn opens_until_too_large(
+  given: Status,
+  household: Household,
+  procedure: Procedure,
+  findings: Findings,
+) -> Bool {
+  every day: Date {
+    if day >= household.date {
+      may_enter_on(day, household, procedure, findings)
+        == (given.has_opened_by(day)
+          and is_under_max(day, household, procedure.entry, findings.debts))
+    }
+  }
+}
+
 proof fn never_opens(
   first: Date,
   found: [Barrier],
