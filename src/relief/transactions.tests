@@ -21,6 +21,12 @@ test "payments to one party add up, however the name is capitalized" {
   expect flagged([repayment("2027-01-01", "Shop", 300), first]) == []
 }
 
+test "payments to one party add up, whatever the spaces or invisible characters in the name" {
+  pasted: Name = each("Rosa  Diaz", "Rosa\u{a0}Diaz", "Rosa Diaz\u{200b}")
+  expect flagged([repayment("2026-12-01", "Rosa Diaz", 300), repayment("2027-01-01", pasted, 300)])
+    == ["Rosa Diaz 600.00 until 2027-03-02"]
+}
+
 type Cents = Int where 1 <= it <= 60_000
 
 test "splitting a payment doesn't hide it" (pieces: List<Cents>) {

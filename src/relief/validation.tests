@@ -65,6 +65,12 @@ test "an exemption that's listed twice is refused, since it would double the cap
     == `procedure "Order", exemptions: "Car" is listed twice`
 }
 
+test "a stray space doesn't let an exemption be listed twice" {
+  cars = Exemption { name: "Car", kinds: ["vehicle"], cap: 100 }
+  twice = Procedure { ..order(), exemptions: [cars, Exemption { ..cars, name: "Car " }] }
+  expect complaint(owing([]), [twice]) == `procedure "Order", exemptions: "Car " is listed twice`
+}
+
 test "spending can't be deducted twice, or have an allowance that would overflow" {
   food = Allowance { name: "Food", kinds: ["food"], allows: :actual }
   twice = Procedure { ..order(), allowances: [food, Allowance { ..food, name: "Living" }] }
