@@ -2,6 +2,7 @@
 // together, so that limits and windows are often only just met or missed.
 import random { Rng }
 import time { Date }
+import unicode
 import ./household {
   Belonging, Debt, EarlierRelief, Flow, Frequency, Household, Member, Transaction,
 }
@@ -60,6 +61,21 @@ pub fn any_procedure(edit rng: Rng) -> Procedure {
       ],
     },
   }
+}
+
+// Returns the name as it might be typed or pasted again. A reader would take it for the same one.
+pub fn respelled(edit rng: Rng, name: Name) -> Name {
+  spaces = [" ", "  ", "\u{a0}", "\u{202f} ", "\u{3000}"]
+  invisible = ["\u{200b}", "\u{feff}", "\u{ad}", "\u{2060}"]
+  var text = ""
+  for character in " {name} ".chars {
+    if is_rare(edit rng) { text += invisible[rng.below(invisible.size)] }
+    text += if character == ' ' { spaces[rng.below(spaces.size)] } else { "{character}" }
+  }
+
+  if flip(edit rng) { text = unicode.trim(text) }
+  if flip(edit rng) { text = unicode.upper(text) }
+  if flip(edit rng) { unicode.nfd(text) } else { text }
 }
 
 fn any_member(edit rng: Rng, name: Name) -> Member {

@@ -1,3 +1,5 @@
+import random
+import ./generated { any_household, any_procedure, respelled }
 import ./samples { day, order, owing, repayment }
 
 const large = Review { name: "Large", kinds: ["repayment"], within: :days(90), min_total: 600 }
@@ -25,6 +27,24 @@ test "payments to one party add up, whatever the spaces or invisible characters 
   pasted: Name = each("Rosa  Diaz", "Rosa\u{a0}Diaz", "Rosa Diaz\u{200b}")
   expect flagged([repayment("2026-12-01", "Rosa Diaz", 300), repayment("2027-01-01", pasted, 300)])
     == ["Rosa Diaz 600.00 until 2027-03-02"]
+}
+
+test "how each entry spells its party, or a member, changes no flag" (seed: u64) {
+  var rng = random.new(seed)
+  var household = any_household(edit rng)
+  procedure = any_procedure(edit rng)
+  for edit made in household.transactions {
+    if made.party != "Ben" { made.party = "Crédit du Nord" }
+  }
+
+  var retyped = copy household
+  for edit made in retyped.transactions { made.party = respelled(edit rng, made.party) }
+  for edit member in retyped.members {
+    if member.name != retyped.client { member.name = respelled(edit rng, member.name) }
+  }
+
+  expect flags(retyped, procedure).map(flag => (flag.review, flag.total, flag.lapses_on))
+    == flags(household, procedure).map(flag => (flag.review, flag.total, flag.lapses_on))
 }
 
 type Cents = Int where 1 <= it <= 60_000

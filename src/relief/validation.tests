@@ -1,6 +1,8 @@
+import random
+import ./generated { respelled }
 import ./household { Belonging, Debt, EarlierRelief, Member }
 import ./samples { belonging, day, debt, order, owing, repayment, secured_loan, tables_of }
-import ./tables { Allowance, Coverage, Exemption, Scale }
+import ./tables { Allowance, Coverage, Exemption, Review, Scale }
 
 fn complaint(household: Household, procedures: [Procedure] = []) -> Text {
   check(household, tables_of(procedures)) catch e { return "{e}" }
@@ -69,6 +71,28 @@ test "a stray space doesn't let an exemption be listed twice" {
   cars = Exemption { name: "Car", kinds: ["vehicle"], cap: 100 }
   twice = Procedure { ..order(), exemptions: [cars, Exemption { ..cars, name: "Car " }] }
   expect complaint(owing([]), [twice]) == `procedure "Order", exemptions: "Car " is listed twice`
+}
+
+test "no list takes the same name twice, however it's spelled the second time" (seed: u64) {
+  var rng = random.new(seed)
+  var household = owing([]), procedures: List<Procedure> = [order()]
+  first: Name = "Crédit du Nord"
+  second = respelled(edit rng, first)
+  list = each(0..8)
+  for name in [first, second] {
+    match list {
+      0 => household.members.push(Member { name })
+      1 => household.others.push(name)
+      2 => household.debts.push(debt(name, "card", 1))
+      3 => household.belongings.push(belonging(name, "home", 1))
+      4 => procedures.push(Procedure { ..order(), name })
+      5 => procedures[0].exemptions.push(Exemption { name, kinds: [] })
+      6 => procedures[0].allowances.push(Allowance { name, kinds: [], allows: :actual })
+      else => procedures[0].reviews.push(Review { name, kinds: [], within: :forever })
+    }
+  }
+
+  expect complaint(household, procedures).ends_with(": \"{second}\" is listed twice")
 }
 
 test "spending can't be deducted twice, or have an allowance that would overflow" {
