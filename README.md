@@ -72,14 +72,14 @@ The claims are on `screen`, in src/relief/screening.stet. This is what they prov
 
 | | Proved | Only tested |
 |-|-|-|
-| Input | `screen` refuses input only if it's invalid, and returns a screening only if it's valid, as validity.stet defines that. So an unknown borrower, owner or kind is never accepted. | Which mistake the error names. That a misspelled or repeated field in a file is refused. |
+| Input | `screen` refuses input only if it's invalid, and returns a screening only if it's valid, as validity.stet defines that. So an unknown borrower, owner or kind is never accepted. | Which mistake the error names, and which spellings are a repeated name. That a misspelled or repeated field in a file is refused. |
 | Totals | Covered and surviving amounts add up exactly, for each debt and to the total owed. Every debt, belonging and procedure is in the answer. | |
 | Joint borrowers | Each borrower other than the client is listed once, as owing the whole balance, and nobody else is. Collection is shown as paused just where the procedure pauses it and covers some of the debt. | |
 | Cover | Each debt is covered for exactly what the table says, given its borrowers, kind, age and security. So is the amount that's promised for any later day. | The reason that's given for a debt surviving. |
 | Stakes and risks | A stake is the client's share of what secured lenders leave, rounded up. It's exactly what's exempt plus what's unprotected. A sale or a buyout is shown just where something is unprotected and the procedure says so, and each unpaid secured debt is shown as a risk. | The list of other owners. |
 | Exemptions | None is used beyond its cap across all belongings, or beyond its item cap for one. It protects only what qualifies, and at most one belonging if it's `one_item`. Its `used` amount is the true total. | **That they protect as much as they can,** in the order of preference, and `may_protect_more`. The claims would hold if nothing were exempt. The tests compare small cases with every way to hand out every cent, and with a separate formula. |
 | Budget | The monthly income and surplus follow from the entries and the allowances. | The lines of spending, and how many times a year each `per` comes, which the claims take from the code. |
-| Flags | A party is flagged just when their total within the window meets a review, however it was split. The flag has that total, and lapses on the first day that it no longer would. | Which spellings are one party, since the claims use the code's `unicode.name_key`. The transactions that a flag lists, and that no flag is repeated. |
+| Flags | A party is flagged just when their total within the window meets a review, however it was split. The flag has that total, and lapses on the first day that it no longer would. | Which spellings are one party, since the claims use the code's `name_key`. The transactions that a flag lists, and that no flag is repeated. |
 | Status | "Available" means that every entry condition in eligibility.stet is met today. "Opens on" gives the first day that they all are, which is when the last barrier lapses, and "blocked" means that no day is. Once an option has opened, they stay met until its "apply before" day, and never from then on. Without that day, they stay met for good. `max_unprotected` is compared with the unprotected amounts that are shown. | Each barrier's own cause and amounts (against a plain model) and date, and that screening again on each day that the report names agrees. |
 
 The proofs stop at the `Screening`. Reading and writing JSON, the report and the command are only tested. They also cover only calls that end without a panic: overflow and indexes are checked at run time, and it's only tested that valid input never trips those checks, up to the largest amounts allowed.

@@ -1,5 +1,4 @@
 import random
-import unicode
 import ./barriers { Cause }
 import ./generated { any_household, any_procedure }
 import ./household { Belonging, Flow }
@@ -42,8 +41,7 @@ fn option_on(date: Date, household: Household, procedure: Procedure) -> ReliefOp
 // transaction that still counts. It's still the same barrier.
 fn is_same_barrier(a: Cause, b: Cause) -> Bool {
   if a is :flagged(one) and b is :flagged(other) {
-    return one.review == other.review
-      and unicode.name_key(one.party) == unicode.name_key(other.party)
+    return one.review == other.review and values.name_key(one.party) == values.name_key(other.party)
   }
 
   a == b or (a is :debt_too_small(_) and b is :debt_too_small(_))

@@ -2,7 +2,6 @@
 part proofs/transactions
 
 import time { Date }
-import unicode
 import ./household { Household, Transaction }
 import ./periods
 import ./tables { Procedure, Review }
@@ -21,7 +20,7 @@ pub data Flag {
 internal fn flags(household: Household, procedure: Procedure) -> List<Flag> {
   claim are_the_flags(result, household, procedure)
 
-  members = Set.of(household.members.map(member => unicode.name_key(member.name)))
+  members = Set.of(household.members.map(member => values.name_key(member.name)))
   by_party = group_by_party(household)
   var found = List<Flag>()
   for done, review in procedure.reviews {
@@ -41,7 +40,7 @@ fn group_by_party(household: Household) -> Map<Text, List<Transaction>> {
   claim is_grouped(result, household)
 
   by_date = household.transactions.sorted_by(transaction => transaction.date)
-  by_party = by_date.group_by(transaction => unicode.name_key(transaction.party))
+  by_party = by_date.group_by(transaction => values.name_key(transaction.party))
   prove every party, dealings in by_party { are_all_with(party, dealings, household) } by {
     prove dealings == by_date.filter(each_one => key_of(each_one) == party)
   }
@@ -83,7 +82,7 @@ fn flag_for(
   proved require are_all_with(party, dealings, household)
   proved require members.has(party) == is_member(party, household)
   claim if result is some(flag) {
-    unicode.name_key(flag.party) == party and is_true_flag(flag, review, household)
+    values.name_key(flag.party) == party and is_true_flag(flag, review, household)
   } else {
     not catches(review, party, household.date, household)
   }
@@ -186,14 +185,14 @@ spec fn misses_nobody(found: [Flag], review: Review, household: Household) -> Bo
 spec fn is_not_missed(party: Str, found: [Flag], review: Review, household: Household) -> Bool {
   if catches(review, party, household.date, household) {
     any flag in found {
-      unicode.name_key(flag.party) == party and is_true_flag(flag, review, household)
+      values.name_key(flag.party) == party and is_true_flag(flag, review, household)
     }
   }
 }
 
 // The flag has the party's total, and lapses on the first day that the review doesn't catch them.
 spec fn is_true_flag(flag: Flag, review: Review, household: Household) -> Bool {
-  party = unicode.name_key(flag.party)
+  party = values.name_key(flag.party)
   flag.review == review.name
     and flag.blocks_entry == review.blocks_entry
     and flag.total == total_with(party, review, household.date, household)
@@ -228,7 +227,7 @@ spec fn is_close(party: Str, household: Household) -> Bool {
 }
 
 spec fn is_member(party: Str, household: Household) -> Bool {
-  household.members.any(member => unicode.name_key(member.name) == party)
+  household.members.any(member => values.name_key(member.name) == party)
 }
 
 spec fn total_with(party: Str, review: Review, day: Date, household: Household) -> Money {
@@ -247,7 +246,7 @@ spec fn dealings_with(party: Str, household: Household) -> [Transaction] {
   household.transactions.filter(each_one => key_of(each_one) == party)
 }
 
-spec fn key_of(transaction: Transaction) -> Text { unicode.name_key(transaction.party) }
+spec fn key_of(transaction: Transaction) -> Text { values.name_key(transaction.party) }
 
 spec fn reaches(review: Review, total: Money) -> Bool { total > 0 and total >= review.min_total }
 

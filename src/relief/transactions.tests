@@ -23,6 +23,12 @@ test "payments to one party add up, however the name is capitalized" {
   expect flagged([repayment("2027-01-01", "Shop", 300), first]) == []
 }
 
+test "parties whose names read differently aren't added up" {
+  other: Name = each("Rosa Díaz", "RosaDiaz", "Rosa")
+  expect flagged([repayment("2026-12-01", "Rosa Diaz", 300), repayment("2027-01-01", other, 300)])
+    == []
+}
+
 test "payments to one party add up, whatever the spaces or invisible characters in the name" {
   pasted: Name = each("Rosa  Diaz", "Rosa\u{a0}Diaz", "Rosa Diaz\u{200b}")
   expect flagged([repayment("2026-12-01", "Rosa Diaz", 300), repayment("2027-01-01", pasted, 300)])

@@ -213,8 +213,12 @@ fn check_distinct(place: Str, names: [Name]) {
   claim succeeds == validity.has_no_repeats(names)
 
   var seen = Set<Text>()
-  for name in names {
-    if not seen.add(name) { fail InputError { place, problem: :repeated(name) } }
+  for done, name in names {
+    invariant every key in seen {
+      any at in 0..done { values.name_key(names[at]) == key }
+    }
+
+    if not seen.add(values.name_key(name)) { fail InputError { place, problem: :repeated(name) } }
   }
 }
 

@@ -102,7 +102,9 @@ pub spec fn are_valid_kinds(named: [Name], declared: [Name]) -> Bool {
   has_no_repeats(named) and named.all(kind => declared.has(kind))
 }
 
-pub spec fn has_no_repeats(names: [Name]) -> Bool { names.all_distinct(name => name) }
+pub spec fn has_no_repeats(names: [Name]) -> Bool {
+  names.all_distinct(name => values.name_key(name))
+}
 
 pub spec fn is_small_enough(total: Money) -> Bool { total <= 1_000_000_000_000_000 }
 
