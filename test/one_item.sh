@@ -4,16 +4,21 @@
 set -eu
 
 python3 - <<'PYTHON'
-import json, os, random, subprocess
+import json, os, random, resource, subprocess
 
-def screen(values, caps, *flags):
+# Each run takes a second or two. It's killed if it uses far more than that of the processor.
+limit_time = lambda: resource.setrlimit(resource.RLIMIT_CPU, (20, 20))
+
+def screen(values, caps, *flags, shared_caps=()):
     kinds = dict.fromkeys(["debts", "income", "spending", "transactions", "earlier_relief"], [])
     with open("tables.json", "w") as file:
         json.dump({"kinds": {**kinds, "belongings": ["vehicle"]}, "procedures": [{
             "name": "Order", "covers": [], "unprotected_belongings": "sold",
             "exemptions": [
                 {"name": f"Exemption {i}", "kinds": ["vehicle"], "cap": cap, "one_item": True}
-                for i, cap in enumerate(caps)],
+                for i, cap in enumerate(caps)] + [
+                {"name": f"Shared {i}", "kinds": ["vehicle"], "cap": cap}
+                for i, cap in enumerate(shared_caps)],
         }]}, file)
     with open("household.json", "w") as file:
         json.dump({
@@ -24,7 +29,7 @@ def screen(values, caps, *flags):
                 for i, value in enumerate(values)],
         }, file)
     command = [os.environ["PROGRAM"], "tables.json", "household.json", *flags]
-    return subprocess.check_output(command, text=True)
+    return subprocess.check_output(command, text=True, preexec_fn=limit_time)
 
 values = random.Random(1).sample(range(1, 9000), 1000)
 [option] = json.loads(screen(values, [None, None], "--json"))["options"]
@@ -34,4 +39,8 @@ assert not option["may_protect_more"]
 warning = "too many combinations to try. Another may protect more."
 assert warning not in screen(values[:30], [None] * 3)
 assert warning in screen(values[:30], [None] * 15)
+
+rng = random.Random(1)
+values = [rng.randrange(1, 100) * 50 for _ in range(1000)]
+screen(values, [rng.randrange(5, 50) * 100 for _ in range(4)], shared_caps=[1525])
 PYTHON
