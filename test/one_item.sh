@@ -1,10 +1,11 @@
 #!/bin/sh
 # Runs the built program, $PROGRAM, on belongings that compete for exemptions for one item. Many
 # belongings get the best answer, and too many exemptions get an answer that says it may not be.
+# Either way, the answer comes quickly.
 set -eu
 
 python3 - <<'PYTHON'
-import json, os, random, resource, subprocess
+import itertools, json, os, random, resource, subprocess
 
 # Each run takes a second or two. It's killed if it uses far more than that of the processor.
 limit_time = lambda: resource.setrlimit(resource.RLIMIT_CPU, (20, 20))
@@ -43,4 +44,11 @@ assert warning in screen(values[:30], [None] * 15)
 rng = random.Random(1)
 values = [rng.randrange(1, 100) * 50 for _ in range(1000)]
 screen(values, [rng.randrange(5, 50) * 100 for _ in range(4)], shared_caps=[1525])
+
+# Time is bounded whether caps are shared by no belongings, a few or half of them.
+for size, count, share in itertools.product([300, 1000], [3, 12], [0, 0.001, 0.5]):
+    print(size, count, share, flush=True)
+    values = [rng.randrange(50, 9000) for _ in range(size)]
+    caps = [rng.randrange(500, 5000) for _ in range(count)]
+    screen(values, caps, shared_caps=[int(sum(values) * share)] * 2)
 PYTHON
