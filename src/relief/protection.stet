@@ -37,9 +37,8 @@ internal fn find(
   var rows_tried = 0
   while pending.pop() is some(shortlists) {
     if rows_tried > max_rows {
-      improved = improve_picks(belongings, stakes, exemptions, candidates)
-      if merit(improved) > merit(best) { best = improved }
-      return Protection { ledger: best, is_best: false }
+      improved = improve_picks(belongings, stakes, exemptions, candidates, best)
+      return Protection { ledger: improved, is_best: false }
     }
 
     rows_tried += belongings.size
@@ -59,24 +58,32 @@ internal fn find(
   Protection { ledger: best, is_best: true }
 }
 
-// Changes one pick at a time for as long as that helps, which is quick but can miss the best.
+// Changes one of the ledger's picks at a time, for as long as that helps or until it has tried
+// another `row_limit` rows. This can miss the best.
 fn improve_picks(
   belongings: [Belonging],
   stakes: [Amount],
   exemptions: [Exemption],
   candidates: [List<Size>],
+  start: Ledger,
 ) -> Ledger {
   claim has_terms(result, belongings, exemptions), has_stakes(result, stakes)
   claim spreads_nothing(result, exemptions)
 
-  var picks = first_picks(candidates)
+  var picks = picks_in(start, candidates)
   var best = protect(belongings, stakes, exemptions, picks)
+  var rows_tried = 0
   loop {
     invariant are_picks(picks), spreads_nothing(best, exemptions)
 
     before = copy picks
-    for column, positions in candidates {
-      for position in positions {
+
+    // Each exemption gets its turn before the limit, however many belongings there are.
+    for rank in 0..belongings.size {
+      for column, positions in candidates {
+        position = positions.get(rank) else continue
+        if rows_tried > row_limit { return best }
+        rows_tried += belongings.size
         var changed = picks
         changed[column] = [position]
         trial = protect(belongings, stakes, exemptions, changed)
@@ -147,6 +154,14 @@ fn candidates_for(exemption: Exemption, belongings: [Belonging], stakes: [Amount
 
 fn first_picks(candidates: [List<Size>]) -> Shortlists {
   candidates.map(positions => copy positions.first_items(1))
+}
+
+fn picks_in(ledger: Ledger, candidates: [List<Size>]) -> Shortlists {
+  claim are_picks(result)
+
+  first_picks(List.filled_by(candidates.size, column => {
+    candidates[column].filter(at => ledger.rows[at].draws[column] > 0)
+  }))
 }
 
 // Returns the exemption for one item that gives the most to further belongings, if any does.
