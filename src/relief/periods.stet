@@ -42,10 +42,6 @@ spec fn are_months_over(count: Int, start: Date, day: Date) -> Bool {
   passed > count or passed == count and day.day > start.day
 }
 
-pub proof fn earlier_is_over_sooner(period: Period, earlier: Date, later: Date, day: Date) {
-  claim if earlier <= later and period.is_over(later, day) { period.is_over(earlier, day) }
-}
-
 pub proof fn stays_over(period: Period, start: Date, day: Date, later: Date) {
   claim if day <= later and period.is_over(start, day) { period.is_over(start, later) }
 }

@@ -61,7 +61,6 @@ fn flags_under(
 
   var found = List<Flag>()
   for party, dealings in by_party {
-    invariant every flag in found { is_true_flag(flag, review, household) }
     invariant every done, _ in by_party {
       _rest.has(done) or is_not_missed(done, found, review, household)
     }

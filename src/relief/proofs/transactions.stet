@@ -24,16 +24,12 @@ proof fn lapses_with(oldest_first: [Transaction], at: Int, review: Review, day: 
 
   if review.within.is_over(oldest_first[at].date, day) {
     // Every older one has left the window too, and the newer ones don't reach the threshold.
-    prove every older in oldest_first[..at + 1] { review.within.is_over(older.date, day) } by {
-      periods.earlier_is_over_sooner(review.within, older.date, oldest_first[at].date, day)
-    }
+    prove every older in oldest_first[..at + 1] { review.within.is_over(older.date, day) }
 
     prove loss_within(review, day, oldest_first[..at + 1]) == 0
   } else {
     // Every newer one is still in the window, and together with this one they reach it.
-    prove every newer in oldest_first[at..] { not review.within.is_over(newer.date, day) } by {
-      periods.earlier_is_over_sooner(review.within, oldest_first[at].date, newer.date, day)
-    }
+    prove every newer in oldest_first[at..] { not review.within.is_over(newer.date, day) }
 
     prove loss_within(review, day, oldest_first[..at]) >= 0
   }
