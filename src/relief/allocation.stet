@@ -6,9 +6,9 @@ import ./ledger { Ledger }
 import ./values { Amount }
 
 // Protects as much in total as the exemptions allow. A belonging that's only partly protected can
-// still be sold, so each that can be kept whole is, with earlier ones first. The ledger
-// starts with no draws.
+// still be sold, so each that can be kept whole is, with earlier ones first.
 internal fn allocate(edit ledger: Ledger) {
+  require ledger.rows.all(row => row.draws.sum() == 0)  // Movers only learns of new draws.
   claim ledger.has_terms_of(old ledger)
 
   var movers = Movers.new(ledger.caps.size)
