@@ -7,6 +7,11 @@
 - **What is "the total owed"?** Here it's every debt that was entered for the household, with a joint debt counted once. A debt that only another member owes is shown as surviving.
 - **Does a time limit include its last day?** Local law differs. Here it does, so that nobody is told to apply a day early: six years from 2021-03-10 runs through 2027-03-10, and lapses on 2027-03-11.
 - **Which barriers lapse?** Here it's those that the calendar alone removes: waits, residence, flagged transactions, and debts that aren't old enough. Balances, values and income are assumed to stay as entered, so an income test that averages past months isn't modeled.
+- **Should a `one_item` exemption keep a belonging, or protect the most money?** Here it's the most money. With a cap of 3,000, a 2,500 car that's listed first and a 10,000 van, it goes to the van, and both could be sold. Giving it to the car would keep the car, and leave 500 more unprotected.
+- **Can a debt be secured on just one owner's share?** Here security is always the whole belonging. If Ben alone owes 200,000 on a 200,000 house that he shares with Ana, her stake is 0. Where the law charges only his half, her 100,000 is at risk and may block entry.
+- **Should parties be declared, as borrowers are?** Here a party is free text, so payments to "Rosa" and "Roza" aren't added up, and a flag that blocks entry can be missed without warning. Declaring them would catch that, at the cost of listing every payee.
+- **Is an unfinished search for exemptions good enough?** Here its answer is shown, with a warning in the option's details but not in the summary. It may put a belonging at risk that could be kept, or pass `max_unprotected` when the best wouldn't. The alternative is to refuse such tables, or to wait for as long as it takes.
+- **Will other projects add the library as a package?** Here it's imported by path from inside this project, and `stet add` refuses it. A package would need a main module at the top, and the command moved out of src/main.stet.
 
 ## Rules that must always hold
 1. Under every option, my covered and surviving debts add up to exactly what we owe. No debt goes missing.
