@@ -1,17 +1,8 @@
 # Notes
 
 ## Open questions
-- **Which law?** SPEC.md names no country, so every procedure, cap and time limit comes from the counselor's tables. The tables in demo/ are made up.
-- **Can a couple apply together?** SPEC.md doesn't say. A screening is for one member of the household, and another member is screened by running it again. Joint applications aren't modeled.
-- **May a procedure release a joint borrower openly?** SPEC.md only forbids doing it silently. Here no procedure releases one at all.
-- **What is "the total owed"?** Here it's every debt that was entered for the household, with a joint debt counted once. A debt that only another member owes is shown as surviving.
-- **Does a time limit include its last day?** Local law differs. Here it does, so that nobody is told to apply a day early: six years from 2021-03-10 runs through 2027-03-10, and lapses on 2027-03-11.
-- **Which barriers lapse?** Here it's those that the calendar alone removes: waits, residence, flagged transactions, and debts that aren't old enough. Balances, values and income are assumed to stay as entered, so an income test that averages past months isn't modeled.
 - **Should a `one_item` exemption keep a belonging, or protect the most money?** Here it's the most money. With a cap of 3,000, a 2,500 car that's listed first and a 10,000 van, it goes to the van, and both could be sold. Giving it to the car would keep the car, and leave 500 more unprotected.
-- **Can a debt be secured on just one owner's share?** Here security is always the whole belonging. If Ben alone owes 200,000 on a 200,000 house that he shares with Ana, her stake is 0. Where the law charges only his half, her 100,000 is at risk and may block entry.
 - **Should parties be declared, as borrowers are?** Here a party is free text, so payments to "Rosa" and "Roza" aren't added up, and a flag that blocks entry can be missed without warning. Declaring them would catch that, at the cost of listing every payee.
-- **Is an unfinished search for exemptions good enough?** Here its answer is shown, with a warning in the option's details but not in the summary. It may put a belonging at risk that could be kept, or pass `max_unprotected` when the best wouldn't. The alternative is to refuse such tables, or to wait for as long as it takes.
-- **Will other projects add the library as a package?** Here it's imported by path from inside this project, and `stet add` refuses it. A package would need a main module at the top, and the command moved out of src/main.stet.
 
 ## Rules that must always hold
 1. Under every option, my covered and surviving debts add up to exactly what we owe. No debt goes missing.
@@ -23,6 +14,12 @@
 7. A misspelled borrower, owner, kind or field is refused, and never quietly changes my answer.
 
 ## Other rules
+- All law comes from the tables: every procedure, cap and time limit.
+- A screening is for one client, and no procedure releases a joint borrower. Another member is screened by running it again.
+- The total owed is the household's, with a joint debt counted once. A debt that only another member owes is shown as surviving.
+- A time limit includes its last day: six years from 2021-03-10 runs through 2027-03-10, and lapses on 2027-03-11.
+- Only the calendar lapses a barrier, as it does waits, residence, flagged transactions, and debts that aren't old enough. Balances, values and income are assumed to stay as entered.
+- Security is always the whole belonging, whichever of its owners owes the debt.
 - An amount that's exactly on a limit meets it, and a total that's exactly a review's `min_total` is flagged.
 - A procedure that would cover none of the client's debts is blocked.
 - A fact that's needed and wasn't entered counts against the client, and the report says so. Without `owed_since`, a debt that has to be old enough survives. Without `resident_since`, a residence rule blocks entry.
@@ -30,7 +27,7 @@
 - A period in months or years that has no anniversary runs through the end of that month.
 - The client's stake is their percentage of what secured lenders leave, rounded up to a cent. `max_item_value` is compared with the whole belonging's value, before loans.
 - Exemptions protect as much in total as they can. Within that, they keep whole belongings, in the order listed, before they protect part of one. What's left also goes to earlier ones first.
-- That includes the belonging that each `one_item` exemption goes to. If so many of those compete that the search reaches its limit, the option shows the best combination that was found, and says that another may protect more.
+- That includes the belonging that each `one_item` exemption goes to. If so many of those compete that the search reaches its limit, the option shows the best combination that was found. Its details say that another may protect more, and the summary doesn't.
 - A belonging that secures an unpaid debt is at risk under every option, even if it's exempt.
 - Owning any share of a barred kind of belonging blocks entry, even with no equity in it.
 - Income and spending are the whole household's. Each entry is turned into a monthly amount and rounded to the nearest cent, with 52 weeks in a year.
@@ -38,3 +35,4 @@
 - Names that differ only in case, extra spaces, invisible characters or how an accent was typed are one party, and count as a repeated name. A borrower, owner, kind or security still has to be spelled exactly as it was declared.
 - Input is refused if it has a date after the screening's, a repeated name, a kind in two of a procedure's `covers`, `allowances` or `waits`, owners that don't add up to 100, or a debt, belonging or transaction with no member in it.
 - So that nothing overflows, input is also refused if one list's amounts add up to more than 10^15.
+- The library is imported by path, and isn't a package for `stet add`.

@@ -51,6 +51,8 @@ Start from the demo's. A field marked ? may be left out. Amounts have at most tw
 | `income`, `spending` | `kind`, `amount` and `per`: week, fortnight, month, quarter or year. |
 | `transactions` | `date`, `kind`, `by`, `party`, `is_connected` (a relative, friend or associate), `amount`, and what was `received`? for a sale. |
 
+Security is always the whole belonging, so a debt that's secured on it lowers every owner's stake. When a debt is charged on one owner's share alone, enter each share as its own belonging. For a 200,000 house, that's "Ana's half of the house" and "Ben's half of the house", each worth 100,000 and with one owner, and Ben's loan is `secured_on` his half.
+
 The tables have `kinds`, which lists every kind of `debts`, `belongings`, `income`, `spending`, `transactions` and `earlier_relief` that either file may name, and `procedures`.
 
 | A procedure | |

@@ -1,9 +1,9 @@
 import random
 import ./barriers { Cause }
 import ./generated { any_household, any_procedure }
-import ./household { Belonging, Flow }
+import ./household { Belonging, Debt, Flow }
 import ./report
-import ./samples { belonging, debt, order, owing, repayment, tables_of }
+import ./samples { belonging, debt, order, owing, repayment, secured_loan, tables_of }
 import ./tables { Allowance, Coverage, Entry, Exemption, Review, Scale }
 import ./values { Amount }
 
@@ -31,6 +31,20 @@ test "two exemptions for one item are swapped if that keeps both belongings" {
   option = option_on(household.date, household, procedure)
   expect option.belongings.all(outcome => outcome.unprotected == 0 and outcome.risks == [])
   expect option.status == :available and not option.may_protect_more
+}
+
+test "a debt on one owner's share spares the other's, if each is its own belonging" {
+  anas = belonging("Ana's half of the house", "home", 100_000)
+  bens = Belonging { ..anas, name: "Ben's half of the house", owners: Map.of_pairs([("Ben", 100)]) }
+  loan = Debt { ..secured_loan("Ben's loan", 200_000, bens.name), borrowers: ["Ben"] }
+  household = Household { ..owing([debt("Card", "card", 20_000), loan]), belongings: [anas, bens] }
+  home = Exemption { name: "Home", kinds: ["home"], cap: 25_000 }
+
+  option = option_on(household.date, household, Procedure { ..order(), exemptions: [home] })
+  expect option.status == :available and option.covered == 20_000 and option.surviving == 200_000
+  expect option.belongings.map(outcome => outcome.stake) == [100_000, 0]
+  expect option.belongings.map(outcome => outcome.unprotected) == [75_000, 0]
+  expect option.belongings.map(outcome => outcome.risks) == [[:sale], [:repossession("Ben's loan")]]
 }
 
 fn option_on(date: Date, household: Household, procedure: Procedure) -> ReliefOption {
