@@ -1,7 +1,7 @@
 import random
 import ./barriers { Cause }
 import ./generated { any_household, any_procedure }
-import ./household { Belonging, Debt, Flow }
+import ./household { Belonging, Debt, Flow, Transaction }
 import ./report
 import ./samples { belonging, debt, order, owing, repayment, secured_loan, tables_of }
 import ./tables { Allowance, Coverage, Entry, Exemption, Review, Scale }
@@ -45,6 +45,55 @@ test "a debt on one owner's share spares the other's, if each is its own belongi
   expect option.belongings.map(outcome => outcome.stake) == [100_000, 0]
   expect option.belongings.map(outcome => outcome.unprotected) == [75_000, 0]
   expect option.belongings.map(outcome => outcome.risks) == [[:sale], [:repossession("Ben's loan")]]
+}
+
+const favoring = Procedure {
+  ..order(),
+  reviews: [
+    Review {
+      name: "Favoring a relative",
+      kinds: ["repayment"],
+      within: :months(6),
+      min_total: 500,
+      connected_only: true,
+      blocks_entry: true,
+    },
+  ],
+}
+
+fn to_relative(date: Str, party: Name, amount: Amount) -> Transaction {
+  Transaction { ..repayment(date, party, amount), is_connected: true }
+}
+
+// Returns the status under `favoring`, or else why the input was refused.
+fn answer_to(transactions: [Transaction]) -> Text {
+  household = Household {
+    ..owing([debt("Card", "card", 20_000)]),
+    others: ["Rosa", "Visa"],
+    transactions: copy transactions,
+  }
+
+  option = option_on(household.date, household, favoring) catch e { return "{e}" }
+  "{option.status}, flagging {option.flags.map(flag => "{flag.party} {flag.total}").join(", ")}"
+}
+
+test "a misspelled party is refused, since it would hide a barrier" {
+  expect answer_to([to_relative("2026-09-20", "Rosa", 400), to_relative("2026-11-20", "Roza", 350)])
+    == `transaction with "Roza" on 2026-11-20: "Roza" isn't listed in members or others`
+}
+
+test "a party has to be listed, however old the transaction is and whoever made it" {
+  expect answer_to([Transaction { ..repayment("2019-05-01", "Luis", 20), by: ["Ben"] }])
+    == `transaction with "Luis" on 2019-05-01: "Luis" isn't listed in members or others`
+}
+
+test "a listed party matches however it's typed, and being listed doesn't connect it" {
+  expect answer_to([
+    to_relative("2026-09-20", "rosa", 400),
+    to_relative("2026-11-20", "ROSA ", 350),
+    repayment("2026-12-02", "Visa", 900),
+    repayment("2026-12-05", "ben", 100),
+  ]) == "opens_on(2027-03-21), flagging rosa 750.00"
 }
 
 fn option_on(date: Date, household: Household, procedure: Procedure) -> ReliefOption {
