@@ -31,13 +31,13 @@ pub fn repayment(date: Str, party: Name, amount: Amount) -> Transaction {
   }
 }
 
-// Ana is the client, Ben lives with her, and Rosa lives elsewhere.
+// Ana is the client, Ben lives with her, and Rosa lives elsewhere. Bank is a lender.
 pub fn owing(debts: [Debt]) -> Household {
   Household {
     date: day("2027-01-09"),
     client: "Ana",
     members: [Member { name: "Ana" }, Member { name: "Ben" }],
-    others: ["Rosa"],
+    others: ["Rosa", "Bank"],
     debts: copy debts,
     belongings: [],
     income: [],

@@ -1,5 +1,5 @@
 import random
-import ./generated { respelled }
+import ./generated { any_household, respelled }
 import ./household { Belonging, Debt, EarlierRelief, Member }
 import ./samples { belonging, day, debt, order, owing, repayment, secured_loan, tables_of }
 import ./tables { Allowance, Coverage, Exemption, Review, Scale }
@@ -115,6 +115,33 @@ test "income and spending have kinds of their own" {
 test "a transaction can't date from after the screening" {
   expect complaint(Household { ..owing([]), transactions: [repayment("2072-01-01", "Bank", 1)] })
     == `transaction with "Bank" on 2072-01-01: 2072-01-01 is after the date of the screening`
+}
+
+// Returns the name with one of its characters dropped, doubled or replaced.
+fn mistyped(edit rng: random.Rng, name: Name) -> Name {
+  var characters = name.char_list().map(character => "{character}")
+  at = rng.below(characters.size)
+  characters[at] = if characters[at] == " " { "" } else { characters[at].repeat(rng.below(2) * 2) }
+  if rng.below(3) == 0 { characters[at] = "z" }
+  characters.join("")
+}
+
+test "any party is accepted if it reads as a listed name, and refused after a typo" (seed: u64) {
+  var rng = random.new(seed)
+  var household = any_household(edit rng)
+  household.others.push("Crédit du Nord")
+  listed = household.members.map(member => member.name) + household.others
+  for at, made in household.transactions {
+    name = listed[rng.below(listed.size)]
+    var retyped = copy household
+    retyped.transactions[at].party = respelled(edit rng, name)
+    expect complaint(retyped) == "accepted"
+
+    typo = mistyped(edit rng, name)
+    retyped.transactions[at].party = typo
+    expect complaint(retyped)
+      == "transaction with \"{typo}\" on {made.date}: \"{typo}\" isn't listed in members or others"
+  }
 }
 
 test "misspelled earlier relief is refused, since it would skip a wait" {

@@ -89,6 +89,7 @@ pub spec fn has_valid_transactions(household: Household, kinds: Kinds) -> Bool {
       kinds.transactions.has(transaction.kind)
         and are_valid_people(transaction.by, household)
         and is_past(transaction.date, household)
+        and is_listed(transaction.party, household)
     }
 }
 
@@ -110,6 +111,11 @@ pub spec fn is_small_enough(total: Money) -> Bool { total <= 1_000_000_000_000_0
 
 spec fn is_member(name: Str, household: Household) -> Bool {
   household.members.any(member => member.name == name)
+}
+
+spec fn is_listed(party: Str, household: Household) -> Bool {
+  household.members.any(member => values.name_key(member.name) == values.name_key(party))
+    or household.others.any(other => values.name_key(other) == values.name_key(party))
 }
 
 spec fn is_past(date: Date?, household: Household) -> Bool {
