@@ -2,7 +2,6 @@
 
 ## Open questions
 - **Should a `one_item` exemption keep a belonging, or protect the most money?** Here it's the most money. With a cap of 3,000, a 2,500 car that's listed first and a 10,000 van, it goes to the van, and both could be sold. Giving it to the car would keep the car, and leave 500 more unprotected.
-- **Should parties be declared, as borrowers are?** Here a party is free text, so payments to "Rosa" and "Roza" aren't added up, and a flag that blocks entry can be missed without warning. Declaring them would catch that, at the cost of listing every payee.
 
 ## Rules that must always hold
 1. Under every option, my covered and surviving debts add up to exactly what we owe. No debt goes missing.
@@ -12,6 +11,7 @@
 5. I'm never told that an option is available while something blocks it. If I'm told that it opens on a date, or that I could apply on one, I can, as long as nothing else changes. If waiting would close it, I'm told the day.
 6. Splitting a payment into small ones doesn't keep it from being flagged.
 7. A misspelled borrower, owner, kind or field is refused, and never quietly changes my answer.
+8. A party that I didn't list is refused, and never quietly changes my answer.
 
 ## Other rules
 - All law comes from the tables: every procedure, cap and time limit.
@@ -31,8 +31,8 @@
 - A belonging that secures an unpaid debt is at risk under every option, even if it's exempt.
 - Owning any share of a barred kind of belonging blocks entry, even with no equity in it.
 - Income and spending are the whole household's. Each entry is turned into a monthly amount and rounded to the nearest cent, with 52 weeks in a year.
-- Only transactions that the client took part in are flagged, for the amount less what was received. Those with one party add up, and the flag spells the name as its oldest transaction does. A party is connected if they're a member, or if any entry for them says so.
-- Names that differ only in case, extra spaces, invisible characters or how an accent was typed are one party, and count as a repeated name. A borrower, owner, kind or security still has to be spelled exactly as it was declared.
+- Only transactions that the client took part in are flagged, for the amount less what was received. Those with one party add up, and the flag spells the name as its oldest transaction does. A party is connected if they're a member, or if any entry for them says so. Being listed in `others` doesn't make them connected.
+- Names that differ only in case, extra spaces, invisible characters or how an accent was typed are one party, match a listed name, and count as a repeated name. A borrower, owner, kind or security still has to be spelled exactly as it was declared.
 - Input is refused if it has a date after the screening's, a repeated name, a kind in two of a procedure's `covers`, `allowances` or `waits`, owners that don't add up to 100, or a debt, belonging or transaction with no member in it.
 - So that nothing overflows, input is also refused if one list's amounts add up to more than 10^15.
 - The library is imported by path, and isn't a package for `stet add`.

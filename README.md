@@ -45,11 +45,11 @@ Start from the demo's. A field marked ? may be left out. Amounts have at most tw
 |-|-|
 | `date`, `client` | The day to screen for, and the member who would apply. |
 | `members` | `name`, `is_child`?, `resident_since`? and `earlier_relief`?, a list of `kind` and `date`. |
-| `others`? | The names of borrowers and owners outside the household. |
+| `others`? | The names of borrowers, owners and parties outside the household. |
 | `debts` | `name`, `kind`, `balance`, `borrowers` (with any guarantors), `owed_since`? and `secured_on`?, a belonging. List a first mortgage before a second. |
 | `belongings` | `name`, `kind`, `value` and `owners`, with the percentage of each. List first what the client most wants to keep. |
 | `income`, `spending` | `kind`, `amount` and `per`: week, fortnight, month, quarter or year. |
-| `transactions` | `date`, `kind`, `by`, `party`, `is_connected` (a relative, friend or associate), `amount`, and what was `received`? for a sale. |
+| `transactions` | `date`, `kind`, `by`, `party`, `is_connected` (a relative, friend or associate), `amount`, and what was `received`? for a sale. Every `party` has to be in `members` or `others`, however old the transaction is and whoever made it. |
 
 Security is always the whole belonging, so a debt that's secured on it lowers every owner's stake. When a debt is charged on one owner's share alone, enter each share as its own belonging. For a 200,000 house, that's "Ana's half of the house" and "Ben's half of the house", each worth 100,000 and with one owner, and Ben's loan is `secured_on` his half.
 
@@ -74,7 +74,7 @@ The claims are on `screen`, in src/relief/screening.stet. This is what they prov
 
 | | Proved | Only tested |
 |-|-|-|
-| Input | `screen` refuses input only if it's invalid, and returns a screening only if it's valid, as validity.stet defines that. So an unknown borrower, owner or kind is never accepted. | Which mistake the error names, and which spellings are a repeated name. That a misspelled or repeated field in a file is refused. |
+| Input | `screen` refuses input only if it's invalid, and returns a screening only if it's valid, as validity.stet defines that. So an unknown borrower, owner, party or kind is never accepted. | Which mistake the error names, and which spellings are a repeated name or match a listed party. That a misspelled or repeated field in a file is refused. |
 | Totals | Covered and surviving amounts add up exactly, for each debt and to the total owed. Every debt, belonging and procedure is in the answer. | |
 | Joint borrowers | Each borrower other than the client is listed once, as owing the whole balance, and nobody else is. Collection is shown as paused just where the procedure pauses it and covers some of the debt. | |
 | Cover | Each debt is covered for exactly what the table says, given its borrowers, kind, age and security. So is the amount that's promised for any later day. | The reason that's given for a debt surviving. |

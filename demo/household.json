@@ -6,7 +6,7 @@
     {"name": "Ben", "resident_since": "2026-10-01"},
     {"name": "Cy", "is_child": true}
   ],
-  "others": ["Rosa"],
+  "others": ["Rosa", "Luis", "Visa"],
   "debts": [
     {"name": "Visa card", "kind": "card", "balance": 8420.55, "borrowers": ["Ana"]},
     {"name": "Credit union loan", "kind": "loan", "balance": 6000, "borrowers": ["Ana", "Ben"]},

@@ -98,6 +98,8 @@ test "inconsistent input is refused" with scenarios {
   with_demo(() => {
     expect run_edited("household", "Credit union loan", "Visa card")
       == refusal(`debts: "Visa card" is listed twice`)
+    expect run_edited("household", `"party": "Luis"`, `"party": "Lois"`)
+      == refusal(`transaction with "Lois" on 2026-03-14: "Lois" isn't listed in members or others`)
   })
 }
 

@@ -16,6 +16,7 @@ json.dump({
     "date": "2027-01-09",
     "client": "Ana",
     "members": [{"name": "Ana", "resident_since": "2020-01-01"}, {"name": "Ben"}],
+    "others": [f"Party {i}" for i in range(50)],
     "debts": [{
         "name": f"Debt {i}", "kind": rng.choice(["card", "loan", "tax", "fine"]),
         "balance": amount(100), "borrowers": rng.choice([["Ana"], ["Ben"], ["Ben", "Ana"]]),

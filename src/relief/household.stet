@@ -7,7 +7,7 @@ pub data Household {
   date: Date,    // the day that the options are worked out for
   client: Name,  // the member who would apply for relief
   members: List<Member>,
-  others: List<Name> = [],  // people outside the household who share a debt or a belonging
+  others: List<Name> = [],  // borrowers, owners and parties outside the household
   debts: List<Debt>,
   belongings: List<Belonging>,
   income: List<Flow>,

@@ -1,7 +1,7 @@
 // Refuses input that has more than one meaning, or that names something that wasn't declared.
 // Carrying on would turn a typing mistake into wrong advice.
 import time { Date }
-import ./household { Flow, Household, Member }
+import ./household { Flow, Household, Member, Transaction }
 import ./tables { Allowance, Kinds, Procedure, Tables }
 import ./validity
 import ./values { Amount, Money, Name }
@@ -59,6 +59,7 @@ internal fn check(household: Household, tables: Tables) {
   check_flows("income", household.income, tables.kinds.income)
   check_flows("spending", household.spending, tables.kinds.spending)
   check_transactions(household, tables.kinds)
+  check_parties(household)
 }
 
 fn check_procedure(procedure: Procedure, kinds: Kinds) {
@@ -169,13 +170,31 @@ fn check_transactions(household: Household, kinds: Kinds) {
   claim succeeds == validity.has_valid_transactions(household, kinds)
 
   for transaction in household.transactions {
-    place = "transaction with \"{transaction.party}\" on {transaction.date}"
+    place = place_of(transaction)
     check_kinds(place, [transaction.kind], kinds.transactions)
     check_people(place, transaction.by, household)
     check_past(place, transaction.date, household)
   }
 
   check_total("transactions", household.transactions.map(transaction => transaction.amount))
+}
+
+// A misspelled party would split a total in two, and could hide a flag.
+fn check_parties(household: Household) {
+  claim succeeds == validity.has_listed_parties(household)
+
+  members = Set.of(household.members.map(member => values.name_key(member.name)))
+  others = Set.of(household.others.map(other => values.name_key(other)))
+  for transaction in household.transactions {
+    party = values.name_key(transaction.party)
+    if not members.has(party) and not others.has(party) {
+      fail InputError { place: place_of(transaction), problem: :unknown_person(transaction.party) }
+    }
+  }
+}
+
+fn place_of(transaction: Transaction) -> Text {
+  "transaction with \"{transaction.party}\" on {transaction.date}"
 }
 
 // The people who share something have to be known, and to include a member of the household.

@@ -25,6 +25,7 @@ pub spec fn is_valid_household(household: Household, kinds: Kinds) -> Bool {
     and are_valid_flows(household.income, kinds.income)
     and are_valid_flows(household.spending, kinds.spending)
     and has_valid_transactions(household, kinds)
+    and has_listed_parties(household)
 }
 
 pub spec fn has_valid_rules(procedure: Procedure, kinds: Kinds) -> Bool {
@@ -89,8 +90,11 @@ pub spec fn has_valid_transactions(household: Household, kinds: Kinds) -> Bool {
       kinds.transactions.has(transaction.kind)
         and are_valid_people(transaction.by, household)
         and is_past(transaction.date, household)
-        and is_listed(transaction.party, household)
     }
+}
+
+pub spec fn has_listed_parties(household: Household) -> Bool {
+  household.transactions.all(transaction => is_listed(transaction.party, household))
 }
 
 pub spec fn are_valid_people(names: [Name], household: Household) -> Bool {
