@@ -52,6 +52,16 @@ test "--client screens another member" with scenarios {
   })
 }
 
+test "a belonging that's marked must_keep is kept" with scenarios {
+  with_demo(() => {
+    savings = `"value": 1250`
+    expect run_edited("household", savings, `"value": 1200`).stdout
+      .contains("Savings account           1,200.00    300.00       900.00  could be sold\n")
+    expect run_edited("household", savings, `"value": 1200, "must_keep": true`).stdout
+      .contains("Savings account           1,200.00  1,200.00         0.00\n")
+  })
+}
+
 test "a malformed file is refused, with the place of the mistake" with scenarios {
   with_demo(() => {
     expect run_edited("household", "8420.55", "-1")

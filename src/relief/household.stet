@@ -37,7 +37,13 @@ pub data Debt {
 
 pub type Percent = Decimal(2) where 0 < it <= 100, "must be above 0 and at most 100"
 
-pub data Belonging { name: Name, kind: Name, value: Amount, owners: Map<Name, Percent> }
+pub data Belonging {
+  name: Name,
+  kind: Name,
+  value: Amount,
+  owners: Map<Name, Percent>,
+  must_keep: Bool = false,  // The client would keep it even if less is then protected in total.
+}
 
 // A regular income or expense of the whole household.
 pub data Flow { kind: Name, amount: Amount, per: Frequency }
