@@ -1,5 +1,7 @@
 // Screens households that have belongings marked `must_keep`.
+import random { Rng }
 import ./barriers { Comparison }
+import ./exhaustive { all_outcomes, any_exemptions, any_items, best_by_trying_all }
 import ./household { Belonging, Household }
 import ./samples { belonging, debt, order, owing, tables_of }
 import ./screening { ReliefOption }
@@ -58,4 +60,65 @@ test "a marked belonging comes first for a shared cap too" {
   wildcard = Exemption { name: "Wildcard", kinds: ["tools", "savings"], cap: 1200 }
   items = [belonging("Savings", "savings", 1000), marked(belonging("Piano", "tools", 900))]
   expect exempt(option_for(items, Procedure { ..order(), exemptions: [wildcard] })) == [300, 900]
+}
+
+fn with_any_marks(edit rng: Rng, items: [Belonging]) -> List<Belonging> {
+  items.map(item => Belonging { ..item, must_keep: rng.below(2) == 0 })
+}
+
+fn cents_left(items: [Belonging], protected: [Int]) -> Int {
+  items.sum(item => item.value.units) - protected.sum()
+}
+
+test "no other way to use the exemptions follows the marks better" (seed: u64) {
+  var rng = random.new(seed)
+  for _ in 0..5 {
+    plain = any_items(edit rng)
+    items = with_any_marks(edit rng, plain)
+    exemptions = any_exemptions(edit rng)
+    followed = best_by_trying_all(items, exemptions)
+    ignored = best_by_trying_all(plain, exemptions)
+    for limit in 0..=cents_left(items, followed) {
+      entry = Entry { max_unprotected: Amount.units(limit) }
+      option = option_for(items, Procedure { ..order(), exemptions, entry })
+      is_ignored = cents_left(items, followed) > limit and cents_left(items, ignored) <= limit
+      expect exempt(option).map(amount => amount.units)
+        == if is_ignored { ignored } else { followed }
+      expect not option.may_protect_more
+    }
+  }
+}
+
+test "if all that's marked can be kept, none of it could be sold" (seed: u64) {
+  var rng = random.new(seed)
+  for _ in 0..5 {
+    var items = any_items(edit rng)
+    exemptions = any_exemptions(edit rng)
+    outcomes = all_outcomes(items, exemptions)
+    possible = outcomes[rng.below(outcomes.size)]
+    for at, edit item in items { item.must_keep = possible[at] == item.value.units }
+
+    option = option_for(items, Procedure { ..order(), exemptions })
+    for at, item in items {
+      expect not item.must_keep or option.belongings[at].risks == []
+    }
+  }
+}
+
+test "one more mark never changes a status, and changes nothing unless it's kept" (seed: u64) {
+  var rng = random.new(seed)
+  for _ in 0..20 {
+    items = with_any_marks(edit rng, any_items(edit rng))
+    procedure = Procedure { ..order(), exemptions: any_exemptions(edit rng) }
+    entry = Entry { max_unprotected: Amount.units(rng.below(8)) }
+    limited = Procedure { ..procedure, entry }
+    for at in 0..items.size {
+      var more = copy items
+      more[at].must_keep = true
+      expect option_for(more, limited).status == option_for(items, limited).status
+
+      option = option_for(more, procedure)
+      if option.belongings[at].unprotected > 0 { expect option == option_for(items, procedure) }
+    }
+  }
 }
