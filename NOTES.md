@@ -1,7 +1,7 @@
 # Notes
 
 ## Open questions
-- **Should a `one_item` exemption keep a belonging, or protect the most money?** Here it's the most money. With a cap of 3,000, a 2,500 car that's listed first and a 10,000 van, it goes to the van, and both could be sold. Giving it to the car would keep the car, and leave 500 more unprotected.
+- **May a mark open an option that an unfinished search had blocked?** With a dozen `one_item` exemptions, a search with marks can by luck get under `max_unprotected` where the one without them was cut short above it. One more mark could then block the option, against rule 10. So here the marks are ignored, and the option stays blocked with its warning, as it is without them. Following them would show an option that really is open, and rule 10 would need an exception for the search's limit.
 
 ## Rules that must always hold
 1. Under every option, my covered and surviving debts add up to exactly what we owe. No debt goes missing.
@@ -12,6 +12,8 @@
 6. Splitting a payment into small ones doesn't keep it from being flagged.
 7. A misspelled borrower, owner, kind or field is refused, and never quietly changes my answer.
 8. A party that I didn't list is refused, and never quietly changes my answer.
+9. If the exemptions can keep everything that I marked, none of it "could be sold", unless that would pass the limit on unprotected belongings, or the search reached its limit.
+10. Marking a belonging never blocks an option that was open to me.
 
 ## Other rules
 - All law comes from the tables: every procedure, cap and time limit.
@@ -26,8 +28,10 @@
 - Debts that age into cover can pass `max_debt`, which closes an option for good. It then says to apply before that day, or is blocked if it wouldn't have opened by then.
 - A period in months or years that has no anniversary runs through the end of that month.
 - The client's stake is their percentage of what secured lenders leave, rounded up to a cent. `max_item_value` is compared with the whole belonging's value, before loans.
-- Exemptions protect as much in total as they can. Within that, they keep whole belongings, in the order listed, before they protect part of one. What's left also goes to earlier ones first.
+- Once marked belongings are kept, as README.md says, exemptions protect as much in total as they can. Within that, they keep whole belongings, in the order listed, before they protect part of one. What's left also goes to earlier ones first.
 - That includes the belonging that each `one_item` exemption goes to. If so many of those compete that the search reaches its limit, the option shows the best combination that was found. Its details say that another may protect more, and the summary doesn't.
+- If following the marks and ignoring them would both pass `max_unprotected`, they're followed. Unless both are within it, the option has the search's warning if either search was cut short.
+- A mark doesn't stop a secured lender, and a marked belonging in which the client has no stake uses no exemption.
 - A belonging that secures an unpaid debt is at risk under every option, even if it's exempt.
 - Owning any share of a barred kind of belonging blocks entry, even with no equity in it.
 - Income and spending are the whole household's. Each entry is turned into a monthly amount and rounded to the nearest cent, with 52 weeks in a year.

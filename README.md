@@ -47,9 +47,14 @@ Start from the demo's. A field marked ? may be left out. Amounts have at most tw
 | `members` | `name`, `is_child`?, `resident_since`? and `earlier_relief`?, a list of `kind` and `date`. |
 | `others`? | The names of borrowers, owners and parties outside the household. |
 | `debts` | `name`, `kind`, `balance`, `borrowers` (with any guarantors), `owed_since`? and `secured_on`?, a belonging. List a first mortgage before a second. |
-| `belongings` | `name`, `kind`, `value` and `owners`, with the percentage of each. List first what the client most wants to keep. |
+| `belongings` | `name`, `kind`, `value`, `owners`, with the percentage of each, and `must_keep`?. List first what the client most wants to keep. |
 | `income`, `spending` | `kind`, `amount` and `per`: week, fortnight, month, quarter or year. |
 | `transactions` | `date`, `kind`, `by`, `party`, `is_connected` (a relative, friend or associate), `amount`, and what was `received`? for a sale. Every `party` has to be in `members` or `others`, however old the transaction is and whoever made it. |
+
+Exemptions go where they protect the most money, which can lose a belonging that they could have kept. With 3,000 for one vehicle, a 2,500 car and a 10,000 van could both be sold. Mark the car `"must_keep": true`, and it's kept, though 500 less is protected.
+- Marks count only under a procedure whose unprotected belongings are `"sold"`.
+- They're taken in the order listed. The client's whole stake in each is protected if that can be done along with the marked ones already kept. A mark on a belonging that can't be kept whole changes nothing.
+- If following the marks would pass a procedure's `max_unprotected`, and ignoring them wouldn't, that procedure ignores all of them.
 
 Security is always the whole belonging, so a debt that's secured on it lowers every owner's stake. When a debt is charged on one owner's share alone, enter each share as its own belonging. For a 200,000 house, that's "Ana's half of the house" and "Ben's half of the house", each worth 100,000 and with one owner, and Ben's loan is `secured_on` his half.
 
@@ -80,6 +85,7 @@ The claims are on `screen`, in src/relief/screening.stet. This is what they prov
 | Cover | Each debt is covered for exactly what the table says, given its borrowers, kind, age and security. So is the amount that's promised for any later day. | The reason that's given for a debt surviving. |
 | Stakes and risks | A stake is the client's share of what secured lenders leave, rounded up. It's exactly what's exempt plus what's unprotected. A sale or a buyout is shown just where something is unprotected and the procedure says so, and each unpaid secured debt is shown as a risk. | The list of other owners. |
 | Exemptions | None is used beyond its cap across all belongings, or beyond its item cap for one. It protects only what qualifies, and at most one belonging if it's `one_item`. Its `used` amount is the true total. | **That they protect as much as they can,** in the order of preference, and `may_protect_more`. The claims would hold if nothing were exempt. The tests compare small cases with every way to hand out every cent, and with a separate formula. |
+| Marks | The client is within `max_unprotected` just when the search that's given no marks leaves them within it, even if a search is cut short. No other entry condition depends on the exemptions. | **That marked belongings are kept,** and in what order, and where marks are ignored. The claims would hold if they always were. The tests compare small cases with every way to hand out every cent. That screening with one mark more gives the same status. |
 | Budget | The monthly income and surplus follow from the entries and the allowances. | The lines of spending, and how many times a year each `per` comes, which the claims take from the code. |
 | Flags | A party is flagged just when their total within the window meets a review, however it was split. The flag has that total, and lapses on the first day that it no longer would. | Which spellings are one party, since the claims use the code's `name_key`. The transactions that a flag lists, and that no flag is repeated. |
 | Status | "Available" means that every entry condition in eligibility.stet is met today. "Opens on" gives the first day that they all are, which is when the last barrier lapses, and "blocked" means that no day is. Once an option has opened, they stay met until its "apply before" day, and never from then on. Without that day, they stay met for good. `max_unprotected` is compared with the unprotected amounts that are shown. | Each barrier's own cause and amounts (against a plain model) and date, and that screening again on each day that the report names agrees. |

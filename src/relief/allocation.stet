@@ -6,12 +6,14 @@ import ./ledger { Ledger }
 import ./values { Amount }
 
 // Protects as much in total as the exemptions allow. A belonging that's only partly protected can
-// still be sold, so each that can be kept whole is, with earlier ones first.
-internal fn allocate(edit ledger: Ledger) {
+// still be sold, so each that can be kept whole is, with earlier ones first. Those in
+// `kept` come before all others.
+internal fn allocate(edit ledger: Ledger, kept: [Size] = []) {
   require ledger.rows.all(row => row.draws.sum() == 0)  // Movers only learns of new draws.
   claim ledger.has_terms_of(old ledger)
 
   var movers = Movers.new(ledger.caps.size)
+  for item in kept { protect(edit ledger, edit movers, item) }
   for item in 0..ledger.rows.size {
     protect(edit ledger, edit movers, item)
     if ledger.unprotected(item) > 0 { release(edit ledger, item) }

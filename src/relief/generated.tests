@@ -140,6 +140,7 @@ fn any_belonging(edit rng: Rng, name: Name) -> Belonging {
       1 => Map.of_pairs([("Ana", 33.33), ("Rosa", 66.67)])
       else => Map.of_pairs([("Ana", 100)])
     },
+    must_keep: flip(edit rng),
   }
 }
 

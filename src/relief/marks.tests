@@ -6,14 +6,14 @@ import ./household { Belonging, Household }
 import ./samples { belonging, debt, order, owing, tables_of }
 import ./screening { ReliefOption }
 import ./tables { Entry, Exemption, Fate, Procedure }
-import ./values { Amount }
+import ./values { Money }
 
 const car = belonging("Car", "vehicle", 2500)
 const van = belonging("Van", "vehicle", 10_000)
 const vehicle = Exemption { name: "Vehicle", kinds: ["vehicle"], cap: 3000, one_item: true }
 const bankruptcy = Procedure { ..order(), exemptions: [vehicle] }
 
-fn marked(item: Belonging) -> Belonging { Belonging { ..item, must_keep: true } }
+fn keep(item: Belonging) -> Belonging { Belonging { ..item, must_keep: true } }
 
 fn option_for(items: [Belonging], procedure: Procedure) -> ReliefOption {
   household = Household { ..owing([debt("Card", "card", 20_000)]), belongings: copy items }
@@ -27,18 +27,18 @@ fn exempt(option: ReliefOption) -> List<Amount> {
 test "a marked car is kept, though less is then protected in total" {
   expect exempt(option_for([car, van], bankruptcy)) == [0, 3000]
 
-  option = option_for([marked(car), van], bankruptcy)
+  option = option_for([keep(car), van], bankruptcy)
   expect exempt(option) == [2500, 0]
   expect option.belongings.map(outcome => outcome.risks) == [[], [:sale]]
 }
 
 test "a mark only counts where unprotected belongings are sold" {
   procedure = Procedure { ..bankruptcy, unprotected_belongings: each(Fate.paid_for, Fate.kept) }
-  expect exempt(option_for([marked(car), van], procedure)) == [0, 3000]
+  expect exempt(option_for([keep(car), van], procedure)) == [0, 3000]
 }
 
 fn under_limit(max_unprotected: Amount) -> ReliefOption {
-  option_for([marked(car), van], Procedure { ..bankruptcy, entry: Entry { max_unprotected } })
+  option_for([keep(car), van], Procedure { ..bankruptcy, entry: Entry { max_unprotected } })
 }
 
 test "marks are ignored just where that keeps the client under the limit" {
@@ -52,13 +52,13 @@ test "marks are ignored just where that keeps the client under the limit" {
 test "marks are taken in the order listed, passing over any that can't be kept" {
   moped = belonging("Moped", "vehicle", 400)
   pickup = belonging("Pickup", "vehicle", 2900)
-  expect exempt(option_for([marked(van), moped, marked(car), marked(pickup)], bankruptcy))
+  expect exempt(option_for([keep(van), moped, keep(car), keep(pickup)], bankruptcy))
     == [0, 0, 2500, 0]
 }
 
 test "a marked belonging comes first for a shared cap too" {
   wildcard = Exemption { name: "Wildcard", kinds: ["tools", "savings"], cap: 1200 }
-  items = [belonging("Savings", "savings", 1000), marked(belonging("Piano", "tools", 900))]
+  items = [belonging("Savings", "savings", 1000), keep(belonging("Piano", "tools", 900))]
   expect exempt(option_for(items, Procedure { ..order(), exemptions: [wildcard] })) == [300, 900]
 }
 
@@ -121,4 +121,39 @@ test "one more mark never changes a status, and changes nothing unless it's kept
       if option.belongings[at].unprotected > 0 { expect option == option_for(items, procedure) }
     }
   }
+}
+
+// The stakes are the belongings' values.
+fn protected_within(max_rows: Size, items: [Belonging], procedure: Procedure) -> Protection {
+  protect(items, items.map(item => item.value), procedure, max_rows)
+}
+
+fn draws(found: Protection) -> List<Money> { found.ledger.rows.map(row => row.draws.sum()) }
+
+test "if a search is cut short, marks never decide entry, and a worse answer says so" (seed: u64) {
+  var rng = random.new(seed)
+  for _ in 0..20 {
+    plain = any_items(edit rng)
+    items = with_any_marks(edit rng, plain)
+    exemptions = any_exemptions(edit rng)
+    max_rows = rng.below(24)
+    total = items.sum(item => item.value)
+    for cents in 0..=total.units {
+      limit = Amount.units(cents)
+      procedure = Procedure { ..order(), exemptions, entry: Entry { max_unprotected: limit } }
+      hurried = protected_within(max_rows, items, procedure)
+      unmarked = protected_within(max_rows, plain, procedure)
+      expect (total - draws(hurried).sum() <= limit) == (total - draws(unmarked).sum() <= limit)
+      if hurried.is_best {
+        expect draws(hurried) == exempt(option_for(items, procedure))
+      }
+    }
+  }
+}
+
+test "a marked belonging that needs several exemptions is kept by a search that's cut short" {
+  exemptions = ["First", "Second", "Third"].map(name => Exemption { ..vehicle, name, cap: 1000 })
+  items = [van, Belonging { ..van, name: "Truck" }, keep(car)]
+  hurried = protected_within(1, items, Procedure { ..order(), exemptions: copy exemptions })
+  expect draws(hurried) == [0, 0, 2500] and not hurried.is_best
 }

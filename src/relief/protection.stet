@@ -13,37 +13,81 @@ pub data Protection {
 // For each exemption that's for one item, the belongings that it may go to, largest stake first.
 type Shortlists = List<List<Size>>
 
-// Picking well is bin covering, which can take exponential time. So the search stops once its
+// What a search counts as better.
+type Goal =
+  | keep_in_order  // Only which belongings are kept whole counts, with earlier ones first.
+  | protect_most(Keeping)
+
+// Belongings that have to stay whole, and picks that are known to allow that.
+data Keeping { items: List<Size>, picks: Shortlists }
+
+// Picking well is bin covering, which can take exponential time. So a search stops once its
 // ledgers add up to this many rows, which takes about a second for a real household.
-const row_limit = 1_000_000
+internal const row_limit = 1_000_000
+
+// Keeps each marked belonging whole if that can be done along with the earlier ones, and then
+// protects as much as it can.
+//
+// Which to keep is settled first, on the marked belongings alone. That search is usually small, so
+// they're kept even if the second one is cut short, and a mark that isn't kept has no part in it.
+internal fn find(
+  belongings: [Belonging],
+  stakes: [Amount],
+  exemptions: [Exemption],
+  marked: [Size] = [],
+  max_rows: Size = row_limit,
+) -> Protection {
+  claim has_terms(result.ledger, belongings, exemptions), has_stakes(result.ledger, stakes)
+  claim spreads_nothing(result.ledger, exemptions)
+
+  wanted = marked.map(at => belongings[at])
+  settled = search(wanted, marked.map(at => stakes[at]), exemptions, :keep_in_order, max_rows)
+  var keeping = Keeping {
+    items: [],
+    picks: picks_in(settled.ledger).map(picks => picks.map(row => marked[row])),
+  }
+
+  for row, at in marked {
+    if settled.ledger.unprotected(row) == 0 { keeping.items.push(at) }
+  }
+
+  found = search(belongings, stakes, exemptions, :protect_most(keeping), max_rows)
+  Protection { ledger: found.ledger, is_best: settled.is_best and found.is_best }
+}
 
 // Finds the best picks by branch and bound.
 //
 // An exemption that may spread over its whole shortlist does at least as well as any one pick. So
 // if that doesn't beat the best so far, no pick from these shortlists does. If it does, and nothing
 // was spread, it's the new best. Otherwise one shortlist is cut in two, and each part is tried.
-internal fn find(
+fn search(
   belongings: [Belonging],
   stakes: [Amount],
   exemptions: [Exemption],
-  max_rows: Size = row_limit,
+  goal: Goal,
+  max_rows: Size,
 ) -> Protection {
   claim has_terms(result.ledger, belongings, exemptions), has_stakes(result.ledger, stakes)
   claim spreads_nothing(result.ledger, exemptions)
 
   candidates = exemptions.map(exemption => candidates_for(exemption, belongings, stakes))
-  var best = protect(belongings, stakes, exemptions, first_picks(candidates))
+  var best = protect(belongings, stakes, exemptions, first_picks(candidates), goal)
   var pending: List<Shortlists> = [candidates.map(all => all.sorted_by(at => -stakes[at]))]
   var rows_tried = 0
   while pending.pop() is some(shortlists) {
     if rows_tried > max_rows {
-      improved = improve_picks(belongings, stakes, exemptions, candidates, best)
+      start = match goal {
+        :protect_most(keeping) if not keeps_whole(best, keeping.items) => keeping.picks
+        else => picks_in(best)
+      }
+
+      improved = improve_picks(belongings, stakes, exemptions, candidates, start, goal)
       return Protection { ledger: improved, is_best: false }
     }
 
     rows_tried += belongings.size
-    trial = protect(belongings, stakes, exemptions, shortlists)
-    if merit(trial) <= merit(best) { continue }
+    trial = protect(belongings, stakes, exemptions, shortlists, goal)
+    if merit(trial, goal) <= merit(best, goal) { continue }
     if most_spread(trial, exemptions) is some(column) {
       for shorter in cut(shortlists[column], trial, column) {
         var narrowed = copy shortlists
@@ -58,20 +102,21 @@ internal fn find(
   Protection { ledger: best, is_best: true }
 }
 
-// Changes one of the ledger's picks at a time, for as long as that helps or until it has tried
+// Changes one of the picks at a time, for as long as that helps or until it has tried
 // another `row_limit` rows. This can miss the best.
 fn improve_picks(
   belongings: [Belonging],
   stakes: [Amount],
   exemptions: [Exemption],
   candidates: [List<Size>],
-  start: Ledger,
+  start: Shortlists,
+  goal: Goal,
 ) -> Ledger {
   claim has_terms(result, belongings, exemptions), has_stakes(result, stakes)
   claim spreads_nothing(result, exemptions)
 
-  var picks = picks_in(start, candidates)
-  var best = protect(belongings, stakes, exemptions, picks)
+  var picks = first_picks(start)
+  var best = protect(belongings, stakes, exemptions, picks, goal)
   var rows_tried = 0
   loop {
     invariant are_picks(picks), spreads_nothing(best, exemptions)
@@ -86,8 +131,8 @@ fn improve_picks(
         rows_tried += belongings.size
         var changed = picks
         changed[column] = [position]
-        trial = protect(belongings, stakes, exemptions, changed)
-        if merit(trial) > merit(best) {
+        trial = protect(belongings, stakes, exemptions, changed, goal)
+        if merit(trial, goal) > merit(best, goal) {
           best = trial
           picks = changed
         }
@@ -103,6 +148,7 @@ fn protect(
   stakes: [Amount],
   exemptions: [Exemption],
   shortlists: Shortlists,
+  goal: Goal,
 ) -> Ledger {
   claim has_terms(result, belongings, exemptions), has_stakes(result, stakes)
   claim if are_picks(shortlists) { spreads_nothing(result, exemptions) }
@@ -122,7 +168,11 @@ fn protect(
     ledger.add_item(stakes[at], limits)
   }
 
-  allocation.allocate(edit ledger)
+  match goal {
+    :keep_in_order => allocation.allocate(edit ledger)
+    :protect_most(keeping) => allocation.allocate(edit ledger, keeping.items)
+  }
+
   proof picks_spread_nothing(shortlists, ledger, exemptions)
   ledger
 }
@@ -156,12 +206,10 @@ fn first_picks(candidates: [List<Size>]) -> Shortlists {
   candidates.map(positions => copy positions.first_items(1))
 }
 
-fn picks_in(ledger: Ledger, candidates: [List<Size>]) -> Shortlists {
-  claim are_picks(result)
-
-  first_picks(List.filled_by(candidates.size, column => {
-    candidates[column].filter(at => ledger.rows[at].draws[column] > 0)
-  }))
+fn picks_in(ledger: Ledger) -> Shortlists {
+  List.filled_by(ledger.caps.size, column => {
+    if ledger.rows.find_where(row => row.draws[column] > 0) is some(at) { [at] } else { [] }
+  })
 }
 
 // Returns the exemption for one item that gives the most to further belongings, if any does.
@@ -196,10 +244,18 @@ fn cut(shortlist: [Size], ledger: Ledger, column: Size) -> List<List<Size>> {
 
 // Protecting more is better, then keeping earlier belongings whole, then protecting more of them.
 // The search relies on `allocate` giving the highest merit that a ledger's terms allow.
-fn merit(ledger: Ledger) -> (Money, List<Bool>, List<Money>) {
+fn merit(ledger: Ledger, goal: Goal) -> (Money, List<Bool>, List<Money>) {
   protected = ledger.rows.map(row => row.draws.sum())
   is_whole = List.filled_by(ledger.rows.size, item => ledger.unprotected(item) == 0)
-  (protected.sum(), is_whole, protected)
+  match goal {
+    :keep_in_order => (0, is_whole, [])
+    :protect_most(keeping) if not keeps_whole(ledger, keeping.items) => (0, [], [])  // the worst
+    :protect_most(_) => (protected.sum(), is_whole, protected)
+  }
+}
+
+fn keeps_whole(ledger: Ledger, items: [Size]) -> Bool {
+  items.all(item => ledger.unprotected(item) == 0)
 }
 
 // The ledger has a row for each belonging, and allows no more than the exemptions do.

@@ -8,7 +8,7 @@ fn found_for(
   exemptions: [Exemption],
   max_rows: Size = row_limit,
 ) -> Protection {
-  find(items, items.map(item => item.value), exemptions, max_rows)
+  find(items, items.map(item => item.value), exemptions, max_rows: max_rows)
 }
 
 fn protected_cents(found: Protection) -> List<Int> {

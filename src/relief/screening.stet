@@ -8,8 +8,9 @@ import ./debts { DebtOutcome }
 import ./eligibility
 import ./equity { Equity }
 import ./household { Household }
+import ./marks
 import ./protection
-import ./tables { Procedure, Tables }
+import ./tables { Entry, Procedure, Tables }
 import ./transactions { Flag }
 import ./validation
 import ./validity
@@ -54,6 +55,20 @@ pub fn screen(household: Household, tables: Tables) -> Screening {
       }
   }
 
+  // No mark decides whether the client is within the limit on unprotected belongings.
+  claim if succeeds {
+    every at, procedure in tables.procedures {
+      meets_limit(result.options[at], procedure.entry) == marks.meets_limit(
+        protection.find(
+          household.belongings,
+          equity.divide(household).stakes,
+          procedure.exemptions,
+        ).ledger,
+        procedure.entry,
+      )
+    }
+  }
+
   validation.check(household, tables)
   divided = equity.divide(household)
   Screening {
@@ -68,8 +83,12 @@ fn screen_for(procedure: Procedure, household: Household, divided: Equity) -> Re
   proved require divided.is_for(household)
   proved require household.debts.all(debt => debt.borrowers.all_distinct(name => name))
   claim keeps_the_rules(result, household, procedure)
+  claim meets_limit(result, procedure.entry) == marks.meets_limit(
+    protection.find(household.belongings, divided.stakes, procedure.exemptions).ledger,
+    procedure.entry,
+  )
 
-  protected = protection.find(household.belongings, divided.stakes, procedure.exemptions)
+  protected = marks.protect(household.belongings, divided.stakes, procedure)
   findings = Findings {
     debts: debts.classify(household, procedure, divided),
     belongings: belongings.assess(household, procedure, protected.ledger),
@@ -93,6 +112,12 @@ fn screen_for(procedure: Procedure, household: Household, divided: Equity) -> Re
     may_protect_more: not protected.is_best,
     budget: findings.budget,
     flags: findings.flags,
+  }
+}
+
+spec fn meets_limit(option: ReliefOption, entry: Entry) -> Bool {
+  if entry.max_unprotected is some(most) {
+    option.belongings.sum(outcome => outcome.unprotected) <= most
   }
 }
 
