@@ -92,4 +92,4 @@ The claims are on `screen`, in src/relief/screening.stet. This is what they prov
 
 The proofs stop at the `Screening`. Reading and writing JSON, the report and the command are only tested. They also cover only calls that end without a panic: overflow and indexes are checked at run time, and it's only tested that valid input never trips those checks, up to the largest amounts allowed.
 
-A thousand entries of each sort take a fraction of a second. When several `one_item` exemptions are for the same belongings, the search can reach its limit: six can with 20 belongings, four with 60, and two with a thousand. That takes up to a few seconds for each procedure, and the answer is then often not the best.
+A thousand entries of each sort take a fraction of a second. When several `one_item` exemptions are for the same belongings, the search can reach its limit: six can with 20 belongings, four with 60, and two with a thousand. That takes up to a few seconds for each procedure, and the answer is then often not the best. Marks add a search over the marked belongings, and another without them if there's a `max_unprotected`. Each has the same limit.

@@ -25,6 +25,7 @@ json.dump({
     "belongings": [{
         "name": f"Item {i}", "kind": "vehicle" if i % 400 == 0 else rng.choice(kinds),
         "value": amount(50), "owners": rng.choice([{"Ana": 100}, {"Ana": 40, "Ben": 60}]),
+        "must_keep": i % 3 == 0,
     } for i in range(size)],
     "income": [{"kind": "wages", "amount": amount(9), "per": "week"} for _ in range(size)],
     "spending": [{"kind": "food", "amount": amount(9), "per": "week"} for _ in range(size)],
