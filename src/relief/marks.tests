@@ -130,23 +130,58 @@ fn protected_within(max_rows: Size, items: [Belonging], procedure: Procedure) ->
 
 fn draws(found: Protection) -> List<Money> { found.ledger.rows.map(row => row.draws.sum()) }
 
+fn expect_honest_within(
+  max_rows: Size,
+  items: [Belonging],
+  exemptions: [Exemption],
+  limit: Amount,
+) {
+  procedure = Procedure {
+    ..order(),
+    exemptions: copy exemptions,
+    entry: Entry { max_unprotected: limit },
+  }
+
+  plain = items.map(item => Belonging { ..item, must_keep: false })
+  hurried = protected_within(max_rows, items, procedure)
+  unmarked = protected_within(max_rows, plain, procedure)
+  total = items.sum(item => item.value)
+  expect (total - draws(hurried).sum() <= limit) == (total - draws(unmarked).sum() <= limit)
+  if hurried.is_best {
+    expect draws(hurried) == exempt(option_for(items, procedure))
+  }
+}
+
 test "if a search is cut short, marks never decide entry, and a worse answer says so" (seed: u64) {
   var rng = random.new(seed)
   for _ in 0..20 {
-    plain = any_items(edit rng)
-    items = with_any_marks(edit rng, plain)
+    items = with_any_marks(edit rng, any_items(edit rng))
     exemptions = any_exemptions(edit rng)
     max_rows = rng.below(24)
-    total = items.sum(item => item.value)
-    for cents in 0..=total.units {
-      limit = Amount.units(cents)
-      procedure = Procedure { ..order(), exemptions, entry: Entry { max_unprotected: limit } }
-      hurried = protected_within(max_rows, items, procedure)
-      unmarked = protected_within(max_rows, plain, procedure)
-      expect (total - draws(hurried).sum() <= limit) == (total - draws(unmarked).sum() <= limit)
-      if hurried.is_best {
-        expect draws(hurried) == exempt(option_for(items, procedure))
-      }
+    for cents in 0..=items.sum(item => item.value).units {
+      expect_honest_within(max_rows, items, exemptions, Amount.units(cents))
+    }
+  }
+}
+
+// Few of the cases above are hard enough for a search that's cut short to go wrong.
+test "the same holds when exemptions for one item compete" (seed: u64) {
+  var rng = random.new(seed)
+  for _ in 0..10 {
+    plain = List.filled_by(5, at => belonging("Item {at}", "vehicle", Amount(1 + rng.below(20))))
+    items = with_any_marks(edit rng, plain)
+    exemptions = List.filled_by(4, at => Exemption {
+      ..vehicle,
+      name: "Exemption {at}",
+      cap: Amount(1 + rng.below(12)),
+    })
+
+    max_rows = rng.below(150)
+    for some_items in [plain, items] {
+      found =
+        protected_within(protection.row_limit, some_items, Procedure { ..order(), exemptions })
+      limit = items.sum(item => item.value) - draws(found).sum()
+      expect_honest_within(max_rows, items, exemptions, limit)
     }
   }
 }
