@@ -85,7 +85,7 @@ The claims are on `screen`, in src/relief/screening.stet. This is what they prov
 | Cover | Each debt is covered for exactly what the table says, given its borrowers, kind, age and security. So is the amount that's promised for any later day. | The reason that's given for a debt surviving. |
 | Stakes and risks | A stake is the client's share of what secured lenders leave, rounded up. It's exactly what's exempt plus what's unprotected. A sale or a buyout is shown just where something is unprotected and the procedure says so, and each unpaid secured debt is shown as a risk. | The list of other owners. |
 | Exemptions | None is used beyond its cap across all belongings, or beyond its item cap for one. It protects only what qualifies, and at most one belonging if it's `one_item`. Its `used` amount is the true total. | **That they protect as much as they can,** in the order of preference, and `may_protect_more`. The claims would hold if nothing were exempt. The tests compare small cases with every way to hand out every cent, and with a separate formula. |
-| Marks | The client is within `max_unprotected` just when the search that's given no marks leaves them within it, even if a search is cut short. No other entry condition depends on the exemptions. | **That marked belongings are kept,** and in what order, and where marks are ignored. The claims would hold if they always were. The tests compare small cases with every way to hand out every cent. That screening with one mark more gives the same status. |
+| Marks | The client is within `max_unprotected` just when the search that's given no marks leaves them within it, even if a search is cut short. No other entry condition depends on the exemptions. | **That marked belongings are kept,** and in what order, and where marks are ignored. The claims would hold if every mark were ignored. The tests compare small cases with every way to hand out every cent. That the search doesn't read `must_keep` for itself, so that one more mark never changes a status. |
 | Budget | The monthly income and surplus follow from the entries and the allowances. | The lines of spending, and how many times a year each `per` comes, which the claims take from the code. |
 | Flags | A party is flagged just when their total within the window meets a review, however it was split. The flag has that total, and lapses on the first day that it no longer would. | Which spellings are one party, since the claims use the code's `name_key`. The transactions that a flag lists, and that no flag is repeated. |
 | Status | "Available" means that every entry condition in eligibility.stet is met today. "Opens on" gives the first day that they all are, which is when the last barrier lapses, and "blocked" means that no day is. Once an option has opened, they stay met until its "apply before" day, and never from then on. Without that day, they stay met for good. `max_unprotected` is compared with the unprotected amounts that are shown. | Each barrier's own cause and amounts (against a plain model) and date, and that screening again on each day that the report names agrees. |
