@@ -1,7 +1,7 @@
 # Notes
 
 ## Open questions
-- **May a mark open an option that an unfinished search had blocked?** With a dozen `one_item` exemptions, a search with marks can by luck get under `max_unprotected` where the one without them was cut short above it. One more mark could then block the option, against rule 10. So here the marks are ignored, and the option stays blocked with its warning, as it is without them. Following them would show an option that really is open, and rule 10 would need an exception for the search's limit.
+- **If `max_debt` and the payments would both close an option before it opens, is only the earlier one explained?** Here "explain the earlier" picks the reason for an "apply before" day. An option that never opens lists every barrier that would stand after the wait, `max_debt` first, since mending just one wouldn't open it.
 
 ## Rules that must always hold
 1. Under every option, my covered and surviving debts add up to exactly what we owe. No debt goes missing.
@@ -14,6 +14,9 @@
 8. A party that I didn't list is refused, and never quietly changes my answer.
 9. If the exemptions can keep everything that I marked, none of it "could be sold", unless that would pass the limit on unprotected belongings, or the search reached its limit.
 10. Marking a belonging never blocks an option that was open to me.
+11. Every cent that I pay goes to the fee, the administrator or a lender. For each debt, what's paid and what's written off add up to exactly what's covered, and neither is negative.
+12. I'm never asked for more each month than my counted surplus, or for longer than `max_months`.
+13. I'm never told that I can apply, today or later, for a plan whose minimum I couldn't then pay.
 
 ## Other rules
 - All law comes from the tables: every procedure, cap and time limit.
@@ -25,18 +28,22 @@
 - An amount that's exactly on a limit meets it, and a total that's exactly a review's `min_total` is flagged.
 - A procedure that would cover none of the client's debts is blocked.
 - A fact that's needed and wasn't entered counts against the client, and the report says so. Without `owed_since`, a debt that has to be old enough survives. Without `resident_since`, a residence rule blocks entry.
-- Debts that age into cover can pass `max_debt`, which closes an option for good. It then says to apply before that day, or is blocked if it wouldn't have opened by then.
+- Debts that age into cover can pass `max_debt`, or raise the minimum payments beyond reach. Either closes an option for good. It then says to apply before that day, or is blocked if it wouldn't have opened by then. The report explains the earlier of the two, or `max_debt` on a tie, and the JSON gives just the day.
+- An option whose minimum can't be paid today is blocked, and shows no cost. Any other with a `cost` shows it for applying today, even if something else blocks it. The barriers about payments come after all the others.
+- The fee has no part in whether a plan can be paid, and a surplus below zero pays nothing.
+- If there's only one payment, it's the monthly payment, even if it's less than the surplus.
 - A period in months or years that has no anniversary runs through the end of that month.
 - The client's stake is their percentage of what secured lenders leave, rounded up to a cent. `max_item_value` is compared with the whole belonging's value, before loans.
 - Once marked belongings are kept, as README.md says, exemptions protect as much in total as they can. Within that, they keep whole belongings, in the order listed, before they protect part of one. What's left also goes to earlier ones first.
 - That includes the belonging that each `one_item` exemption goes to. If so many of those compete that the search reaches its limit, the option shows the best combination that was found. Its details say that another may protect more, and the summary doesn't.
 - If following the marks and ignoring them would both pass `max_unprotected`, they're followed. Unless both are within it, the option has the search's warning if either search was cut short.
+- A mark never opens an option that an unfinished search had blocked. The marks are then ignored, and the option stays blocked with its warning.
 - A mark doesn't stop a secured lender, and a marked belonging in which the client has no stake uses no exemption.
 - A belonging that secures an unpaid debt is at risk under every option, even if it's exempt.
 - Owning any share of a barred kind of belonging blocks entry, even with no equity in it.
 - Income and spending are the whole household's. Each entry is turned into a monthly amount and rounded to the nearest cent, with 52 weeks in a year.
 - Only transactions that the client took part in are flagged, for the amount less what was received. Those with one party add up, and the flag spells the name as its oldest transaction does. A party is connected if they're a member, or if any entry for them says so. Being listed in `others` doesn't make them connected.
 - Names that differ only in case, extra spaces, invisible characters or how an accent was typed are one party, match a listed name, and count as a repeated name. A borrower, owner, kind or security still has to be spelled exactly as it was declared.
-- Input is refused if it has a date after the screening's, a repeated name, a kind in two of a procedure's `covers`, `allowances` or `waits`, owners that don't add up to 100, or a debt, belonging or transaction with no member in it.
-- So that nothing overflows, input is also refused if one list's amounts add up to more than 10^15.
+- Input is refused if it has a date after the screening's, a repeated name, a kind in two of a procedure's `covers`, `allowances` or `waits` or twice in its `priority`, owners that don't add up to 100, or a debt, belonging or transaction with no member in it.
+- So that nothing overflows, input is also refused if one list's amounts add up to more than 10^15, or a fee is more than that.
 - The library is imported by path, and isn't a package for `stet add`.
