@@ -73,6 +73,40 @@ test "a malformed file is refused, with the place of the mistake" with scenarios
   })
 }
 
+// Runs the command on the demo, after adding a first procedure that has this cost.
+fn run_with_cost(cost: Str) -> CommandResult {
+  list = `"procedures": [`
+  plan = `"name": "Plan", "covers": [], "unprotected_belongings": "kept"`
+  run_edited("tables", list, "{list}\{{plan}, \"cost\": {cost}},")
+}
+
+test "a cost that's out of range is refused" with scenarios {
+  with_demo(() => {
+    expect run_with_cost(`{}`).exit_code == 0
+    expect run_with_cost(`{"months": 600, "max_months": 600, "charge_percent": 50}`).exit_code == 0
+    for cost in [
+      `{"fee": -0.01}`,
+      `{"months": -1}`,
+      `{"months": 1.5}`,
+      `{"max_months": 601}`,
+      `{"charge_percent": -0.01}`,
+      `{"charge_percent": 7.125}`,
+    ] {
+      expect (cost, run_with_cost(cost).exit_code) == (cost, 1)
+    }
+
+    expect run_with_cost(`{"months": 601}`)
+      == refusal(`tables: "procedures[0].cost.months": must be from 0 to 600`)
+    expect run_with_cost(`{"charge_percent": 50.01}`)
+      == refusal(`tables: "procedures[0].cost.charge_percent": must be from 0 to 50`)
+    expect run_with_cost(`{"months": 36, "max_months": 35}`)
+      == refusal(`procedure "Plan", cost: max_months is below months`)
+    expect run_with_cost(`{"months": 36, "priority": ["taxes"]}`) == refusal(
+      `procedure "Plan", cost, priority: "taxes" isn't one of the kinds that the tables list for it`
+    )
+  })
+}
+
 // Returns each distinct name that a JSON file has before a colon.
 fn keys_of(contents: [u8]) -> List<Text> {
   pieces: List<Text> = contents.utf8_lossy().split('"').map(piece => "{piece}")

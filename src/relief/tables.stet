@@ -29,6 +29,7 @@ pub data Procedure {
   allowances: List<Allowance> = [],  // Spending of any other kind isn't allowed for.
   reviews: List<Review> = [],
   entry: Entry = Entry {},
+  cost: Cost? = none,
 }
 
 pub data Coverage {
@@ -107,3 +108,15 @@ pub data Wait { after: List<Name>, lasts: Period }
 
 // Which of the client's debts count toward the limits.
 pub type DebtCounted = covered | all
+
+// What a procedure asks the client to pay, and who gets it.
+pub data Cost {
+  fee: Amount = 0,                    // paid to apply, on top of sales and payments
+  months: Months = 0,                 // how long the client pays the monthly surplus
+  max_months: Months? = none,         // how far that can stretch, if it can
+  charge_percent: ChargePercent = 0,  // the administrator's share of sales and payments
+  priority: List<Name> = [],          // kinds of debt that are paid first
+}
+
+pub type Months = Int where 0 <= it <= 600, "must be from 0 to 600"
+pub type ChargePercent = Decimal(2) where 0 <= it <= 50, "must be from 0 to 50"

@@ -19,6 +19,7 @@ pub type Problem =
   | shares_not_whole
   | in_the_future(Date)
   | too_large
+  | max_months_too_low
 
 pub InputError is Shown {
   fn text(self) -> Text {
@@ -32,6 +33,7 @@ pub InputError is Shown {
       :shares_not_whole => "the owners' percentages don't add up to 100"
       :in_the_future(date) => "{date} is after the date of the screening"
       :too_large => "the amounts add up to more than {max_total}"
+      :max_months_too_low => "max_months is below months"
     }
 
     "{@place}: {explanation}"
@@ -49,6 +51,7 @@ internal fn check(household: Household, tables: Tables) {
     check_procedure(procedure, tables.kinds)
     check_allowances(procedure, tables.kinds, household)
     check_entry(procedure, tables.kinds, household)
+    check_cost(procedure, tables.kinds)
   }
 
   check_members(household, tables.kinds)
@@ -108,6 +111,18 @@ fn check_entry(procedure: Procedure, kinds: Kinds, household: Household) {
   check_kinds(place, entry.barred_belongings, kinds.belongings)
   check_kinds(place, entry.waits.flat_map(wait => wait.after), kinds.earlier_relief)
   if entry.max_income is some(scale) { check_total(place, scale.parts_for(household.members)) }
+}
+
+fn check_cost(procedure: Procedure, kinds: Kinds) {
+  claim succeeds == validity.has_valid_cost(procedure, kinds)
+
+  cost = procedure.cost else return
+  place = "procedure \"{procedure.name}\", cost"
+  check_total("{place}, fee", [cost.fee])
+  check_kinds("{place}, priority", cost.priority, kinds.debts)
+  if cost.max_months is some(most) and most < cost.months {
+    fail InputError { place, problem: :max_months_too_low }
+  }
 }
 
 fn check_members(household: Household, kinds: Kinds) {

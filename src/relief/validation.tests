@@ -2,7 +2,7 @@ import random
 import ./generated { any_household, respelled }
 import ./household { Belonging, Debt, EarlierRelief, Member }
 import ./samples { belonging, day, debt, order, owing, repayment, secured_loan, tables_of }
-import ./tables { Allowance, Coverage, Exemption, Review, Scale }
+import ./tables { Allowance, Cost, Coverage, Exemption, Review, Scale }
 
 fn complaint(household: Household, procedures: [Procedure] = []) -> Text {
   check(household, tables_of(procedures)) catch e { return "{e}" }
@@ -149,4 +149,26 @@ test "misspelled earlier relief is refused, since it would skip a wait" {
   members: List<Member> = [Member { name: "Ana", earlier_relief: [relief] }]
   expect complaint(Household { ..owing([]), members })
     == `member "Ana": "bankrupcy" isn't one of the kinds that the tables list for it`
+}
+
+fn cost_complaint(cost: Cost) -> Text { complaint(owing([]), [Procedure { ..order(), cost }]) }
+
+test "a plan can't stretch to less than its usual length" {
+  expect cost_complaint(Cost { months: 36, max_months: each(none, 36, 600) }) == "accepted"
+  expect cost_complaint(Cost { months: 36, max_months: each(0, 35) })
+    == `procedure "Order", cost: max_months is below months`
+}
+
+test "a misspelled priority is refused, since it would lower the minimum" {
+  expect cost_complaint(Cost { priority: ["tax", "fine"] }) == "accepted"
+  expect cost_complaint(Cost { priority: ["taxes"] })
+    == `procedure "Order", cost, priority: "taxes" isn't one of the kinds that the tables list for it`
+  expect cost_complaint(Cost { priority: ["tax", "tax"] })
+    == `procedure "Order", cost, priority: "tax" is listed twice`
+}
+
+test "a fee that could overflow the total cost is refused" {
+  expect cost_complaint(Cost { fee: 1_000_000_000_000_000 }) == "accepted"
+  expect cost_complaint(Cost { fee: 1_000_000_000_000_000.01 })
+    == `procedure "Order", cost, fee: the amounts add up to more than 1000000000000000.00`
 }

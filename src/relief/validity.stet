@@ -14,6 +14,7 @@ pub spec fn is_valid_procedure(procedure: Procedure, kinds: Kinds, household: Ho
   has_valid_rules(procedure, kinds)
     and has_valid_allowances(procedure, kinds, household)
     and is_valid_entry(procedure.entry, kinds, household)
+    and has_valid_cost(procedure, kinds)
 }
 
 pub spec fn is_valid_household(household: Household, kinds: Kinds) -> Bool {
@@ -50,6 +51,14 @@ pub spec fn is_valid_entry(entry: Entry, kinds: Kinds, household: Household) -> 
     and if entry.max_income is some(scale) {
       is_small_enough(scale.exact_amount_for(household.members))
     }
+}
+
+pub spec fn has_valid_cost(procedure: Procedure, kinds: Kinds) -> Bool {
+  if procedure.cost is some(cost) {
+    is_small_enough(cost.fee)
+      and are_valid_kinds(cost.priority, kinds.debts)
+      and if cost.max_months is some(most) { cost.months <= most }
+  }
 }
 
 pub spec fn has_valid_members(household: Household, kinds: Kinds) -> Bool {
