@@ -7,6 +7,7 @@ import ./budget { Budget }
 import ./debts { DebtOutcome }
 import ./eligibility
 import ./household { EarlierRelief, Household }
+import ./payments { Plan }
 import ./tables { Entry, Procedure }
 import ./transactions { Flag }
 import ./values { Amount, Money, Name }
@@ -30,6 +31,7 @@ pub type Cause =
   | residence_too_short
   | earlier_relief(EarlierRelief)
   | flagged(Dealings)
+  | unaffordable(Comparison)  // the minimum payments, and what the surplus can pay
 
 pub data Comparison { actual: Money, limit: Money }
 pub data Dealings { review: Name, party: Name }
@@ -51,6 +53,16 @@ pub data Findings {
   belongings: List<BelongingOutcome>,
   budget: Budget,
   flags: List<Flag>,
+}
+
+// Returns none if the procedure has no cost.
+internal fn Findings.plan(self, procedure: Procedure) -> Plan? {
+  Plan {
+    cost: try procedure.cost,
+    fate: procedure.unprotected_belongings,
+    unprotected: @belongings.sum(outcome => outcome.unprotected),
+    surplus: max(@budget.surplus, 0),
+  }
 }
 
 internal fn find(household: Household, procedure: Procedure, findings: Findings) -> List<Barrier> {
@@ -103,6 +115,9 @@ fn barriers_today(household: Household, procedure: Procedure, findings: Findings
   found.extend(of_means)
   found.extend(of_history)
   found.extend(of_flags)
+  if unaffordable_on(household.date, household, procedure, findings) is some(gap) {
+    found.push(Barrier { cause: :unaffordable(gap) })
+  }
 
   prove every day: Date {
     if day >= household.date { explains(found, day, household, procedure, findings) }
@@ -338,6 +353,19 @@ fn flag_barriers(flags: [Flag]) -> List<Barrier> {
 fn flag_barrier(flag: Flag) -> Barrier {
   dealings = Dealings { review: flag.review, party: flag.party }
   Barrier { cause: :flagged(dealings), lapses_on: flag.lapses_on }
+}
+
+// Compares the minimum payments with the surplus, if a client who applied on this day couldn't pay.
+fn unaffordable_on(
+  day: Date,
+  household: Household,
+  procedure: Procedure,
+  findings: Findings,
+) -> Comparison? {
+  plan = try findings.plan(procedure)
+  priority = debts.of_kinds(plan.cost.priority, findings.debts, household)
+  minimum = plan.minimum(covered_on(day, findings.debts), covered_on(day, priority))
+  above(minimum, plan.surplus_over(plan.cost.longest_term(), minimum))
 }
 
 // An amount that's exactly on a limit meets it.

@@ -89,6 +89,20 @@ fn exclusion(debt: Debt, unsecured: Amount, household: Household, procedure: Pro
   :too_recent(LaterCover { amount: unsecured, from: age.lapses_on(since) })
 }
 
+// Returns the outcomes for the debts of these kinds.
+internal fn of_kinds(
+  kinds: [Name],
+  outcomes: [DebtOutcome],
+  household: Household,
+) -> List<DebtOutcome> {
+  var chosen = List<DebtOutcome>()
+  for at, debt in household.debts {
+    if kinds.has(debt.kind) { chosen.push(outcomes[at]) }
+  }
+
+  chosen
+}
+
 // Returns each day on which a debt becomes old enough, earliest first, with the amount it adds.
 internal fn later_cover(outcomes: [DebtOutcome]) -> List<(Date, Amount)> {
   claim is_earliest_first(result)

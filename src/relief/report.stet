@@ -90,7 +90,12 @@ fn cause_text(cause: Cause) -> Text {
     :residence_too_short => "The client hasn't lived here long enough"
     :earlier_relief(relief) => "Earlier relief bars it: {relief.kind} on {relief.date}"
     :flagged(dealings) => "Dealings with {dealings.party} bar it: {dealings.review}"
+    :unaffordable(gap) => "The payments must come to {beyond_surplus(gap)}"
   }
+}
+
+fn beyond_surplus(gap: Comparison) -> Text {
+  "{money(gap.actual)}, and the surplus can pay only {money(gap.limit)}"
 }
 
 fn compared(gap: Comparison) -> Text {

@@ -113,6 +113,7 @@ test cause_text {
   :barred_belonging("House")                          => "Owning House rules it out"
   :residence_unknown                                  => "It needs a period of residence, and resident_since wasn't entered"
   :residence_too_short                                => "The client hasn't lived here long enough"
+  :unaffordable(over)                                 => "The payments must come to 9.00, and the surplus can pay only 5.00"
 }
 
 fn reason_if_blocked(reason: Reason) -> Text {

@@ -118,5 +118,7 @@ pub data Cost {
   priority: List<Name> = [],          // kinds of debt that are paid first
 }
 
+pub fn Cost.longest_term(self) -> Months { @max_months else @months }
+
 pub type Months = Int where 0 <= it <= 600, "must be from 0 to 600"
 pub type ChargePercent = Decimal(2) where 0 <= it <= 50, "must be from 0 to 50"

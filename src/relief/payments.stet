@@ -1,0 +1,33 @@
+// Works out how much a procedure needs from the client, and how much their surplus can pay.
+import ./tables { Cost, Fate, Months }
+import ./values { Amount, Money }
+
+// What a procedure's cost is applied to, apart from the debts, which can age into cover.
+pub data Plan {
+  cost: Cost,
+  fate: Fate,
+  unprotected: Amount,
+  surplus: Amount,  // the counted monthly surplus, or 0 if that's negative
+}
+
+// Returns the least that the payments may come to. `priority` is the part of `covered` that's
+// paid first.
+internal fn Plan.minimum(self, covered: Amount, priority: Amount) -> Amount {
+  for_priority = before_charge(priority, @cost)
+  match @fate {
+    :sold => 0
+    :kept => for_priority
+    :paid_for => min(max(for_priority, @unprotected), before_charge(covered, @cost))
+  }
+}
+
+// Returns so many months of surplus, stopping once it comes to `needed`.
+internal fn Plan.surplus_over(self, months: Months, needed: Amount) -> Amount {
+  Amount.units(Int(min(i128(@surplus.units) * months, needed.units)))
+}
+
+// Returns the least that leaves this amount once the administrator's share is taken.
+internal fn before_charge(amount: Amount, cost: Cost) -> Amount {
+  amount.mul_div(100_00, 100_00 - cost.charge_percent.units, :up)
+    else panic("validation limits the debts, and this at most doubles them")
+}
