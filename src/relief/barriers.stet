@@ -32,6 +32,7 @@ pub type Cause =
   | earlier_relief(EarlierRelief)
   | flagged(Dealings)
   | unaffordable(Comparison)  // the minimum payments, and what the surplus can pay
+  | unaffordable_by_then(Comparison)
 
 pub data Comparison { actual: Money, limit: Money }
 pub data Dealings { review: Name, party: Name }
@@ -46,6 +47,10 @@ pub fn Status.has_opened_by(self, day: Date) -> Bool {
     :blocked => false
   }
 }
+
+// The day that debts which age into cover close an option, and how they do.
+pub data Closing { day: Date, reason: ClosingReason }
+pub type ClosingReason = debt_too_large | unaffordable
 
 // What the procedure makes of the household, which its entry conditions are then tested against.
 pub data Findings {
@@ -84,13 +89,29 @@ internal fn find(household: Household, procedure: Procedure, findings: Findings)
   }
 
   found = barriers_today(household, procedure, findings)
+  :opens_on(day) = status(found) else return found
+  by_then = barriers_by_then(day, household, procedure, findings)
+  if by_then.is_empty() { return found }
+  proof never_opens(day, found, household, procedure, findings)
+  found + by_then
+}
 
-  // Debts age into cover during a wait, and can take the total past the limit before it's over.
-  if procedure.entry.debt_counted == :covered and status(found) is :opens_on(day) {
+// Debts age into cover during a wait, and can close the option before it's over.
+fn barriers_by_then(
+  day: Date,
+  household: Household,
+  procedure: Procedure,
+  findings: Findings,
+) -> List<Barrier> {
+  var found = List<Barrier>()
+  if procedure.entry.debt_counted == :covered {
     if above(covered_on(day, findings.debts), procedure.entry.max_debt) is some(gap) {
-      proof never_opens(day, found, household, procedure, findings)
-      return found + [Barrier { cause: :debt_too_large_by_then(gap) }]
+      found.push(Barrier { cause: :debt_too_large_by_then(gap) })
     }
+  }
+
+  if unaffordable_on(day, household, procedure, findings) is some(gap) {
+    found.push(Barrier { cause: :unaffordable_by_then(gap) })
   }
 
   found
@@ -148,26 +169,51 @@ internal fn status(found: [Barrier]) -> Status {
   :opens_on(last)
 }
 
-// Returns the day that debts which age into cover pass the limit, unless the option never opens.
-internal fn closing_day(
+// Returns when and why waiting would close the option, unless it never opens.
+internal fn closing(
   given: Status,
   household: Household,
-  entry: Entry,
-  outcomes: [DebtOutcome],
-) -> Date? {
-  proved require debts.promised_total(household.date, outcomes)
-    == outcomes.sum(debt => debt.covered)
-  proved require given == :blocked or is_under_max(household.date, household, entry, outcomes)
-  claim if given == :blocked {
-    result is none
-  } else {
-    every day: Date {
-      (result is some(first) and first <= day) == not is_under_max(day, household, entry, outcomes)
+  procedure: Procedure,
+  findings: Findings,
+) -> Closing? {
+  if given == :blocked { return none }
+  too_large = day_debt_too_large(household, procedure.entry, findings.debts)
+  if day_unaffordable(household, procedure, findings) is some(day) {
+    if not (too_large is some(first) and first <= day) {
+      return Closing { day, reason: :unaffordable }
     }
   }
 
-  if given == :blocked or entry.debt_counted == :all { return none }
+  Closing { day: try too_large, reason: :debt_too_large }
+}
+
+fn day_debt_too_large(household: Household, entry: Entry, outcomes: [DebtOutcome]) -> Date? {
+  proved require debts.promised_total(household.date, outcomes)
+    == outcomes.sum(debt => debt.covered)
+  proved require is_under_max(household.date, household, entry, outcomes)
+  claim every day: Date {
+    (result is some(first) and first <= day) == not is_under_max(day, household, entry, outcomes)
+  }
+
+  if entry.debt_counted == :all { return none }
   day_cover_passes(try entry.max_debt, outcomes)
+}
+
+// The minimum is beyond reach once the debts that have to be paid in full come to more than the
+// longest term leaves after the charge. Those are the priority debts, or else all of them if the
+// client keeps belongings that cost more than that term can pay.
+fn day_unaffordable(household: Household, procedure: Procedure, findings: Findings) -> Date? {
+  plan = try findings.plan(procedure)
+  if plan.fate == :sold { return none }
+
+  for_every_debt = payments.before_charge(findings.debts.sum(debt => debt.balance), plan.cost)
+  reach = plan.surplus_over(plan.cost.longest_term(), for_every_debt)
+  for_lenders = reach - payments.charge_on(reach, plan.cost)
+  if plan.fate == :paid_for and plan.unprotected > reach {
+    day_cover_passes(for_lenders, findings.debts)
+  } else {
+    day_cover_passes(for_lenders, debts.of_kinds(plan.cost.priority, findings.debts, household))
+  }
 }
 
 pub spec fn agrees_with(given: Status, found: [Barrier]) -> Bool {

@@ -26,6 +26,12 @@ internal fn Plan.surplus_over(self, months: Months, needed: Amount) -> Amount {
   Amount.units(Int(min(i128(@surplus.units) * months, needed.units)))
 }
 
+// Returns the administrator's share of sales and payments that come to this amount.
+internal fn charge_on(amount: Amount, cost: Cost) -> Amount {
+  amount.mul_div(cost.charge_percent.units, 100_00, :up)
+    else panic("a share is no more than the whole")
+}
+
 // Returns the least that leaves this amount once the administrator's share is taken.
 internal fn before_charge(amount: Amount, cost: Cost) -> Amount {
   amount.mul_div(100_00, 100_00 - cost.charge_percent.units, :up)

@@ -1,5 +1,4 @@
 // Lays a screening out as plain text, for the counselor and the client to read together.
-import time { Date }
 import unicode
 import ./barriers { Barrier, Cause, Comparison }
 import ./belongings { BelongingOutcome, ExemptionUse, Risk }
@@ -45,7 +44,7 @@ fn details(option: ReliefOption) -> Text {
     option.debts.flat_map(debt => debt.still_liable.map(who => liability_line(who, debt)))
   sections: List<Text> = [
     "== {option.procedure}: {status_text(option)} ==\n",
-    if option.apply_before is some(day) { closing_line(day) } else { "" },
+    closing_line(option),
     bullets("What blocks entry", option.barriers.map(barrier_line)),
     debt_table(option),
     bullets("Other borrowers aren't released", liabilities),
@@ -67,8 +66,15 @@ fn status_text(option: ReliefOption) -> Text {
   }
 }
 
-fn closing_line(day: Date) -> Text {
-  "From {day}, debts that have aged into cover take the debt that counts above the maximum.\n"
+fn closing_line(option: ReliefOption) -> Text {
+  day = option.apply_before else return ""
+  effect = match option.closes_because {
+    some(:debt_too_large) => "take the debt that counts above the maximum"
+    some(:unaffordable) => "make the payments unaffordable"
+    none => "close this option"  // A screening that's read from JSON has no reason.
+  }
+
+  "From {day}, debts that have aged into cover {effect}.\n"
 }
 
 fn barrier_line(barrier: Barrier) -> Text {
@@ -91,6 +97,8 @@ fn cause_text(cause: Cause) -> Text {
     :earlier_relief(relief) => "Earlier relief bars it: {relief.kind} on {relief.date}"
     :flagged(dealings) => "Dealings with {dealings.party} bar it: {dealings.review}"
     :unaffordable(gap) => "The payments must come to {beyond_surplus(gap)}"
+    :unaffordable_by_then(gap) =>
+      "After waiting, the payments would have to come to {beyond_surplus(gap)}"
   }
 }
 

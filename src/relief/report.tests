@@ -1,4 +1,5 @@
 import random
+import time { Date }
 import ./generated { any_household, any_procedure }
 import ./household { Belonging, Debt, Household }
 import ./samples { belonging, day, debt, order, owing, tables_of }
@@ -114,6 +115,7 @@ test cause_text {
   :residence_unknown                                  => "It needs a period of residence, and resident_since wasn't entered"
   :residence_too_short                                => "The client hasn't lived here long enough"
   :unaffordable(over)                                 => "The payments must come to 9.00, and the surplus can pay only 5.00"
+  :unaffordable_by_then(over)                         => "After waiting, the payments would have to come to 9.00, and the surplus can pay only 5.00"
 }
 
 fn reason_if_blocked(reason: Reason) -> Text {

@@ -1,7 +1,7 @@
 // The library's entry point: screens a household for each procedure in the tables.
 import json { Json }
 import time { Date }
-import ./barriers { Barrier, Findings, Status }
+import ./barriers { Barrier, ClosingReason, Findings, Status }
 import ./belongings { BelongingOutcome, ExemptionUse }
 import ./budget { Budget }
 import ./debts { DebtOutcome }
@@ -25,6 +25,7 @@ pub data ReliefOption {
   procedure: Name,
   status: Status,
   apply_before: Date?,  // the day that debts which age into cover close the option
+  closes_because: ClosingReason?,
   barriers: List<Barrier>,
   covered: Money,
   surviving: Money,
@@ -35,6 +36,8 @@ pub data ReliefOption {
   budget: Budget,
   flags: List<Flag>,
 }
+
+pub ReliefOption is Json { skip closes_because }
 
 // Returns whether the client may apply on this day, which is the screening's or a later one.
 pub fn ReliefOption.is_open_on(self, day: Date) -> Bool {
@@ -98,11 +101,13 @@ fn screen_for(procedure: Procedure, household: Household, divided: Equity) -> Re
 
   found = barriers.find(household, procedure, findings)
   status = barriers.status(found)
+  closing = barriers.closing(status, household, procedure, findings)
   proof debts.promises_add_up(household.date, findings.debts, household, procedure)
   ReliefOption {
     procedure: procedure.name,
     status,
-    apply_before: barriers.closing_day(status, household, procedure.entry, findings.debts),
+    apply_before: closing?.day,
+    closes_because: closing?.reason,
     barriers: found,
     covered: findings.debts.sum(debt => debt.covered),
     surviving: findings.debts.sum(debt => debt.surviving),
