@@ -1,5 +1,5 @@
 import random
-import ./generated { any_household, any_procedure }
+import ./generated { any_household, any_plan, any_procedure }
 import ./household { Belonging, Debt, Flow, Member }
 import ./model
 import ./samples { belonging, day, debt, order, owing, repayment, tables_of }
@@ -162,7 +162,7 @@ test "the reasons given are those of a plain model, and so is the first day" (se
 
     var expected = model.causes_on(household.date, household, procedure, unprotected)
     for barrier in option.barriers {
-      if barrier.cause is :debt_too_large_by_then(_) { continue }
+      if barrier.cause is :debt_too_large_by_then(_) | :unaffordable_by_then(_) { continue }
       expect expected.has(barrier.cause)
       expected.remove(expected.find(barrier.cause) else panic("it was just found"))
     }
@@ -181,11 +181,12 @@ test "the reasons given are those of a plain model, and so is the first day" (se
 
 test "the generated cases reach every status and every kind of barrier" {
   var rng = random.new(1), seen = Set<Text>()
-  for _ in 0..500 {
-    option = option_for(any_household(edit rng), any_procedure(edit rng))
+  for at in 0..1000 {
+    procedure = if at % 2 == 0 { any_procedure(edit rng) } else { any_plan(edit rng) }
+    option = option_for(any_household(edit rng), procedure)
     seen.add("{option.status}".cut('(').0)
     for barrier in option.barriers { seen.add("{barrier.cause}".cut('(').0) }
   }
 
-  expect seen.size == 3 + 13
+  expect seen.size == 3 + 15
 }

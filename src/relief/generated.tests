@@ -8,7 +8,9 @@ import ./household {
 }
 import ./periods { Period }
 import ./samples { order, owing }
-import ./tables { Allowance, Coverage, Entry, Exemption, Limit, Procedure, Review, Scale, Wait }
+import ./tables {
+  Allowance, Cost, Coverage, Entry, Exemption, Fate, Limit, Procedure, Review, Scale, Wait,
+}
 import ./values { Amount, Name }
 
 // No period is longer than this, unless it's forever.
@@ -59,6 +61,39 @@ pub fn any_procedure(edit rng: Rng) -> Procedure {
         Wait { after: ["order"], lasts: period(edit rng) },
         Wait { after: ["bankruptcy"], lasts: period(edit rng) },
       ],
+    },
+    unprotected_belongings: Fate.all[rng.below(3)],
+    cost: if flip(edit rng) { any_cost(edit rng) } else { none },
+  }
+}
+
+// Few of the procedures above are open, so this one has no condition for entry but a wait and
+// `max_debt`. It always has a cost.
+pub fn any_plan(edit rng: Rng) -> Procedure {
+  procedure = any_procedure(edit rng)
+  entry = Entry {
+    max_debt: procedure.entry.max_debt,
+    waits: if flip(edit rng) { procedure.entry.waits } else { [] },
+  }
+
+  Procedure { ..procedure, reviews: [], entry, cost: any_cost(edit rng) }
+}
+
+fn any_cost(edit rng: Rng) -> Cost {
+  months = rng.below(3)
+  Cost {
+    fee: amount(edit rng),
+    months,
+    max_months: if flip(edit rng) { months + rng.below(3) } else { none },
+    charge_percent: match rng.below(4) {
+      0 => 0
+      1 => 50
+      else => tables.ChargePercent.units(rng.below(50_00))
+    },
+    priority: match rng.below(4) {
+      0 => []
+      1 => ["card", "fine"]
+      else => ["tax"]
     },
   }
 }

@@ -4,7 +4,7 @@ import time { Date }
 import ./barriers { Cause, Comparison, Dealings }
 import ./household { Debt, Flow, Household, Transaction }
 import ./periods { Period }
-import ./tables { Procedure, Review, Scale }
+import ./tables { Cost, Procedure, Review, Scale }
 import ./values { Money }
 
 // protection.tests has its own model of what's left unprotected.
@@ -29,7 +29,44 @@ pub fn causes_on(
     if review.blocks_entry { causes += review_causes(day, household, review) }
   }
 
+  if procedure.cost is some(cost) {
+    actual = minimum_on(day, household, procedure, cost, unprotected)
+    limit = max(surplus_for(household, procedure), 0) * (cost.max_months else cost.months)
+    if limit < actual { causes.push(:unaffordable(Comparison { actual, limit })) }
+  }
+
   causes + history_causes(day, household, procedure)
+}
+
+fn charge_for(sum: Money, cost: Cost) -> Money {
+  Money.units((sum.units * cost.charge_percent.units + 99_99) / 100_00)
+}
+
+// Adds what's still missing until nothing is. A cent more never leaves more than a cent more, so
+// this can't pass the least sum.
+fn least_that_pays(owed: Money, cost: Cost) -> Money {
+  var sum: Money = 0
+  while sum - charge_for(sum, cost) < owed { sum = owed + charge_for(sum, cost) }
+  sum
+}
+
+fn minimum_on(
+  day: Date,
+  household: Household,
+  procedure: Procedure,
+  cost: Cost,
+  unprotected: Money,
+) -> Money {
+  if procedure.unprotected_belongings == :sold { return 0 }
+  cover = cover_on(day, household, procedure)
+  var priority: Money = 0
+  for at, debt in household.debts {
+    if cost.priority.has(debt.kind) { priority += cover[at] }
+  }
+
+  var minimum = least_that_pays(priority, cost)
+  if procedure.unprotected_belongings == :paid_for { minimum = max(minimum, unprotected) }
+  min(minimum, least_that_pays(cover.sum(), cost))
 }
 
 fn is_within(period: Period, start: Date, day: Date) -> Bool {
@@ -43,21 +80,27 @@ fn is_within(period: Period, start: Date, day: Date) -> Bool {
   day <= (last_day else day)
 }
 
-fn debt_causes(day: Date, household: Household, procedure: Procedure) -> List<Cause> {
-  var covered: Money = 0, owed: Money = 0
+// Returns what's covered of each debt.
+fn cover_on(day: Date, household: Household, procedure: Procedure) -> List<Money> {
+  var cover = List.filled(household.debts.size, Money(0))
   for at, debt in household.debts {
-    if not debt.borrowers.has(household.client) { continue }
-    owed += debt.balance
-    if not is_listed(day, debt, procedure) { continue }
+    if not debt.borrowers.has(household.client) or not is_listed(day, debt, procedure) { continue }
     if debt.secured_on is none {
-      covered += debt.balance
+      cover[at] = debt.balance
     } else if procedure.covers_shortfalls {
       value = household.belongings.filter(item => item.name == debt.secured_on)[0].value
       so_far = household.debts[..=at].filter(other => other.secured_on == debt.secured_on)
-      covered += (so_far.sum(loan => loan.balance) - value).clamp(0, debt.balance)
+      cover[at] = (so_far.sum(loan => loan.balance) - value).clamp(0, debt.balance)
     }
   }
 
+  cover
+}
+
+fn debt_causes(day: Date, household: Household, procedure: Procedure) -> List<Cause> {
+  covered = cover_on(day, household, procedure).sum()
+  owed =
+    household.debts.filter(debt => debt.borrowers.has(household.client)).sum(debt => debt.balance)
   entry = procedure.entry
   actual = if entry.debt_counted == :all { owed } else { covered }
   var causes = List<Cause>()
@@ -82,9 +125,12 @@ fn is_listed(day: Date, debt: Debt, procedure: Procedure) -> Bool {
   )
 }
 
-fn budget_causes(household: Household, procedure: Procedure) -> List<Cause> {
-  income = household.income.filter(flow => not procedure.ignored_income.has(flow.kind)).sum(a_month)
-  var surplus = income
+fn income_for(household: Household, procedure: Procedure) -> Money {
+  household.income.filter(flow => not procedure.ignored_income.has(flow.kind)).sum(a_month)
+}
+
+fn surplus_for(household: Household, procedure: Procedure) -> Money {
+  var surplus = income_for(household, procedure)
   for allowance in procedure.allowances {
     spent = household.spending.filter(flow => allowance.kinds.has(flow.kind)).sum(a_month)
     surplus -= match allowance.allows {
@@ -94,6 +140,12 @@ fn budget_causes(household: Household, procedure: Procedure) -> List<Cause> {
     }
   }
 
+  surplus
+}
+
+fn budget_causes(household: Household, procedure: Procedure) -> List<Cause> {
+  income = income_for(household, procedure)
+  surplus = surplus_for(household, procedure)
   entry = procedure.entry
   var causes = List<Cause>()
   if entry.max_income is some(scale) and income > scaled(scale, household) {

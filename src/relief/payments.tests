@@ -1,6 +1,9 @@
 // Screens households for procedures that have a cost.
-import ./barriers { Barrier, Comparison }
+import random
+import ./barriers { Barrier, Cause, Comparison }
+import ./generated { any_household, any_plan }
 import ./household { Debt, Flow, Household, Member }
+import ./model
 import ./report
 import ./samples { belonging, day, debt, order, owing, tables_of }
 import ./screening { ReliefOption }
@@ -162,4 +165,40 @@ test "the earlier reason for closing is explained, or max_debt on a tie" {
     == "From 2027-04-16, debts that have aged into cover make the payments unaffordable."
   expect closing_for("loan", 7000) == "From 2027-04-16, {too_large}"
   expect closing_for("loan", 9000) == "From 2027-06-16, {too_large}"
+}
+
+test "a plan is open on just the days that a plain model says, and for its reasons" (seed: u64) {
+  var rng = random.new(seed)
+  for _ in 0..20 {
+    household = any_household(edit rng)
+    procedure = any_plan(edit rng)
+    option = option_for(household, procedure)
+    unprotected = option.belongings.sum(outcome => outcome.unprotected)
+    horizon =
+      household.date.plus_days(generated.longest_days) else panic("it's within the calendar")
+    for date in household.date.through(horizon) {
+      causes = model.causes_on(date, household, procedure, unprotected)
+      expect option.is_open_on(date) == causes.is_empty()
+      if option.apply_before == date {
+        is_too_large = causes.any(cause => cause is :debt_too_large(_))
+        expect option.closes_because == if is_too_large { :debt_too_large } else { :unaffordable }
+      }
+    }
+
+    // Once the wait is over, the model gives the barriers that were foreseen.
+    foreseen = option.barriers.filter_map(barrier => as_seen_then(barrier.cause))
+    if not foreseen.is_empty() {
+      last =
+        option.barriers.filter_map(barrier => barrier.lapses_on).max() else panic("there's a wait")
+      expect foreseen == model.causes_on(last, household, procedure, unprotected)
+    }
+  }
+}
+
+fn as_seen_then(cause: Cause) -> Cause? {
+  match cause {
+    :debt_too_large_by_then(gap) => :debt_too_large(gap)
+    :unaffordable_by_then(gap) => :unaffordable(gap)
+    else => none
+  }
 }

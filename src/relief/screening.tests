@@ -107,7 +107,9 @@ fn is_same_barrier(a: Cause, b: Cause) -> Bool {
     return one.review == other.review and values.name_key(one.party) == values.name_key(other.party)
   }
 
-  a == b or (a is :debt_too_small(_) and b is :debt_too_small(_))
+  a == b
+    or (a is :debt_too_small(_) and b is :debt_too_small(_))
+    or (a is :unaffordable(_) and b is :unaffordable(_))
 }
 
 // The plain way to find out when things change is to screen again on every day.
@@ -124,6 +126,7 @@ test "every promised date is the day that a fresh screening would first agree" (
     if then.status == :available and first_available is none { first_available = date }
     for barrier in now.barriers {
       if barrier.cause is :debt_too_large(_) | :debt_too_large_by_then(_) { continue }
+      if barrier.cause is :unaffordable_by_then(_) { continue }
       has_lapsed = barrier.lapses_on is some(lapse) and lapse <= date
       expect then.barriers.any(other => is_same_barrier(other.cause, barrier.cause)) != has_lapsed
     }
