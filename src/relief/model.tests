@@ -224,3 +224,23 @@ fn counts(made: Transaction, day: Date, household: Household, review: Review) ->
     and review.kinds.has(made.kind)
     and is_within(review.within, made.date, day)
 }
+
+// Returns what sales bring in, and then each month's payment, for a plan that can be paid.
+pub fn sales_and_payments(
+  household: Household,
+  procedure: Procedure,
+  cost: Cost,
+  unprotected: Money,
+) -> (Money, List<Money>) {
+  full_sum = least_that_pays(cover_on(household.date, household, procedure).sum(), cost)
+  sales = if procedure.unprotected_belongings == :sold { min(unprotected, full_sum) } else { 0 }
+  surplus = max(surplus_for(household, procedure), 0)
+  minimum = minimum_on(household.date, household, procedure, cost, unprotected)
+  due = max(surplus * cost.months, minimum)
+  var paid = List<Money>()
+  while paid.sum() < due and sales + paid.sum() < full_sum {
+    paid.push(min(surplus, min(due, full_sum - sales) - paid.sum()))
+  }
+
+  (sales, paid)
+}

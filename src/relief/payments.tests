@@ -2,33 +2,13 @@
 import random
 import ./barriers { Barrier, Cause, Comparison }
 import ./generated { any_household, any_plan }
-import ./household { Debt, Flow, Household, Member }
+import ./household { Debt, Household, Member }
 import ./model
 import ./report
-import ./samples { belonging, day, debt, order, owing, tables_of }
+import ./samples { ana, day, debt, plan, tables_of }
 import ./screening { ReliefOption }
-import ./tables { Allowance, Coverage, Entry, Procedure }
+import ./tables { Coverage, Entry, Procedure }
 import ./values { Name }
-
-// Ana has these debts and savings, and this much left each month after her rent.
-fn ana(debts: [Debt], savings: Amount, surplus: Money) -> Household {
-  Household {
-    ..owing(debts),
-    belongings: [belonging("Savings", "savings", savings)],
-    income: [Flow { kind: "wages", amount: 2000 + surplus, per: :month }],
-    spending: [Flow { kind: "rent", amount: 2000, per: :month }],
-  }
-}
-
-fn plan(fate: Fate, cost: Cost) -> Procedure {
-  Procedure {
-    ..order(),
-    covers: [Coverage { kinds: ["card", "loan", "tax"] }],
-    unprotected_belongings: fate,
-    allowances: [Allowance { name: "Housing", kinds: ["rent"], allows: :actual }],
-    cost,
-  }
-}
 
 fn option_for(household: Household, procedure: Procedure) -> ReliefOption {
   screening.screen(household, tables_of([procedure])).options[0]
@@ -46,6 +26,7 @@ test "a plan is blocked if its longest term is a cent short of paying for a belo
 
   option = option_for(ana(card_and_tax, 12_000.01, 200), procedure)
   expect option.status == :blocked and option.barriers == [unaffordable(12_000.01, 12_000)]
+  expect option.cost is none
 }
 
 test "priority debts have to be paid after the charge, unless belongings are sold" {

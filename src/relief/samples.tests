@@ -1,8 +1,8 @@
 // Small inputs for tests to start from.
 import time { Date }
-import ./household { Belonging, Debt, Household, Member, Transaction }
-import ./tables { Coverage, Kinds, Procedure, Tables }
-import ./values { Amount, Name }
+import ./household { Belonging, Debt, Flow, Household, Member, Transaction }
+import ./tables { Allowance, Cost, Coverage, Fate, Kinds, Procedure, Tables }
+import ./values { Amount, Money, Name }
 
 pub fn day(text: Str) -> Date { Date.read(text) else panic("a test's date is valid") }
 
@@ -66,4 +66,25 @@ pub fn tables_of(procedures: [Procedure]) -> Tables {
   }
 
   Tables { kinds, procedures: copy procedures }
+}
+
+// Ana has these debts and savings, and this much left each month after her rent.
+pub fn ana(debts: [Debt], savings: Amount, surplus: Money) -> Household {
+  Household {
+    ..owing(debts),
+    belongings: [belonging("Savings", "savings", savings)],
+    income: [Flow { kind: "wages", amount: 2000 + surplus, per: :month }],
+    spending: [Flow { kind: "rent", amount: 2000, per: :month }],
+  }
+}
+
+// A procedure that covers cards, loans and tax, and allows for rent.
+pub fn plan(fate: Fate, cost: Cost) -> Procedure {
+  Procedure {
+    ..order(),
+    covers: [Coverage { kinds: ["card", "loan", "tax"] }],
+    unprotected_belongings: fate,
+    allowances: [Allowance { name: "Housing", kinds: ["rent"], allows: :actual }],
+    cost,
+  }
 }

@@ -4,6 +4,7 @@ import time { Date }
 import ./barriers { Barrier, ClosingReason, Findings, Status }
 import ./belongings { BelongingOutcome, ExemptionUse }
 import ./budget { Budget }
+import ./costs { CostOutcome }
 import ./debts { DebtOutcome }
 import ./eligibility
 import ./equity { Equity }
@@ -35,6 +36,7 @@ pub data ReliefOption {
   may_protect_more: Bool,  // The exemptions for one item had too many combinations to try.
   budget: Budget,
   flags: List<Flag>,
+  cost: CostOutcome?,  // none if the procedure has no cost, or it's unaffordable today
 }
 
 pub ReliefOption is Json { skip closes_because }
@@ -102,6 +104,12 @@ fn screen_for(procedure: Procedure, household: Household, divided: Equity) -> Re
   found = barriers.find(household, procedure, findings)
   status = barriers.status(found)
   closing = barriers.closing(status, household, procedure, findings)
+  cost = if findings.plan(procedure) is some(plan) {
+    costs.work_out(plan, findings.debts, household)
+  } else {
+    none
+  }
+
   proof debts.promises_add_up(household.date, findings.debts, household, procedure)
   ReliefOption {
     procedure: procedure.name,
@@ -117,6 +125,7 @@ fn screen_for(procedure: Procedure, household: Household, divided: Equity) -> Re
     may_protect_more: not protected.is_best,
     budget: findings.budget,
     flags: findings.flags,
+    cost,
   }
 }
 

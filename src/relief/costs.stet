@@ -1,0 +1,46 @@
+// Says what an option costs a client who applies on the day of the screening.
+import ./debts { DebtOutcome }
+import ./household { Household }
+import ./payments { Plan }
+import ./tables { Months }
+import ./values { Amount }
+
+pub data CostOutcome {
+  fee: Amount,
+  sales: Amount,
+  payments: Amount,
+  total: Amount,
+  monthly: Amount,  // the first payment, and every other but the last
+  months: Months,
+  last_payment: Amount,
+}
+
+// Returns none if the client couldn't pay the plan's minimum.
+internal fn work_out(plan: Plan, outcomes: [DebtOutcome], household: Household) -> CostOutcome? {
+  cost = plan.cost
+  covered = outcomes.sum(debt => debt.covered)
+  priority = debts.of_kinds(cost.priority, outcomes, household).sum(debt => debt.covered)
+  minimum = plan.minimum(covered, priority)
+  if plan.surplus_over(cost.longest_term(), minimum) < minimum { return none }
+
+  full_sum = payments.before_charge(covered, cost)
+  sales = if plan.fate == :sold { min(plan.unprotected, full_sum) } else { 0 }
+  paid = max(plan.surplus_over(cost.months, full_sum - sales), minimum)
+  (monthly, months, last_payment) = schedule(paid, plan.surplus)
+  CostOutcome {
+    fee: cost.fee,
+    sales,
+    payments: paid,
+    total: cost.fee + sales + paid,
+    monthly,
+    months,
+    last_payment,
+  }
+}
+
+// Returns the monthly payment, the number of payments and the last of them.
+fn schedule(total: Amount, surplus: Amount) -> (Amount, Months, Amount) {
+  if total == 0 { return (0, 0, 0) }
+  months = total.units.ceil_div(surplus.units)
+  (min(surplus, total), months, total - surplus * (months - 1))
+}

@@ -1,0 +1,80 @@
+import random
+import ./generated { any_household, any_plan }
+import ./household { Flow }
+import ./model
+import ./samples { ana, belonging, debt, order, owing, plan, tables_of }
+import ./screening { ReliefOption }
+import ./tables { Cost, Entry, Fate, Procedure }
+
+fn option_for(household: Household, procedure: Procedure) -> ReliefOption {
+  screening.screen(household, tables_of([procedure])).options[0]
+}
+
+fn cost_for(household: Household, procedure: Procedure) -> CostOutcome {
+  option_for(household, procedure).cost else panic("the test's plan can be paid")
+}
+
+// Describes what a client pays who owes 4,500 on a card.
+fn bill(savings: Amount, surplus: Amount, fate: Fate, cost: Cost) -> Text {
+  shown = cost_for(ana([debt("Card", "card", 4500)], savings, surplus), plan(fate, cost))
+  "{shown.sales} + {shown.months} x {shown.monthly}, last {shown.last_payment} = {shown.total}"
+}
+
+test "sales and then payments stop at the full sum" {
+  cost = Cost { months: 36, charge_percent: 10 }
+  expect bill(40_000, 300, :sold, cost) == "5000.00 + 0 x 0.00, last 0.00 = 5000.00"
+  expect bill(4900, 300, :sold, cost) == "4900.00 + 1 x 100.00, last 100.00 = 5000.00"
+  expect bill(1000, 100, :sold, cost) == "1000.00 + 36 x 100.00, last 100.00 = 4600.00"
+}
+
+test "payments stretch only as far as the minimum needs" {
+  cost = Cost { fee: 50, months: 12, max_months: 24, charge_percent: 7.25 }
+  expect bill(40_000, 300, :paid_for, cost) == "0.00 + 17 x 300.00, last 51.76 = 4901.76"
+  expect bill(3600.01, 300, :paid_for, cost) == "0.00 + 13 x 300.00, last 0.01 = 3650.01"
+  expect bill(40_000, 300, :kept, cost) == "0.00 + 12 x 300.00, last 300.00 = 3650.00"
+}
+
+test "without a surplus, a client who keeps everything pays just the fee" {
+  household = ana([debt("Card", "card", 4500)], 100, each(0, -100))
+  shown = cost_for(household, plan(:kept, Cost { fee: 90, months: 12 }))
+  expect shown.total == 90 and shown.months == 0 and shown.monthly == 0
+}
+
+test "an option that something else blocks still shows its cost" {
+  procedure = Procedure { ..plan(:kept, Cost { fee: 90 }), entry: Entry { max_debt: 1 } }
+  option = option_for(ana([debt("Card", "card", 4500)], 0, 0), procedure)
+  expect option.status == :blocked and option.cost?.total == 90
+}
+
+test "the largest amounts that are accepted don't overflow a cost" {
+  most: Amount = 1_000_000_000_000_000
+  household = Household {
+    ..owing([debt("Visa", "card", most - 0.01), debt("Bank", "loan", 0.01)]),
+    belongings: [belonging("House", "home", most)],
+    income: [Flow { kind: "wages", amount: most, per: :week }],
+  }
+
+  cost = Cost { fee: most, months: 600, charge_percent: 50, priority: each([], ["card"]) }
+  procedure = Procedure { ..order(), unprotected_belongings: each(Fate.all), cost }
+  expect cost_for(household, procedure).total == most * 3
+}
+
+test "the client pays what a plain model does, month by month" (seed: u64) {
+  var rng = random.new(seed)
+  for _ in 0..20 {
+    household = any_household(edit rng)
+    procedure = any_plan(edit rng)
+    cost = procedure.cost else panic("a plan has a cost")
+    option = option_for(household, procedure)
+    expect (option.cost is none)
+      == option.barriers.any(barrier => barrier.cause is :unaffordable(_))
+
+    shown = option.cost else continue
+    unprotected = option.belongings.sum(outcome => outcome.unprotected)
+    (sales, paid) = model.sales_and_payments(household, procedure, cost, unprotected)
+    expect (shown.fee, shown.sales, shown.payments) == (cost.fee, sales, paid.sum())
+    expect shown.total == cost.fee + sales + paid.sum()
+    expect shown.months == paid.size
+    expect (shown.monthly, shown.last_payment) == (paid.first() else 0, paid.last() else 0)
+  }
+}
