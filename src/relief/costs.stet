@@ -2,6 +2,7 @@
 import ./debts { DebtOutcome }
 import ./household { Household }
 import ./payments { Plan }
+import ./payouts { Payout }
 import ./tables { Months }
 import ./values { Amount }
 
@@ -13,6 +14,9 @@ pub data CostOutcome {
   monthly: Amount,  // the first payment, and every other but the last
   months: Months,
   last_payment: Amount,
+  charge: Amount,  // the administrator's share of sales and payments
+  written_off: Amount,
+  debts: List<Payout>,
 }
 
 // Returns none if the client couldn't pay the plan's minimum.
@@ -27,6 +31,8 @@ internal fn work_out(plan: Plan, outcomes: [DebtOutcome], household: Household) 
   sales = if plan.fate == :sold { min(plan.unprotected, full_sum) } else { 0 }
   paid = max(plan.surplus_over(cost.months, full_sum - sales), minimum)
   (monthly, months, last_payment) = schedule(paid, plan.surplus)
+  charge = payments.charge_on(sales + paid, cost)
+  shared = payouts.share_out(sales + paid - charge, cost.priority, outcomes, household)
   CostOutcome {
     fee: cost.fee,
     sales,
@@ -35,6 +41,9 @@ internal fn work_out(plan: Plan, outcomes: [DebtOutcome], household: Household) 
     monthly,
     months,
     last_payment,
+    charge,
+    written_off: shared.sum(payout => payout.written_off),
+    debts: shared,
   }
 }
 

@@ -244,3 +244,31 @@ pub fn sales_and_payments(
 
   (sales, paid)
 }
+
+// Returns what each debt is paid out of sales and payments that come to this sum.
+pub fn paid_to_lenders(
+  sum: Money,
+  household: Household,
+  procedure: Procedure,
+  cost: Cost,
+) -> List<Money> {
+  cover = cover_on(household.date, household, procedure).map(amount => amount.units)
+  var paid = List.filled(cover.size, 0), left = (sum - charge_for(sum, cost)).units
+  for is_priority in [true, false] {
+    var group = List<Int>()
+    for at, debt in household.debts {
+      if cover[at] > 0 and cost.priority.has(debt.kind) == is_priority { group.push(at) }
+    }
+
+    owed = group.sum(at => cover[at])
+    pot = min(left, owed)
+    for at in group { paid[at] = pot * cover[at] / owed }
+
+    spare = pot - group.sum(at => paid[at])
+    group.sort_by(at => (-(pot * cover[at] % owed), at))
+    for at in group[..spare] { paid[at] += 1 }
+    left -= pot
+  }
+
+  paid.map(cents => Money.units(cents))
+}
