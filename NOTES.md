@@ -31,6 +31,7 @@
 - Debts that age into cover can pass `max_debt`, or raise the minimum payments beyond reach. Either closes an option for good. It then says to apply before that day, or is blocked if it wouldn't have opened by then. The report explains the earlier of the two, or `max_debt` on a tie, and the JSON gives just the day.
 - An option whose minimum can't be paid today is blocked, and shows no cost. Any other with a `cost` shows it for applying today, even if something else blocks it. The barriers about payments come after all the others.
 - The fee has no part in whether a plan can be paid, and a surplus below zero pays nothing.
+- An option's cost comes last in its details, after any transactions to explain.
 - If there's only one payment, it's the monthly payment, even if it's less than the surplus.
 - A period in months or years that has no anniversary runs through the end of that month.
 - The client's stake is their percentage of what secured lenders leave, rounded up to a cent. `max_item_value` is compared with the whole belonging's value, before loans.

@@ -3,6 +3,7 @@ import unicode
 import ./barriers { Barrier, Cause, Comparison }
 import ./belongings { BelongingOutcome, ExemptionUse, Risk }
 import ./budget { Budget }
+import ./costs { CostOutcome }
 import ./debts { DebtOutcome, Liability, Reason }
 import ./screening { ReliefOption, Screening }
 import ./transactions { Flag }
@@ -12,7 +13,11 @@ pub fn text(screening: Screening) -> Text {
   heading = "Debt relief options for {screening.client} on {screening.date}\n"
   total =
     "The household owes {money(screening.total_owed)}. All figures are for applying on that day.\n"
-  parts: List<Text> = [heading + total, summary(screening.options)]
+  var parts: List<Text> = [heading + total, summary(screening.options)]
+  if screening.options.any(option => option.cost is not none) {
+    parts.push(cost_summary(screening.options))
+  }
+
   (parts + screening.options.map(details)).join("\n")
 }
 
@@ -36,13 +41,29 @@ fn summary(options: [ReliefOption]) -> Text {
   unicode.format_table(rows, [:left, :left, :right, :right])
 }
 
+fn cost_summary(options: [ReliefOption]) -> Text {
+  var rows: List<List<Text>> = [["Option", "Monthly", "Months", "Total cost", "Written off"]]
+  for option in options {
+    cost = option.cost else continue
+    rows.push([
+      option.procedure,
+      money(cost.monthly),
+      "{cost.months}",
+      money(cost.total),
+      money(cost.written_off),
+    ])
+  }
+
+  unicode.format_table(rows, [:left, :right, :right, :right, :right])
+}
+
 const unfinished_search =
   "The exemptions for one item had too many combinations to try. Another may protect more.\n"
 
 fn details(option: ReliefOption) -> Text {
   liabilities =
     option.debts.flat_map(debt => debt.still_liable.map(who => liability_line(who, debt)))
-  sections: List<Text> = [
+  var sections: List<Text> = [
     "== {option.procedure}: {status_text(option)} ==\n",
     closing_line(option),
     bullets("What blocks entry", option.barriers.map(barrier_line)),
@@ -54,6 +75,10 @@ fn details(option: ReliefOption) -> Text {
     budget_table(option.budget),
     bullets("Transactions to explain", option.flags.map(flag_lines)),
   ]
+  if option.cost is some(cost) {
+    sections += [cost_table(cost), surplus_warning(cost, option.budget), payout_table(cost)]
+  }
+
   sections.filter(section => not section.is_empty()).join("\n")
 }
 
@@ -187,8 +212,50 @@ fn budget_table(budget: Budget) -> Text {
     rows.push(["- {line.name}", money(line.spent), money(line.allowed)])
   }
 
-  left_over = income - budget.spending.sum(line => line.spent)
-  rows.push(["Surplus", money(left_over), money(budget.surplus)])
+  rows.push(["Surplus", money(actual_surplus(budget)), money(budget.surplus)])
+  unicode.format_table(rows, [:left, :right, :right])
+}
+
+fn actual_surplus(budget: Budget) -> Money {
+  budget.income + budget.ignored_income - budget.spending.sum(line => line.spent)
+}
+
+fn cost_table(cost: CostOutcome) -> Text {
+  rows: List<List<Text>> = [
+    ["What it costs", "Amount"],
+    ["Fee", money(cost.fee)],
+    ["Sales", money(cost.sales)],
+    ["Payments", money(cost.payments), schedule_text(cost)],
+    ["Total", money(cost.total)],
+  ]
+  unicode.format_table(rows, [:left, :right])
+}
+
+fn schedule_text(cost: CostOutcome) -> Text {
+  if cost.months == 0 { return "" }
+  last = if cost.last_payment < cost.monthly { ", the last {money(cost.last_payment)}" } else { "" }
+  "{cost.months.with_noun("month", "months")} at {money(cost.monthly)}{last}"
+}
+
+fn surplus_warning(cost: CostOutcome, budget: Budget) -> Text {
+  excess = cost.monthly - actual_surplus(budget)
+  if cost.months == 0 or excess <= 0 { return "" }
+  "The monthly payment is {money(excess)} more than the actual surplus.\n"
+}
+
+fn payout_table(cost: CostOutcome) -> Text {
+  var rows: List<List<Text>> = [
+    ["Where it goes", "Paid", "Written off"],
+    ["Fee", money(cost.fee)],
+    ["Administrator", money(cost.charge)],
+  ]
+  for payout in cost.debts {
+    if payout.paid + payout.written_off > 0 {
+      rows.push([payout.name, money(payout.paid), money(payout.written_off)])
+    }
+  }
+
+  rows.push(["Total", money(cost.total), money(cost.written_off)])
   unicode.format_table(rows, [:left, :right, :right])
 }
 

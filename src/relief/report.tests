@@ -1,9 +1,10 @@
 import random
 import time { Date }
 import ./generated { any_household, any_procedure }
-import ./household { Belonging, Debt, Household }
-import ./samples { belonging, day, debt, order, owing, tables_of }
-import ./tables { Coverage, Entry, Procedure }
+import ./household { Belonging, Debt, Flow, Household }
+import ./samples { ana, belonging, day, debt, order, owing, plan, tables_of }
+import ./tables { Cost, Coverage, Entry, Procedure }
+import ./values { Amount }
 
 fn report_for(household: Household, procedure: Procedure = order()) -> Text {
   text(screening.screen(household, tables_of([procedure])))
@@ -100,6 +101,54 @@ test "sections with nothing in them are left out" {
       Surplus       0.00     0.00
 
       """
+}
+
+test "a cost is summarized, and then itemized for the debts that have some cover" {
+  household = ana([debt("Card", "card", 9000), debt("Parking", "fine", 500)], 1050, 100)
+  cost = Cost { fee: 50, months: 6, max_months: 12, charge_percent: 7.25 }
+  report = report_for(household, plan(:paid_for, cost))
+  expect report.contains("""
+    Option  Monthly  Months  Total cost  Written off
+    Order    100.00      11    1,100.00     8,026.13
+
+    == Order
+    """)
+  expect report.ends_with("""
+    What it costs    Amount
+    Fee               50.00
+    Sales              0.00
+    Payments       1,050.00  11 months at 100.00, the last 50.00
+    Total          1,100.00
+
+    Where it goes      Paid  Written off
+    Fee               50.00
+    Administrator     76.13
+    Card             973.87     8,026.13
+    Total          1,100.00     8,026.13
+
+    """)
+}
+
+test "there's no summary of costs if no option shows one" {
+  report = report_for(ana([debt("Card", "card", 9000)], 1050, 100), plan(:paid_for, Cost {}))
+  expect not report.contains("Total cost") and not report.contains("What it costs")
+}
+
+// Ana's counted surplus is 100, and the plan doesn't allow for her food.
+fn warning_for(owed: Amount, food: Amount, months: Int) -> Text {
+  var household = ana([debt("Card", "card", owed)], 0, 100)
+  household.spending.push(Flow { kind: "food", amount: food, per: :month })
+  report = report_for(household, plan(:kept, Cost { months }))
+  report.lines().filter(line => line.starts_with("The monthly payment")).join("\n")
+}
+
+test warning_for {
+  9000, 0, 12    => ""
+  9000, 0.01, 12 => "The monthly payment is 0.01 more than the actual surplus."
+  9000, 150, 12  => "The monthly payment is 150.00 more than the actual surplus."
+  9000, 150, 0   => ""
+  60, 40, 12     => ""
+  60, 45, 12     => "The monthly payment is 5.00 more than the actual surplus."
 }
 
 expect money(-123456.7) == "-123,456.70"
