@@ -32,7 +32,8 @@
         "barred_belongings": ["home"],
         "max_surplus": 500,
         "waits": [{"after": ["small debt order", "bankruptcy"], "lasts": {"years": 6}}]
-      }
+      },
+      "cost": {"fee": 90}
     },
     {
       "name": "Bankruptcy",
@@ -67,7 +68,8 @@
         "max_income": {"base": 2400, "per_adult": 700, "per_child": 500},
         "residence": {"days": 180},
         "waits": [{"after": ["bankruptcy"], "lasts": {"years": 8}}]
-      }
+      },
+      "cost": {"fee": 680, "months": 12, "charge_percent": 15, "priority": ["tax"]}
     },
     {
       "name": "Court repayment plan",
@@ -84,7 +86,8 @@
         {"name": "Living costs", "kinds": ["food", "clothing"], "allows": {"up_to": {"per_adult": 320, "per_child": 190}}},
         {"name": "Transport", "kinds": ["transport"], "allows": {"up_to": {"base": 350}}}
       ],
-      "entry": {"min_surplus": 150}
+      "entry": {"min_surplus": 150},
+      "cost": {"fee": 310, "months": 24, "max_months": 60, "charge_percent": 7.25, "priority": ["tax", "fine"]}
     },
     {
       "name": "Voluntary arrangement",
@@ -93,7 +96,8 @@
       "allowances": [
         {"name": "Essentials", "kinds": ["rent", "utilities", "food", "clothing", "transport"], "allows": "actual"}
       ],
-      "entry": {"min_debt": 7500, "min_surplus": 500}
+      "entry": {"min_debt": 7500, "min_surplus": 500},
+      "cost": {"months": 60, "charge_percent": 20}
     }
   ]
 }

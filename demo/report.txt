@@ -7,6 +7,12 @@ Bankruptcy             available            14,920.55  16,150.00  2 belongings  
 Court repayment plan   available            17,220.55  13,850.00  2 belongings  Ben, Rosa
 Voluntary arrangement  blocked              14,420.55  16,650.00  1 belonging   Ben, Rosa
 
+Option                 Monthly  Months  Total cost  Written off
+Small debt order          0.00       0       90.00    16,720.55
+Bankruptcy              250.00      12    4,630.00    11,563.05
+Court repayment plan    470.00      24   11,590.00     6,758.35
+Voluntary arrangement   410.00      44   18,025.69         0.00
+
 == Small debt order: opens on 2027-07-01 ==
 
 What blocks entry
@@ -50,6 +56,20 @@ Transactions to explain
 - Gift or cheap sale: 1,000.00 with Luis. This lapses on 2028-03-15.
     2026-03-14 transfer of 1,500.00, for 500.00 in return
 
+What it costs  Amount
+Fee             90.00
+Sales            0.00
+Payments         0.00
+Total           90.00
+
+Where it goes       Paid  Written off
+Fee                90.00
+Administrator       0.00
+Visa card           0.00     8,420.55
+Credit union loan   0.00     6,000.00
+Income tax          0.00     2,300.00
+Total              90.00    16,720.55
+
 == Bankruptcy: available ==
 
 Debt                 Covered  Surviving  Why it survives
@@ -92,6 +112,20 @@ Transactions to explain
 - Gift or cheap sale: 1,000.00 with Luis. This lapses on 2028-03-15.
     2026-03-14 transfer of 1,500.00, for 500.00 in return
 
+What it costs    Amount
+Fee              680.00
+Sales            950.00
+Payments       3,000.00  12 months at 250.00
+Total          4,630.00
+
+Where it goes          Paid  Written off
+Fee                  680.00
+Administrator        592.50
+Visa card          1,894.84     6,525.71
+Credit union loan  1,350.15     4,649.85
+Van loan             112.51       387.49
+Total              4,630.00    11,563.05
+
 == Court repayment plan: available ==
 
 Debt                 Covered  Surviving  Why it survives
@@ -125,6 +159,23 @@ Income          3,020.00  3,020.00
 - leisure          90.00      0.00
 Surplus           320.00    470.00
 
+What it costs     Amount
+Fee               310.00
+Sales               0.00
+Payments       11,280.00  24 months at 470.00
+Total          11,590.00
+
+The monthly payment is 150.00 more than the actual surplus.
+
+Where it goes           Paid  Written off
+Fee                   310.00
+Administrator         817.80
+Visa card           4,606.41     3,814.14
+Credit union loan   3,282.27     2,717.73
+Income tax          2,300.00         0.00
+Van loan              273.52       226.48
+Total              11,590.00     6,758.35
+
 == Voluntary arrangement: blocked ==
 
 What blocks entry
@@ -154,3 +205,18 @@ Income        3,020.00  3,020.00
 - Essentials  2,610.00  2,610.00
 - leisure        90.00      0.00
 Surplus         320.00    410.00
+
+What it costs     Amount
+Fee                 0.00
+Sales               0.00
+Payments       18,025.69  44 months at 410.00, the last 395.69
+Total          18,025.69
+
+The monthly payment is 90.00 more than the actual surplus.
+
+Where it goes           Paid  Written off
+Fee                     0.00
+Administrator       3,605.14
+Visa card           8,420.55         0.00
+Credit union loan   6,000.00         0.00
+Total              18,025.69         0.00

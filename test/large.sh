@@ -1,6 +1,6 @@
 #!/bin/sh
 # Screens a household far larger than any real one with the built program, $PROGRAM, and checks the
-# three rules in SPEC.md on the JSON that it prints.
+# three rules in SPEC.md, and those on costs in NOTES.md, on the JSON that it prints.
 set -eu
 tables=$(dirname "$0")/../demo/procedures.json
 
@@ -56,4 +56,13 @@ for procedure, option in zip(procedures, options):
     for column, exemption in enumerate(procedure.get("exemptions", [])):
         used = sum(belonging["exempt"][column] for belonging in option["belongings"])
         assert used <= exemption.get("cap", used)
+
+    terms, cost = procedure["cost"], option["cost"]
+    assert cost["total"] == cost["fee"] + cost["charge"] + sum(each["paid"] for each in cost["debts"])
+    assert len(cost["debts"]) == len(debts)
+    for outcome, payout in zip(option["debts"], cost["debts"]):
+        assert payout["paid"] + payout["written_off"] == outcome["covered"]
+        assert payout["paid"] >= 0 and payout["written_off"] >= 0
+    assert cost["monthly"] <= max(option["budget"]["surplus"], 0)
+    assert cost["months"] <= terms.get("max_months", terms.get("months", 0))
 PYTHON
