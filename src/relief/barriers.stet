@@ -8,7 +8,7 @@ import ./debts { DebtOutcome }
 import ./eligibility
 import ./household { EarlierRelief, Household }
 import ./payments { Plan }
-import ./tables { Entry, Procedure }
+import ./tables { Cost, Entry, Procedure }
 import ./transactions { Flag }
 import ./values { Amount, Money, Name }
 
@@ -82,9 +82,8 @@ internal fn find(household: Household, procedure: Procedure, findings: Findings)
 
   claim every given: Status {
     if agrees_with(given, result) {
-      opens_until_too_large(given, household, procedure, findings)
-        and (given == :blocked
-          or is_under_max(household.date, household, procedure.entry, findings.debts))
+      opens_until_closed(given, household, procedure, findings)
+        and (given == :blocked or is_not_closed(household.date, household, procedure, findings))
     }
   }
 
@@ -103,6 +102,12 @@ fn barriers_by_then(
   procedure: Procedure,
   findings: Findings,
 ) -> List<Barrier> {
+  proved require debts.accounts_for_all(findings.debts, household, procedure)
+  proved require day >= household.date
+  proved require is_not_closed(household.date, household, procedure, findings)
+  claim result.all(barrier => barrier.lapses_on is none)
+  claim result.is_empty() == is_not_closed(day, household, procedure, findings)
+
   var found = List<Barrier>()
   if procedure.entry.debt_counted == :covered {
     if above(covered_on(day, findings.debts), procedure.entry.max_debt) is some(gap) {
@@ -145,12 +150,14 @@ fn barriers_today(household: Household, procedure: Procedure, findings: Findings
   } by {
     debts.promises_add_up(day, findings.debts, household, procedure)
     debts.cover_only_grows(household.date, day, findings.debts)
+    stays_closed(household.date, day, household, procedure, findings)
     transactions.flags_say_what_bars_entry(day, findings.flags, household, procedure)
     prove have_lapsed(found, day)
       == (have_lapsed(of_debts, day)
         and of_means.is_empty()
         and have_lapsed(of_history, day)
-        and have_lapsed(of_flags, day))
+        and have_lapsed(of_flags, day)
+        and can_pay_on(household.date, household, procedure, findings))
     prove have_lapsed(of_flags, day) == not transactions.bars_entry_on(day, household, procedure)
     prove have_lapsed(of_history, day) == eligibility.has_waited(day, household, entry)
     prove if is_under_max(day, household, entry, findings.debts) {
@@ -176,7 +183,21 @@ internal fn closing(
   procedure: Procedure,
   findings: Findings,
 ) -> Closing? {
+  proved require debts.accounts_for_all(findings.debts, household, procedure)
+  proved require given == :blocked or is_not_closed(household.date, household, procedure, findings)
+  claim if given == :blocked {
+    result is none
+  } else {
+    every day: Date {
+      if day >= household.date {
+        (result is some(first) and first.day <= day)
+          == not is_not_closed(day, household, procedure, findings)
+      }
+    }
+  }
+
   if given == :blocked { return none }
+  proof debts.promises_add_up(household.date, findings.debts, household, procedure)
   too_large = day_debt_too_large(household, procedure.entry, findings.debts)
   if day_unaffordable(household, procedure, findings) is some(day) {
     if not (too_large is some(first) and first <= day) {
@@ -203,17 +224,42 @@ fn day_debt_too_large(household: Household, entry: Entry, outcomes: [DebtOutcome
 // longest term leaves after the charge. Those are the priority debts, or else all of them if the
 // client keeps belongings that cost more than that term can pay.
 fn day_unaffordable(household: Household, procedure: Procedure, findings: Findings) -> Date? {
+  proved require debts.accounts_for_all(findings.debts, household, procedure)
+  proved require can_pay_on(household.date, household, procedure, findings)
+  claim every day: Date {
+    if day >= household.date {
+      (result is some(first) and first <= day)
+        == not can_pay_on(day, household, procedure, findings)
+    }
+  }
+
   plan = try findings.plan(procedure)
   if plan.fate == :sold { return none }
 
-  for_every_debt = payments.before_charge(findings.debts.sum(debt => debt.balance), plan.cost)
+  for_every_debt = payments.before_charge(household.debts.sum(debt => debt.balance), plan.cost)
   reach = plan.surplus_over(plan.cost.longest_term(), for_every_debt)
   for_lenders = reach - payments.charge_on(reach, plan.cost)
-  if plan.fate == :paid_for and plan.unprotected > reach {
-    day_cover_passes(for_lenders, findings.debts)
+  priority = debts.of_kinds(plan.cost.priority, findings.debts, household)
+  in_full = if plan.fate == :paid_for and plan.unprotected > reach {
+    findings.debts
   } else {
-    day_cover_passes(for_lenders, debts.of_kinds(plan.cost.priority, findings.debts, household))
+    priority
   }
+
+  prove every day: Date {
+    if day >= household.date {
+      can_pay_on(day, household, procedure, findings)
+        == (debts.promised_total(day, in_full) <= for_lenders)
+    }
+  } by {
+    debts.promises_add_up(day, findings.debts, household, procedure)
+    debts.promises_of_kinds_add_up(day, plan.cost.priority, findings.debts, household, procedure)
+    is_within_reach(day, reach, plan.cost, household, procedure, findings)
+  }
+
+  proof debts.promises_add_up(household.date, findings.debts, household, procedure)
+  proof debts.nothing_is_added_yet(priority, findings.debts, household, procedure)
+  day_cover_passes(for_lenders, in_full)
 }
 
 pub spec fn agrees_with(given: Status, found: [Barrier]) -> Bool {
@@ -408,8 +454,17 @@ fn unaffordable_on(
   procedure: Procedure,
   findings: Findings,
 ) -> Comparison? {
+  proved require debts.accounts_for_all(findings.debts, household, procedure)
+  proved require day >= household.date
+  claim (result is none) == can_pay_on(day, household, procedure, findings)
+
   plan = try findings.plan(procedure)
   priority = debts.of_kinds(plan.cost.priority, findings.debts, household)
+  proof debts.promises_add_up(day, findings.debts, household, procedure)
+  proof debts.promises_of_kinds_add_up(
+    day, plan.cost.priority, findings.debts, household, procedure,
+  )
+  proof debts.cover_is_within_balances(day, plan.cost.priority, household, procedure)
   minimum = plan.minimum(covered_on(day, findings.debts), covered_on(day, priority))
   above(minimum, plan.surplus_over(plan.cost.longest_term(), minimum))
 }

@@ -1,9 +1,10 @@
 // Says what an option costs a client who applies on the day of the screening.
-import ./debts { DebtOutcome }
+import ./barriers { Findings }
+import ./debts
 import ./household { Household }
-import ./payments { Plan }
+import ./payments
 import ./payouts { Payout }
-import ./tables { Months }
+import ./tables { Months, Procedure }
 import ./values { Amount }
 
 pub data CostOutcome {
@@ -19,11 +20,25 @@ pub data CostOutcome {
   debts: List<Payout>,
 }
 
-// Returns none if the client couldn't pay the plan's minimum.
-internal fn work_out(plan: Plan, outcomes: [DebtOutcome], household: Household) -> CostOutcome? {
+// Returns none if the procedure has no cost, or the client couldn't pay its minimum.
+internal fn work_out(
+  household: Household,
+  procedure: Procedure,
+  findings: Findings,
+) -> CostOutcome? {
+  proved require debts.accounts_for_all(findings.debts, household, procedure)
+
+  plan = try findings.plan(procedure)
   cost = plan.cost
-  covered = outcomes.sum(debt => debt.covered)
-  priority = debts.of_kinds(cost.priority, outcomes, household).sum(debt => debt.covered)
+  covered = findings.debts.sum(debt => debt.covered)
+  priority_debts = debts.of_kinds(cost.priority, findings.debts, household)
+  priority = priority_debts.sum(debt => debt.covered)
+  proof debts.promises_add_up(household.date, findings.debts, household, procedure)
+  proof debts.promises_of_kinds_add_up(
+    household.date, cost.priority, findings.debts, household, procedure,
+  )
+  proof debts.nothing_is_added_yet(priority_debts, findings.debts, household, procedure)
+  proof debts.cover_is_within_balances(household.date, cost.priority, household, procedure)
   minimum = plan.minimum(covered, priority)
   if plan.surplus_over(cost.longest_term(), minimum) < minimum { return none }
 
@@ -32,7 +47,7 @@ internal fn work_out(plan: Plan, outcomes: [DebtOutcome], household: Household) 
   paid = max(plan.surplus_over(cost.months, full_sum - sales), minimum)
   (monthly, months, last_payment) = schedule(paid, plan.surplus)
   charge = payments.charge_on(sales + paid, cost)
-  shared = payouts.share_out(sales + paid - charge, cost.priority, outcomes, household)
+  shared = payouts.share_out(sales + paid - charge, cost.priority, findings.debts, household)
   CostOutcome {
     fee: cost.fee,
     sales,

@@ -4,7 +4,7 @@ import ./household { Flow }
 import ./model
 import ./samples { ana, belonging, debt, order, owing, plan, tables_of }
 import ./screening { ReliefOption }
-import ./tables { Cost, Entry, Fate, Procedure }
+import ./tables { Cost, Entry, Fate }
 
 fn option_for(household: Household, procedure: Procedure) -> ReliefOption {
   screening.screen(household, tables_of([procedure])).options[0]

@@ -95,8 +95,21 @@ internal fn of_kinds(
   outcomes: [DebtOutcome],
   household: Household,
 ) -> List<DebtOutcome> {
+  claim every day: Date {
+    promised_total(day, result)
+      == promised_of_kinds(day, kinds, outcomes, household, household.debts.size)
+  }
+
+  claim result.all(outcome => outcomes.has(outcome))
+
   var chosen = List<DebtOutcome>()
   for at, debt in household.debts {
+    invariant every day: Date {
+      promised_total(day, chosen) == promised_of_kinds(day, kinds, outcomes, household, at)
+    }
+
+    invariant chosen.all(outcome => outcomes.has(outcome))
+
     if kinds.has(debt.kind) { chosen.push(outcomes[at]) }
   }
 
@@ -172,6 +185,38 @@ pub spec fn total_cover_on(day: Date, household: Household, procedure: Procedure
     some(debt) =>
       cover_on(day, debt, equity.collateral_for(at, household), household.client, procedure)
     none => 0
+  })
+}
+
+pub spec fn cover_of_kinds_on(
+  day: Date,
+  kinds: [Name],
+  household: Household,
+  procedure: Procedure,
+) -> Money {
+  range_list(0, household.debts.size).sum(at => match household.debts.get(at) {
+    some(debt) if kinds.has(debt.kind) =>
+      cover_on(day, debt, equity.collateral_for(at, household), household.client, procedure)
+    else => 0
+  })
+}
+
+// What the client is told would be covered of the debts of these kinds, among the first `count`.
+pub spec fn promised_of_kinds(
+  day: Date,
+  kinds: [Name],
+  outcomes: [DebtOutcome],
+  household: Household,
+  count: Int,
+) -> Money {
+  range_list(0, count).sum(at => {
+    if household.debts.get(at) is some(debt)
+        and outcomes.get(at) is some(outcome)
+        and kinds.has(debt.kind) {
+      outcome.promised_for(day)
+    } else {
+      0
+    }
   })
 }
 
@@ -266,4 +311,56 @@ pub proof fn cover_only_grows(day: Date, later: Date, outcomes: [DebtOutcome]) {
   claim if day <= later {
     promised_total(day, outcomes) <= promised_total(later, outcomes)
   }
+}
+
+pub proof fn promises_of_kinds_add_up(
+  day: Date,
+  kinds: [Name],
+  outcomes: [DebtOutcome],
+  household: Household,
+  procedure: Procedure,
+) {
+  require accounts_for_all(outcomes, household, procedure), day >= household.date
+  claim promised_of_kinds(day, kinds, outcomes, household, household.debts.size)
+    == cover_of_kinds_on(day, kinds, household, procedure)
+}
+
+pub proof fn nothing_is_added_yet(
+  chosen: [DebtOutcome],
+  outcomes: [DebtOutcome],
+  household: Household,
+  procedure: Procedure,
+) {
+  require accounts_for_all(outcomes, household, procedure)
+  require chosen.all(outcome => outcomes.has(outcome))
+  claim promised_total(household.date, chosen) == chosen.sum(outcome => outcome.covered)
+}
+
+pub proof fn table_cover_only_grows(
+  day: Date,
+  later: Date,
+  kinds: [Name],
+  household: Household,
+  procedure: Procedure,
+) {
+  claim if day <= later {
+    total_cover_on(day, household, procedure) <= total_cover_on(later, household, procedure)
+  }
+
+  claim if day <= later {
+    cover_of_kinds_on(day, kinds, household, procedure)
+      <= cover_of_kinds_on(later, kinds, household, procedure)
+  }
+}
+
+pub proof fn cover_is_within_balances(
+  day: Date,
+  kinds: [Name],
+  household: Household,
+  procedure: Procedure,
+) {
+  claim 0 <= cover_of_kinds_on(day, kinds, household, procedure)
+  claim cover_of_kinds_on(day, kinds, household, procedure)
+    <= total_cover_on(day, household, procedure)
+  claim total_cover_on(day, household, procedure) <= household.debts.sum(debt => debt.balance)
 }

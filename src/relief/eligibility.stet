@@ -5,7 +5,7 @@ import ./barriers { Status }
 import ./budget { Budget }
 import ./debts
 import ./household { EarlierRelief, Household, Member }
-import ./tables { Entry, Procedure }
+import ./tables { Cost, Entry, Fate, Procedure }
 import ./transactions
 import ./values { Money }
 
@@ -49,6 +49,7 @@ pub spec fn may_enter(
     and has_fitting_budget(budget, household, procedure.entry)
     and has_waited(day, household, procedure.entry)
     and not transactions.bars_entry_on(day, household, procedure)
+    and can_pay(day, household, procedure, unprotected, budget)
 }
 
 pub spec fn has_enough_debt(covered: Money, household: Household, entry: Entry) -> Bool {
@@ -103,5 +104,95 @@ pub spec fn has_lived_here(day: Date, client: Member, entry: Entry) -> Bool {
 pub spec fn has_waited_after(relief: EarlierRelief, day: Date, entry: Entry) -> Bool {
   if entry.waits.first_where(wait => wait.after.has(relief.kind)) is some(wait) {
     wait.lasts.is_over(relief.date, day)
+  }
+}
+
+// The longest term of surplus pays the minimum, for a client who applies on this day.
+pub spec fn can_pay(
+  day: Date,
+  household: Household,
+  procedure: Procedure,
+  unprotected: Money,
+  budget: Budget,
+) -> Bool {
+  if procedure.cost is some(cost) {
+    minimum_on(day, household, procedure, cost, unprotected)
+      <= max(budget.surplus, 0) * (cost.max_months else cost.months)
+  }
+}
+
+pub spec fn minimum_on(
+  day: Date,
+  household: Household,
+  procedure: Procedure,
+  cost: Cost,
+  unprotected: Money,
+) -> Money {
+  covered = debts.total_cover_on(day, household, procedure)
+  priority = debts.cover_of_kinds_on(day, cost.priority, household, procedure)
+  minimum_for(covered, priority, unprotected, procedure.unprotected_belongings, cost)
+}
+
+pub spec fn minimum_for(
+  covered: Money,
+  priority: Money,
+  unprotected: Money,
+  fate: Fate,
+  cost: Cost,
+) -> Money {
+  needed: Money = match fate {
+    :sold => return 0
+    :kept => least_to_pay(priority, cost)
+    :paid_for => max(least_to_pay(priority, cost), unprotected)
+  }
+
+  min(needed, least_to_pay(covered, cost))
+}
+
+pub spec fn exact_charge(sum: Money, cost: Cost) -> Money {
+  Money.units((sum.units * cost.charge_percent.units).ceil_div(100_00))
+}
+
+pub spec fn least_to_pay(owed: Money, cost: Cost) -> Money {
+  Money.units((owed.units * 100_00).ceil_div(100_00 - cost.charge_percent.units))
+}
+
+// `least_to_pay` is what its name says: after the charge, it's enough, and nothing less is.
+pub proof fn is_least(sum: Money, owed: Money, cost: Cost) {
+  claim (least_to_pay(owed, cost) <= sum) == (owed <= sum - exact_charge(sum, cost))
+}
+
+pub proof fn more_owed_takes_more(owed: Money, more: Money, cost: Cost) {
+  claim if owed <= more { least_to_pay(owed, cost) <= least_to_pay(more, cost) }
+
+  is_least(least_to_pay(more, cost), more, cost)
+  is_least(least_to_pay(more, cost), owed, cost)
+}
+
+// Waiting never makes a plan affordable.
+pub proof fn minimum_only_grows(
+  day: Date,
+  later: Date,
+  household: Household,
+  procedure: Procedure,
+  unprotected: Money,
+  budget: Budget,
+) {
+  claim if day <= later and can_pay(later, household, procedure, unprotected, budget) {
+    can_pay(day, household, procedure, unprotected, budget)
+  }
+
+  if procedure.cost is some(cost) {
+    debts.table_cover_only_grows(day, later, cost.priority, household, procedure)
+    more_owed_takes_more(
+      debts.total_cover_on(day, household, procedure),
+      debts.total_cover_on(later, household, procedure),
+      cost,
+    )
+    more_owed_takes_more(
+      debts.cover_of_kinds_on(day, cost.priority, household, procedure),
+      debts.cover_of_kinds_on(later, cost.priority, household, procedure),
+      cost,
+    )
   }
 }

@@ -1,4 +1,5 @@
 // Works out how much a procedure needs from the client, and how much their surplus can pay.
+import ./eligibility
 import ./tables { Cost, Fate, Months }
 import ./values { Amount, Money }
 
@@ -13,6 +14,10 @@ pub data Plan {
 // Returns the least that the payments may come to. `priority` is the part of `covered` that's
 // paid first.
 internal fn Plan.minimum(self, covered: Amount, priority: Amount) -> Amount {
+  proved require priority <= covered
+  claim result == eligibility.minimum_for(covered, priority, @unprotected, @fate, @cost)
+
+  proof eligibility.more_owed_takes_more(priority, covered, @cost)
   for_priority = before_charge(priority, @cost)
   match @fate {
     :sold => 0
@@ -23,17 +28,23 @@ internal fn Plan.minimum(self, covered: Amount, priority: Amount) -> Amount {
 
 // Returns so many months of surplus, stopping once it comes to `needed`.
 internal fn Plan.surplus_over(self, months: Months, needed: Amount) -> Amount {
+  claim result == min(@surplus * months, needed)
+
   Amount.units(Int(min(i128(@surplus.units) * months, needed.units)))
 }
 
 // Returns the administrator's share of sales and payments that come to this amount.
 internal fn charge_on(amount: Amount, cost: Cost) -> Amount {
+  claim result == eligibility.exact_charge(amount, cost)
+
   amount.mul_div(cost.charge_percent.units, 100_00, :up)
     else panic("a share is no more than the whole")
 }
 
 // Returns the least that leaves this amount once the administrator's share is taken.
 internal fn before_charge(amount: Amount, cost: Cost) -> Amount {
+  claim result == eligibility.least_to_pay(amount, cost)
+
   amount.mul_div(100_00, 100_00 - cost.charge_percent.units, :up)
     else panic("validation limits the debts, and this at most doubles them")
 }

@@ -104,12 +104,7 @@ fn screen_for(procedure: Procedure, household: Household, divided: Equity) -> Re
   found = barriers.find(household, procedure, findings)
   status = barriers.status(found)
   closing = barriers.closing(status, household, procedure, findings)
-  cost = if findings.plan(procedure) is some(plan) {
-    costs.work_out(plan, findings.debts, household)
-  } else {
-    none
-  }
-
+  cost = costs.work_out(household, procedure, findings)
   proof debts.promises_add_up(household.date, findings.debts, household, procedure)
   ReliefOption {
     procedure: procedure.name,

@@ -28,7 +28,28 @@ spec fn may_enter_on(
   eligibility.may_enter(day, household, procedure, unprotected, findings.budget)
 }
 
-// The client may enter once these barriers have lapsed, unless too much debt is covered by then.
+spec fn can_pay_on(
+  day: Date,
+  household: Household,
+  procedure: Procedure,
+  findings: Findings,
+) -> Bool {
+  unprotected = findings.belongings.sum(outcome => outcome.unprotected)
+  eligibility.can_pay(day, household, procedure, unprotected, findings.budget)
+}
+
+// The debt that's covered by this day is neither over the limit nor unaffordable.
+spec fn is_not_closed(
+  day: Date,
+  household: Household,
+  procedure: Procedure,
+  findings: Findings,
+) -> Bool {
+  is_under_max(day, household, procedure.entry, findings.debts)
+    and can_pay_on(day, household, procedure, findings)
+}
+
+// The client may enter once these barriers have lapsed, unless the option has closed by then.
 spec fn explains(
   found: [Barrier],
   day: Date,
@@ -37,14 +58,14 @@ spec fn explains(
   findings: Findings,
 ) -> Bool {
   may_enter_on(day, household, procedure, findings)
-      == (have_lapsed(found, day) and is_under_max(day, household, procedure.entry, findings.debts))
+      == (have_lapsed(found, day) and is_not_closed(day, household, procedure, findings))
     and if have_lapsed(found, day) {
-      is_under_max(household.date, household, procedure.entry, findings.debts)
+      is_not_closed(household.date, household, procedure, findings)
     }
 }
 
-// Once an option has opened, only too much debt can close it.
-spec fn opens_until_too_large(
+// Once an option has opened, only debts that age into cover can close it.
+spec fn opens_until_closed(
   given: Status,
   household: Household,
   procedure: Procedure,
@@ -53,10 +74,56 @@ spec fn opens_until_too_large(
   every day: Date {
     if day >= household.date {
       may_enter_on(day, household, procedure, findings)
-        == (given.has_opened_by(day)
-          and is_under_max(day, household, procedure.entry, findings.debts))
+        == (given.has_opened_by(day) and is_not_closed(day, household, procedure, findings))
     }
   }
+}
+
+proof fn stays_closed(
+  day: Date,
+  later: Date,
+  household: Household,
+  procedure: Procedure,
+  findings: Findings,
+) {
+  claim if day <= later and is_not_closed(later, household, procedure, findings) {
+    is_not_closed(day, household, procedure, findings)
+  }
+
+  unprotected = findings.belongings.sum(outcome => outcome.unprotected)
+  debts.cover_only_grows(day, later, findings.debts)
+  eligibility.minimum_only_grows(day, later, household, procedure, unprotected, findings.budget)
+}
+
+// Turns the limit on the payments into a limit on the debts that have to be paid in full.
+proof fn is_within_reach(
+  day: Date,
+  reach: Money,
+  cost: Cost,
+  household: Household,
+  procedure: Procedure,
+  findings: Findings,
+) {
+  spec owed = household.debts.sum(debt => debt.balance)
+  spec unprotected = findings.belongings.sum(outcome => outcome.unprotected)
+  spec covered = debts.total_cover_on(day, household, procedure)
+  spec priority = debts.cover_of_kinds_on(day, cost.priority, household, procedure)
+  spec fate = procedure.unprotected_belongings
+
+  require procedure.cost == cost, fate != :sold
+  require reach == min(
+    max(findings.budget.surplus, 0) * cost.longest_term(),
+    eligibility.least_to_pay(owed, cost),
+  )
+
+  claim can_pay_on(day, household, procedure, findings)
+    == ((if fate == :paid_for and unprotected > reach { covered } else { priority })
+      <= reach - eligibility.exact_charge(reach, cost))
+
+  debts.cover_is_within_balances(day, cost.priority, household, procedure)
+  eligibility.more_owed_takes_more(covered, owed, cost)
+  eligibility.is_least(reach, covered, cost)
+  eligibility.is_least(reach, priority, cost)
 }
 
 proof fn never_opens(
@@ -71,11 +138,11 @@ proof fn never_opens(
   }
 
   require agrees_with(:opens_on(first), found)
-  require not is_under_max(first, household, procedure.entry, findings.debts)
+  require not is_not_closed(first, household, procedure, findings)
   claim every day: Date {
     if day >= household.date { not may_enter_on(day, household, procedure, findings) }
   } by {
-    debts.cover_only_grows(first, day, findings.debts)
+    stays_closed(first, day, household, procedure, findings)
   }
 }
 
