@@ -1,11 +1,13 @@
 // Says what an option costs a client who applies on the day of the screening.
 import ./barriers { Findings }
-import ./debts
+import ./budget { Budget }
+import ./debts { DebtOutcome }
+import ./eligibility
 import ./household { Household }
 import ./payments
 import ./payouts { Payout }
-import ./tables { Months, Procedure }
-import ./values { Amount }
+import ./tables { Cost, Months, Procedure }
+import ./values { Amount, Money }
 
 pub data CostOutcome {
   fee: Amount,
@@ -27,6 +29,9 @@ internal fn work_out(
   findings: Findings,
 ) -> CostOutcome? {
   proved require debts.accounts_for_all(findings.debts, household, procedure)
+  proved require if procedure.cost is some(cost) { cost.months <= cost.longest_term() }
+  spec unprotected = findings.belongings.sum(outcome => outcome.unprotected)
+  claim is_true_cost(result, findings.debts, household, procedure, unprotected, findings.budget)
 
   plan = try findings.plan(procedure)
   cost = plan.cost
@@ -46,6 +51,17 @@ internal fn work_out(
   sales = if plan.fate == :sold { min(plan.unprotected, full_sum) } else { 0 }
   paid = max(plan.surplus_over(cost.months, full_sum - sales), minimum)
   (monthly, months, last_payment) = schedule(paid, plan.surplus)
+  prove paid <= plan.surplus * cost.longest_term()
+  prove months <= cost.longest_term() by {
+    if months > 0 {
+      ends_in_time(months, last_payment, plan.surplus, cost.longest_term())
+    }
+  }
+
+  proof eligibility.is_least(sales + paid, covered + 0.01, cost)
+  proof eligibility.leaves_just_enough(covered, cost)
+  proof eligibility.is_least(sales + paid, priority, cost)
+  proof eligibility.more_owed_takes_more(priority, covered, cost)
   charge = payments.charge_on(sales + paid, cost)
   shared = payouts.share_out(sales + paid - charge, cost.priority, findings.debts, household)
   CostOutcome {
@@ -64,7 +80,74 @@ internal fn work_out(
 
 // Returns the monthly payment, the number of payments and the last of them.
 fn schedule(total: Amount, surplus: Amount) -> (Amount, Months, Amount) {
+  claim is_schedule(result.0, result.1, result.2, total, surplus)
+
   if total == 0 { return (0, 0, 0) }
   months = total.units.ceil_div(surplus.units)
   (min(surplus, total), months, total - surplus * (months - 1))
+}
+
+// A cost is shown just where the procedure has one that the client could pay today.
+pub spec fn is_true_cost(
+  given: CostOutcome?,
+  outcomes: [DebtOutcome],
+  household: Household,
+  procedure: Procedure,
+  unprotected: Money,
+  budget: Budget,
+) -> Bool {
+  opaque
+  cost = procedure.cost else return given is none
+  is_affordable = eligibility.can_pay(household.date, household, procedure, unprotected, budget)
+  shown = given else return not is_affordable
+  surplus = max(budget.surplus, 0)
+  is_affordable
+    and has_right_amounts(shown, cost, household, procedure, unprotected, surplus)
+    and is_schedule(shown.monthly, shown.months, shown.last_payment, shown.payments, surplus)
+    and shown.months <= (cost.max_months else cost.months)
+    and loses_no_cent(shown, cost)
+    and payouts.accounts_for_all(shown.debts, cost.priority, outcomes, household)
+}
+
+spec fn has_right_amounts(
+  shown: CostOutcome,
+  cost: Cost,
+  household: Household,
+  procedure: Procedure,
+  unprotected: Money,
+  surplus: Money,
+) -> Bool {
+  full_sum =
+    eligibility.least_to_pay(debts.total_cover_on(household.date, household, procedure), cost)
+  minimum = eligibility.minimum_on(household.date, household, procedure, cost, unprotected)
+  is_sold = procedure.unprotected_belongings == :sold
+  shown.fee == cost.fee
+    and shown.sales == (if is_sold { min(unprotected, full_sum) } else { 0 })
+    and shown.payments == min(max(surplus * cost.months, minimum), full_sum - shown.sales)
+    and shown.total == shown.fee + shown.sales + shown.payments
+}
+
+// The payments add up to the total. Each is the whole surplus, except that the last may be smaller.
+spec fn is_schedule(
+  monthly: Money,
+  months: Int,
+  last: Money,
+  total: Money,
+  surplus: Money,
+) -> Bool {
+  if months == 0 { return total == 0 and monthly == 0 and last == 0 }
+  0 < last <= surplus
+    and surplus * (months - 1) + last == total
+    and monthly == if months == 1 { last } else { surplus }
+}
+
+spec fn loses_no_cent(shown: CostOutcome, cost: Cost) -> Bool {
+  shown.charge == eligibility.exact_charge(shown.sales + shown.payments, cost)
+    and shown.total == shown.fee + shown.charge + shown.debts.sum(payout => payout.paid)
+    and shown.written_off == shown.debts.sum(payout => payout.written_off)
+}
+
+proof fn ends_in_time(months: Int, last: Money, surplus: Money, longest: Int) {
+  require surplus >= 0, last > 0, surplus * (months - 1) + last <= surplus * longest
+  claim months <= longest
 }

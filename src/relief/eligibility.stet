@@ -162,6 +162,10 @@ pub proof fn is_least(sum: Money, owed: Money, cost: Cost) {
   claim (least_to_pay(owed, cost) <= sum) == (owed <= sum - exact_charge(sum, cost))
 }
 
+pub proof fn leaves_just_enough(owed: Money, cost: Cost) {
+  claim least_to_pay(owed, cost) < least_to_pay(owed + 0.01, cost)
+}
+
 pub proof fn more_owed_takes_more(owed: Money, more: Money, cost: Cost) {
   claim if owed <= more { least_to_pay(owed, cost) <= least_to_pay(more, cost) }
 

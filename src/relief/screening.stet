@@ -87,6 +87,7 @@ pub fn screen(household: Household, tables: Tables) -> Screening {
 fn screen_for(procedure: Procedure, household: Household, divided: Equity) -> ReliefOption {
   proved require divided.is_for(household)
   proved require household.debts.all(debt => debt.borrowers.all_distinct(name => name))
+  proved require if procedure.cost is some(cost) { cost.months <= cost.longest_term() }
   claim keeps_the_rules(result, household, procedure)
   claim meets_limit(result, procedure.entry) == marks.meets_limit(
     protection.find(household.belongings, divided.stakes, procedure.exemptions).ledger,
@@ -141,6 +142,9 @@ spec fn keeps_the_rules(option: ReliefOption, household: Household, procedure: P
     and belongings.are_true_uses(option.exemptions, option.belongings, procedure.exemptions)
     and option.budget.is_for(household, procedure)
     and transactions.are_the_flags(option.flags, household, procedure)
+    and costs.is_true_cost(
+      option.cost, option.debts, household, procedure, unprotected, option.budget,
+    )
     and barriers.agrees_with(option.status, option.barriers)
     and (option.status != :blocked or option.apply_before is none)
     and eligibility.is_true(option.status, household, procedure, unprotected, option.budget)
