@@ -197,7 +197,6 @@ internal fn closing(
   }
 
   if given == :blocked { return none }
-  proof debts.promises_add_up(household.date, findings.debts, household, procedure)
   too_large = day_debt_too_large(household, procedure.entry, findings.debts)
   if day_unaffordable(household, procedure, findings) is some(day) {
     if not (too_large is some(first) and first <= day) {

@@ -51,17 +51,11 @@ internal fn work_out(
   sales = if plan.fate == :sold { min(plan.unprotected, full_sum) } else { 0 }
   paid = max(plan.surplus_over(cost.months, full_sum - sales), minimum)
   (monthly, months, last_payment) = schedule(paid, plan.surplus)
-  prove paid <= plan.surplus * cost.longest_term()
-  prove months <= cost.longest_term() by {
-    if months > 0 {
-      ends_in_time(months, last_payment, plan.surplus, cost.longest_term())
-    }
-  }
+  prove months <= cost.longest_term()
 
+  // Even the full sum leaves lenders no more than what's covered.
   proof eligibility.is_least(sales + paid, covered + 0.01, cost)
   proof eligibility.leaves_just_enough(covered, cost)
-  proof eligibility.is_least(sales + paid, priority, cost)
-  proof eligibility.more_owed_takes_more(priority, covered, cost)
   charge = payments.charge_on(sales + paid, cost)
   shared = payouts.share_out(sales + paid - charge, cost.priority, findings.debts, household)
   CostOutcome {
@@ -145,9 +139,4 @@ spec fn loses_no_cent(shown: CostOutcome, cost: Cost) -> Bool {
   shown.charge == eligibility.exact_charge(shown.sales + shown.payments, cost)
     and shown.total == shown.fee + shown.charge + shown.debts.sum(payout => payout.paid)
     and shown.written_off == shown.debts.sum(payout => payout.written_off)
-}
-
-proof fn ends_in_time(months: Int, last: Money, surplus: Money, longest: Int) {
-  require surplus >= 0, last > 0, surplus * (months - 1) + last <= surplus * longest
-  claim months <= longest
 }

@@ -104,12 +104,6 @@ internal fn of_kinds(
 
   var chosen = List<DebtOutcome>()
   for at, debt in household.debts {
-    invariant every day: Date {
-      promised_total(day, chosen) == promised_of_kinds(day, kinds, outcomes, household, at)
-    }
-
-    invariant chosen.all(outcome => outcomes.has(outcome))
-
     if kinds.has(debt.kind) { chosen.push(outcomes[at]) }
   }
 

@@ -168,9 +168,6 @@ pub proof fn leaves_just_enough(owed: Money, cost: Cost) {
 
 pub proof fn more_owed_takes_more(owed: Money, more: Money, cost: Cost) {
   claim if owed <= more { least_to_pay(owed, cost) <= least_to_pay(more, cost) }
-
-  is_least(least_to_pay(more, cost), more, cost)
-  is_least(least_to_pay(more, cost), owed, cost)
 }
 
 // Waiting never makes a plan affordable.

@@ -17,7 +17,6 @@ internal fn Plan.minimum(self, covered: Amount, priority: Amount) -> Amount {
   proved require priority <= covered
   claim result == eligibility.minimum_for(covered, priority, @unprotected, @fate, @cost)
 
-  proof eligibility.more_owed_takes_more(priority, covered, @cost)
   for_priority = before_charge(priority, @cost)
   match @fate {
     :sold => 0

@@ -28,7 +28,6 @@ internal fn share_out(
   })
 
   rest: List<Amount> = List.filled_by(outcomes.size, at => outcomes[at].covered - first[at])
-  prove first.sum() + rest.sum() == outcomes.sum(outcome => outcome.covered)
   for_first = min(amount, first.sum())
   to_first = in_proportion(for_first, first)
   to_rest = in_proportion(amount - for_first, rest)

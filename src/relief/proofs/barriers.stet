@@ -91,7 +91,6 @@ proof fn stays_closed(
   }
 
   unprotected = findings.belongings.sum(outcome => outcome.unprotected)
-  debts.cover_only_grows(day, later, findings.debts)
   eligibility.minimum_only_grows(day, later, household, procedure, unprotected, findings.budget)
 }
 
@@ -121,7 +120,6 @@ proof fn is_within_reach(
       <= reach - eligibility.exact_charge(reach, cost))
 
   debts.cover_is_within_balances(day, cost.priority, household, procedure)
-  eligibility.more_owed_takes_more(covered, owed, cost)
   eligibility.is_least(reach, covered, cost)
   eligibility.is_least(reach, priority, cost)
 }
