@@ -1,6 +1,6 @@
 # Debt Relief Options
 
-Screens a household for several forms of debt relief. For each one, it shows which debts would be covered and which would survive, who else stays liable, which belongings are at risk, which transactions need explaining, what blocks entry, and the day that a barrier lapses.
+Screens a household for several forms of debt relief. For each one, it shows which debts would be covered and which would survive, who else stays liable, which belongings are at risk, which transactions need explaining, what blocks entry, the day that a barrier lapses, and what it costs.
 
 No law is built in. The counselor supplies tables for the local procedures, and **the ones in demo/ are made up.**
 
@@ -10,7 +10,7 @@ No law is built in. The counselor supplies tables for the local procedures, and 
     tmp/main demo/procedures.json demo/household.json
     tmp/main demo/procedures.json demo/household.json --client Ben --json
 
-The first prints [demo/report.txt](demo/report.txt), which has this summary and then the details of each option:
+The first prints [demo/report.txt](demo/report.txt), which has these summaries and then the details of each option:
 
     Option                 Status                 Covered  Surviving  At risk       Still liable
     Small debt order       opens on 2027-07-01  16,720.55  14,350.00  1 belonging   Ben, Rosa
@@ -18,10 +18,16 @@ The first prints [demo/report.txt](demo/report.txt), which has this summary and 
     Court repayment plan   available            17,220.55  13,850.00  2 belongings  Ben, Rosa
     Voluntary arrangement  blocked              14,420.55  16,650.00  1 belonging   Ben, Rosa
 
+    Option                 Monthly  Months  Total cost  Written off
+    Small debt order          0.00       0       90.00    16,720.55
+    Bankruptcy              250.00      12    4,630.00    11,563.05
+    Court repayment plan    470.00      24   11,590.00     6,758.35
+    Voluntary arrangement   410.00      44   18,025.69         0.00
+
 It exits with 1 for a mistake in a file, 2 for a wrong option or a file that can't be read, and 3 if the output was lost.
 
 ## The library
-The library is src/relief/, and does no input or output. Build a `Household` and `Tables`, or read them from JSON, and call `screen`. It fails with an `InputError` if they're inconsistent. `report.text` lays the result out, and `--json` prints it as it is.
+The library is src/relief/, and does no input or output. Build a `Household` and `Tables`, or read them from JSON, and call `screen`. It fails with an `InputError` if they're inconsistent. `report.text` lays the result out, and `--json` prints all of it but an option's `closes_because`.
 
 ```stet
 import json
@@ -71,8 +77,16 @@ The tables have `kinds`, which lists every kind of `debts`, `belongings`, `incom
 | `allowances`? | `name`, `kinds` of spending, and what it `allows`: `"actual"`, `{"up_to": scale}` or `{"standard": scale}`, whatever is spent. Other spending isn't deducted. |
 | `reviews`? | `name`, `kinds` of transaction to flag `within` a period, a `min_total`? for one party, `connected_only`? and `blocks_entry`?. |
 | `entry`? | Any of `min_debt`, `max_debt`, `debt_counted` (`"covered"`, the default, or `"all"` of the client's), `max_unprotected`, `barred_belongings` (kinds), `max_income` (a scale), `min_surplus`, `max_surplus`, `residence` (a period) and `waits`, each of which `lasts` a period `after` some kinds of earlier relief. |
+| `cost`? | Any of a `fee` to apply, the `months` for which the client pays their counted surplus (0 by default), the `max_months` that this can stretch to (`months` by default), the administrator's `charge_percent` (0 to 50), and the kinds of debt that have `priority`. Months are whole, from 0 to 600. |
 
-In the JSON output, a belonging's `exempt` has an amount for each of the option's `exemptions`, in the same order. An option has `apply_before` if waiting would close it, and `is_open_on` answers for any later day. Its `may_protect_more` is true if its `one_item` exemptions had too many combinations to try, and the report then says so too.
+The administrator keeps `charge_percent` of sales and payments together, rounded up to a cent. The fee is on top of those, and no lender gets it. The *full sum* is the least that pays everything covered after the charge.
+- Under `"sold"`, sales bring in the unprotected total, up to the full sum, and payments have no minimum.
+- Otherwise nothing is sold, and the *minimum* is the least that pays the covered part of priority debts after the charge. Under `"paid_for"`, it's the unprotected total if that's more. It's never above the full sum.
+- Payments come to `months` of surplus, or the minimum if that's more, and stop once sales and payments reach the full sum. Each is the whole surplus, except that the last may be smaller. The report warns if the monthly payment is more than the actual surplus.
+- If `max_months` of surplus is less than the minimum, the option is blocked as `unaffordable`, and shows no cost. If debts that age into cover would make it so, it says when to apply before, or is blocked as `unaffordable_by_then` if it wouldn't have opened yet.
+- Priority debts are paid first, and then the other covered ones. A group that can't be paid in full shares in proportion to what's covered, rounded down. Spare cents go to the largest remainders, and to earlier debts on a tie. The rest of what's covered is written off, for the client alone.
+
+In the JSON output, a belonging's `exempt` has an amount for each of the option's `exemptions`, in the same order. An option has `apply_before` if waiting would close it, and `is_open_on` answers for any later day. Its `may_protect_more` is true if its `one_item` exemptions had too many combinations to try, and the report then says so too. Its `cost` is for applying on the screening's day, and lists every debt, where the report lists only those with some cover.
 
 ## What's proved, and what's only tested
 The claims are on `screen`, in src/relief/screening.stet. This is what they prove, under every option:
@@ -85,10 +99,12 @@ The claims are on `screen`, in src/relief/screening.stet. This is what they prov
 | Cover | Each debt is covered for exactly what the table says, given its borrowers, kind, age and security. So is the amount that's promised for any later day. | The reason that's given for a debt surviving. |
 | Stakes and risks | A stake is the client's share of what secured lenders leave, rounded up. It's exactly what's exempt plus what's unprotected. A sale or a buyout is shown just where something is unprotected and the procedure says so, and each unpaid secured debt is shown as a risk. | The list of other owners. |
 | Exemptions | None is used beyond its cap across all belongings, or beyond its item cap for one. It protects only what qualifies, and at most one belonging if it's `one_item`. Its `used` amount is the true total. | **That they protect as much as they can,** in the order of preference, and `may_protect_more`. The claims would hold if nothing were exempt. The tests compare small cases with every way to hand out every cent, and with a separate formula. |
-| Marks | The client is within `max_unprotected` just when the search that's given no marks leaves them within it, even if a search is cut short. No other entry condition depends on the exemptions. | **That marked belongings are kept,** and in what order, and where marks are ignored. The claims would hold if every mark were ignored. The tests compare small cases with every way to hand out every cent. That the search doesn't read `must_keep` for itself, so that one more mark never changes a status. |
+| Marks | The client is within `max_unprotected` just when the search that's given no marks leaves them within it, even if a search is cut short. The only other entry condition that depends on the exemptions is the minimum under `"paid_for"`. | **That marked belongings are kept,** and in what order, and where marks are ignored, as they are under `"paid_for"`. The claims would hold if every mark were ignored. The tests compare small cases with every way to hand out every cent. That the search doesn't read `must_keep` for itself, so that one more mark never changes a status. |
 | Budget | The monthly income and surplus follow from the entries and the allowances. | The lines of spending, and how many times a year each `per` comes, which the claims take from the code. |
 | Flags | A party is flagged just when their total within the window meets a review, however it was split. The flag has that total, and lapses on the first day that it no longer would. | Which spellings are one party, since the claims use the code's `name_key`. The transactions that a flag lists, and that no flag is repeated. |
-| Status | "Available" means that every entry condition in eligibility.stet is met today. "Opens on" gives the first day that they all are, which is when the last barrier lapses, and "blocked" means that no day is. Once an option has opened, they stay met until its "apply before" day, and never from then on. Without that day, they stay met for good. `max_unprotected` is compared with the unprotected amounts that are shown. | Each barrier's own cause and amounts (against a plain model) and date, and that screening again on each day that the report names agrees. |
+| Status | "Available" means that every entry condition in eligibility.stet is met today. "Opens on" gives the first day that they all are, which is when the last barrier lapses, and "blocked" means that no day is. Once an option has opened, they stay met until its "apply before" day, and never from then on. Without that day, they stay met for good. One condition is that `max_months` of surplus pays the minimum for that day's cover, so a plan is never open on a day when it couldn't be paid. That and `max_unprotected` use the unprotected amounts that are shown. | Each barrier's own cause and amounts (against a plain model) and date, the order of barriers, the reason that an option closes, and that screening again on each day that the report names agrees. |
+| What the client pays | A cost is shown just where the procedure has one whose minimum can be paid today. Its fee, sales, payments and total are exactly as described above. The monthly payments add up to the payments, none is more than the counted surplus, and they last no longer than `max_months`. | The warning about the actual surplus. |
+| Who gets it | The total is exactly the fee, the charge and what lenders are paid, and the charge is its percentage, rounded up. For each debt, what's paid and what's written off add up to what's covered, and neither is negative. No other debt gets anything until the priority debts are paid in full. | **How a group shares** what isn't enough for it, and who gets the spare cents. The tests compare those with a plain model. |
 
 The proofs stop at the `Screening`. Reading and writing JSON, the report and the command are only tested. They also cover only calls that end without a panic: overflow and indexes are checked at run time, and it's only tested that valid input never trips those checks, up to the largest amounts allowed.
 

@@ -1,5 +1,6 @@
-// A plain model of what blocks entry on one day, written from README.md and NOTES.md. It calls
-// none of the library's functions, and never works out when something will lapse.
+// A plain model of what blocks entry on one day, and of what an option costs, written from
+// README.md and NOTES.md. It calls none of the library's functions, and never works out when
+// something will lapse.
 import time { Date }
 import ./barriers { Cause, Comparison, Dealings }
 import ./household { Debt, Flow, Household, Transaction }
