@@ -1,7 +1,7 @@
 # Notes
 
 ## Open questions
-- **If `max_debt` and the payments would both close an option before it opens, is only the earlier one explained?** Here "explain the earlier" picks the reason for an "apply before" day. An option that never opens lists every barrier that would stand after the wait, `max_debt` first, since mending just one wouldn't open it.
+- **What if a spread fee can't all be paid within `max_months`?** The ticket has the client pay monthly until the fee is paid, but rule 12 forbids a longer schedule, and rule 14 forbids blocking the option. So the schedule takes as much of the fee as fits in `max_months`, and the rest is due on applying. `max_months` is `months` by default, so a procedure that spreads its fee should set it, or there may be no room for any of the fee.
 
 ## Rules that must always hold
 1. Under every option, my covered and surviving debts add up to exactly what we owe. No debt goes missing.
@@ -17,6 +17,8 @@
 11. Every cent that I pay goes to the fee, the administrator or a lender. For each debt, what's paid and what's written off add up to exactly what's covered, and neither is negative.
 12. I'm never asked for more each month than my counted surplus, or for longer than `max_months`.
 13. I'm never told that I can apply, today or later, for a plan whose minimum I couldn't then pay.
+14. Spreading the fee never changes what I pay in all, what any lender gets, or whether and when I can apply.
+15. What's due on applying and my monthly payments add up to exactly the fee and the payments.
 
 ## Other rules
 - All law comes from the tables: every procedure, cap and time limit.
@@ -28,9 +30,11 @@
 - An amount that's exactly on a limit meets it, and a total that's exactly a review's `min_total` is flagged.
 - A procedure that would cover none of the client's debts is blocked.
 - A fact that's needed and wasn't entered counts against the client, and the report says so. Without `owed_since`, a debt that has to be old enough survives. Without `resident_since`, a residence rule blocks entry.
-- Debts that age into cover can pass `max_debt`, or raise the minimum payments beyond reach. Either closes an option for good. It then says to apply before that day, or is blocked if it wouldn't have opened by then. The report explains the earlier of the two, or `max_debt` on a tie, and the JSON gives just the day.
+- Debts that age into cover can pass `max_debt`, or raise the minimum payments beyond reach. Either closes an option for good. It then says to apply before that day, or is blocked if it wouldn't have opened by then. The report explains the earlier of the two, or `max_debt` on a tie, and the JSON gives just the day. An option that never opens lists every barrier that would stand after the wait, with `max_debt` first.
 - An option whose minimum can't be paid today is blocked, and shows no cost. Any other with a `cost` shows it for applying today, even if something else blocks it. The barriers about payments come after all the others.
 - The fee has no part in whether a plan can be paid, and a surplus below zero pays nothing.
+- With `spread_fee`, the fee joins the monthly payments, as far as `max_months` of counted surplus has room after the payments. The rest of it is due on applying, which is all of it if there's no surplus.
+- A schedule begins "with the fee, " if it includes any of the fee, even if some is due on applying.
 - An option's cost comes last in its details, after any transactions to explain.
 - If there's only one payment, it's the monthly payment, even if it's less than the surplus.
 - A period in months or years that has no anniversary runs through the end of that month.
