@@ -107,6 +107,20 @@ test "a cost that's out of range is refused" with scenarios {
   })
 }
 
+test "spread_fee is true or false, and nothing else" with scenarios {
+  with_demo(() => {
+    for value in ["true", "false"] {
+      expect run_with_cost("\{\"spread_fee\": {value}}").exit_code == 0
+    }
+
+    for value in ["3", "1", "0", "null", `"true"`, "[]"] {
+      result = run_with_cost("\{\"spread_fee\": {value}}")
+      expect (value, result.exit_code, result.stdout) == (value, 1, "")
+      expect result.stderr.contains("procedures[0].cost.spread_fee")
+    }
+  })
+}
+
 // Returns each distinct name that a JSON file has before a colon.
 fn keys_of(contents: [u8]) -> List<Text> {
   pieces: List<Text> = contents.utf8_lossy().split('"').map(piece => "{piece}")

@@ -11,6 +11,7 @@ import ./values { Amount, Money }
 
 pub data CostOutcome {
   fee: Amount,
+  fee_due: Amount?,  // the part that's due on applying, or none if the procedure doesn't spread it
   sales: Amount,
   payments: Amount,
   total: Amount,
@@ -50,7 +51,8 @@ internal fn work_out(
   full_sum = payments.before_charge(covered, cost)
   sales = if plan.fate == :sold { min(plan.unprotected, full_sum) } else { 0 }
   paid = max(plan.surplus_over(cost.months, full_sum - sales), minimum)
-  (monthly, months, last_payment) = schedule(paid, plan.surplus)
+  spread = plan.fee_to_spread(paid)
+  (monthly, months, last_payment) = schedule(paid + spread, plan.surplus)
   prove months <= cost.longest_term()
 
   // Even the full sum leaves lenders no more than what's covered.
@@ -60,6 +62,7 @@ internal fn work_out(
   shared = payouts.share_out(sales + paid - charge, cost.priority, findings.debts, household)
   CostOutcome {
     fee: cost.fee,
+    fee_due: if cost.spread_fee { cost.fee - spread } else { none },
     sales,
     payments: paid,
     total: cost.fee + sales + paid,

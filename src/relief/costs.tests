@@ -54,7 +54,14 @@ test "the largest amounts that are accepted don't overflow a cost" {
     income: [Flow { kind: "wages", amount: most, per: :week }],
   }
 
-  cost = Cost { fee: most, months: 600, charge_percent: 50, priority: each([], ["card"]) }
+  cost = Cost {
+    fee: most,
+    months: 600,
+    charge_percent: 50,
+    priority: each([], ["card"]),
+    spread_fee: each(false, true),
+  }
+
   procedure = Procedure { ..order(), unprotected_belongings: each(Fate.all), cost }
   expect cost_for(household, procedure).total == most * 3
 }
@@ -74,7 +81,71 @@ test "the client pays what a plain model does, month by month" (seed: u64) {
     (sales, paid) = model.sales_and_payments(household, procedure, cost, unprotected)
     expect (shown.fee, shown.sales, shown.payments) == (cost.fee, sales, paid.sum())
     expect shown.total == cost.fee + sales + paid.sum()
-    expect shown.months == paid.size
-    expect (shown.monthly, shown.last_payment) == (paid.first() else 0, paid.last() else 0)
+
+    (due, by_month) = model.with_the_fee(paid, household, procedure, cost)
+    expect shown.fee_due == if cost.spread_fee { due } else { none }
+    expect shown.months == by_month.size
+    expect (shown.monthly, shown.last_payment) == (by_month.first() else 0, by_month.last() else 0)
+  }
+}
+
+// Describes the schedule of a client who owes 4,500 on a card, if the fee is spread.
+fn spread(surplus: Money, fee: Amount, months: Months, max_months: Months?) -> Text {
+  cost = Cost { fee, months, max_months, spread_fee: true }
+  shown = cost_for(ana([debt("Card", "card", 4500)], 0, surplus), plan(:kept, cost))
+  due = shown.fee_due else panic("the fee is spread")
+  "{due} + {shown.months} x {shown.monthly}, last {shown.last_payment}"
+}
+
+test "a spread fee joins the monthly payments" {
+  expect spread(100, 250, 6, 24) == "0.00 + 9 x 100.00, last 50.00"
+  expect spread(100, 25.50, 0, 6) == "0.00 + 1 x 25.50, last 25.50"
+  expect spread(100, 0, 6, 24) == "0.00 + 6 x 100.00, last 100.00"
+
+  // The payments stop at the full sum, which leaves room in the last month.
+  expect spread(400, 300, 12, none) == "0.00 + 12 x 400.00, last 400.00"
+}
+
+test "without a surplus, a spread fee is due on applying" {
+  expect spread(each(0, -50), 90, 12, 36) == "90.00 + 0 x 0.00, last 0.00"
+}
+
+test "the part of a spread fee that doesn't fit in the longest term is due on applying" {
+  expect spread(100, 200, 6, 8) == "0.00 + 8 x 100.00, last 100.00"
+  expect spread(100, 200.01, 6, 8) == "0.01 + 8 x 100.00, last 100.00"
+  expect spread(100, 250, 6, each(none, 6)) == "250.00 + 6 x 100.00, last 100.00"
+  expect spread(100, 90, 0, none) == "90.00 + 0 x 0.00, last 0.00"
+  expect spread(0.01, 90, 0, 600) == "84.00 + 600 x 0.01, last 0.01"
+}
+
+test "sales never pay a spread fee, and the administrator takes no charge on it" {
+  cost = Cost { fee: 680, max_months: 36, charge_percent: 10, spread_fee: true }
+  expect bill(40_000, 250, :sold, cost) == "5000.00 + 3 x 250.00, last 180.00 = 5680.00"
+  expect cost_for(ana([debt("Card", "card", 4500)], 40_000, 250), plan(:sold, cost)).charge == 500
+}
+
+fn option_if(spread_fee: Bool, household: Household, procedure: Procedure) -> ReliefOption {
+  cost = procedure.cost else panic("a plan has a cost")
+  option_for(household, Procedure { ..procedure, cost: Cost { ..cost, spread_fee } })
+}
+
+test "spreading the fee changes only the schedule and what's due on applying" (seed: u64) {
+  var rng = random.new(seed)
+  for _ in 0..20 {
+    household = any_household(edit rng)
+    procedure = any_plan(edit rng)
+    up_front = option_if(false, household, procedure)
+    var option = option_if(true, household, procedure)
+    if option.cost is some(shown) and up_front.cost is some(before) {
+      option.cost = CostOutcome {
+        ..shown,
+        fee_due: none,
+        monthly: before.monthly,
+        months: before.months,
+        last_payment: before.last_payment,
+      }
+    }
+
+    expect option == up_front
   }
 }

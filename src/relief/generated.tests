@@ -95,6 +95,7 @@ fn any_cost(edit rng: Rng) -> Cost {
       1 => ["card", "fine"]
       else => ["tax"]
     },
+    spread_fee: flip(edit rng),
   }
 }
 

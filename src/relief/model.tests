@@ -246,6 +246,29 @@ pub fn sales_and_payments(
   (sales, paid)
 }
 
+// Adds the fee to the monthly payments a cent at a time, while a month has room for it. Returns
+// what's left to pay on applying, and then each month's payment.
+pub fn with_the_fee(
+  payments: [Money],
+  household: Household,
+  procedure: Procedure,
+  cost: Cost,
+) -> (Money, List<Money>) {
+  surplus = surplus_for(household, procedure)
+  var due: Money = cost.fee, paid = copy payments
+  while cost.spread_fee and surplus > 0 and due > 0 {
+    if paid.is_empty() or paid.last() == surplus {
+      if paid.size == (cost.max_months else cost.months) { break }
+      paid.push(0)
+    }
+
+    paid[paid.size - 1] += 0.01
+    due -= 0.01
+  }
+
+  (due, paid)
+}
+
 // Returns what each debt is paid out of sales and payments that come to this sum.
 pub fn paid_to_lenders(
   sum: Money,

@@ -32,6 +32,15 @@ internal fn Plan.surplus_over(self, months: Months, needed: Amount) -> Amount {
   Amount.units(Int(min(i128(@surplus.units) * months, needed.units)))
 }
 
+// Returns the part of the fee that joins these payments. Nobody pays for longer than the longest
+// term, so what doesn't fit in it is due on applying.
+internal fn Plan.fee_to_spread(self, payments: Amount) -> Amount {
+  proved require payments <= @surplus * @cost.longest_term()
+
+  if not @cost.spread_fee { return 0 }
+  @surplus_over(@cost.longest_term(), payments + @cost.fee) - payments
+}
+
 // Returns the administrator's share of sales and payments that come to this amount.
 internal fn charge_on(amount: Amount, cost: Cost) -> Amount {
   claim result == eligibility.exact_charge(amount, cost)

@@ -111,11 +111,12 @@ pub type DebtCounted = covered | all
 
 // What a procedure asks the client to pay, and who gets it.
 pub data Cost {
-  fee: Amount = 0,                    // paid to apply, on top of sales and payments
+  fee: Amount = 0,                    // on top of sales and payments
   months: Months = 0,                 // how long the client pays the monthly surplus
   max_months: Months? = none,         // how far that can stretch, if it can
   charge_percent: ChargePercent = 0,  // the administrator's share of sales and payments
   priority: List<Name> = [],          // kinds of debt that are paid first
+  spread_fee: Bool = false,           // The fee joins the monthly payments.
 }
 
 pub fn Cost.longest_term(self) -> Months { @max_months else @months }
