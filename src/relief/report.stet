@@ -221,9 +221,10 @@ fn actual_surplus(budget: Budget) -> Money {
 }
 
 fn cost_table(cost: CostOutcome) -> Text {
+  due = if cost.fee_due is some(amount) { "{money(amount)} due on applying" } else { "" }
   rows: List<List<Text>> = [
     ["What it costs", "Amount"],
-    ["Fee", money(cost.fee)],
+    ["Fee", money(cost.fee), due],
     ["Sales", money(cost.sales)],
     ["Payments", money(cost.payments), schedule_text(cost)],
     ["Total", money(cost.total)],
@@ -233,8 +234,9 @@ fn cost_table(cost: CostOutcome) -> Text {
 
 fn schedule_text(cost: CostOutcome) -> Text {
   if cost.months == 0 { return "" }
+  with_fee = if cost.fee_due is some(due) and due < cost.fee { "with the fee, " } else { "" }
   last = if cost.last_payment < cost.monthly { ", the last {money(cost.last_payment)}" } else { "" }
-  "{cost.months.with_noun("month", "months")} at {money(cost.monthly)}{last}"
+  "{with_fee}{cost.months.with_noun("month", "months")} at {money(cost.monthly)}{last}"
 }
 
 fn surplus_warning(cost: CostOutcome, budget: Budget) -> Text {

@@ -151,6 +151,28 @@ test warning_for {
   60, 45, 12     => "The monthly payment is 5.00 more than the actual surplus."
 }
 
+// Returns how the rows for the fee and the payments end. Ana's surplus is 100, for six months.
+fn spread_rows(fee: Amount, max_months: Int) -> Text {
+  cost = Cost { fee, months: 6, max_months, spread_fee: true }
+  report = report_for(ana([debt("Card", "card", 9000)], 0, 100), plan(:kept, cost))
+  rows = report.lines().filter(line => line.starts_with("Fee ") or line.starts_with("Payments "))
+  rows[..2].map(row => row.words().list()[2..].join(" ")).join("; ")
+}
+
+test spread_rows {
+  250, 9 => "0.00 due on applying; with the fee, 9 months at 100.00, the last 50.00"
+  250, 8 => "50.00 due on applying; with the fee, 8 months at 100.00"
+  250, 6 => "250.00 due on applying; 6 months at 100.00"
+  0, 9   => "0.00 due on applying; 6 months at 100.00"
+}
+
+test "the warning about the actual surplus counts a spread fee" {
+  var household = ana([debt("Card", "card", 9000)], 0, 40)
+  household.spending.push(Flow { kind: "food", amount: 10, per: :month })
+  expect report_for(household, plan(:kept, Cost { fee: 35, max_months: 6, spread_fee: true }))
+    .contains("The monthly payment is 5.00 more than the actual surplus.")
+}
+
 expect money(-123456.7) == "-123,456.70"
 
 const over = Comparison { actual: 9, limit: 5 }
