@@ -98,9 +98,11 @@ pub spec fn is_true_cost(
   is_affordable = eligibility.can_pay(household.date, household, procedure, unprotected, budget)
   shown = given else return not is_affordable
   surplus = max(budget.surplus, 0)
+  by_month = shown.fee + shown.payments - (shown.fee_due else shown.fee)
   is_affordable
     and has_right_amounts(shown, cost, household, procedure, unprotected, surplus)
-    and is_schedule(shown.monthly, shown.months, shown.last_payment, shown.payments, surplus)
+    and has_right_fee_due(shown, cost, surplus)
+    and is_schedule(shown.monthly, shown.months, shown.last_payment, by_month, surplus)
     and shown.months <= (cost.max_months else cost.months)
     and loses_no_cent(shown, cost)
     and payouts.accounts_for_all(shown.debts, cost.priority, outcomes, household)
@@ -122,6 +124,15 @@ spec fn has_right_amounts(
     and shown.sales == (if is_sold { min(unprotected, full_sum) } else { 0 })
     and shown.payments == min(max(surplus * cost.months, minimum), full_sum - shown.sales)
     and shown.total == shown.fee + shown.sales + shown.payments
+}
+
+// Of a fee that's spread, just what the longest term can't pay is due on applying. That's never
+// more than the fee, so spreading it never asks for more on the day.
+spec fn has_right_fee_due(shown: CostOutcome, cost: Cost, surplus: Money) -> Bool {
+  due = shown.fee_due else return not cost.spread_fee
+  cost.spread_fee
+    and due == max(shown.fee + shown.payments - surplus * (cost.max_months else cost.months), 0)
+    and due <= cost.fee
 }
 
 // The payments add up to the total. Each is the whole surplus, except that the last may be smaller.
