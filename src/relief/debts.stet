@@ -38,6 +38,9 @@ internal fn classify(
   proved require divided.is_for(household)
   proved require household.debts.all(debt => debt.borrowers.all_distinct(name => name))
   claim accounts_for_all(result, household, procedure)
+  claim every at, debt in household.debts {
+    result[at] == classify_debt(debt, divided.collateral[at], household, procedure)
+  }
 
   List.filled_by(household.debts.size, at => {
     classify_debt(household.debts[at], divided.collateral[at], household, procedure)
@@ -357,4 +360,31 @@ pub proof fn cover_is_within_balances(
   claim cover_of_kinds_on(day, kinds, household, procedure)
     <= total_cover_on(day, household, procedure)
   claim total_cover_on(day, household, procedure) <= household.debts.sum(debt => debt.balance)
+}
+
+// A procedure's cost has no part in how its debts are classified.
+pub proof fn cost_is_ignored(
+  household: Household,
+  one: Procedure,
+  other: Procedure,
+  divided: Equity,
+) {
+  require identical(other, Procedure { ..one, cost: other.cost })
+  require divided.is_for(household)
+  require household.debts.all(debt => debt.borrowers.all_distinct(name => name))
+  require classify(household, one, divided) returns _, classify(household, other, divided) returns _
+
+  spec a = classify(household, one, divided)
+  spec b = classify(household, other, divided)
+  claim identical(a, b)
+
+  prove every at, debt in household.debts {
+    identical(a[at], classify_debt(debt, divided.collateral[at], household, one))
+  }
+
+  prove every at, debt in household.debts {
+    identical(b[at], classify_debt(debt, divided.collateral[at], household, other))
+  }
+
+  prove every at in 0..a.size { identical(a[at], b[at]) }
 }

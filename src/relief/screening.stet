@@ -1,4 +1,6 @@
 // The library's entry point: screens a household for each procedure in the tables.
+part proofs/screening
+
 import json { Json }
 import time { Date }
 import ./barriers { Barrier, ClosingReason, Findings, Status }
@@ -11,7 +13,7 @@ import ./equity { Equity }
 import ./household { Household }
 import ./marks
 import ./protection
-import ./tables { Entry, Procedure, Tables }
+import ./tables { Cost, Entry, Procedure, Tables }
 import ./transactions { Flag }
 import ./validation
 import ./validity

@@ -1,0 +1,55 @@
+// Compares two screenings of one household, with the fee spread and with it paid on applying.
+part of screening
+
+// Spreading the fee never changes what the client pays in all, what any lender gets, or whether and
+// when they can apply.
+pub proof fn spreading_keeps_the_outcome(
+  procedure: Procedure,
+  cost: Cost,
+  household: Household,
+  divided: Equity,
+) {
+  // `screen` makes sure of these three before it calls `screen_for`.
+  require divided.is_for(household)
+  require household.debts.all(debt => debt.borrowers.all_distinct(name => name))
+  require cost.months <= cost.longest_term()
+
+  spec spreading = with_cost(procedure, cost, true)
+  spec not_spreading = with_cost(procedure, cost, false)
+
+  require screen_for(spreading, household, divided) returns _
+  require screen_for(not_spreading, household, divided) returns _
+
+  spec spread = screen_for(spreading, household, divided)
+  spec up_front = screen_for(not_spreading, household, divided)
+  claim spread.cost?.total == up_front.cost?.total
+  claim spread.cost?.debts == up_front.cost?.debts
+  claim spread.status == up_front.status and spread.apply_before == up_front.apply_before
+
+  prove spread.belongings == up_front.belongings
+  debts.cost_is_ignored(household, spreading, not_spreading, divided)
+  prove identical(spread.debts, up_front.debts)
+  open_on_same_days(spread, up_front, procedure, cost, household)
+}
+
+spec fn with_cost(procedure: Procedure, cost: Cost, spread_fee: Bool) -> Procedure {
+  Procedure { ..procedure, cost: Cost { ..cost, spread_fee } }
+}
+
+// Each is open on just the days that the client may enter, and no entry condition reads the fee.
+proof fn open_on_same_days(
+  spread: ReliefOption,
+  up_front: ReliefOption,
+  procedure: Procedure,
+  cost: Cost,
+  household: Household,
+) {
+  require keeps_the_rules(spread, household, with_cost(procedure, cost, true))
+  require keeps_the_rules(up_front, household, with_cost(procedure, cost, false))
+  require spread.belongings == up_front.belongings
+  claim every day: Date {
+    if day >= household.date { spread.is_open_on(day) == up_front.is_open_on(day) }
+  }
+
+  claim spread.status == up_front.status and spread.apply_before == up_front.apply_before
+}
