@@ -57,7 +57,7 @@ internal fn work_out(
 
   // Even the full sum leaves lenders no more than what's covered.
   proof eligibility.is_least(sales + paid, covered + 0.01, cost)
-  proof eligibility.leaves_just_enough(covered, cost)
+  proof eligibility.leaves_just_enough(covered, cost)  // A cent more would take a larger sum.
   charge = payments.charge_on(sales + paid, cost)
   shared = payouts.share_out(sales + paid - charge, cost.priority, findings.debts, household)
   CostOutcome {

@@ -374,17 +374,5 @@ pub proof fn cost_is_ignored(
   require household.debts.all(debt => debt.borrowers.all_distinct(name => name))
   require classify(household, one, divided) returns _, classify(household, other, divided) returns _
 
-  spec a = classify(household, one, divided)
-  spec b = classify(household, other, divided)
-  claim identical(a, b)
-
-  prove every at, debt in household.debts {
-    identical(a[at], classify_debt(debt, divided.collateral[at], household, one))
-  }
-
-  prove every at, debt in household.debts {
-    identical(b[at], classify_debt(debt, divided.collateral[at], household, other))
-  }
-
-  prove every at in 0..a.size { identical(a[at], b[at]) }
+  claim identical(classify(household, one, divided), classify(household, other, divided))
 }

@@ -28,7 +28,6 @@ pub proof fn spreading_keeps_the_outcome(
 
   prove spread.belongings == up_front.belongings
   debts.cost_is_ignored(household, spreading, not_spreading, divided)
-  prove identical(spread.debts, up_front.debts)
   open_on_same_days(spread, up_front, procedure, cost, household)
 }
 
