@@ -77,19 +77,20 @@ The tables have `kinds`, which lists every kind of `debts`, `belongings`, `incom
 | `allowances`? | `name`, `kinds` of spending, and what it `allows`: `"actual"`, `{"up_to": scale}` or `{"standard": scale}`, whatever is spent. Other spending isn't deducted. |
 | `reviews`? | `name`, `kinds` of transaction to flag `within` a period, a `min_total`? for one party, `connected_only`? and `blocks_entry`?. |
 | `entry`? | Any of `min_debt`, `max_debt`, `debt_counted` (`"covered"`, the default, or `"all"` of the client's), `max_unprotected`, `barred_belongings` (kinds), `max_income` (a scale), `min_surplus`, `max_surplus`, `residence` (a period) and `waits`, each of which `lasts` a period `after` some kinds of earlier relief. |
-| `cost`? | Any of a `fee` to apply, the `months` for which the client pays their counted surplus (0 by default), the `max_months` that this can stretch to (`months` by default), the administrator's `charge_percent` (0 to 50), and the kinds of debt that have `priority`. Months are whole, from 0 to 600. |
+| `cost`? | Any of a `fee` to apply, the `months` for which the client pays their counted surplus (0 by default), the `max_months` that this can stretch to (`months` by default), the administrator's `charge_percent` (0 to 50), the kinds of debt that have `priority`, and `spread_fee`, which is true if the fee may be paid monthly. Months are whole, from 0 to 600. |
 
 The administrator keeps `charge_percent` of sales and payments together, rounded up to a cent. The fee is on top of those, and no lender gets it. The *full sum* is the least that pays everything covered after the charge.
 - Under `"sold"`, sales bring in the unprotected total, up to the full sum, and payments have no minimum.
 - Otherwise nothing is sold, and the *minimum* is the least that pays the covered part of priority debts after the charge. Under `"paid_for"`, it's the unprotected total if that's more. It's never above the full sum.
 - Payments come to `months` of surplus, or the minimum if that's more, and stop once sales and payments reach the full sum. Each is the whole surplus, except that the last may be smaller. The report warns if the monthly payment is more than the actual surplus.
 - If `max_months` of surplus is less than the minimum, the option is blocked as `unaffordable`, and shows no cost. If debts that age into cover would make it so, it says when to apply before, or is blocked as `unaffordable_by_then` if it wouldn't have opened yet.
+- With `spread_fee`, the fee joins the monthly payments: the client pays the surplus until both are paid, but never for longer than `max_months`. **Whatever part of the fee doesn't fit is due on applying,** so set `max_months` high enough to leave room for it. With no surplus, it's all due on applying. The monthly payment, the months, the last payment and the warning count the part that's spread, and no other amount changes.
 - Priority debts are paid first, and then the other covered ones. A group that can't be paid in full shares in proportion to what's covered, rounded down. Spare cents go to the largest remainders, and to earlier debts on a tie. The rest of what's covered is written off, for the client alone.
 
-In the JSON output, a belonging's `exempt` has an amount for each of the option's `exemptions`, in the same order. An option has `apply_before` if waiting would close it, and `is_open_on` answers for any later day. Its `may_protect_more` is true if its `one_item` exemptions had too many combinations to try, and the report then says so too. Its `cost` is for applying on the screening's day, and lists every debt, where the report lists only those with some cover.
+In the JSON output, a belonging's `exempt` has an amount for each of the option's `exemptions`, in the same order. An option has `apply_before` if waiting would close it, and `is_open_on` answers for any later day. Its `may_protect_more` is true if its `one_item` exemptions had too many combinations to try, and the report then says so too. Its `cost` is for applying on the screening's day, and lists every debt, where the report lists only those with some cover. Under `spread_fee`, the cost also has `fee_due`, the amount that's due on applying.
 
 ## What's proved, and what's only tested
-The claims are on `screen`, in src/relief/screening.stet. This is what they prove, under every option:
+The claims are on `screen`, in src/relief/screening.stet, and those that compare a spread fee with one that isn't are in src/relief/proofs/screening.stet. This is what they prove, under every option:
 
 | | Proved | Only tested |
 |-|-|-|
@@ -103,7 +104,8 @@ The claims are on `screen`, in src/relief/screening.stet. This is what they prov
 | Budget | The monthly income and surplus follow from the entries and the allowances. | The lines of spending, and how many times a year each `per` comes, which the claims take from the code. |
 | Flags | A party is flagged just when their total within the window meets a review, however it was split. The flag has that total, and lapses on the first day that it no longer would. | Which spellings are one party, since the claims use the code's `name_key`. The transactions that a flag lists, and that no flag is repeated. |
 | Status | "Available" means that every entry condition in eligibility.stet is met today. "Opens on" gives the first day that they all are, which is when the last barrier lapses, and "blocked" means that no day is. Once an option has opened, they stay met until its "apply before" day, and never from then on. Without that day, they stay met for good. One condition is that `max_months` of surplus pays the minimum for that day's cover, so a plan is never open on a day when it couldn't be paid. That and `max_unprotected` use the unprotected amounts that are shown. | Each barrier's own cause and amounts (against a plain model) and date, the order of barriers, the reason that an option closes, and that screening again on each day that the report names agrees. |
-| What the client pays | A cost is shown just where the procedure has one whose minimum can be paid today. Its fee, sales, payments and total are exactly as described above. The monthly payments add up to the payments, none is more than the counted surplus, and they last no longer than `max_months`. | The warning about the actual surplus. |
+| What the client pays | A cost is shown just where the procedure has one whose minimum can be paid today. Its fee, sales, payments and total are exactly as described above. What's due on applying and the monthly payments add up to exactly the fee and the payments. No monthly payment is more than the counted surplus, and they last no longer than `max_months`. | The warning about the actual surplus. |
+| Spreading the fee | `fee_due` is given just where the procedure has `spread_fee`, and is exactly the part of the fee that `max_months` of surplus has no room for. Turning `spread_fee` on or off never changes an option's total cost, what's paid and written off on any debt, its status or its "apply before" day. | That it changes nothing else in the option, such as its barriers, apart from `fee_due` and the schedule. |
 | Who gets it | The total is exactly the fee, the charge and what lenders are paid, and the charge is its percentage, rounded up. For each debt, what's paid and what's written off add up to what's covered, and neither is negative. No other debt gets anything until the priority debts are paid in full. | **How a group shares** what isn't enough for it, and who gets the spare cents. The tests compare those with a plain model. |
 
 The proofs stop at the `Screening`. Reading and writing JSON, the report and the command are only tested. They also cover only calls that end without a panic: overflow and indexes are checked at run time, and it's only tested that valid input never trips those checks, up to the largest amounts allowed.
