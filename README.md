@@ -90,24 +90,31 @@ The administrator keeps `charge_percent` of sales and payments together, rounded
 In the JSON output, a belonging's `exempt` has an amount for each of the option's `exemptions`, in the same order. An option has `apply_before` if waiting would close it, and `is_open_on` answers for any later day. Its `may_protect_more` is true if its `one_item` exemptions had too many combinations to try, and the report then says so too. Its `cost` is for applying on the screening's day, and lists every debt, where the report lists only those with some cover. Under `spread_fee`, the cost also has `fee_due`, the amount that's due on applying.
 
 ## What's proved, and what's only tested
-The claims are on `screen`, in src/relief/screening.stet, and those that compare a spread fee with one that isn't are in src/relief/proofs/screening.stet. This is what they prove, under every option:
+These rules hold under every option.
 
 | | Proved | Only tested |
 |-|-|-|
-| Input | `screen` refuses input only if it's invalid, and returns a screening only if it's valid, as validity.stet defines that. So an unknown borrower, owner, party or kind is never accepted. | Which mistake the error names, and which spellings are a repeated name or match a listed party. That a misspelled or repeated field in a file is refused. |
+| Input | Valid input is accepted, and invalid input is refused, such as an unknown borrower, owner, party or kind. | Which mistake the error names. That a misspelled or repeated field in a file is refused. |
 | Totals | Covered and surviving amounts add up exactly, for each debt and to the total owed. Every debt, belonging and procedure is in the answer. | |
 | Joint borrowers | Each borrower other than the client is listed once, as owing the whole balance, and nobody else is. Collection is shown as paused just where the procedure pauses it and covers some of the debt. | |
-| Cover | Each debt is covered for exactly what the table says, given its borrowers, kind, age and security. So is the amount that's promised for any later day. | The reason that's given for a debt surviving. |
-| Stakes and risks | A stake is the client's share of what secured lenders leave, rounded up. It's exactly what's exempt plus what's unprotected. A sale or a buyout is shown just where something is unprotected and the procedure says so, and each unpaid secured debt is shown as a risk. | The list of other owners. |
-| Exemptions | None is used beyond its cap across all belongings, or beyond its item cap for one. It protects only what qualifies, and at most one belonging if it's `one_item`. Its `used` amount is the true total. | **That they protect as much as they can,** in the order of preference, and `may_protect_more`. The claims would hold if nothing were exempt. The tests compare small cases with every way to hand out every cent, and with a separate formula. |
-| Marks | The client is within `max_unprotected` just when the search that's given no marks leaves them within it, even if a search is cut short. The only other entry condition that depends on the exemptions is the minimum under `"paid_for"`. | **That marked belongings are kept,** and in what order, and where marks are ignored, as they are under `"paid_for"`. The claims would hold if every mark were ignored. The tests compare small cases with every way to hand out every cent. That the search doesn't read `must_keep` for itself, so that one more mark never changes a status. |
-| Budget | The monthly income and surplus follow from the entries and the allowances. | The lines of spending, and how many times a year each `per` comes, which the claims take from the code. |
-| Flags | A party is flagged just when their total within the window meets a review, however it was split. The flag has that total, and lapses on the first day that it no longer would. | Which spellings are one party, since the claims use the code's `name_key`. The transactions that a flag lists, and that no flag is repeated. |
-| Status | "Available" means that every entry condition in eligibility.stet is met today. "Opens on" gives the first day that they all are, which is when the last barrier lapses, and "blocked" means that no day is. Once an option has opened, they stay met until its "apply before" day, and never from then on. Without that day, they stay met for good. One condition is that `max_months` of surplus pays the minimum for that day's cover, so a plan is never open on a day when it couldn't be paid. That and `max_unprotected` use the unprotected amounts that are shown. | Each barrier's own cause and amounts (against a plain model) and date, the order of barriers, the reason that an option closes, and that screening again on each day that the report names agrees. |
-| What the client pays | A cost is shown just where the procedure has one whose minimum can be paid today. Its fee, sales, payments and total are exactly as described above. What's due on applying and the monthly payments add up to exactly the fee and the payments. No monthly payment is more than the counted surplus, and they last no longer than `max_months`. | The warning about the actual surplus. |
-| Spreading the fee | `fee_due` is given just where the procedure has `spread_fee`, and is exactly the part of the fee that `max_months` of surplus has no room for. Turning `spread_fee` on or off never changes an option's total cost, what's paid and written off on any debt, its status or its "apply before" day. | That it changes nothing else in the option, such as its barriers, apart from `fee_due` and the schedule. |
-| Who gets it | The total is exactly the fee, the charge and what lenders are paid, and the charge is its percentage, rounded up. For each debt, what's paid and what's written off add up to what's covered, and neither is negative. No other debt gets anything until the priority debts are paid in full. | **How a group shares** what isn't enough for it, and who gets the spare cents. The tests compare those with a plain model. |
+| Cover | Each debt is covered for exactly what the table says, given its borrowers, kind, age and security. So is the amount that's promised for a later day. | The reason that's given for a debt surviving. |
+| Belongings | The client's stake is their share of what secured lenders leave, rounded up. What's exempt and what's unprotected add up to it. A belonging is shown as at risk just when it secures an unpaid debt, or has an unprotected part that the procedure sells or makes the client pay for. | The list of other owners. |
+| Exemptions | None is used beyond its `cap`, across all belongings, or beyond its `item_cap` for one. It protects only what qualifies, and at most one belonging if it's `one_item`. The amount that's shown as used is the true total. | The order in which belongings are preferred, and the warning that another combination may protect more. |
+| Marks (`must_keep`) | Whether the client is within `max_unprotected` is decided by a search for exemptions that's given no marks. | **That marked belongings are kept,** in what order, and where marks are ignored. That marking a belonging never changes an option's status, of which only the part on the left is proved. |
+| Budget | The counted income and surplus follow from the entries and the allowances. | The lines of spending, and the actual surplus. |
+| Flags | A party is flagged just when their total within a review's period meets it, however the payments were split. The flag has that total, and lapses on the first day that the review is no longer met. | The transactions that a flag lists, and that no flag is repeated. |
+| Status | "Available" means that every entry condition is met today. "Opens on" gives the first day that they all are, and "blocked" means that there's no such day. Once open, an option stays open until its "apply before" day, if it has one, and then closes for good. A plan is never open on a day when `max_months` of surplus couldn't pay its minimum. | Each barrier's own cause, amounts and date, their order, and the reason that an option closes. That screening again on a day that the report names gives the promised answer. |
+| What the client pays | A cost is shown just where the procedure has one whose minimum can be paid today. Its fee, sales, payments and total are as described above. What's due on applying and the monthly payments add up to exactly the fee and the payments. No monthly payment is more than the counted surplus, and they last no longer than `max_months`. | The warning about the actual surplus. |
+| Spreading the fee | What's due on applying is the part of the fee that doesn't fit in `max_months` of surplus, after the payments. That can be all of it. Spreading never changes the total cost, what's paid or written off on any debt, or whether and when the client can apply. | That it changes nothing else, such as the barriers, apart from what's due and the schedule. |
+| Who gets it | The total is exactly the fee, the administrator's charge and what lenders are paid. The charge is its percentage, rounded up. For each debt, what's paid and what's written off add up to what's covered, and neither is negative. No other debt gets anything until the priority debts are paid in full. | **How lenders share** a sum that can't pay them all, and who gets the spare cents. |
 
-The proofs stop at the `Screening`. Reading and writing JSON, the report and the command are only tested. They also cover only calls that end without a panic: overflow and indexes are checked at run time, and it's only tested that valid input never trips those checks, up to the largest amounts allowed.
+Several rules rely on these, which are only tested:
+- **That the exemptions protect as much as they can.** The proofs would hold if nothing were exempt. Risks, status and costs are proved for the unprotected amounts that are shown. So if the exemptions could have protected more, as after a search that reached its limit, an option can be wrongly "blocked" or a belonging wrongly at risk. The tests compare small cases with every way to use the exemptions.
+- **Which spellings are the same name.** If one party's name is taken as two, their total is split, and a flag or a barrier can be missed.
+- **How many weeks, fortnights, months or quarters make a year,** which the budget, the status and the payments depend on.
+- **Reading and writing JSON, the report and the command.** The proofs cover only what `screen` returns.
+- **That valid input never crashes the program,** up to the largest amounts allowed. Checks at run time stop it on an overflow, a bad index, or an amount that's wrongly negative. The proofs cover the runs that finish.
+
+The claims are in src/relief/screening.stet, and those that compare a spread fee with one that isn't are in src/relief/proofs/screening.stet. Valid input is defined in src/relief/validity.stet, and the entry conditions in src/relief/eligibility.stet.
 
 A thousand entries of each sort take a fraction of a second. When several `one_item` exemptions are for the same belongings, the search can reach its limit: six can with 20 belongings, four with 60, and two with a thousand. That takes up to a few seconds for each procedure, and the answer is then often not the best. Marks add a search over the marked belongings, and another without them if there's a `max_unprotected`. Each has the same limit.
