@@ -1,9 +1,9 @@
 #!/bin/sh
-# Runs the built program, $PROGRAM, on each of the owner's cases in costs/. A case has the two files
-# to read, and the report or the JSON that they should give.
+# Runs the built program, $PROGRAM, on the owner's cases. Each folder in cases/ has the two files to
+# read, and the report or the JSON that they should give.
 set -eu
 
-for case in "$(dirname "$0")"/costs/*; do
+for case in "$(dirname "$0")"/cases/*; do
   if [ -f "$case/screening.json" ]; then
     "$PROGRAM" "$case/tables.json" "$case/household.json" --json > out
     diff "$case/screening.json" out
