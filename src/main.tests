@@ -1,5 +1,6 @@
 // These tests run the real main on a simulated machine.
 import server/scenarios { CommandResult, run_command, start_command, write_file }
+import ./relief/tables { Cost, Entry }
 
 const demo_tables: [u8] = embed "../demo/procedures.json"
 const demo_report: [u8] = embed "../demo/report.txt"
@@ -175,4 +176,44 @@ test "a reader that goes away ends the tool with 141" with scenarios {
     process.close_output()
     expect process.wait_for_exit(1m) == 141
   })
+}
+
+// Returns the report on the demo, once it has been changed.
+fn report_after(change: fn(edit Household, edit Tables)) -> Text {
+  var household = json.decode_strict<Household>(demo_household)
+  var tables = json.decode_strict<Tables>(demo_tables)
+  change(edit household, edit tables)
+  report.text(screening.screen(household, tables))
+}
+
+// Where the demo lists them
+const bankruptcy = 1
+const income_tax = 2
+
+const blocked_by_undated_tax = """
+  == Bankruptcy: blocked ==
+
+  What blocks entry
+  - The age of Income tax could bar it, and owed_since wasn't entered.
+
+  Debt
+  """
+
+test "a debt with no date blocks an option whose max_debt it could pass" {
+  printed = report_after((edit household, edit tables) => {
+    household.debts[income_tax].owed_since = none
+    tables.procedures[bankruptcy].entry = Entry { max_debt: 16_000 }
+  })
+
+  expect printed.contains(blocked_by_undated_tax)
+}
+
+test "a debt with no date blocks a plan that it could make unaffordable" {
+  printed = report_after((edit household, edit tables) => {
+    household.debts[income_tax].owed_since = none
+    tables.procedures[bankruptcy].unprotected_belongings = :kept
+    tables.procedures[bankruptcy].cost = Cost { months: 6, priority: ["tax"] }
+  })
+
+  expect printed.contains(blocked_by_undated_tax)
 }
