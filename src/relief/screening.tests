@@ -1,6 +1,6 @@
 import random
 import ./barriers { Cause }
-import ./generated { any_household, any_procedure }
+import ./generated { any_household, any_plan, any_procedure }
 import ./household { Belonging, Debt, Flow, Transaction }
 import ./report
 import ./samples { belonging, debt, order, owing, repayment, secured_loan, tables_of }
@@ -136,6 +136,35 @@ test "every promised date is the day that a fresh screening would first agree" (
     :available => household.date
     :opens_on(date) => date
     :blocked => none
+  }
+}
+
+// Leaves out some of the dates that don't have to be entered.
+fn with_fewer_dates(edit rng: random.Rng, take household: Household) -> Household {
+  var fewer = household
+  for edit owed in fewer.debts {
+    if rng.below(2) == 0 { owed.owed_since = none }
+  }
+
+  for edit member in fewer.members {
+    if rng.below(4) == 0 { member.resident_since = none }
+  }
+
+  fewer
+}
+
+test "leaving out dates never opens an option on a day when they'd close it" (seed: u64) {
+  var rng = random.new(seed)
+  for at in 0..20 {
+    household = any_household(edit rng)
+    procedure = if at % 2 == 0 { any_procedure(edit rng) } else { any_plan(edit rng) }
+    dated = option_on(household.date, household, procedure)
+    undated = option_on(household.date, with_fewer_dates(edit rng, household), procedure)
+    horizon =
+      household.date.plus_days(generated.longest_days) else panic("it's within the calendar")
+    for date in household.date.through(horizon) {
+      expect dated.is_open_on(date) or not undated.is_open_on(date)
+    }
   }
 }
 
