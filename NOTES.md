@@ -19,6 +19,7 @@
 13. I'm never told that I can apply, today or later, for a plan whose minimum I couldn't then pay.
 14. Spreading the fee never changes what I pay in all, what any lender gets, or whether and when I can apply.
 15. What's due on applying and my monthly payments add up to exactly the fee and the payments.
+16. Leaving out `owed_since` never shows an option as open on a day when it would be closed with the date entered.
 
 ## Other rules
 - All law comes from the tables: every procedure, cap and time limit.
@@ -30,6 +31,7 @@
 - An amount that's exactly on a limit meets it, and a total that's exactly a review's `min_total` is flagged.
 - A procedure that would cover none of the client's debts is blocked.
 - A fact that's needed and wasn't entered counts against the client, and the report says so. Without `owed_since`, a debt that has to be old enough survives. Without `resident_since`, a residence rule blocks entry.
+- A debt without `owed_since` may date from any day that could be entered, so it can age into cover unless `older_than` is `"forever"` or longer than the calendar's 10,000 years.
 - Debts that age into cover can pass `max_debt`, or raise the minimum payments beyond reach. Either closes an option for good. It then says to apply before that day, or is blocked if it wouldn't have opened by then. The report explains the earlier of the two, or `max_debt` on a tie, and the JSON gives just the day. An option that never opens lists every barrier that would stand after the wait, with `max_debt` first.
 - An option whose minimum can't be paid today is blocked, and shows no cost. Any other with a `cost` shows it for applying today, even if something else blocks it. The barriers about payments come after all the others.
 - The fee has no part in whether a plan can be paid, and a surplus below zero pays nothing.

@@ -62,6 +62,8 @@ Exemptions go where they protect the most money, which can lose a belonging that
 - They're taken in the order listed. The client's whole stake in each is protected if that can be done along with the marked ones already kept. A mark on a belonging that can't be kept whole changes nothing.
 - If following the marks would pass a procedure's `max_unprotected`, and ignoring them wouldn't, that procedure ignores all of them.
 
+Enter `owed_since` for any debt whose age matters. Without it the debt is shown as surviving, though it may really be covered, so the screening also supposes that every debt that can age into cover has done so, dated or not. If `max_debt` is met today and wouldn't be then, or the minimum payments can be paid today and couldn't be then, each undated debt that would add to the cover is a barrier that never lapses. These `age_unknown` barriers come first, in the order of the debts, and change no amount. **This can block an option that the true date would leave open.**
+
 Security is always the whole belonging, so a debt that's secured on it lowers every owner's stake. When a debt is charged on one owner's share alone, enter each share as its own belonging. For a 200,000 house, that's "Ana's half of the house" and "Ben's half of the house", each worth 100,000 and with one owner, and Ben's loan is `secured_on` his half.
 
 The tables have `kinds`, which lists every kind of `debts`, `belongings`, `income`, `spending`, `transactions` and `earlier_relief` that either file may name, and `procedures`.

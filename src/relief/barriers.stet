@@ -18,6 +18,7 @@ pub data Barrier {
 }
 
 pub type Cause =
+  | age_unknown(Name)  // a debt with no date, which could close the option once it's covered
   | nothing_covered
   | debt_too_small(Comparison)
   | debt_too_large(Comparison)
@@ -55,6 +56,7 @@ pub type ClosingReason = debt_too_large | unaffordable
 // What the procedure makes of the household, which its entry conditions are then tested against.
 pub data Findings {
   debts: List<DebtOutcome>,
+  eventual_cover: List<Amount>,  // of each debt, once all that can age into cover have done so
   belongings: List<BelongingOutcome>,
   budget: Budget,
   flags: List<Flag>,
@@ -132,12 +134,13 @@ fn barriers_today(household: Household, procedure: Procedure, findings: Findings
 
   proof debts.promises_add_up(household.date, findings.debts, household, procedure)
   entry = procedure.entry
-  var found = debt_barriers(household, entry, findings.debts)
-  spec of_debts = found
+  var found = age_barriers(household, procedure, findings)
+  of_debts = debt_barriers(household, entry, findings.debts)
   of_means = belonging_barriers(household, entry, findings.belongings)
     + budget_barriers(household, entry, findings.budget)
   of_history = history_barriers(household, entry)
   of_flags = flag_barriers(findings.flags)
+  found.extend(of_debts)
   found.extend(of_means)
   found.extend(of_history)
   found.extend(of_flags)
@@ -268,6 +271,43 @@ pub spec fn agrees_with(given: Status, found: [Barrier]) -> Bool {
       and found.all(barrier => barrier.lapses_on is some(lapse) and lapse <= day)
     :blocked => found.any(barrier => barrier.lapses_on is none)
   }
+}
+
+// A debt with no date is shown as surviving, but may really be covered, today or on any later day.
+fn age_barriers(household: Household, procedure: Procedure, findings: Findings) -> List<Barrier> {
+  proved require debts.accounts_for_all(findings.debts, household, procedure)
+
+  var found = List<Barrier>()
+  for at, debt in household.debts {
+    if debt.owed_since is none and findings.eventual_cover[at] > findings.debts[at].covered {
+      found.push(Barrier { cause: :age_unknown(debt.name) })
+    }
+  }
+
+  if found.is_empty() or would_age_past_a_limit(household, procedure, findings) {
+    found
+  } else {
+    []
+  }
+}
+
+// Returns whether the eventual cover would break a limit that's met today.
+fn would_age_past_a_limit(household: Household, procedure: Procedure, findings: Findings) -> Bool {
+  proved require debts.accounts_for_all(findings.debts, household, procedure)
+
+  covered = findings.eventual_cover.sum()
+  if procedure.entry.debt_counted == :covered and procedure.entry.max_debt is some(most) {
+    if findings.debts.sum(debt => debt.covered) <= most < covered { return true }
+  }
+
+  plan = findings.plan(procedure) else return false
+  var priority: Amount = 0
+  for at, debt in household.debts {
+    if plan.cost.priority.has(debt.kind) { priority += findings.eventual_cover[at] }
+  }
+
+  unaffordable_on(household.date, household, procedure, findings) is none
+    and unaffordable(plan, covered, priority) is not none
 }
 
 fn debt_barriers(household: Household, entry: Entry, outcomes: [DebtOutcome]) -> List<Barrier> {
@@ -464,7 +504,13 @@ fn unaffordable_on(
     day, plan.cost.priority, findings.debts, household, procedure,
   )
   proof debts.cover_is_within_balances(day, plan.cost.priority, household, procedure)
-  minimum = plan.minimum(covered_on(day, findings.debts), covered_on(day, priority))
+  unaffordable(plan, covered_on(day, findings.debts), covered_on(day, priority))
+}
+
+fn unaffordable(plan: Plan, covered: Amount, priority: Amount) -> Comparison? {
+  proved require priority <= covered
+
+  minimum = plan.minimum(covered, priority)
   above(minimum, plan.surplus_over(plan.cost.longest_term(), minimum))
 }
 

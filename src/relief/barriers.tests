@@ -2,7 +2,8 @@ import random
 import ./generated { any_household, any_plan, any_procedure }
 import ./household { Belonging, Debt, Flow, Member }
 import ./model
-import ./samples { belonging, day, debt, order, owing, repayment, tables_of }
+import ./periods { Period }
+import ./samples { belonging, day, debt, order, owing, repayment, secured_loan, tables_of }
 import ./screening
 import ./tables { Coverage, Procedure, Review, Scale, Wait }
 
@@ -151,6 +152,47 @@ test "no opening day is promised if the debt will be over the limit by then" {
   expect option.barriers.last() == Barrier { cause: :debt_too_large_by_then(gap(1100, 1000)) }
 }
 
+// Ana owes 1,000 on a card. Her tax and loans are covered once they're so old.
+fn causes_with(more: [Debt], max_debt: Amount, age: Period = :years(1)) -> List<Cause> {
+  household = Household { ..ana, debts: [debt("Visa", "card", 1000)] + more }
+  covers: List<Coverage> = [
+    Coverage { kinds: ["card"] },
+    Coverage { kinds: ["tax", "loan"], older_than: age },
+  ]
+  procedure = Procedure { ..order(), covers, covers_shortfalls: true, entry: Entry { max_debt } }
+  option_for(household, procedure).barriers.map(barrier => barrier.cause)
+}
+
+const undated = debt("Undated", "tax", 50)
+
+test "an undated debt blocks an option if, with those still aging, it could pass max_debt" {
+  expect causes_with(taxed.debts + [undated], 2150) == []
+  expect causes_with(taxed.debts + [undated], each(1000, 2149.99)) == [:age_unknown("Undated")]
+  expect causes_with(taxed.debts + [undated], 999.99) == [:debt_too_large(gap(1000, 999.99))]
+}
+
+test "an undated debt that would add nothing to the cover is no barrier" {
+  harmless = each(
+    Debt { ..debt("Ben's tax", "tax", 50), borrowers: ["Ben"] },
+    debt("Parking", "fine", 50),
+    debt("Paid off", "tax", 0),
+    secured_loan("Loan", 300, "Savings"),
+  )
+  expect causes_with([harmless, undated], 1049.99) == [:age_unknown("Undated")]
+  expect causes_with([harmless, undated], 1050) == []
+}
+
+test "only the shortfall of an undated secured debt counts toward max_debt" {
+  loan = secured_loan("Loan", 400, "Savings")
+  expect causes_with([loan], 1100) == []
+  expect causes_with([loan], 1099.99) == [:age_unknown("Loan")]
+}
+
+test "an undated debt is no barrier if no date would ever make it old enough" {
+  expect causes_with([undated], 1000, each(Period.forever, :years(10_000))) == []
+  expect causes_with([undated], 1000, :years(9999)) == [:age_unknown("Undated")]
+}
+
 // The claims fix the status, and not the reasons that are given for it.
 test "the reasons given are those of a plain model, and so is the first day" (seed: u64) {
   var rng = random.new(seed)
@@ -188,5 +230,5 @@ test "the generated cases reach every status and every kind of barrier" {
     for barrier in option.barriers { seen.add("{barrier.cause}".cut('(').0) }
   }
 
-  expect seen.size == 3 + 15
+  expect seen.size == 3 + 16
 }

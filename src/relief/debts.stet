@@ -3,6 +3,7 @@
 import time { Date }
 import ./equity { Equity }
 import ./household { Debt, Household }
+import ./periods
 import ./tables { Procedure }
 import ./values { Amount, Money, Name }
 
@@ -56,10 +57,9 @@ fn classify_debt(
   proved require debt.borrowers.all_distinct(name => name)
   claim accounts_for(result, debt, collateral, household, procedure)
 
-  var covered = debt.balance, reasons = List<Reason>()
-  if debt.secured_on is some(belonging) {
-    covered = if procedure.covers_shortfalls { max(debt.balance - collateral, 0) } else { 0 }
-    if covered < debt.balance { reasons.push(:secured_on(belonging)) }
+  var covered = left_by_security(debt, collateral, procedure), reasons = List<Reason>()
+  if debt.secured_on is some(belonging) and covered < debt.balance {
+    reasons.push(:secured_on(belonging))
   }
 
   if exclusion(debt, covered, household, procedure) is some(reason) {
@@ -80,6 +80,11 @@ fn classify_debt(
   }
 }
 
+fn left_by_security(debt: Debt, collateral: Amount, procedure: Procedure) -> Amount {
+  if debt.secured_on is none { return debt.balance }
+  if procedure.covers_shortfalls { max(debt.balance - collateral, 0) } else { 0 }
+}
+
 // Returns why the procedure doesn't cover the part that security leaves, or none if it does.
 fn exclusion(debt: Debt, unsecured: Amount, household: Household, procedure: Procedure) -> Reason? {
   if not debt.borrowers.has(household.client) { return :not_the_clients }
@@ -90,6 +95,30 @@ fn exclusion(debt: Debt, unsecured: Amount, household: Household, procedure: Pro
   since = debt.owed_since else return :age_unknown
   if age.has_lapsed(since, household.date) { return none }
   :too_recent(LaterCover { amount: unsecured, from: age.lapses_on(since) })
+}
+
+// Returns what would be covered of each debt, once every one that can age into cover has done so.
+internal fn eventual_cover(
+  household: Household,
+  procedure: Procedure,
+  divided: Equity,
+) -> List<Amount> {
+  List.filled_by(household.debts.size, at => {
+    debt = household.debts[at]
+    if can_be_covered(debt, household.client, procedure) {
+      left_by_security(debt, divided.collateral[at], procedure)
+    } else {
+      0
+    }
+  })
+}
+
+// A debt that has no date may be of any age.
+fn can_be_covered(debt: Debt, client: Name, procedure: Procedure) -> Bool {
+  if not debt.borrowers.has(client) { return false }
+  rule = procedure.covers.first_where(each_rule => each_rule.kinds.has(debt.kind)) else return false
+  age = rule.older_than else return true
+  age.lapses_on(debt.owed_since else periods.first_day) is not none
 }
 
 // Returns the outcomes for the debts of these kinds.

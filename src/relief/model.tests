@@ -15,6 +15,52 @@ pub fn causes_on(
   procedure: Procedure,
   unprotected: Money,
 ) -> List<Cause> {
+  age_causes(day, household, procedure, unprotected)
+    + known_causes(day, household, procedure, unprotected)
+}
+
+// Gives every undated debt the calendar's first day, and sees what's different on its last.
+fn age_causes(
+  day: Date,
+  household: Household,
+  procedure: Procedure,
+  unprotected: Money,
+) -> List<Cause> {
+  if household.debts.all(debt => debt.owed_since is not none) { return [] }
+  var aged = copy household
+  for edit debt in aged.debts {
+    debt.owed_since = debt.owed_since else Date { year: 0, month: 1, day: 1 }
+  }
+
+  last_day = Date { year: 9999, month: 12, day: 31 }
+  now = known_causes(day, household, procedure, unprotected)
+  then = known_causes(last_day, aged, procedure, unprotected)
+  if not (is_too_large(then) and not is_too_large(now)
+      or is_unaffordable(then) and not is_unaffordable(now)) {
+    return []
+  }
+
+  cover_now = cover_on(day, household, procedure)
+  cover_then = cover_on(last_day, aged, procedure)
+  var causes = List<Cause>()
+  for at, debt in household.debts {
+    if debt.owed_since is none and cover_then[at] > cover_now[at] {
+      causes.push(:age_unknown(debt.name))
+    }
+  }
+
+  causes
+}
+
+fn is_too_large(causes: [Cause]) -> Bool { causes.any(cause => cause is :debt_too_large(_)) }
+fn is_unaffordable(causes: [Cause]) -> Bool { causes.any(cause => cause is :unaffordable(_)) }
+
+fn known_causes(
+  day: Date,
+  household: Household,
+  procedure: Procedure,
+  unprotected: Money,
+) -> List<Cause> {
   var causes = debt_causes(day, household, procedure) + budget_causes(household, procedure)
   if procedure.entry.max_unprotected is some(limit) and unprotected > limit {
     causes.push(:too_much_unprotected(Comparison { actual: unprotected, limit }))

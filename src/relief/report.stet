@@ -109,6 +109,7 @@ fn barrier_line(barrier: Barrier) -> Text {
 
 fn cause_text(cause: Cause) -> Text {
   match cause {
+    :age_unknown(debt) => "The age of {debt} could bar it, and owed_since wasn't entered"
     :nothing_covered => "None of the debts would be covered"
     :debt_too_small(gap) => "The debt that counts is {compared(gap)}"
     :debt_too_large(gap) => "The debt that counts is {compared(gap)}"

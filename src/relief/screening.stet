@@ -99,6 +99,7 @@ fn screen_for(procedure: Procedure, household: Household, divided: Equity) -> Re
   protected = marks.protect(household.belongings, divided.stakes, procedure)
   findings = Findings {
     debts: debts.classify(household, procedure, divided),
+    eventual_cover: debts.eventual_cover(household, procedure, divided),
     belongings: belongings.assess(household, procedure, protected.ledger),
     budget: budget.work_out(household, procedure),
     flags: transactions.flags(household, procedure),

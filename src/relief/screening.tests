@@ -109,7 +109,15 @@ fn is_same_barrier(a: Cause, b: Cause) -> Bool {
 
   a == b
     or (a is :debt_too_small(_) and b is :debt_too_small(_))
+    or (a is :debt_too_large(_) and b is :debt_too_large(_))
     or (a is :unaffordable(_) and b is :unaffordable(_))
+}
+
+fn has_broken_a_limit(then: ReliefOption, now: ReliefOption) -> Bool {
+  then.barriers.any(barrier => {
+    barrier.cause is :debt_too_large(_) | :unaffordable(_)
+      and not now.barriers.any(other => is_same_barrier(other.cause, barrier.cause))
+  })
 }
 
 // The plain way to find out when things change is to screen again on every day.
@@ -127,6 +135,9 @@ test "every promised date is the day that a fresh screening would first agree" (
     for barrier in now.barriers {
       if barrier.cause is :debt_too_large(_) | :debt_too_large_by_then(_) { continue }
       if barrier.cause is :unaffordable_by_then(_) { continue }
+
+      // It's no longer in doubt once the dated debts alone have broken the limit.
+      if barrier.cause is :age_unknown(_) and has_broken_a_limit(then, now) { continue }
       has_lapsed = barrier.lapses_on is some(lapse) and lapse <= date
       expect then.barriers.any(other => is_same_barrier(other.cause, barrier.cause)) != has_lapsed
     }
