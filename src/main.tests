@@ -1,5 +1,6 @@
 // These tests run the real main on a simulated machine.
 import server/scenarios { CommandResult, run_command, start_command, write_file }
+import ./relief/household { Debt }
 import ./relief/tables { Cost, Entry }
 
 const demo_tables: [u8] = embed "../demo/procedures.json"
@@ -216,4 +217,17 @@ test "a debt with no date blocks a plan that it could make unaffordable" {
   })
 
   expect printed.contains(blocked_by_undated_tax)
+}
+
+test "an option that opens later also shows its total on that day" {
+  printed = report_after((edit household, edit _tables) => {
+    household.debts = [Debt { ..household.debts[income_tax], balance: 9000 }]
+  })
+
+  expect printed.contains("== Bankruptcy: opens on 2027-04-16 ==")
+  rows = printed.lines().filter(line => line.contains("if applying on"))
+  expect rows.map(row => row.words().list().join(" ")) == [
+    "Bankruptcy 0.00 0 680.00 0.00 7,230.00 if applying on 2027-04-16",
+    "Total 680.00 7,230.00 if applying on 2027-04-16",
+  ]
 }
