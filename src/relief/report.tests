@@ -1,6 +1,6 @@
 import random
 import time { Date }
-import ./generated { any_household, any_procedure }
+import ./generated { any_household, any_plan, any_procedure }
 import ./household { Belonging, Debt, Flow, Household }
 import ./samples { ana, belonging, day, debt, order, owing, plan, tables_of }
 import ./tables { Cost, Coverage, Entry, Procedure }
@@ -76,6 +76,36 @@ test "the client may apply on each day that the report says, and is told the las
     closing = open_days.last().map(last => last.plus_days(1) else panic("it's within the calendar"))
     expect days_after("apply before ", report).first()
       == if open_days.has(horizon) { none } else { closing }
+  }
+}
+
+// Returns what follows today's total in "What it costs".
+fn after_total(report: Str) -> Text {
+  costs = report.cut_text("What it costs").1 else panic("the option has a cost")
+  row = costs.lines().first_where(line => line.starts_with("Total")) else panic("it has a total")
+  row.words().list()[2..].join(" ")
+}
+
+test "the total that's shown for an opening day is what screening on that day gives" (seed: u64) {
+  var rng = random.new(seed)
+  for _ in 0..40 {
+    household = any_household(edit rng)
+    tables = tables_of([any_plan(edit rng)])
+    now = screening.screen(household, tables)
+    report = text(now)
+    :opens_on(date) = now.options[0].status else {
+      expect not report.contains("if applying on")
+      continue
+    }
+
+    then = screening.screen(Household { ..household, date }, tables)
+    total = then.options[0].cost?.total else panic("a plan that's open has a cost")
+    if now.options[0].cost?.total == total {
+      expect not report.contains("if applying on")
+    } else {
+      expect after_total(report) == "{money(total)} if applying on {date}"
+      expect report.count("  {money(total)} if applying on {date}\n") == 2
+    }
   }
 }
 
