@@ -20,6 +20,7 @@
 14. Spreading the fee never changes what I pay in all, what any lender gets, or whether and when I can apply.
 15. What's due on applying and my monthly payments add up to exactly the fee and the payments.
 16. Leaving out `owed_since` never shows an option as open on a day when it would be closed with the date entered.
+17. The total that I'm shown for an option's opening day is what screening on that day gives.
 
 ## Other rules
 - All law comes from the tables: every procedure, cap and time limit.

@@ -87,9 +87,10 @@ The administrator keeps `charge_percent` of sales and payments together, rounded
 - Payments come to `months` of surplus, or the minimum if that's more, and stop once sales and payments reach the full sum. Each is the whole surplus, except that the last may be smaller. The report warns if the monthly payment is more than the actual surplus.
 - If `max_months` of surplus is less than the minimum, the option is blocked as `unaffordable`, and shows no cost. If debts that age into cover would make it so, it says when to apply before, or is blocked as `unaffordable_by_then` if it wouldn't have opened yet.
 - With `spread_fee`, the fee joins the monthly payments: the client pays the surplus until both are paid, but never for longer than `max_months`. **Whatever part of the fee doesn't fit is due on applying,** so set `max_months` high enough to leave room for it. With no surplus, it's all due on applying. The monthly payment, the months, the last payment and the warning count the part that's spread, and no other amount changes.
+- Costs are for applying on the screening's day. If an option opens later, and its total would be different on that day, both the summary and its details add that total, as in "7,230.00 if applying on 2027-04-16".
 - Priority debts are paid first, and then the other covered ones. A group that can't be paid in full shares in proportion to what's covered, rounded down. Spare cents go to the largest remainders, and to earlier debts on a tie. The rest of what's covered is written off, for the client alone.
 
-In the JSON output, a belonging's `exempt` has an amount for each of the option's `exemptions`, in the same order. An option has `apply_before` if waiting would close it, and `is_open_on` answers for any later day. Its `may_protect_more` is true if its `one_item` exemptions had too many combinations to try, and the report then says so too. Its `cost` is for applying on the screening's day, and lists every debt, where the report lists only those with some cover. Under `spread_fee`, the cost also has `fee_due`, the amount that's due on applying.
+In the JSON output, a belonging's `exempt` has an amount for each of the option's `exemptions`, in the same order. An option has `apply_before` if waiting would close it, and `is_open_on` answers for any later day. Its `may_protect_more` is true if its `one_item` exemptions had too many combinations to try, and the report then says so too. Its `cost` is for applying on the screening's day, and lists every debt, where the report lists only those with some cover. Under `spread_fee`, the cost also has `fee_due`, the amount that's due on applying. It has `total_on_opening` only if the option opens later, with a different total.
 
 ## What's proved, and what's only tested
 These rules hold under every option.

@@ -112,7 +112,7 @@ fn barriers_by_then(
 
   var found = List<Barrier>()
   if procedure.entry.debt_counted == :covered {
-    if above(covered_on(day, findings.debts), procedure.entry.max_debt) is some(gap) {
+    if above(debts.covered_on(day, findings.debts), procedure.entry.max_debt) is some(gap) {
       found.push(Barrier { cause: :debt_too_large_by_then(gap) })
     }
   }
@@ -356,13 +356,6 @@ fn debt_barriers(household: Household, entry: Entry, outcomes: [DebtOutcome]) ->
   found
 }
 
-fn covered_on(day: Date, outcomes: [DebtOutcome]) -> Money {
-  claim result == debts.promised_total(day, outcomes)
-
-  added = debts.later_cover(outcomes).filter(((from, _)) => from <= day)
-  outcomes.sum(debt => debt.covered) + added.sum(((_, amount)) => amount)
-}
-
 fn day_cover_passes(limit: Money, outcomes: [DebtOutcome]) -> Date? {
   proved require outcomes.sum(debt => debt.covered) <= limit
   claim every day: Date {
@@ -504,7 +497,7 @@ fn unaffordable_on(
     day, plan.cost.priority, findings.debts, household, procedure,
   )
   proof debts.cover_is_within_balances(day, plan.cost.priority, household, procedure)
-  unaffordable(plan, covered_on(day, findings.debts), covered_on(day, priority))
+  unaffordable(plan, debts.covered_on(day, findings.debts), debts.covered_on(day, priority))
 }
 
 fn unaffordable(plan: Plan, covered: Amount, priority: Amount) -> Comparison? {

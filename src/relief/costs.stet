@@ -1,10 +1,12 @@
-// Says what an option costs a client who applies on the day of the screening.
-import ./barriers { Findings }
+// Says what an option costs a client who applies on the day of the screening, and what it comes to
+// on the day that it opens.
+import time { Date }
+import ./barriers { Findings, Status }
 import ./budget { Budget }
 import ./debts { DebtOutcome }
 import ./eligibility
 import ./household { Household }
-import ./payments
+import ./payments { Plan }
 import ./payouts { Payout }
 import ./tables { Cost, Months, Procedure }
 import ./values { Amount, Money }
@@ -15,7 +17,8 @@ pub data CostOutcome {
   sales: Amount,
   payments: Amount,
   total: Amount,
-  monthly: Amount,  // the first payment, and every other but the last
+  total_on_opening: Amount?,  // if the option opens later, and the total is different then
+  monthly: Amount,            // the first payment, and every other but the last
   months: Months,
   last_payment: Amount,
   charge: Amount,  // the administrator's share of sales and payments
@@ -25,6 +28,7 @@ pub data CostOutcome {
 
 // Returns none if the procedure has no cost, or the client couldn't pay its minimum.
 internal fn work_out(
+  status: Status,
   household: Household,
   procedure: Procedure,
   findings: Findings,
@@ -48,9 +52,14 @@ internal fn work_out(
   minimum = plan.minimum(covered, priority)
   if plan.surplus_over(cost.longest_term(), minimum) < minimum { return none }
 
-  full_sum = payments.before_charge(covered, cost)
-  sales = if plan.fate == :sold { min(plan.unprotected, full_sum) } else { 0 }
-  paid = max(plan.surplus_over(cost.months, full_sum - sales), minimum)
+  (sales, paid) = plan.sales_and_payments(covered, priority)
+  total = cost.fee + sales + paid
+  later_total = if status is :opens_on(day) {
+    total_on(day, plan, findings.debts, priority_debts)
+  } else {
+    total
+  }
+
   spread = plan.fee_to_spread(paid)
   (monthly, months, last_payment) = schedule(paid + spread, plan.surplus)
   prove months <= cost.longest_term()
@@ -65,7 +74,8 @@ internal fn work_out(
     fee_due: if cost.spread_fee { cost.fee - spread } else { none },
     sales,
     payments: paid,
-    total: cost.fee + sales + paid,
+    total,
+    total_on_opening: if later_total != total { later_total } else { none },
     monthly,
     months,
     last_payment,
@@ -73,6 +83,13 @@ internal fn work_out(
     written_off: shared.sum(payout => payout.written_off),
     debts: shared,
   }
+}
+
+// Debts that age into cover during a wait can raise the total.
+fn total_on(day: Date, plan: Plan, outcomes: [DebtOutcome], priority: [DebtOutcome]) -> Amount {
+  (sales, paid) =
+    plan.sales_and_payments(debts.covered_on(day, outcomes), debts.covered_on(day, priority))
+  plan.cost.fee + sales + paid
 }
 
 // Returns the monthly payment, the number of payments and the last of them.

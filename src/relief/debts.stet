@@ -142,6 +142,13 @@ internal fn of_kinds(
   chosen
 }
 
+internal fn covered_on(day: Date, outcomes: [DebtOutcome]) -> Money {
+  claim result == promised_total(day, outcomes)
+
+  added = later_cover(outcomes).filter(((from, _)) => from <= day)
+  outcomes.sum(debt => debt.covered) + added.sum(((_, amount)) => amount)
+}
+
 // Returns each day on which a debt becomes old enough, earliest first, with the amount it adds.
 internal fn later_cover(outcomes: [DebtOutcome]) -> List<(Date, Amount)> {
   claim is_earliest_first(result)

@@ -25,6 +25,15 @@ internal fn Plan.minimum(self, covered: Amount, priority: Amount) -> Amount {
   }
 }
 
+// Returns what sales bring in, and what the payments come to.
+internal fn Plan.sales_and_payments(self, covered: Amount, priority: Amount) -> (Amount, Amount) {
+  proved require priority <= covered
+
+  full_sum = before_charge(covered, @cost)
+  sales = if @fate == :sold { min(@unprotected, full_sum) } else { 0 }
+  (sales, max(@surplus_over(@cost.months, full_sum - sales), @minimum(covered, priority)))
+}
+
 // Returns so many months of surplus, stopping once it comes to `needed`.
 internal fn Plan.surplus_over(self, months: Months, needed: Amount) -> Amount {
   claim result == min(@surplus * months, needed)

@@ -1,6 +1,6 @@
 // Lays a screening out as plain text, for the counselor and the client to read together.
 import unicode
-import ./barriers { Barrier, Cause, Comparison }
+import ./barriers { Barrier, Cause, Comparison, Status }
 import ./belongings { BelongingOutcome, ExemptionUse, Risk }
 import ./budget { Budget }
 import ./costs { CostOutcome }
@@ -51,10 +51,19 @@ fn cost_summary(options: [ReliefOption]) -> Text {
       "{cost.months}",
       money(cost.total),
       money(cost.written_off),
+      opening_total(cost, option.status),
     ])
   }
 
   unicode.format_table(rows, [:left, :right, :right, :right, :right])
+}
+
+fn opening_total(cost: CostOutcome, status: Status) -> Text {
+  if cost.total_on_opening is some(total) and status is :opens_on(day) {
+    "{money(total)} if applying on {day}"
+  } else {
+    ""
+  }
 }
 
 const unfinished_search =
@@ -76,7 +85,11 @@ fn details(option: ReliefOption) -> Text {
     bullets("Transactions to explain", option.flags.map(flag_lines)),
   ]
   if option.cost is some(cost) {
-    sections += [cost_table(cost), surplus_warning(cost, option.budget), payout_table(cost)]
+    sections += [
+      cost_table(cost, option.status),
+      surplus_warning(cost, option.budget),
+      payout_table(cost),
+    ]
   }
 
   sections.filter(section => not section.is_empty()).join("\n")
@@ -221,14 +234,14 @@ fn actual_surplus(budget: Budget) -> Money {
   budget.income + budget.ignored_income - budget.spending.sum(line => line.spent)
 }
 
-fn cost_table(cost: CostOutcome) -> Text {
+fn cost_table(cost: CostOutcome, status: Status) -> Text {
   due = if cost.fee_due is some(amount) { "{money(amount)} due on applying" } else { "" }
   rows: List<List<Text>> = [
     ["What it costs", "Amount"],
     ["Fee", money(cost.fee), due],
     ["Sales", money(cost.sales)],
     ["Payments", money(cost.payments), schedule_text(cost)],
-    ["Total", money(cost.total)],
+    ["Total", money(cost.total), opening_total(cost, status)],
   ]
   unicode.format_table(rows, [:left, :right])
 }

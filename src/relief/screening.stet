@@ -108,7 +108,7 @@ fn screen_for(procedure: Procedure, household: Household, divided: Equity) -> Re
   found = barriers.find(household, procedure, findings)
   status = barriers.status(found)
   closing = barriers.closing(status, household, procedure, findings)
-  cost = costs.work_out(household, procedure, findings)
+  cost = costs.work_out(status, household, procedure, findings)
   proof debts.promises_add_up(household.date, findings.debts, household, procedure)
   ReliefOption {
     procedure: procedure.name,
