@@ -231,3 +231,10 @@ test "an option that opens later also shows its total on that day" {
     "Total 680.00 7,230.00 if applying on 2027-04-16",
   ]
 }
+
+test "a kind that's declared in two spellings is refused" with scenarios {
+  with_demo(() => {
+    expect run_edited("tables", `"belongings": ["home",`, `"belongings": ["home", "Home",`)
+      == refusal(`kinds, belongings: "Home" is listed twice`)
+  })
+}

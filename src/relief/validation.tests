@@ -2,7 +2,7 @@ import random
 import ./generated { any_household, respelled }
 import ./household { Belonging, Debt, EarlierRelief, Member }
 import ./samples { belonging, day, debt, order, owing, repayment, secured_loan, tables_of }
-import ./tables { Allowance, Cost, Coverage, Exemption, Review, Scale }
+import ./tables { Allowance, Cost, Coverage, Entry, Exemption, Review, Scale }
 
 fn complaint(household: Household, procedures: [Procedure] = []) -> Text {
   check(household, tables_of(procedures)) catch e { return "{e}" }
@@ -93,6 +93,13 @@ test "no list takes the same name twice, however it's spelled the second time" (
   }
 
   expect complaint(household, procedures).ends_with(": \"{second}\" is listed twice")
+}
+
+test "a second spelling of a kind can't escape the bar on the first" {
+  household = Household { ..owing([]), belongings: [belonging("Flat", "Home", 100)] }
+  var tables = tables_of([Procedure { ..order(), entry: Entry { barred_belongings: ["home"] } }])
+  tables.kinds.belongings.push("Home")
+  expect check(household, tables) fails InputError { problem: :repeated("Home"), .. }
 }
 
 test "spending can't be deducted twice, or have an allowance that would overflow" {
