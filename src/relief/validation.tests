@@ -95,6 +95,31 @@ test "no list takes the same name twice, however it's spelled the second time" (
   expect complaint(household, procedures).ends_with(": \"{second}\" is listed twice")
 }
 
+fn declare(edit kinds: Kinds, list: Int, name: Name) {
+  match list {
+    0 => kinds.debts.push(name)
+    1 => kinds.belongings.push(name)
+    2 => kinds.income.push(name)
+    3 => kinds.spending.push(name)
+    4 => kinds.transactions.push(name)
+    else => kinds.earlier_relief.push(name)
+  }
+}
+
+test "two lists of kinds may share a name, and no list has it twice" (seed: u64) {
+  var rng = random.new(seed), tables = tables_of([])
+  first: Name = "Crédit du Nord"
+  second = respelled(edit rng, first)
+  (list, other_list) = (each(0..6), each(0..6))
+  declare(edit tables.kinds, list, first)
+  declare(edit tables.kinds, other_list, second)
+  if list == other_list {
+    expect check(owing([]), tables) fails e and e.problem == :repeated(second)
+  } else {
+    check(owing([]), tables)
+  }
+}
+
 test "a second spelling of a kind can't escape the bar on the first" {
   household = Household { ..owing([]), belongings: [belonging("Flat", "Home", 100)] }
   var tables = tables_of([Procedure { ..order(), entry: Entry { barred_belongings: ["home"] } }])

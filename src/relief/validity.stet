@@ -5,9 +5,20 @@ import ./tables { Allowance, Entry, Kinds, Procedure, Tables }
 import ./values { Money, Name }
 
 pub spec fn is_valid(household: Household, tables: Tables) -> Bool {
-  has_no_repeats(tables.procedures.map(procedure => procedure.name))
+  has_distinct_kinds(tables.kinds)
+    and has_no_repeats(tables.procedures.map(procedure => procedure.name))
     and tables.procedures.all(procedure => is_valid_procedure(procedure, tables.kinds, household))
     and is_valid_household(household, tables.kinds)
+}
+
+// Two different lists may share a name.
+pub spec fn has_distinct_kinds(kinds: Kinds) -> Bool {
+  has_no_repeats(kinds.debts)
+    and has_no_repeats(kinds.belongings)
+    and has_no_repeats(kinds.income)
+    and has_no_repeats(kinds.spending)
+    and has_no_repeats(kinds.transactions)
+    and has_no_repeats(kinds.earlier_relief)
 }
 
 pub spec fn is_valid_procedure(procedure: Procedure, kinds: Kinds, household: Household) -> Bool {
