@@ -21,6 +21,7 @@
 15. What's due on applying and my monthly payments add up to exactly the fee and the payments.
 16. Leaving out `owed_since` never shows an option as open on a day when it would be closed with the date entered.
 17. The total that I'm shown for an option's opening day is what screening on that day gives.
+18. Two spellings that match are never taken as two parties, or as two kinds in one list.
 
 ## Other rules
 - All law comes from the tables: every procedure, cap and time limit.

@@ -66,7 +66,7 @@ Enter `owed_since` for any debt whose age matters. Without it the debt is shown 
 
 Security is always the whole belonging, so a debt that's secured on it lowers every owner's stake. When a debt is charged on one owner's share alone, enter each share as its own belonging. For a 200,000 house, that's "Ana's half of the house" and "Ben's half of the house", each worth 100,000 and with one owner, and Ben's loan is `secured_on` his half.
 
-The tables have `kinds`, which lists every kind of `debts`, `belongings`, `income`, `spending`, `transactions` and `earlier_relief` that either file may name, and `procedures`.
+The tables have `kinds`, which lists every kind of `debts`, `belongings`, `income`, `spending`, `transactions` and `earlier_relief` that either file may name, and `procedures`. A name that's repeated in one list of `kinds` is refused, even as "home" and "Home". Two different lists may share a name.
 
 | A procedure | |
 |-|-|

@@ -46,6 +46,7 @@ const max_total: Money = 1_000_000_000_000_000
 internal fn check(household: Household, tables: Tables) {
   claim succeeds == validity.is_valid(household, tables)
 
+  check_declared_kinds(tables.kinds)
   check_distinct("procedures", tables.procedures.map(procedure => procedure.name))
   for procedure in tables.procedures {
     check_procedure(procedure, tables.kinds)
@@ -63,6 +64,18 @@ internal fn check(household: Household, tables: Tables) {
   check_flows("spending", household.spending, tables.kinds.spending)
   check_transactions(household, tables.kinds)
   check_parties(household)
+}
+
+// A kind's second spelling would escape the rules for its first.
+fn check_declared_kinds(kinds: Kinds) {
+  claim succeeds == validity.has_distinct_kinds(kinds)
+
+  check_distinct("kinds, debts", kinds.debts)
+  check_distinct("kinds, belongings", kinds.belongings)
+  check_distinct("kinds, income", kinds.income)
+  check_distinct("kinds, spending", kinds.spending)
+  check_distinct("kinds, transactions", kinds.transactions)
+  check_distinct("kinds, earlier_relief", kinds.earlier_relief)
 }
 
 fn check_procedure(procedure: Procedure, kinds: Kinds) {
