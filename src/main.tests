@@ -238,3 +238,21 @@ test "a kind that's declared in two spellings is refused" with scenarios {
       == refusal(`kinds, belongings: "Home" is listed twice`)
   })
 }
+
+test "a Turkish name is one party in capitals and in lower case" {
+  printed = report_after((edit household, edit _tables) => {
+    household.members[0].earlier_relief = []
+    household.others.push("Yılmaz")
+    household.transactions[0].party = "Yılmaz"
+    household.transactions[1].party = "YILMAZ"
+  })
+
+  expect printed.contains("== Small debt order: opens on 2027-03-21 ==")
+}
+
+test "a Turkish name can't be listed again in capitals" with scenarios {
+  with_demo(() => {
+    expect run_edited("household", `"others": [`, `"others": ["Yılmaz", "YILMAZ", `)
+      == refusal(`members and others: "YILMAZ" is listed twice`)
+  })
+}
