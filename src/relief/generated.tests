@@ -106,7 +106,11 @@ pub fn respelled(edit rng: Rng, name: Name) -> Name {
   var text = ""
   for character in " {name} ".chars {
     if is_rare(edit rng) { text += invisible[rng.below(invisible.size)] }
-    text += if character == ' ' { spaces[rng.below(spaces.size)] } else { "{character}" }
+    text += match character {
+      ' ' => spaces[rng.below(spaces.size)]
+      'i' => pick(edit rng, ["i", "I", "ı", "İ"])
+      else => "{character}"
+    }
   }
 
   if flip(edit rng) { text = unicode.trim(text) }
