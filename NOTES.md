@@ -52,7 +52,7 @@
 - Owning any share of a barred kind of belonging blocks entry, even with no equity in it.
 - Income and spending are the whole household's. Each entry is turned into a monthly amount and rounded to the nearest cent, with 52 weeks in a year.
 - Only transactions that the client took part in are flagged, for the amount less what was received. Those with one party add up, and the flag spells the name as its oldest transaction does. A party is connected if they're a member, or if any entry for them says so. Being listed in `others` doesn't make them connected.
-- Names that differ only in case, extra spaces, invisible characters or how an accent was typed are one party, match a listed name, and count as a repeated name. A borrower, owner, kind or security still has to be spelled exactly as it was declared.
+- Names that differ only in case, extra spaces, invisible characters or how an accent was typed are one party, match a listed name, and count as a repeated name. For that, i, I, ı and İ are all one letter. A borrower, owner, kind or security still has to be spelled exactly as it was declared.
 - Input is refused if it has a date after the screening's, a repeated name, a kind in two of a procedure's `covers`, `allowances` or `waits` or twice in its `priority`, owners that don't add up to 100, or a debt, belonging or transaction with no member in it.
 - So that nothing overflows, input is also refused if one list's amounts add up to more than 10^15, or a fee is more than that.
 - The library is imported by path, and isn't a package for `stet add`.

@@ -57,6 +57,8 @@ Start from the demo's. A field marked ? may be left out. Amounts have at most tw
 | `income`, `spending` | `kind`, `amount` and `per`: week, fortnight, month, quarter or year. |
 | `transactions` | `date`, `kind`, `by`, `party`, `is_connected` (a relative, friend or associate), `amount`, and what was `received`? for a sale. Every `party` has to be in `members` or `others`, however old the transaction is and whoever made it. |
 
+A party matches a listed name whatever its case and extra spaces, and i, I, ı and İ are all one letter. Listing two spellings that match is refused as a repeat. Other differences, such as the apostrophes in O'Brien and O’Brien, make another party. So **never list one party under two spellings:** their total would be split, which can hide a flag or a barrier.
+
 Exemptions go where they protect the most money, which can lose a belonging that they could have kept. With 3,000 for one vehicle, a 2,500 car and a 10,000 van could both be sold. Mark the car `"must_keep": true`, and it's kept, though 500 less is protected.
 - Marks count only under a procedure whose unprotected belongings are `"sold"`.
 - They're taken in the order listed. The client's whole stake in each is protected if that can be done along with the marked ones already kept. A mark on a belonging that can't be kept whole changes nothing.
