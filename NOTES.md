@@ -1,7 +1,7 @@
 # Notes
 
 ## Open questions
-- **What if a spread fee can't all be paid within `max_months`?** The ticket has the client pay monthly until the fee is paid, but rule 12 forbids a longer schedule, and rule 14 forbids blocking the option. So the schedule takes as much of the fee as fits in `max_months`, and the rest is due on applying. `max_months` is `months` by default, so a procedure that spreads its fee should set it, or there may be no room for any of the fee.
+None.
 
 ## Rules that must always hold
 1. Under every option, my covered and surviving debts add up to exactly what we owe. No debt goes missing.
