@@ -1,7 +1,7 @@
 // These tests run the real main on a simulated machine.
 import server/scenarios { CommandResult, run_command, start_command, write_file }
 import ./relief/household { Debt }
-import ./relief/tables { Cost, Entry }
+import ./relief/tables { Cost, Entry, Wait }
 
 const demo_tables: [u8] = embed "../demo/procedures.json"
 const demo_report: [u8] = embed "../demo/report.txt"
@@ -255,4 +255,22 @@ test "a Turkish name can't be listed again in capitals" with scenarios {
     expect run_edited("household", `"others": [`, `"others": ["Yılmaz", "YILMAZ", `)
       == refusal(`members and others: "YILMAZ" is listed twice`)
   })
+}
+
+test "an option that's blocked today lists the barrier that its wait brings" {
+  printed = report_after((edit _household, edit tables) => {
+    tables.procedures[bankruptcy].entry = Entry {
+      max_debt: 16_000,
+      min_surplus: 900,
+      waits: [Wait { after: ["small debt order"], lasts: :years(6) }],
+    }
+  })
+
+  expect printed.contains("""
+    - The monthly surplus is 250.00, below the minimum of 900.00.
+    - Earlier relief bars it: small debt order on 2021-06-30. This lapses on 2027-07-01.
+    - After waiting, the debt that counts would be 17,220.55, above the maximum of 16,000.00.
+
+    Debt
+    """)
 }
