@@ -1,7 +1,7 @@
 // Screens households for procedures that have a cost.
 import random
 import ./barriers { Barrier, Cause, Comparison }
-import ./generated { any_household, any_plan }
+import ./generated { any_household, any_plan, any_procedure }
 import ./household { Debt, Household, Member }
 import ./model
 import ./report
@@ -165,14 +165,35 @@ test "a plan is open on just the days that a plain model says, and for its reaso
         expect option.closes_because == if is_too_large { :debt_too_large } else { :unaffordable }
       }
     }
+  }
+}
 
-    // Once the wait is over, the model gives the barriers that were foreseen.
-    foreseen = option.barriers.filter_map(barrier => as_seen_then(barrier.cause))
-    if not foreseen.is_empty() {
-      last =
-        option.barriers.filter_map(barrier => barrier.lapses_on).max() else panic("there's a wait")
-      expect foreseen == model.causes_on(last, household, procedure, unprotected)
-    }
+// A barrier's amounts change as debts age, and so can the spelling of a party. It's still the same
+// sort of barrier.
+fn sort_of(cause: Cause) -> Text { "{cause}".cut('(').0 }
+
+test "whatever would block an option once its wait is over is listed today" (seed: u64) {
+  var rng = random.new(seed)
+  for at in 0..40 {
+    household = any_household(edit rng)
+    procedure = if at % 2 == 0 { any_procedure(edit rng) } else { any_plan(edit rng) }
+    option = option_for(household, procedure)
+    unprotected = option.belongings.sum(outcome => outcome.unprotected)
+    last = option.barriers.filter_map(barrier => barrier.lapses_on).max() else household.date
+    now = model.causes_on(household.date, household, procedure, unprotected)
+    then = model.causes_on(last, household, procedure, unprotected)
+    expect option.barriers.filter_map(barrier => as_seen_then(barrier.cause))
+      == then.filter(cause => not now.map(sort_of).has(sort_of(cause)))
+    expect option.barriers.map(barrier => place_in_list(barrier.cause)).is_sorted()
+  }
+}
+
+fn place_in_list(cause: Cause) -> Int {
+  match cause {
+    :age_unknown(_) => 0
+    :debt_too_large_by_then(_) => 2
+    :unaffordable(_) | :unaffordable_by_then(_) => 3
+    else => 1
   }
 }
 
