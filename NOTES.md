@@ -34,8 +34,9 @@ None.
 - A procedure that would cover none of the client's debts is blocked.
 - A fact that's needed and wasn't entered counts against the client, and the report says so. Without `owed_since`, a debt that has to be old enough survives. Without `resident_since`, a residence rule blocks entry.
 - A debt without `owed_since` may date from any day that could be entered, so it can age into cover unless `older_than` is `"forever"` or longer than the calendar's 10,000 years.
-- Debts that age into cover can pass `max_debt`, or raise the minimum payments beyond reach. Either closes an option for good. It then says to apply before that day, or is blocked if it wouldn't have opened by then. The report explains the earlier of the two, or `max_debt` on a tie, and the JSON gives just the day. An option that never opens lists every barrier that would stand after the wait, with `max_debt` first.
-- An option whose minimum can't be paid today is blocked, and shows no cost. Any other with a `cost` shows it for applying today, even if something else blocks it. The barriers about payments come after all the others.
+- Debts that age into cover can pass `max_debt`, or raise the minimum payments beyond reach. Either closes an option for good. It then says to apply before that day, or is blocked if it wouldn't have opened by then. The report explains the earlier of the two, or `max_debt` on a tie, and the JSON gives just the day.
+- An option's wait ends on the last day that any of its barriers lapses, and if none lapses there's no wait. Whatever else blocks it, it lists an "After waiting" barrier for `max_debt` and for the minimum payments, if that limit is met today and wouldn't be on that day. The one about debt follows today's barriers, except that those about payments stay last.
+- An option whose minimum can't be paid today is blocked, and shows no cost. Any other with a `cost` shows it for applying today, even if something else blocks it.
 - The fee has no part in whether a plan can be paid, and a surplus below zero pays nothing.
 - With `spread_fee`, the fee joins the monthly payments, as far as `max_months` of counted surplus has room after the payments. The rest of it is due on applying, which is all of it if there's no surplus.
 - A schedule begins "with the fee, " if it includes any of the fee, even if some is due on applying.

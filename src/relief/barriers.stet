@@ -22,7 +22,7 @@ pub type Cause =
   | nothing_covered
   | debt_too_small(Comparison)
   | debt_too_large(Comparison)
-  | debt_too_large_by_then(Comparison)  // once the other barriers have lapsed
+  | debt_too_large_by_then(Comparison)  // on the last day that another barrier lapses
   | too_much_unprotected(Comparison)
   | barred_belonging(Name)
   | income_too_high(Comparison)
@@ -90,14 +90,15 @@ internal fn find(household: Household, procedure: Procedure, findings: Findings)
   }
 
   found = barriers_today(household, procedure, findings)
-  :opens_on(day) = status(found) else return found
-  by_then = barriers_by_then(day, household, procedure, findings)
+  end_of_wait = found.filter_map(barrier => barrier.lapses_on).max() else household.date
+  by_then = barriers_by_then(end_of_wait, household, procedure, findings)
   if by_then.is_empty() { return found }
-  proof never_opens(day, found, household, procedure, findings)
+  proof never_opens(end_of_wait, found, household, procedure, findings)
   found + by_then
 }
 
-// Debts age into cover during a wait, and can close the option before it's over.
+// Debts age into cover during a wait, and can close the option before it's over. The minimum
+// payments are tested here for today too, since their barrier always comes last.
 fn barriers_by_then(
   day: Date,
   household: Household,
@@ -106,24 +107,34 @@ fn barriers_by_then(
 ) -> List<Barrier> {
   proved require debts.accounts_for_all(findings.debts, household, procedure)
   proved require day >= household.date
-  proved require is_not_closed(household.date, household, procedure, findings)
   claim result.all(barrier => barrier.lapses_on is none)
-  claim result.is_empty() == is_not_closed(day, household, procedure, findings)
-
-  var found = List<Barrier>()
-  if procedure.entry.debt_counted == :covered {
-    if above(debts.covered_on(day, findings.debts), procedure.entry.max_debt) is some(gap) {
-      found.push(Barrier { cause: :debt_too_large_by_then(gap) })
-    }
+  claim if is_under_max(household.date, household, procedure.entry, findings.debts) {
+    result.is_empty() == is_not_closed(day, household, procedure, findings)
   }
 
-  if unaffordable_on(day, household, procedure, findings) is some(gap) {
+  var found = List<Barrier>()
+  covered = debts.covered_on(day, findings.debts)
+  if newly_too_large(covered, procedure.entry, findings.debts) is some(gap) {
+    found.push(Barrier { cause: :debt_too_large_by_then(gap) })
+  }
+
+  if unaffordable_on(household.date, household, procedure, findings) is some(gap) {
+    found.push(Barrier { cause: :unaffordable(gap) })
+  } else if unaffordable_on(day, household, procedure, findings) is some(gap) {
     found.push(Barrier { cause: :unaffordable_by_then(gap) })
   }
 
   found
 }
 
+// Compares a later cover with `max_debt`, if that's met today and wouldn't be then.
+fn newly_too_large(later: Money, entry: Entry, outcomes: [DebtOutcome]) -> Comparison? {
+  if entry.debt_counted == :all { return none }
+  if above(outcomes.sum(debt => debt.covered), entry.max_debt) is not none { return none }
+  above(later, entry.max_debt)
+}
+
+// Returns all of today's barriers but the one about payments.
 fn barriers_today(household: Household, procedure: Procedure, findings: Findings) -> List<Barrier> {
   proved require debts.accounts_for_all(findings.debts, household, procedure)
   proved require transactions.are_the_flags(findings.flags, household, procedure)
@@ -144,10 +155,6 @@ fn barriers_today(household: Household, procedure: Procedure, findings: Findings
   found.extend(of_means)
   found.extend(of_history)
   found.extend(of_flags)
-  if unaffordable_on(household.date, household, procedure, findings) is some(gap) {
-    found.push(Barrier { cause: :unaffordable(gap) })
-  }
-
   prove every day: Date {
     if day >= household.date { explains(found, day, household, procedure, findings) }
   } by {
@@ -159,8 +166,7 @@ fn barriers_today(household: Household, procedure: Procedure, findings: Findings
       == (have_lapsed(of_debts, day)
         and of_means.is_empty()
         and have_lapsed(of_history, day)
-        and have_lapsed(of_flags, day)
-        and can_pay_on(household.date, household, procedure, findings))
+        and have_lapsed(of_flags, day))
     prove have_lapsed(of_flags, day) == not transactions.bars_entry_on(day, household, procedure)
     prove have_lapsed(of_history, day) == eligibility.has_waited(day, household, entry)
     prove if is_under_max(day, household, entry, findings.debts) {
@@ -296,10 +302,7 @@ fn would_age_past_a_limit(household: Household, procedure: Procedure, findings: 
   proved require debts.accounts_for_all(findings.debts, household, procedure)
 
   covered = findings.eventual_cover.sum()
-  if procedure.entry.debt_counted == :covered and procedure.entry.max_debt is some(most) {
-    if findings.debts.sum(debt => debt.covered) <= most < covered { return true }
-  }
-
+  if newly_too_large(covered, procedure.entry, findings.debts) is not none { return true }
   plan = findings.plan(procedure) else return false
   var priority: Amount = 0
   for at, debt in household.debts {

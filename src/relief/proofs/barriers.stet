@@ -60,7 +60,7 @@ spec fn explains(
   may_enter_on(day, household, procedure, findings)
       == (have_lapsed(found, day) and is_not_closed(day, household, procedure, findings))
     and if have_lapsed(found, day) {
-      is_not_closed(household.date, household, procedure, findings)
+      is_under_max(household.date, household, procedure.entry, findings.debts)
     }
 }
 
@@ -135,8 +135,11 @@ proof fn never_opens(
     if day >= household.date { explains(found, day, household, procedure, findings) }
   }
 
-  require agrees_with(:opens_on(first), found)
-  require not is_not_closed(first, household, procedure, findings)
+  require first == household.date or found.any(barrier => barrier.lapses_on == first)
+  require if is_under_max(household.date, household, procedure.entry, findings.debts) {
+    not is_not_closed(first, household, procedure, findings)
+  }
+
   claim every day: Date {
     if day >= household.date { not may_enter_on(day, household, procedure, findings) }
   } by {
