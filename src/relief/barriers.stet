@@ -74,6 +74,7 @@ internal fn Findings.plan(self, procedure: Procedure) -> Plan? {
 
 internal fn find(household: Household, procedure: Procedure, findings: Findings) -> List<Barrier> {
   proved require debts.accounts_for_all(findings.debts, household, procedure)
+  proved require debts.is_eventual_cover(findings.eventual_cover, household, procedure)
   proved require transactions.are_the_flags(findings.flags, household, procedure)
   spec unprotected = findings.belongings.sum(outcome => outcome.unprotected)
   claim every given: Status {
@@ -112,6 +113,8 @@ fn barriers_by_then(
     result.is_empty() == is_not_closed(day, household, procedure, findings)
   }
 
+  proof debts.promises_add_up(household.date, findings.debts, household, procedure)
+  proof stays_closed(household.date, day, household, procedure, findings)
   var found = List<Barrier>()
   covered = debts.covered_on(day, findings.debts)
   if newly_too_large(covered, procedure.entry, findings.debts) is some(gap) {
@@ -137,6 +140,7 @@ fn newly_too_large(later: Money, entry: Entry, outcomes: [DebtOutcome]) -> Compa
 // Returns all of today's barriers but the one about payments.
 fn barriers_today(household: Household, procedure: Procedure, findings: Findings) -> List<Barrier> {
   proved require debts.accounts_for_all(findings.debts, household, procedure)
+  proved require debts.is_eventual_cover(findings.eventual_cover, household, procedure)
   proved require transactions.are_the_flags(findings.flags, household, procedure)
   claim all_stand(result, household.date)
   claim every day: Date {
@@ -146,6 +150,7 @@ fn barriers_today(household: Household, procedure: Procedure, findings: Findings
   proof debts.promises_add_up(household.date, findings.debts, household, procedure)
   entry = procedure.entry
   var found = age_barriers(household, procedure, findings)
+  spec of_ages = found
   of_debts = debt_barriers(household, entry, findings.debts)
   of_means = belonging_barriers(household, entry, findings.belongings)
     + budget_barriers(household, entry, findings.budget)
@@ -161,12 +166,17 @@ fn barriers_today(household: Household, procedure: Procedure, findings: Findings
     debts.promises_add_up(day, findings.debts, household, procedure)
     debts.cover_only_grows(household.date, day, findings.debts)
     stays_closed(household.date, day, household, procedure, findings)
+    prove if is_not_closed(day, household, procedure, findings) {
+      of_ages.is_empty() == needs_no_dates(household, procedure, findings)
+    }
+
     transactions.flags_say_what_bars_entry(day, findings.flags, household, procedure)
-    prove have_lapsed(found, day)
-      == (have_lapsed(of_debts, day)
-        and of_means.is_empty()
-        and have_lapsed(of_history, day)
-        and have_lapsed(of_flags, day))
+    lapse_together(of_ages, of_debts, day)
+    lapse_together(of_ages + of_debts, of_means, day)
+    lapse_together(of_ages + of_debts + of_means, of_history, day)
+    lapse_together(of_ages + of_debts + of_means + of_history, of_flags, day)
+    never_lapse(of_ages, day)
+    never_lapse(of_means, day)
     prove have_lapsed(of_flags, day) == not transactions.bars_entry_on(day, household, procedure)
     prove have_lapsed(of_history, day) == eligibility.has_waited(day, household, entry)
     prove if is_under_max(day, household, entry, findings.debts) {
@@ -282,9 +292,17 @@ pub spec fn agrees_with(given: Status, found: [Barrier]) -> Bool {
 // A debt with no date is shown as surviving, but may really be covered, today or on any later day.
 fn age_barriers(household: Household, procedure: Procedure, findings: Findings) -> List<Barrier> {
   proved require debts.accounts_for_all(findings.debts, household, procedure)
+  proved require debts.is_eventual_cover(findings.eventual_cover, household, procedure)
+  claim result.all(barrier => barrier.lapses_on is none)
+  claim if is_not_closed(household.date, household, procedure, findings) {
+    result.is_empty() == needs_no_dates(household, procedure, findings)
+  }
 
   var found = List<Barrier>()
   for at, debt in household.debts {
+    invariant found.is_empty()
+      == not any done in 0..at { debts.may_hide_cover_of(done, household, procedure) }
+
     if debt.owed_since is none and findings.eventual_cover[at] > findings.debts[at].covered {
       found.push(Barrier { cause: :age_unknown(debt.name) })
     }
@@ -300,8 +318,15 @@ fn age_barriers(household: Household, procedure: Procedure, findings: Findings) 
 // Returns whether the eventual cover would break a limit that's met today.
 fn would_age_past_a_limit(household: Household, procedure: Procedure, findings: Findings) -> Bool {
   proved require debts.accounts_for_all(findings.debts, household, procedure)
+  proved require debts.is_eventual_cover(findings.eventual_cover, household, procedure)
+  spec unprotected = findings.belongings.sum(outcome => outcome.unprotected)
+  claim if is_not_closed(household.date, household, procedure, findings) {
+    result == not eligibility.never_closes(household, procedure, unprotected, findings.budget)
+  }
 
   covered = findings.eventual_cover.sum()
+  prove covered == debts.eventual_total(household, procedure)
+  proof debts.promises_add_up(household.date, findings.debts, household, procedure)
   if newly_too_large(covered, procedure.entry, findings.debts) is not none { return true }
   plan = findings.plan(procedure) else return false
   var priority: Amount = 0
@@ -309,6 +334,7 @@ fn would_age_past_a_limit(household: Household, procedure: Procedure, findings: 
     if plan.cost.priority.has(debt.kind) { priority += findings.eventual_cover[at] }
   }
 
+  prove priority == debts.eventual_total_of_kinds(plan.cost.priority, household, procedure)
   unaffordable_on(household.date, household, procedure, findings) is none
     and unaffordable(plan, covered, priority) is not none
 }

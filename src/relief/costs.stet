@@ -8,7 +8,7 @@ import ./eligibility
 import ./household { Household }
 import ./payments { Plan }
 import ./payouts { Payout }
-import ./tables { Cost, Months, Procedure }
+import ./tables { Cost, Fate, Months, Procedure }
 import ./values { Amount, Money }
 
 pub data CostOutcome {
@@ -35,8 +35,10 @@ internal fn work_out(
 ) -> CostOutcome? {
   proved require debts.accounts_for_all(findings.debts, household, procedure)
   proved require if procedure.cost is some(cost) { cost.months <= cost.longest_term() }
+  proved require if status is :opens_on(day) { day >= household.date }
   spec unprotected = findings.belongings.sum(outcome => outcome.unprotected)
   claim is_true_cost(result, findings.debts, household, procedure, unprotected, findings.budget)
+  claim has_true_opening_total(result, status, household, procedure, unprotected, findings.budget)
 
   plan = try findings.plan(procedure)
   cost = plan.cost
@@ -55,6 +57,9 @@ internal fn work_out(
   (sales, paid) = plan.sales_and_payments(covered, priority)
   total = cost.fee + sales + paid
   later_total = if status is :opens_on(day) {
+    proof debts.promises_add_up(day, findings.debts, household, procedure)
+    proof debts.promises_of_kinds_add_up(day, cost.priority, findings.debts, household, procedure)
+    proof debts.cover_is_within_balances(day, cost.priority, household, procedure)
     total_on(day, plan, findings.debts, priority_debts)
   } else {
     total
@@ -87,6 +92,11 @@ internal fn work_out(
 
 // Debts that age into cover during a wait can raise the total.
 fn total_on(day: Date, plan: Plan, outcomes: [DebtOutcome], priority: [DebtOutcome]) -> Amount {
+  spec covered = debts.promised_total(day, outcomes)
+  spec first = debts.promised_total(day, priority)
+  proved require first <= covered
+  claim result == total_for(covered, first, plan.unprotected, plan.surplus, plan.fate, plan.cost)
+
   (sales, paid) =
     plan.sales_and_payments(debts.covered_on(day, outcomes), debts.covered_on(day, priority))
   plan.cost.fee + sales + paid
@@ -141,6 +151,48 @@ spec fn has_right_amounts(
     and shown.sales == (if is_sold { min(unprotected, full_sum) } else { 0 })
     and shown.payments == min(max(surplus * cost.months, minimum), full_sum - shown.sales)
     and shown.total == shown.fee + shown.sales + shown.payments
+}
+
+// The total for an opening day is shown just where it isn't today's.
+pub spec fn has_true_opening_total(
+  given: CostOutcome?,
+  status: Status,
+  household: Household,
+  procedure: Procedure,
+  unprotected: Money,
+  budget: Budget,
+) -> Bool {
+  opaque
+  shown = given else return true
+  cost = procedure.cost else return false
+  :opens_on(day) = status else return shown.total_on_opening is none
+  total = total_for(
+    debts.total_cover_on(day, household, procedure),
+    debts.cover_of_kinds_on(day, cost.priority, household, procedure),
+    unprotected,
+    max(budget.surplus, 0),
+    procedure.unprotected_belongings,
+    cost,
+  )
+
+  if shown.total_on_opening is some(other) {
+    other == total and other != shown.total
+  } else {
+    shown.total == total
+  }
+}
+
+spec fn total_for(
+  covered: Money,
+  priority: Money,
+  unprotected: Money,
+  surplus: Money,
+  fate: Fate,
+  cost: Cost,
+) -> Money {
+  minimum = eligibility.minimum_for(covered, priority, unprotected, fate, cost)
+  offered = max(surplus * cost.months, minimum) + if fate == :sold { unprotected } else { 0 }
+  cost.fee + min(offered, eligibility.least_to_pay(covered, cost))
 }
 
 // Of a fee that's spread, just what the longest term can't pay is due on applying. That's never

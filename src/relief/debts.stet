@@ -103,6 +103,9 @@ internal fn eventual_cover(
   procedure: Procedure,
   divided: Equity,
 ) -> List<Amount> {
+  proved require divided.is_for(household)
+  claim is_eventual_cover(result, household, procedure)
+
   List.filled_by(household.debts.size, at => {
     debt = household.debts[at]
     if can_be_covered(debt, household.client, procedure) {
@@ -232,6 +235,57 @@ pub spec fn cover_of_kinds_on(
       cover_on(day, debt, equity.collateral_for(at, household), household.client, procedure)
     else => 0
   })
+}
+
+pub spec fn is_eventual_cover(
+  amounts: [Amount],
+  household: Household,
+  procedure: Procedure,
+) -> Bool {
+  amounts.size == household.debts.size
+    and every at, amount in amounts { amount == eventual_cover_of(at, household, procedure) }
+}
+
+// What the table covers of a debt in the end, if one that has no date is as old as can be.
+pub spec fn eventual_cover_of(at: Int, household: Household, procedure: Procedure) -> Money {
+  debt = household.debts.get(at) else return 0
+  aged = Debt { ..debt, owed_since: debt.owed_since else periods.first_day }
+  cover_on(
+    periods.final_day,
+    aged,
+    equity.collateral_for(at, household),
+    household.client,
+    procedure,
+  )
+}
+
+pub spec fn eventual_total(household: Household, procedure: Procedure) -> Money {
+  range_list(0, household.debts.size).sum(at => eventual_cover_of(at, household, procedure))
+}
+
+pub spec fn eventual_total_of_kinds(
+  kinds: [Name],
+  household: Household,
+  procedure: Procedure,
+) -> Money {
+  range_list(0, household.debts.size).sum(at => match household.debts.get(at) {
+    some(debt) if kinds.has(debt.kind) => eventual_cover_of(at, household, procedure)
+    else => 0
+  })
+}
+
+pub spec fn may_hide_cover(household: Household, procedure: Procedure) -> Bool {
+  opaque
+  any at in 0..household.debts.size { may_hide_cover_of(at, household, procedure) }
+}
+
+// The debt has no date, and would add to the cover if it were old enough.
+pub spec fn may_hide_cover_of(at: Int, household: Household, procedure: Procedure) -> Bool {
+  debt = household.debts.get(at) else return false
+  collateral = equity.collateral_for(at, household)
+  debt.owed_since is none
+    and eventual_cover_of(at, household, procedure)
+      > cover_on(household.date, debt, collateral, household.client, procedure)
 }
 
 // What the client is told would be covered of the debts of these kinds, among the first `count`.

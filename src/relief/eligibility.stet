@@ -50,6 +50,26 @@ pub spec fn may_enter(
     and has_waited(day, household, procedure.entry)
     and not transactions.bars_entry_on(day, household, procedure)
     and can_pay(day, household, procedure, unprotected, budget)
+    and if debts.may_hide_cover(household, procedure) {
+      never_closes(household, procedure, unprotected, budget)
+    }
+}
+
+// `max_debt` is met, and the minimum can be paid, once every debt that can age into cover has.
+pub spec fn never_closes(
+  household: Household,
+  procedure: Procedure,
+  unprotected: Money,
+  budget: Budget,
+) -> Bool {
+  opaque
+  covered = debts.eventual_total(household, procedure)
+  has_little_enough_debt(covered, household, procedure.entry)
+    and if procedure.cost is some(cost) {
+      priority = debts.eventual_total_of_kinds(cost.priority, household, procedure)
+      minimum_for(covered, priority, unprotected, procedure.unprotected_belongings, cost)
+        <= max(budget.surplus, 0) * (cost.max_months else cost.months)
+    }
 }
 
 pub spec fn has_enough_debt(covered: Money, household: Household, entry: Entry) -> Bool {

@@ -4,8 +4,9 @@ import time { Date }
 pub type Count = Int where it >= 0, "can't be negative"
 pub type Period = days(Count) | months(Count) | years(Count) | forever
 
-// No date that can be entered is earlier.
+// The ends of the calendar
 pub const first_day = Date { year: 0, month: 1, day: 1 }
+pub const final_day = Date { year: 9999, month: 12, day: 31 }
 
 // Returns the first day after the period, or none if the calendar has no such day. A period runs
 // through its anniversary, so that nobody is told to apply a day early.

@@ -148,6 +148,9 @@ spec fn keeps_the_rules(option: ReliefOption, household: Household, procedure: P
     and costs.is_true_cost(
       option.cost, option.debts, household, procedure, unprotected, option.budget,
     )
+    and costs.has_true_opening_total(
+      option.cost, option.status, household, procedure, unprotected, option.budget,
+    )
     and barriers.agrees_with(option.status, option.barriers)
     and (option.status != :blocked or option.apply_before is none)
     and eligibility.is_true(option.status, household, procedure, unprotected, option.budget)

@@ -5,6 +5,15 @@ spec fn have_lapsed(found: [Barrier], day: Date) -> Bool {
   found.all(barrier => barrier.lapses_on is some(lapse) and lapse <= day)
 }
 
+proof fn lapse_together(first: [Barrier], second: [Barrier], day: Date) {
+  claim have_lapsed(first + second, day) == (have_lapsed(first, day) and have_lapsed(second, day))
+}
+
+proof fn never_lapse(found: [Barrier], day: Date) {
+  require found.all(barrier => barrier.lapses_on is none)
+  claim have_lapsed(found, day) == found.is_empty()
+}
+
 spec fn all_stand(found: [Barrier], day: Date) -> Bool {
   found.all(barrier => if barrier.lapses_on is some(lapse) { day < lapse })
 }
@@ -36,6 +45,13 @@ spec fn can_pay_on(
 ) -> Bool {
   unprotected = findings.belongings.sum(outcome => outcome.unprotected)
   eligibility.can_pay(day, household, procedure, unprotected, findings.budget)
+}
+
+spec fn needs_no_dates(household: Household, procedure: Procedure, findings: Findings) -> Bool {
+  unprotected = findings.belongings.sum(outcome => outcome.unprotected)
+  if debts.may_hide_cover(household, procedure) {
+    eligibility.never_closes(household, procedure, unprotected, findings.budget)
+  }
 }
 
 // The debt that's covered by this day is neither over the limit nor unaffordable.

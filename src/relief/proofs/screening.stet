@@ -51,4 +51,20 @@ proof fn open_on_same_days(
   }
 
   claim spread.status == up_front.status and spread.apply_before == up_front.apply_before
+
+  spec spreading = with_cost(procedure, cost, true)
+  spec not_spreading = with_cost(procedure, cost, false)
+  spec unprotected = spread.belongings.sum(outcome => outcome.unprotected)
+  prove debts.may_hide_cover(household, spreading) == debts.may_hide_cover(household, not_spreading)
+  prove eligibility.never_closes(household, spreading, unprotected, spread.budget)
+    == eligibility.never_closes(household, not_spreading, unprotected, up_front.budget)
+  prove spread.budget.surplus == up_front.budget.surplus
+  prove spread.budget.income == up_front.budget.income
+  prove every day: Date {
+    eligibility.may_enter(day, household, spreading, unprotected, spread.budget)
+      == eligibility.may_enter(day, household, not_spreading, unprotected, up_front.budget)
+  } by {
+    unfold eligibility.may_enter(day, household, spreading, unprotected, spread.budget)
+    unfold eligibility.may_enter(day, household, not_spreading, unprotected, up_front.budget)
+  }
 }
