@@ -96,6 +96,11 @@ fn screen_for(procedure: Procedure, household: Household, divided: Equity) -> Re
     procedure.entry,
   )
 
+  // What's unprotected depends on no date.
+  claim result.belongings.sum(outcome => outcome.unprotected)
+    == marks.protect(household.belongings, divided.stakes, procedure).ledger.rows
+      .sum(row => row.stake - row.draws.sum())
+
   protected = marks.protect(household.belongings, divided.stakes, procedure)
   findings = Findings {
     debts: debts.classify(household, procedure, divided),

@@ -1,4 +1,4 @@
-// Compares two screenings of one household, with the fee spread and with it paid on applying.
+// Compares two screenings that differ in one thing, such as the day or how the fee is paid.
 part of screening
 
 // Spreading the fee never changes what the client pays in all, what any lender gets, or whether and
@@ -67,4 +67,65 @@ proof fn open_on_same_days(
     unfold eligibility.may_enter(day, household, spreading, unprotected, spread.budget)
     unfold eligibility.may_enter(day, household, not_spreading, unprotected, up_front.budget)
   }
+}
+
+// The total that's shown for an option's opening day is what screening on that day gives.
+pub proof fn opening_total_is_kept(
+  procedure: Procedure,
+  household: Household,
+  day: Date,
+  divided: Equity,
+) {
+  spec later = Household { ..household, date: day }
+
+  require divided.is_for(household)
+  require household.debts.all(debt => debt.borrowers.all_distinct(name => name))
+  require if procedure.cost is some(cost) { cost.months <= cost.longest_term() }
+  require screen_for(procedure, household, divided) returns _
+  require screen_for(procedure, later, divided) returns _
+
+  spec now = screen_for(procedure, household, divided)
+  spec then = screen_for(procedure, later, divided)
+  claim if now.status == :opens_on(day) {
+    (now.cost?.total_on_opening else now.cost?.total) == then.cost?.total
+  }
+
+  prove now.belongings.sum(outcome => outcome.unprotected)
+    == then.belongings.sum(outcome => outcome.unprotected)
+  if now.status == :opens_on(day) { priced_alike(now, then, day, procedure, household) }
+}
+
+proof fn priced_alike(
+  now: ReliefOption,
+  then: ReliefOption,
+  day: Date,
+  procedure: Procedure,
+  household: Household,
+) {
+  spec later = Household { ..household, date: day }
+  spec unprotected = now.belongings.sum(outcome => outcome.unprotected)
+
+  require keeps_the_rules(now, household, procedure), keeps_the_rules(then, later, procedure)
+  require then.belongings.sum(outcome => outcome.unprotected) == unprotected
+  require now.status == :opens_on(day)
+
+  claim (now.cost?.total_on_opening else now.cost?.total) == then.cost?.total
+
+  prove now.budget.surplus == then.budget.surplus
+  prove eligibility.may_enter(day, household, procedure, unprotected, now.budget)
+  prove eligibility.can_pay(day, household, procedure, unprotected, now.budget)
+  eligibility.minimum_only_grows(household.date, day, household, procedure, unprotected, now.budget)
+  prove debts.total_cover_on(day, later, procedure)
+    == debts.total_cover_on(day, household, procedure)
+  if procedure.cost is some(cost) {
+    prove debts.cover_of_kinds_on(day, cost.priority, later, procedure)
+      == debts.cover_of_kinds_on(day, cost.priority, household, procedure)
+  }
+
+  prove eligibility.can_pay(day, later, procedure, unprotected, then.budget)
+  prove costs.is_true_cost(now.cost, now.debts, household, procedure, unprotected, now.budget)
+  prove costs.is_true_cost(then.cost, then.debts, later, procedure, unprotected, then.budget)
+  prove costs.has_true_opening_total(
+    now.cost, now.status, household, procedure, unprotected, now.budget,
+  )
 }
