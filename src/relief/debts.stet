@@ -308,7 +308,7 @@ pub spec fn promised_of_kinds(
 }
 
 // What the procedure's table covers of a debt, if the client applies on this day.
-spec fn cover_on(
+pub spec fn cover_on(
   day: Date,
   debt: Debt,
   collateral: Money,

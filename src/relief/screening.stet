@@ -1,5 +1,5 @@
 // The library's entry point: screens a household for each procedure in the tables.
-part proofs/screening
+part proofs/screening, proofs/dates
 
 import json { Json }
 import time { Date }
@@ -10,7 +10,7 @@ import ./costs { CostOutcome }
 import ./debts { DebtOutcome }
 import ./eligibility
 import ./equity { Equity }
-import ./household { Household }
+import ./household { Debt, Household }
 import ./marks
 import ./protection
 import ./tables { Cost, Entry, Procedure, Tables }

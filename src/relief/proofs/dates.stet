@@ -1,0 +1,197 @@
+// Compares a household with the same one, after `owed_since` has been left out of some debts.
+part of screening
+
+// Leaving out `owed_since` never shows an option as open on a day when the dates would close it.
+pub proof fn leaving_out_dates_opens_nothing(
+  procedure: Procedure,
+  dated: Household,
+  undated: Household,
+  day: Date,
+  divided: Equity,
+  divided_again: Equity,
+) {
+  require has_fewer_dates(undated, dated), day >= dated.date
+
+  // `screen` makes sure of these before it calls `screen_for`.
+  require divided.is_for(dated), divided_again.is_for(undated)
+  require dated.debts.all(debt => debt.borrowers.all_distinct(name => name))
+  require undated.debts.all(debt => debt.borrowers.all_distinct(name => name))
+  require if procedure.cost is some(cost) { cost.months <= cost.longest_term() }
+
+  require screen_for(procedure, dated, divided) returns _
+  require screen_for(procedure, undated, divided_again) returns _
+
+  spec with_dates = screen_for(procedure, dated, divided)
+  spec without = screen_for(procedure, undated, divided_again)
+  claim if without.is_open_on(day) { with_dates.is_open_on(day) }
+
+  prove every item in dated.belongings {
+    equity.stake_in(item, dated) == equity.stake_in(item, undated)
+  }
+
+  prove divided.stakes == divided_again.stakes
+  prove with_dates.belongings.sum(outcome => outcome.unprotected)
+    == without.belongings.sum(outcome => outcome.unprotected)
+  stays_open(with_dates, without, day, procedure, dated, undated)
+}
+
+spec fn has_fewer_dates(undated: Household, dated: Household) -> Bool {
+  identical(undated, Household { ..dated, debts: undated.debts })
+    and undated.debts.size == dated.debts.size
+    and every at, debt in dated.debts {
+      undated.debts[at] == debt or undated.debts[at] == Debt { ..debt, owed_since: none }
+    }
+}
+
+proof fn stays_open(
+  with_dates: ReliefOption,
+  without: ReliefOption,
+  day: Date,
+  procedure: Procedure,
+  dated: Household,
+  undated: Household,
+) {
+  spec unprotected = without.belongings.sum(outcome => outcome.unprotected)
+
+  require has_fewer_dates(undated, dated), day >= dated.date
+  require keeps_the_rules(with_dates, dated, procedure),
+    keeps_the_rules(without, undated, procedure)
+  require with_dates.belongings.sum(outcome => outcome.unprotected) == unprotected
+
+  claim if without.is_open_on(day) { with_dates.is_open_on(day) }
+
+  prove with_dates.budget.surplus == without.budget.surplus
+  prove with_dates.budget.income == without.budget.income
+  if without.is_open_on(day) {
+    prove eligibility.may_enter(day, undated, procedure, unprotected, without.budget)
+    may_still_enter(day, procedure, dated, undated, unprotected, without.budget)
+    prove eligibility.may_enter(day, dated, procedure, unprotected, with_dates.budget) by {
+      unfold eligibility.may_enter(day, dated, procedure, unprotected, with_dates.budget)
+      unfold eligibility.may_enter(day, dated, procedure, unprotected, without.budget)
+    }
+  }
+}
+
+proof fn may_still_enter(
+  day: Date,
+  procedure: Procedure,
+  dated: Household,
+  undated: Household,
+  unprotected: Money,
+  budget: Budget,
+) {
+  require has_fewer_dates(undated, dated)
+  require eligibility.may_enter(day, undated, procedure, unprotected, budget)
+  claim eligibility.may_enter(day, dated, procedure, unprotected, budget)
+
+  unfold eligibility.may_enter(day, undated, procedure, unprotected, budget)
+  unfold eligibility.may_enter(day, dated, procedure, unprotected, budget)
+  unfold eligibility.never_closes(undated, procedure, unprotected, budget)
+  unfold eligibility.never_closes(dated, procedure, unprotected, budget)
+  totals_are_between(day, procedure, dated, undated)
+  owes_the_same(dated, undated)
+  prove transactions.bars_entry_on(day, dated, procedure)
+    == transactions.bars_entry_on(day, undated, procedure)
+  if procedure.cost is some(cost) {
+    kinds_are_between(day, cost.priority, procedure, dated, undated)
+    spec most = debts.eventual_total(undated, procedure)
+    spec most_first = debts.eventual_total_of_kinds(cost.priority, undated, procedure)
+    eligibility.more_owed_takes_more(debts.total_cover_on(day, dated, procedure), most, cost)
+    eligibility.more_owed_takes_more(debts.eventual_total(dated, procedure), most, cost)
+    eligibility.more_owed_takes_more(
+      debts.cover_of_kinds_on(day, cost.priority, dated, procedure),
+      most_first,
+      cost,
+    )
+    eligibility.more_owed_takes_more(
+      debts.eventual_total_of_kinds(cost.priority, dated, procedure),
+      most_first,
+      cost,
+    )
+  }
+}
+
+proof fn owes_the_same(dated: Household, undated: Household) {
+  require has_fewer_dates(undated, dated)
+  claim dated.debts.sum(debt => if debt.borrowers.has(dated.client) { debt.balance } else { 0 })
+    == undated.debts.sum(debt => if debt.borrowers.has(undated.client) { debt.balance } else { 0 })
+}
+
+// The dates can only add to the cover, and by no more than was supposed without them.
+proof fn totals_are_between(day: Date, procedure: Procedure, dated: Household, undated: Household) {
+  spec least = debts.total_cover_on(day, undated, procedure)
+  spec covered = debts.total_cover_on(day, dated, procedure)
+
+  require has_fewer_dates(undated, dated)
+
+  claim least
+    <= covered
+    <= debts.eventual_total(dated, procedure)
+    <= debts.eventual_total(undated, procedure)
+  claim if not debts.may_hide_cover(undated, procedure) {
+    covered == least and not debts.may_hide_cover(dated, procedure)
+  }
+
+  unfold debts.may_hide_cover(undated, procedure)
+  unfold debts.may_hide_cover(dated, procedure)
+  prove every at in 0..dated.debts.size { is_between(at, day, procedure, dated, undated) } by {
+    cover_is_between(at, day, procedure, dated, undated)
+  }
+}
+
+proof fn kinds_are_between(
+  day: Date,
+  kinds: [Name],
+  procedure: Procedure,
+  dated: Household,
+  undated: Household,
+) {
+  spec covered = debts.cover_of_kinds_on(day, kinds, dated, procedure)
+
+  require has_fewer_dates(undated, dated)
+
+  claim covered
+    <= debts.eventual_total_of_kinds(kinds, dated, procedure)
+    <= debts.eventual_total_of_kinds(kinds, undated, procedure)
+  claim if not debts.may_hide_cover(undated, procedure) {
+    covered == debts.cover_of_kinds_on(day, kinds, undated, procedure)
+  }
+
+  unfold debts.may_hide_cover(undated, procedure)
+  prove every at in 0..dated.debts.size { is_between(at, day, procedure, dated, undated) } by {
+    cover_is_between(at, day, procedure, dated, undated)
+  }
+}
+
+spec fn is_between(
+  at: Int,
+  day: Date,
+  procedure: Procedure,
+  dated: Household,
+  undated: Household,
+) -> Bool {
+  one = dated.debts.get(at) else return false
+  other = undated.debts.get(at) else return false
+  covered = debts.cover_on(day, one, equity.collateral_for(at, dated), dated.client, procedure)
+  least = debts.cover_on(day, other, equity.collateral_for(at, undated), undated.client, procedure)
+  least
+      <= covered
+      <= debts.eventual_cover_of(at, dated, procedure)
+      <= debts.eventual_cover_of(at, undated, procedure)
+    and if not debts.may_hide_cover_of(at, undated, procedure) {
+      covered == least and not debts.may_hide_cover_of(at, dated, procedure)
+    }
+}
+
+proof fn cover_is_between(
+  at: Int,
+  day: Date,
+  procedure: Procedure,
+  dated: Household,
+  undated: Household,
+) {
+  require has_fewer_dates(undated, dated), 0 <= at < dated.debts.size
+  claim is_between(at, day, procedure, dated, undated)
+
+  prove equity.collateral_for(at, dated) == equity.collateral_for(at, undated)
+}
