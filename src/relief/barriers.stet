@@ -93,8 +93,7 @@ internal fn find(household: Household, procedure: Procedure, findings: Findings)
   found = barriers_today(household, procedure, findings)
   end_of_wait = found.filter_map(barrier => barrier.lapses_on).max() else household.date
   by_then = barriers_by_then(end_of_wait, household, procedure, findings)
-  if by_then.is_empty() { return found }
-  proof never_opens(end_of_wait, found, household, procedure, findings)
+  proof settle_status(end_of_wait, found, by_then, household, procedure, findings)
   found + by_then
 }
 
@@ -113,7 +112,6 @@ fn barriers_by_then(
     result.is_empty() == is_not_closed(day, household, procedure, findings)
   }
 
-  proof debts.promises_add_up(household.date, findings.debts, household, procedure)
   proof stays_closed(household.date, day, household, procedure, findings)
   var found = List<Barrier>()
   covered = debts.covered_on(day, findings.debts)

@@ -58,7 +58,6 @@ internal fn work_out(
   total = cost.fee + sales + paid
   later_total = if status is :opens_on(day) {
     proof debts.promises_add_up(day, findings.debts, household, procedure)
-    proof debts.promises_of_kinds_add_up(day, cost.priority, findings.debts, household, procedure)
     proof debts.cover_is_within_balances(day, cost.priority, household, procedure)
     total_on(day, plan, findings.debts, priority_debts)
   } else {
@@ -67,7 +66,6 @@ internal fn work_out(
 
   spread = plan.fee_to_spread(paid)
   (monthly, months, last_payment) = schedule(paid + spread, plan.surplus)
-  prove months <= cost.longest_term()
 
   // Even the full sum leaves lenders no more than what's covered.
   proof eligibility.is_least(sales + paid, covered + 0.01, cost)

@@ -140,6 +140,63 @@ proof fn is_within_reach(
   eligibility.is_least(reach, priority, cost)
 }
 
+// The option opens when its wait ends, unless something blocks it for good or has closed it by
+// then.
+proof fn settle_status(
+  end_of_wait: Date,
+  found: [Barrier],
+  by_then: [Barrier],
+  household: Household,
+  procedure: Procedure,
+  findings: Findings,
+) {
+  spec unprotected = findings.belongings.sum(outcome => outcome.unprotected)
+
+  require all_stand(found, household.date)
+  require every day: Date {
+    if day >= household.date { explains(found, day, household, procedure, findings) }
+  }
+
+  require end_of_wait >= household.date
+  require end_of_wait == household.date or found.any(barrier => barrier.lapses_on == end_of_wait)
+  require found.all(barrier => if barrier.lapses_on is some(lapse) { lapse <= end_of_wait })
+  require by_then.all(barrier => barrier.lapses_on is none)
+  require if is_under_max(household.date, household, procedure.entry, findings.debts) {
+    by_then.is_empty() == is_not_closed(end_of_wait, household, procedure, findings)
+  }
+
+  claim every given: Status {
+    if agrees_with(given, found + by_then) {
+      eligibility.is_true(given, household, procedure, unprotected, findings.budget)
+        and opens_until_closed(given, household, procedure, findings)
+        and (given == :blocked or is_not_closed(household.date, household, procedure, findings))
+    }
+  }
+
+  if by_then.is_empty() and have_lapsed(found, end_of_wait) {
+    prove explains(found, end_of_wait, household, procedure, findings)
+    prove may_enter_on(end_of_wait, household, procedure, findings)
+    stays_closed(household.date, end_of_wait, household, procedure, findings)
+    prove every day: Date {
+      if day >= household.date { have_lapsed(found, day) == (day >= end_of_wait) }
+    }
+
+    prove every given: Status {
+      if agrees_with(given, found + by_then) {
+        given == if end_of_wait == household.date { :available } else { :opens_on(end_of_wait) }
+      }
+    }
+  } else {
+    if not by_then.is_empty() {
+      never_opens(end_of_wait, found, household, procedure, findings)
+    }
+
+    prove every given: Status {
+      if agrees_with(given, found + by_then) { given == :blocked }
+    }
+  }
+}
+
 proof fn never_opens(
   first: Date,
   found: [Barrier],

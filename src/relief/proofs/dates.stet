@@ -25,13 +25,7 @@ pub proof fn leaving_out_dates_opens_nothing(
   spec without = screen_for(procedure, undated, divided_again)
   claim if without.is_open_on(day) { with_dates.is_open_on(day) }
 
-  prove every item in dated.belongings {
-    equity.stake_in(item, dated) == equity.stake_in(item, undated)
-  }
-
   prove divided.stakes == divided_again.stakes
-  prove with_dates.belongings.sum(outcome => outcome.unprotected)
-    == without.belongings.sum(outcome => outcome.unprotected)
   stays_open(with_dates, without, day, procedure, dated, undated)
 }
 
@@ -60,15 +54,9 @@ proof fn stays_open(
 
   claim if without.is_open_on(day) { with_dates.is_open_on(day) }
 
-  prove with_dates.budget.surplus == without.budget.surplus
-  prove with_dates.budget.income == without.budget.income
   if without.is_open_on(day) {
-    prove eligibility.may_enter(day, undated, procedure, unprotected, without.budget)
     may_still_enter(day, procedure, dated, undated, unprotected, without.budget)
-    prove eligibility.may_enter(day, dated, procedure, unprotected, with_dates.budget) by {
-      unfold eligibility.may_enter(day, dated, procedure, unprotected, with_dates.budget)
-      unfold eligibility.may_enter(day, dated, procedure, unprotected, without.budget)
-    }
+    prove eligibility.may_enter(day, dated, procedure, unprotected, with_dates.budget)
   }
 }
 
@@ -134,9 +122,7 @@ proof fn totals_are_between(day: Date, procedure: Procedure, dated: Household, u
 
   unfold debts.may_hide_cover(undated, procedure)
   unfold debts.may_hide_cover(dated, procedure)
-  prove every at in 0..dated.debts.size { is_between(at, day, procedure, dated, undated) } by {
-    cover_is_between(at, day, procedure, dated, undated)
-  }
+  prove every at in 0..dated.debts.size { is_between(at, day, procedure, dated, undated) }
 }
 
 proof fn kinds_are_between(
@@ -157,10 +143,7 @@ proof fn kinds_are_between(
     covered == debts.cover_of_kinds_on(day, kinds, undated, procedure)
   }
 
-  unfold debts.may_hide_cover(undated, procedure)
-  prove every at in 0..dated.debts.size { is_between(at, day, procedure, dated, undated) } by {
-    cover_is_between(at, day, procedure, dated, undated)
-  }
+  prove every at in 0..dated.debts.size { is_between(at, day, procedure, dated, undated) }
 }
 
 spec fn is_between(
@@ -181,17 +164,4 @@ spec fn is_between(
     and if not debts.may_hide_cover_of(at, undated, procedure) {
       covered == least and not debts.may_hide_cover_of(at, dated, procedure)
     }
-}
-
-proof fn cover_is_between(
-  at: Int,
-  day: Date,
-  procedure: Procedure,
-  dated: Household,
-  undated: Household,
-) {
-  require has_fewer_dates(undated, dated), 0 <= at < dated.debts.size
-  claim is_between(at, day, procedure, dated, undated)
-
-  prove equity.collateral_for(at, dated) == equity.collateral_for(at, undated)
 }

@@ -59,13 +59,9 @@ proof fn open_on_same_days(
   prove eligibility.never_closes(household, spreading, unprotected, spread.budget)
     == eligibility.never_closes(household, not_spreading, unprotected, up_front.budget)
   prove spread.budget.surplus == up_front.budget.surplus
-  prove spread.budget.income == up_front.budget.income
   prove every day: Date {
     eligibility.may_enter(day, household, spreading, unprotected, spread.budget)
       == eligibility.may_enter(day, household, not_spreading, unprotected, up_front.budget)
-  } by {
-    unfold eligibility.may_enter(day, household, spreading, unprotected, spread.budget)
-    unfold eligibility.may_enter(day, household, not_spreading, unprotected, up_front.budget)
   }
 }
 
@@ -90,8 +86,6 @@ pub proof fn opening_total_is_kept(
     (now.cost?.total_on_opening else now.cost?.total) == then.cost?.total
   }
 
-  prove now.belongings.sum(outcome => outcome.unprotected)
-    == then.belongings.sum(outcome => outcome.unprotected)
   if now.status == :opens_on(day) { priced_alike(now, then, day, procedure, household) }
 }
 
@@ -111,19 +105,9 @@ proof fn priced_alike(
 
   claim (now.cost?.total_on_opening else now.cost?.total) == then.cost?.total
 
-  prove now.budget.surplus == then.budget.surplus
   prove eligibility.may_enter(day, household, procedure, unprotected, now.budget)
-  prove eligibility.can_pay(day, household, procedure, unprotected, now.budget)
   eligibility.minimum_only_grows(household.date, day, household, procedure, unprotected, now.budget)
-  prove debts.total_cover_on(day, later, procedure)
-    == debts.total_cover_on(day, household, procedure)
-  if procedure.cost is some(cost) {
-    prove debts.cover_of_kinds_on(day, cost.priority, later, procedure)
-      == debts.cover_of_kinds_on(day, cost.priority, household, procedure)
-  }
 
-  prove eligibility.can_pay(day, later, procedure, unprotected, then.budget)
-  prove costs.is_true_cost(now.cost, now.debts, household, procedure, unprotected, now.budget)
   prove costs.is_true_cost(then.cost, then.debts, later, procedure, unprotected, then.budget)
   prove costs.has_true_opening_total(
     now.cost, now.status, household, procedure, unprotected, now.budget,
