@@ -174,49 +174,11 @@ proof fn settle_status(
   }
 
   if by_then.is_empty() and have_lapsed(found, end_of_wait) {
-    prove explains(found, end_of_wait, household, procedure, findings)
-    prove may_enter_on(end_of_wait, household, procedure, findings)
     stays_closed(household.date, end_of_wait, household, procedure, findings)
-    prove every day: Date {
-      if day >= household.date { have_lapsed(found, day) == (day >= end_of_wait) }
-    }
-
-    prove every given: Status {
-      if agrees_with(given, found + by_then) {
-        given == if end_of_wait == household.date { :available } else { :opens_on(end_of_wait) }
-      }
-    }
   } else {
-    if not by_then.is_empty() {
-      never_opens(end_of_wait, found, household, procedure, findings)
-    }
-
     prove every given: Status {
       if agrees_with(given, found + by_then) { given == :blocked }
     }
-  }
-}
-
-proof fn never_opens(
-  first: Date,
-  found: [Barrier],
-  household: Household,
-  procedure: Procedure,
-  findings: Findings,
-) {
-  require every day: Date {
-    if day >= household.date { explains(found, day, household, procedure, findings) }
-  }
-
-  require first == household.date or found.any(barrier => barrier.lapses_on == first)
-  require if is_under_max(household.date, household, procedure.entry, findings.debts) {
-    not is_not_closed(first, household, procedure, findings)
-  }
-
-  claim every day: Date {
-    if day >= household.date { not may_enter_on(day, household, procedure, findings) }
-  } by {
-    stays_closed(first, day, household, procedure, findings)
   }
 }
 

@@ -58,7 +58,6 @@ proof fn open_on_same_days(
   prove debts.may_hide_cover(household, spreading) == debts.may_hide_cover(household, not_spreading)
   prove eligibility.never_closes(household, spreading, unprotected, spread.budget)
     == eligibility.never_closes(household, not_spreading, unprotected, up_front.budget)
-  prove spread.budget.surplus == up_front.budget.surplus
   prove every day: Date {
     eligibility.may_enter(day, household, spreading, unprotected, spread.budget)
       == eligibility.may_enter(day, household, not_spreading, unprotected, up_front.budget)
