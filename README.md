@@ -57,7 +57,7 @@ Start from the demo's. A field marked ? may be left out. Amounts have at most tw
 | `income`, `spending` | `kind`, `amount` and `per`: week, fortnight, month, quarter or year. |
 | `transactions` | `date`, `kind`, `by`, `party`, `is_connected` (a relative, friend or associate), `amount`, and what was `received`? for a sale. Every `party` has to be in `members` or `others`, however old the transaction is and whoever made it. |
 
-A party matches a listed name whatever its case and extra spaces, and i, I, ı and İ are all one letter. Listing two spellings that match is refused as a repeat. Other differences, such as the apostrophes in O'Brien and O’Brien, make another party. So **never list one party under two spellings:** their total would be split, which can hide a flag or a barrier.
+A party matches a listed name whatever its case, extra spaces, invisible characters or way of typing an accent, and i, I, ı and İ are all one letter. Listing two spellings that match is refused as a repeat. Other differences, such as the apostrophes in O'Brien and O’Brien, make another party. So **never list one party under two spellings:** their total would be split, which can hide a flag or a barrier.
 
 Exemptions go where they protect the most money, which can lose a belonging that they could have kept. With 3,000 for one vehicle, a 2,500 car and a 10,000 van could both be sold. Mark the car `"must_keep": true`, and it's kept, though 500 less is protected.
 - Marks count only under a procedure whose unprotected belongings are `"sold"`.
@@ -99,7 +99,7 @@ These rules hold under every option.
 
 | | Proved | Only tested |
 |-|-|-|
-| Input | Valid input is accepted, and invalid input is refused, such as an unknown borrower, owner, party or kind. | Which mistake the error names. That a misspelled or repeated field in a file is refused. |
+| Input | Valid input is accepted, and invalid input is refused, such as an unknown borrower, owner, party or kind, or a kind that's declared twice in one list. | Which mistake the error names. That a misspelled or repeated field in a file is refused. |
 | Totals | Covered and surviving amounts add up exactly, for each debt and to the total owed. Every debt, belonging and procedure is in the answer. | |
 | Joint borrowers | Each borrower other than the client is listed once, as owing the whole balance, and nobody else is. Collection is shown as paused just where the procedure pauses it and covers some of the debt. | |
 | Cover | Each debt is covered for exactly what the table says, given its borrowers, kind, age and security. So is the amount that's promised for a later day. | The reason that's given for a debt surviving. |
@@ -108,18 +108,20 @@ These rules hold under every option.
 | Marks (`must_keep`) | Whether the client is within `max_unprotected` is decided by a search for exemptions that's given no marks. | **That marked belongings are kept,** in what order, and where marks are ignored. That marking a belonging never changes an option's status, of which only the part on the left is proved. |
 | Budget | The counted income and surplus follow from the entries and the allowances. | The lines of spending, and the actual surplus. |
 | Flags | A party is flagged just when their total within a review's period meets it, however the payments were split. The flag has that total, and lapses on the first day that the review is no longer met. | The transactions that a flag lists, and that no flag is repeated. |
-| Status | "Available" means that every entry condition is met today. "Opens on" gives the first day that they all are, and "blocked" means that there's no such day. Once open, an option stays open until its "apply before" day, if it has one, and then closes for good. A plan is never open on a day when `max_months` of surplus couldn't pay its minimum. | Each barrier's own cause, amounts and date, their order, and the reason that an option closes. That screening again on a day that the report names gives the promised answer. |
+| Status | "Available" means that every entry condition is met today, including the one above on debts with no date. "Opens on" gives the first day that they all are, and "blocked" means that there's no such day. Once open, an option stays open until its "apply before" day, if it has one, and then closes for good. A plan is never open on a day when `max_months` of surplus couldn't pay its minimum. | Each barrier's own cause, amounts and date, their order, that no "After waiting" barrier is left out, and the reason that an option closes. That screening again on a day that the report names gives the promised status and barriers. |
+| Missing dates | Leaving `owed_since` out of any debts never shows an option as open on a day when it would be closed with the dates entered. | Which debts are named as barriers. The same rule for `resident_since`. |
 | What the client pays | A cost is shown just where the procedure has one whose minimum can be paid today. Its fee, sales, payments and total are as described above. What's due on applying and the monthly payments add up to exactly the fee and the payments. No monthly payment is more than the counted surplus, and they last no longer than `max_months`. | The warning about the actual surplus. |
+| The total on opening | For an option that opens later, the total for that day is what screening on it gives. That's `total_on_opening`, which is there just when it isn't today's total. | |
 | Spreading the fee | What's due on applying is the part of the fee that doesn't fit in `max_months` of surplus, after the payments. That can be all of it. Spreading never changes the total cost, what's paid or written off on any debt, or whether and when the client can apply. | That it changes nothing else, such as the barriers, apart from what's due and the schedule. |
 | Who gets it | The total is exactly the fee, the administrator's charge and what lenders are paid. The charge is its percentage, rounded up. For each debt, what's paid and what's written off add up to what's covered, and neither is negative. No other debt gets anything until the priority debts are paid in full. | **How lenders share** a sum that can't pay them all, and who gets the spare cents. |
 
 Several rules rely on these, which are only tested:
 - **That the exemptions protect as much as they can.** The proofs would hold if nothing were exempt. Risks, status and costs are proved for the unprotected amounts that are shown. So if the exemptions could have protected more, as after a search that reached its limit, an option can be wrongly "blocked" or a belonging wrongly at risk. The tests compare small cases with every way to use the exemptions.
-- **Which spellings are the same name.** If one party's name is taken as two, their total is split, and a flag or a barrier can be missed.
+- **Which spellings are the same name.** If one party's name is taken as two, their total is split, and a flag or a barrier can be missed. Likewise, a kind that's taken as two escapes its rules.
 - **How many weeks, fortnights, months or quarters make a year,** which the budget, the status and the payments depend on.
 - **Reading and writing JSON, the report and the command.** The proofs cover only what `screen` returns.
 - **That valid input never crashes the program,** up to the largest amounts allowed. Checks at run time stop it on an overflow, a bad index, or an amount that's wrongly negative. The proofs cover the runs that finish.
 
-The claims are in src/relief/screening.stet, and those that compare a spread fee with one that isn't are in src/relief/proofs/screening.stet. Valid input is defined in src/relief/validity.stet, and the entry conditions in src/relief/eligibility.stet.
+The claims are in src/relief/screening.stet, and those that compare two screenings are in src/relief/proofs/screening.stet and src/relief/proofs/dates.stet. Valid input is defined in src/relief/validity.stet, and the entry conditions in src/relief/eligibility.stet.
 
 A thousand entries of each sort take a fraction of a second. When several `one_item` exemptions are for the same belongings, the search can reach its limit: six can with 20 belongings, four with 60, and two with a thousand. That takes up to a few seconds for each procedure, and the answer is then often not the best. Marks add a search over the marked belongings, and another without them if there's a `max_unprotected`. Each has the same limit.
