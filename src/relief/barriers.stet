@@ -4,8 +4,10 @@ part proofs/barriers
 import time { Date }
 import ./belongings { BelongingOutcome }
 import ./budget { Budget }
+import ./comparison { Comparison, above, below }
 import ./debts { DebtOutcome }
 import ./eligibility
+import ./findings { Findings }
 import ./household { EarlierRelief, Household }
 import ./payments { Plan }
 import ./tables { Cost, Entry, Procedure }
@@ -35,7 +37,6 @@ pub type Cause =
   | unaffordable(Comparison)  // the minimum payments, and what the surplus can pay
   | unaffordable_by_then(Comparison)
 
-pub data Comparison { actual: Money, limit: Money }
 pub data Dealings { review: Name, party: Name }
 
 // A date assumes that nothing but the date changes.
@@ -52,25 +53,6 @@ pub fn Status.has_opened_by(self, day: Date) -> Bool {
 // The day that debts which age into cover close an option, and how they do.
 pub data Closing { day: Date, reason: ClosingReason }
 pub type ClosingReason = debt_too_large | unaffordable
-
-// What the procedure makes of the household, which its entry conditions are then tested against.
-pub data Findings {
-  debts: List<DebtOutcome>,
-  eventual_cover: List<Amount>,  // of each debt, once all that can age into cover have done so
-  belongings: List<BelongingOutcome>,
-  budget: Budget,
-  flags: List<Flag>,
-}
-
-// Returns none if the procedure has no cost.
-internal fn Findings.plan(self, procedure: Procedure) -> Plan? {
-  Plan {
-    cost: try procedure.cost,
-    fate: procedure.unprotected_belongings,
-    unprotected: @belongings.sum(outcome => outcome.unprotected),
-    surplus: max(@budget.surplus, 0),
-  }
-}
 
 internal fn find(household: Household, procedure: Procedure, findings: Findings) -> List<Barrier> {
   proved require debts.accounts_for_all(findings.debts, household, procedure)
@@ -532,15 +514,4 @@ fn unaffordable(plan: Plan, covered: Amount, priority: Amount) -> Comparison? {
 
   minimum = plan.minimum(covered, priority)
   above(minimum, plan.surplus_over(plan.cost.longest_term(), minimum))
-}
-
-// An amount that's exactly on a limit meets it.
-fn above(actual: Money, most: Money?) -> Comparison? {
-  limit = try most
-  if actual > limit { Comparison { actual, limit } } else { none }
-}
-
-fn below(actual: Money, least: Money?) -> Comparison? {
-  limit = try least
-  if actual < limit { Comparison { actual, limit } } else { none }
 }

@@ -1,10 +1,11 @@
 // Says what an option costs a client who applies on the day of the screening, and what it comes to
 // on the day that it opens.
 import time { Date }
-import ./barriers { Findings, Status }
+import ./barriers { Status }
 import ./budget { Budget }
 import ./debts { DebtOutcome }
 import ./eligibility
+import ./findings { Findings }
 import ./household { Household }
 import ./payments { Plan }
 import ./payouts { Payout }

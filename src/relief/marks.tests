@@ -1,6 +1,6 @@
 // Screens households that have belongings marked `must_keep`.
 import random { Rng }
-import ./barriers { Comparison }
+import ./comparison { Comparison }
 import ./exhaustive { all_outcomes, any_exemptions, any_items, best_by_trying_all }
 import ./household { Belonging, Household }
 import ./samples { belonging, debt, order, owing, tables_of }

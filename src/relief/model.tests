@@ -2,7 +2,8 @@
 // README.md and NOTES.md. It calls none of the library's functions, and never works out when
 // something will lapse.
 import time { Date }
-import ./barriers { Cause, Comparison, Dealings }
+import ./barriers { Cause, Dealings }
+import ./comparison { Comparison }
 import ./household { Debt, Flow, Household, Transaction }
 import ./periods { Period }
 import ./tables { Cost, Procedure, Review, Scale }

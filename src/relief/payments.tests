@@ -1,6 +1,7 @@
 // Screens households for procedures that have a cost.
 import random
-import ./barriers { Barrier, Cause, Comparison }
+import ./barriers { Barrier, Cause }
+import ./comparison { Comparison }
 import ./generated { any_household, any_plan, any_procedure }
 import ./household { Debt, Household, Member }
 import ./model

@@ -1,8 +1,9 @@
 // Lays a screening out as plain text, for the counselor and the client to read together.
 import unicode
-import ./barriers { Barrier, Cause, Comparison, Status }
+import ./barriers { Barrier, Cause, Status }
 import ./belongings { BelongingOutcome, ExemptionUse, Risk }
 import ./budget { Budget }
+import ./comparison { Comparison }
 import ./costs { CostOutcome }
 import ./debts { DebtOutcome, Liability, Reason }
 import ./screening { ReliefOption, Screening }

@@ -3,13 +3,14 @@ part proofs/screening, proofs/dates
 
 import json { Json }
 import time { Date }
-import ./barriers { Barrier, ClosingReason, Findings, Status }
+import ./barriers { Barrier, ClosingReason, Status }
 import ./belongings { BelongingOutcome, ExemptionUse }
 import ./budget { Budget }
 import ./costs { CostOutcome }
 import ./debts { DebtOutcome }
 import ./eligibility
 import ./equity { Equity }
+import ./findings { Findings }
 import ./household { Debt, Household }
 import ./marks
 import ./protection
