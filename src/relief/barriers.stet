@@ -5,11 +5,11 @@ import time { Date }
 import ./belongings { BelongingOutcome }
 import ./budget { Budget }
 import ./comparison { Comparison, above, below }
-import ./debts { DebtOutcome }
+import ./debts { Cover, DebtOutcome }
 import ./eligibility
 import ./findings { Findings }
 import ./household { EarlierRelief, Household }
-import ./payments { Plan }
+import ./payments
 import ./tables { Cost, Entry, Procedure }
 import ./transactions { Flag }
 import ./values { Amount, Money, Name }
@@ -55,9 +55,7 @@ pub data Closing { day: Date, reason: ClosingReason }
 pub type ClosingReason = debt_too_large | unaffordable
 
 internal fn find(household: Household, procedure: Procedure, findings: Findings) -> List<Barrier> {
-  proved require debts.accounts_for_all(findings.debts, household, procedure)
-  proved require debts.is_eventual_cover(findings.eventual_cover, household, procedure)
-  proved require transactions.are_the_flags(findings.flags, household, procedure)
+  proved require findings.is_for(household, procedure)
   spec unprotected = findings.belongings.sum(outcome => outcome.unprotected)
   claim every given: Status {
     if agrees_with(given, result) {
@@ -87,7 +85,7 @@ fn barriers_by_then(
   procedure: Procedure,
   findings: Findings,
 ) -> List<Barrier> {
-  proved require debts.accounts_for_all(findings.debts, household, procedure)
+  proved require findings.is_for(household, procedure)
   proved require day >= household.date
   claim result.all(barrier => barrier.lapses_on is none)
   claim if is_under_max(household.date, household, procedure.entry, findings.debts) {
@@ -96,14 +94,14 @@ fn barriers_by_then(
 
   proof stays_closed(household.date, day, household, procedure, findings)
   var found = List<Barrier>()
-  covered = debts.covered_on(day, findings.debts)
-  if newly_too_large(covered, procedure.entry, findings.debts) is some(gap) {
+  later = Cover.on(day, findings.debts, household, procedure)
+  if newly_too_large(later, findings.cover, procedure.entry) is some(gap) {
     found.push(Barrier { cause: :debt_too_large_by_then(gap) })
   }
 
-  if unaffordable_on(household.date, household, procedure, findings) is some(gap) {
+  if findings.unaffordable(findings.cover, procedure) is some(gap) {
     found.push(Barrier { cause: :unaffordable(gap) })
-  } else if unaffordable_on(day, household, procedure, findings) is some(gap) {
+  } else if findings.unaffordable(later, procedure) is some(gap) {
     found.push(Barrier { cause: :unaffordable_by_then(gap) })
   }
 
@@ -111,17 +109,14 @@ fn barriers_by_then(
 }
 
 // Compares a later cover with `max_debt`, if that's met today and wouldn't be then.
-fn newly_too_large(later: Money, entry: Entry, outcomes: [DebtOutcome]) -> Comparison? {
-  if entry.debt_counted == :all { return none }
-  if above(outcomes.sum(debt => debt.covered), entry.max_debt) is not none { return none }
-  above(later, entry.max_debt)
+fn newly_too_large(later: Cover, today: Cover, entry: Entry) -> Comparison? {
+  if entry.debt_counted == :all or above(today.total, entry.max_debt) is not none { return none }
+  above(later.total, entry.max_debt)
 }
 
 // Returns all of today's barriers but the one about payments.
 fn barriers_today(household: Household, procedure: Procedure, findings: Findings) -> List<Barrier> {
-  proved require debts.accounts_for_all(findings.debts, household, procedure)
-  proved require debts.is_eventual_cover(findings.eventual_cover, household, procedure)
-  proved require transactions.are_the_flags(findings.flags, household, procedure)
+  proved require findings.is_for(household, procedure)
   claim all_stand(result, household.date)
   claim every day: Date {
     if day >= household.date { explains(result, day, household, procedure, findings) }
@@ -182,7 +177,7 @@ internal fn closing(
   procedure: Procedure,
   findings: Findings,
 ) -> Closing? {
-  proved require debts.accounts_for_all(findings.debts, household, procedure)
+  proved require findings.is_for(household, procedure)
   proved require given == :blocked or is_not_closed(household.date, household, procedure, findings)
   claim if given == :blocked {
     result is none
@@ -222,7 +217,7 @@ fn day_debt_too_large(household: Household, entry: Entry, outcomes: [DebtOutcome
 // longest term leaves after the charge. Those are the priority debts, or else all of them if the
 // client keeps belongings that cost more than that term can pay.
 fn day_unaffordable(household: Household, procedure: Procedure, findings: Findings) -> Date? {
-  proved require debts.accounts_for_all(findings.debts, household, procedure)
+  proved require findings.is_for(household, procedure)
   proved require can_pay_on(household.date, household, procedure, findings)
   claim every day: Date {
     if day >= household.date {
@@ -271,8 +266,7 @@ pub spec fn agrees_with(given: Status, found: [Barrier]) -> Bool {
 
 // A debt with no date is shown as surviving, but may really be covered, today or on any later day.
 fn age_barriers(household: Household, procedure: Procedure, findings: Findings) -> List<Barrier> {
-  proved require debts.accounts_for_all(findings.debts, household, procedure)
-  proved require debts.is_eventual_cover(findings.eventual_cover, household, procedure)
+  proved require findings.is_for(household, procedure)
   claim result.all(barrier => barrier.lapses_on is none)
   claim if is_not_closed(household.date, household, procedure, findings) {
     result.is_empty() == needs_no_dates(household, procedure, findings)
@@ -297,26 +291,22 @@ fn age_barriers(household: Household, procedure: Procedure, findings: Findings) 
 
 // Returns whether the eventual cover would break a limit that's met today.
 fn would_age_past_a_limit(household: Household, procedure: Procedure, findings: Findings) -> Bool {
-  proved require debts.accounts_for_all(findings.debts, household, procedure)
-  proved require debts.is_eventual_cover(findings.eventual_cover, household, procedure)
+  proved require findings.is_for(household, procedure)
   spec unprotected = findings.belongings.sum(outcome => outcome.unprotected)
   claim if is_not_closed(household.date, household, procedure, findings) {
     result == not eligibility.never_closes(household, procedure, unprotected, findings.budget)
   }
 
-  covered = findings.eventual_cover.sum()
-  prove covered == debts.eventual_total(household, procedure)
-  proof debts.promises_add_up(household.date, findings.debts, household, procedure)
-  if newly_too_large(covered, procedure.entry, findings.debts) is not none { return true }
-  plan = findings.plan(procedure) else return false
-  var priority: Amount = 0
-  for at, debt in household.debts {
-    if plan.cost.priority.has(debt.kind) { priority += findings.eventual_cover[at] }
+  eventual = Cover.of(findings.eventual_cover, household, procedure)
+  prove eventual.total == debts.eventual_total(household, procedure)
+  prove if procedure.cost is some(cost) {
+    eventual.priority == debts.eventual_total_of_kinds(cost.priority, household, procedure)
   }
 
-  prove priority == debts.eventual_total_of_kinds(plan.cost.priority, household, procedure)
-  unaffordable_on(household.date, household, procedure, findings) is none
-    and unaffordable(plan, covered, priority) is not none
+  proof debts.promises_add_up(household.date, findings.debts, household, procedure)
+  if newly_too_large(eventual, findings.cover, procedure.entry) is not none { return true }
+  findings.unaffordable(findings.cover, procedure) is none
+    and findings.unaffordable(eventual, procedure) is not none
 }
 
 fn debt_barriers(household: Household, entry: Entry, outcomes: [DebtOutcome]) -> List<Barrier> {
@@ -486,32 +476,4 @@ fn flag_barriers(flags: [Flag]) -> List<Barrier> {
 fn flag_barrier(flag: Flag) -> Barrier {
   dealings = Dealings { review: flag.review, party: flag.party }
   Barrier { cause: :flagged(dealings), lapses_on: flag.lapses_on }
-}
-
-// Compares the minimum payments with the surplus, if a client who applied on this day couldn't pay.
-fn unaffordable_on(
-  day: Date,
-  household: Household,
-  procedure: Procedure,
-  findings: Findings,
-) -> Comparison? {
-  proved require debts.accounts_for_all(findings.debts, household, procedure)
-  proved require day >= household.date
-  claim (result is none) == can_pay_on(day, household, procedure, findings)
-
-  plan = try findings.plan(procedure)
-  priority = debts.of_kinds(plan.cost.priority, findings.debts, household)
-  proof debts.promises_add_up(day, findings.debts, household, procedure)
-  proof debts.promises_of_kinds_add_up(
-    day, plan.cost.priority, findings.debts, household, procedure,
-  )
-  proof debts.cover_is_within_balances(day, plan.cost.priority, household, procedure)
-  unaffordable(plan, debts.covered_on(day, findings.debts), debts.covered_on(day, priority))
-}
-
-fn unaffordable(plan: Plan, covered: Amount, priority: Amount) -> Comparison? {
-  proved require priority <= covered
-
-  minimum = plan.minimum(covered, priority)
-  above(minimum, plan.surplus_over(plan.cost.longest_term(), minimum))
 }

@@ -1,9 +1,8 @@
 // Says what an option costs a client who applies on the day of the screening, and what it comes to
 // on the day that it opens.
-import time { Date }
 import ./barriers { Status }
 import ./budget { Budget }
-import ./debts { DebtOutcome }
+import ./debts { Cover, DebtOutcome }
 import ./eligibility
 import ./findings { Findings }
 import ./household { Household }
@@ -34,7 +33,7 @@ internal fn work_out(
   procedure: Procedure,
   findings: Findings,
 ) -> CostOutcome? {
-  proved require debts.accounts_for_all(findings.debts, household, procedure)
+  proved require findings.is_for(household, procedure)
   proved require if procedure.cost is some(cost) { cost.months <= cost.longest_term() }
   proved require if status is :opens_on(day) { day >= household.date }
   spec unprotected = findings.belongings.sum(outcome => outcome.unprotected)
@@ -43,24 +42,14 @@ internal fn work_out(
 
   plan = try findings.plan(procedure)
   cost = plan.cost
-  covered = findings.debts.sum(debt => debt.covered)
-  priority_debts = debts.of_kinds(cost.priority, findings.debts, household)
-  priority = priority_debts.sum(debt => debt.covered)
-  proof debts.promises_add_up(household.date, findings.debts, household, procedure)
-  proof debts.promises_of_kinds_add_up(
-    household.date, cost.priority, findings.debts, household, procedure,
-  )
-  proof debts.nothing_is_added_yet(priority_debts, findings.debts, household, procedure)
-  proof debts.cover_is_within_balances(household.date, cost.priority, household, procedure)
-  minimum = plan.minimum(covered, priority)
-  if plan.surplus_over(cost.longest_term(), minimum) < minimum { return none }
+  if plan.unaffordable(findings.cover) is not none { return none }
 
-  (sales, paid) = plan.sales_and_payments(covered, priority)
+  (sales, paid) = plan.sales_and_payments(findings.cover)
   total = cost.fee + sales + paid
+
+  // Debts that age into cover during a wait can raise the total.
   later_total = if status is :opens_on(day) {
-    proof debts.promises_add_up(day, findings.debts, household, procedure)
-    proof debts.cover_is_within_balances(day, cost.priority, household, procedure)
-    total_on(day, plan, findings.debts, priority_debts)
+    total_cost(plan, Cover.on(day, findings.debts, household, procedure))
   } else {
     total
   }
@@ -69,6 +58,8 @@ internal fn work_out(
   (monthly, months, last_payment) = schedule(paid + spread, plan.surplus)
 
   // Even the full sum leaves lenders no more than what's covered.
+  spec covered = findings.cover.total
+  proof debts.promises_add_up(household.date, findings.debts, household, procedure)
   proof eligibility.is_least(sales + paid, covered + 0.01, cost)
   proof eligibility.leaves_just_enough(covered, cost)  // A cent more would take a larger sum.
   charge = payments.charge_on(sales + paid, cost)
@@ -89,15 +80,11 @@ internal fn work_out(
   }
 }
 
-// Debts that age into cover during a wait can raise the total.
-fn total_on(day: Date, plan: Plan, outcomes: [DebtOutcome], priority: [DebtOutcome]) -> Amount {
-  spec covered = debts.promised_total(day, outcomes)
-  spec first = debts.promised_total(day, priority)
-  proved require first <= covered
-  claim result == total_for(covered, first, plan.unprotected, plan.surplus, plan.fate, plan.cost)
+fn total_cost(plan: Plan, cover: Cover) -> Amount {
+  claim result
+    == total_for(cover.total, cover.priority, plan.unprotected, plan.surplus, plan.fate, plan.cost)
 
-  (sales, paid) =
-    plan.sales_and_payments(debts.covered_on(day, outcomes), debts.covered_on(day, priority))
+  (sales, paid) = plan.sales_and_payments(cover)
   plan.cost.fee + sales + paid
 }
 

@@ -29,6 +29,10 @@ pub data LaterCover { amount: Amount, from: Date? }
 // What a borrower other than the client owes after the client's relief.
 pub data Liability { borrower: Name, owes: Amount, is_collection_paused: Bool }
 
+// What's covered of all the debts together, and the part of that which a plan pays first.
+pub type Cover { pub readonly total: Amount, pub readonly priority: Amount }
+  claim @priority <= @total
+
 // Returns an outcome for each of the household's debts, in the same order.
 internal fn classify(
   household: Household,
@@ -124,6 +128,58 @@ fn can_be_covered(debt: Debt, client: Name, procedure: Procedure) -> Bool {
   age.lapses_on(debt.owed_since else periods.first_day) is not none
 }
 
+// `amounts` has what's covered of each of the household's debts.
+internal fn Cover.of(amounts: [Amount], household: Household, procedure: Procedure) -> Cover {
+  proved require amounts.size == household.debts.size
+  claim result.total == amounts.sum()
+  claim if procedure.cost is some(cost) {
+    result.priority == sum_of_kinds(cost.priority, amounts, household, amounts.size)
+  }
+
+  var total: Amount = 0, priority: Amount = 0
+  for at, amount in amounts {
+    invariant priority <= total and total == amounts[..at].sum()
+    invariant if procedure.cost is some(cost) {
+      priority == sum_of_kinds(cost.priority, amounts, household, at)
+    }
+
+    total += amount
+    if procedure.cost is some(cost) and cost.priority.has(household.debts[at].kind) {
+      priority += amount
+    }
+  }
+
+  Cover { total, priority }
+}
+
+// Returns the cover for a client who applies on this day.
+internal fn Cover.on(
+  day: Date,
+  outcomes: [DebtOutcome],
+  household: Household,
+  procedure: Procedure,
+) -> Cover {
+  proved require accounts_for_all(outcomes, household, procedure)
+  proved require day >= household.date
+  claim result.is_on(day, household, procedure)
+  claim result.total == promised_total(day, outcomes)
+
+  Cover.of(outcomes.map(outcome => outcome.covered_on(day)), household, procedure)
+}
+
+fn DebtOutcome.covered_on(self, day: Date) -> Amount {
+  claim result == @promised_for(day)
+
+  var covered = @covered
+  for reason in @survives_because {
+    if reason is :too_recent(later) and later.from is some(first) and first <= day {
+      covered += later.amount
+    }
+  }
+
+  covered
+}
+
 // Returns the outcomes for the debts of these kinds.
 internal fn of_kinds(
   kinds: [Name],
@@ -143,13 +199,6 @@ internal fn of_kinds(
   }
 
   chosen
-}
-
-internal fn covered_on(day: Date, outcomes: [DebtOutcome]) -> Money {
-  claim result == promised_total(day, outcomes)
-
-  added = later_cover(outcomes).filter(((from, _)) => from <= day)
-  outcomes.sum(debt => debt.covered) + added.sum(((_, amount)) => amount)
 }
 
 // Returns each day on which a debt becomes old enough, earliest first, with the amount it adds.
@@ -214,6 +263,26 @@ spec fn accounts_for(
         outcome.promised_for(day) == cover_on(day, debt, collateral, client, procedure)
       }
     }
+}
+
+pub spec fn Cover.is_on(self, day: Date, household: Household, procedure: Procedure) -> Bool {
+  @total == total_cover_on(day, household, procedure)
+    and if procedure.cost is some(cost) {
+      @priority == cover_of_kinds_on(day, cost.priority, household, procedure)
+    }
+}
+
+// Adds up the amounts for the debts of these kinds, among the first `count`.
+pub spec fn sum_of_kinds(
+  kinds: [Name],
+  amounts: [Amount],
+  household: Household,
+  count: Int,
+) -> Money {
+  range_list(0, count).sum(at => match household.debts.get(at) {
+    some(debt) if kinds.has(debt.kind) => amounts.get(at) else 0
+    else => 0
+  })
 }
 
 pub spec fn total_cover_on(day: Date, household: Household, procedure: Procedure) -> Money {

@@ -1,4 +1,6 @@
 // Works out how much a procedure needs from the client, and how much their surplus can pay.
+import ./comparison { Comparison, above }
+import ./debts { Cover }
 import ./eligibility
 import ./tables { Cost, Fate, Months }
 import ./values { Amount, Money }
@@ -11,27 +13,29 @@ pub data Plan {
   surplus: Amount,  // the counted monthly surplus, or 0 if that's negative
 }
 
-// Returns the least that the payments may come to. `priority` is the part of `covered` that's
-// paid first.
-internal fn Plan.minimum(self, covered: Amount, priority: Amount) -> Amount {
-  proved require priority <= covered
-  claim result == eligibility.minimum_for(covered, priority, @unprotected, @fate, @cost)
+// Returns the least that the payments may come to.
+fn Plan.minimum(self, cover: Cover) -> Amount {
+  claim result == eligibility.minimum_for(cover.total, cover.priority, @unprotected, @fate, @cost)
 
-  for_priority = before_charge(priority, @cost)
+  for_priority = before_charge(cover.priority, @cost)
   match @fate {
     :sold => 0
     :kept => for_priority
-    :paid_for => min(max(for_priority, @unprotected), before_charge(covered, @cost))
+    :paid_for => min(max(for_priority, @unprotected), before_charge(cover.total, @cost))
   }
 }
 
-// Returns what sales bring in, and what the payments come to.
-internal fn Plan.sales_and_payments(self, covered: Amount, priority: Amount) -> (Amount, Amount) {
-  proved require priority <= covered
+// Compares the minimum with what the longest term of surplus can pay, if that isn't enough.
+internal fn Plan.unaffordable(self, cover: Cover) -> Comparison? {
+  minimum = @minimum(cover)
+  above(minimum, @surplus_over(@cost.longest_term(), minimum))
+}
 
-  full_sum = before_charge(covered, @cost)
+// Returns what sales bring in, and what the payments come to.
+internal fn Plan.sales_and_payments(self, cover: Cover) -> (Amount, Amount) {
+  full_sum = before_charge(cover.total, @cost)
   sales = if @fate == :sold { min(@unprotected, full_sum) } else { 0 }
-  (sales, max(@surplus_over(@cost.months, full_sum - sales), @minimum(covered, priority)))
+  (sales, max(@surplus_over(@cost.months, full_sum - sales), @minimum(cover)))
 }
 
 // Returns so many months of surplus, stopping once it comes to `needed`.

@@ -7,7 +7,7 @@ import ./barriers { Barrier, ClosingReason, Status }
 import ./belongings { BelongingOutcome, ExemptionUse }
 import ./budget { Budget }
 import ./costs { CostOutcome }
-import ./debts { DebtOutcome }
+import ./debts { Cover, DebtOutcome }
 import ./eligibility
 import ./equity { Equity }
 import ./findings { Findings }
@@ -103,8 +103,10 @@ fn screen_for(procedure: Procedure, household: Household, divided: Equity) -> Re
       .sum(row => row.stake - row.draws.sum())
 
   protected = marks.protect(household.belongings, divided.stakes, procedure)
+  outcomes = debts.classify(household, procedure, divided)
   findings = Findings {
-    debts: debts.classify(household, procedure, divided),
+    cover: Cover.on(household.date, outcomes, household, procedure),
+    debts: outcomes,
     eventual_cover: debts.eventual_cover(household, procedure, divided),
     belongings: belongings.assess(household, procedure, protected.ledger),
     budget: budget.work_out(household, procedure),
@@ -122,7 +124,7 @@ fn screen_for(procedure: Procedure, household: Household, divided: Equity) -> Re
     apply_before: closing?.day,
     closes_because: closing?.reason,
     barriers: found,
-    covered: findings.debts.sum(debt => debt.covered),
+    covered: findings.cover.total,
     surviving: findings.debts.sum(debt => debt.surviving),
     debts: findings.debts,
     belongings: findings.belongings,
