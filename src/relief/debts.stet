@@ -66,7 +66,7 @@ fn classify_debt(
     reasons.push(:secured_on(belonging))
   }
 
-  if exclusion(debt, covered, household, procedure) is some(reason) {
+  if exclusion(debt, debt.owed_since, covered, household, procedure) is some(reason) {
     covered = 0
     reasons.push(reason)
   }
@@ -90,13 +90,20 @@ fn left_by_security(debt: Debt, collateral: Amount, procedure: Procedure) -> Amo
 }
 
 // Returns why the procedure doesn't cover the part that security leaves, or none if it does.
-fn exclusion(debt: Debt, unsecured: Amount, household: Household, procedure: Procedure) -> Reason? {
+// The debt's age is counted from `owed_since`.
+fn exclusion(
+  debt: Debt,
+  owed_since: Date?,
+  unsecured: Amount,
+  household: Household,
+  procedure: Procedure,
+) -> Reason? {
   if not debt.borrowers.has(household.client) { return :not_the_clients }
   rule = procedure.covers.first_where(each_rule => each_rule.kinds.has(debt.kind))
     else return :kind_not_covered
   age = try rule.older_than
   if unsecured == 0 { return none }
-  since = debt.owed_since else return :age_unknown
+  since = owed_since else return :age_unknown
   if age.has_lapsed(since, household.date) { return none }
   :too_recent(LaterCover { amount: unsecured, from: age.lapses_on(since) })
 }
@@ -112,20 +119,14 @@ internal fn eventual_cover(
 
   List.filled_by(household.debts.size, at => {
     debt = household.debts[at]
-    if can_be_covered(debt, household.client, procedure) {
-      left_by_security(debt, divided.collateral[at], procedure)
-    } else {
-      0
+    unsecured = left_by_security(debt, divided.collateral[at], procedure)
+    oldest = debt.owed_since else periods.first_day  // A debt that has no date may be of any age.
+    match exclusion(debt, oldest, unsecured, household, procedure) {
+      none => unsecured
+      some(:too_recent(later)) if later.from is not none => unsecured
+      else => 0
     }
   })
-}
-
-// A debt that has no date may be of any age.
-fn can_be_covered(debt: Debt, client: Name, procedure: Procedure) -> Bool {
-  if not debt.borrowers.has(client) { return false }
-  rule = procedure.covers.first_where(each_rule => each_rule.kinds.has(debt.kind)) else return false
-  age = rule.older_than else return true
-  age.lapses_on(debt.owed_since else periods.first_day) is not none
 }
 
 // `amounts` has what's covered of each of the household's debts.
