@@ -2,17 +2,17 @@
 part proofs/barriers
 
 import time { Date }
+import ./aging { is_not_closed, is_under_max }
 import ./belongings { BelongingOutcome }
 import ./budget { Budget }
 import ./comparison { Comparison, above, below }
-import ./debts { Cover, DebtOutcome }
+import ./debts { DebtOutcome }
 import ./eligibility
 import ./findings { Findings }
 import ./household { EarlierRelief, Household }
-import ./payments
-import ./tables { Cost, Entry, Procedure }
+import ./tables { Entry, Procedure }
 import ./transactions { Flag }
-import ./values { Amount, Money, Name }
+import ./values { Name }
 
 pub data Barrier {
   cause: Cause,
@@ -50,10 +50,7 @@ pub fn Status.has_opened_by(self, day: Date) -> Bool {
   }
 }
 
-// The day that debts which age into cover close an option, and how they do.
-pub data Closing { day: Date, reason: ClosingReason }
-pub type ClosingReason = debt_too_large | unaffordable
-
+// Returns the barriers in the order that the report lists them.
 internal fn find(household: Household, procedure: Procedure, findings: Findings) -> List<Barrier> {
   proved require findings.is_for(household, procedure)
   spec unprotected = findings.belongings.sum(outcome => outcome.unprotected)
@@ -70,96 +67,23 @@ internal fn find(household: Household, procedure: Procedure, findings: Findings)
     }
   }
 
-  found = barriers_today(household, procedure, findings)
-  end_of_wait = found.filter_map(barrier => barrier.lapses_on).max() else household.date
-  by_then = barriers_by_then(end_of_wait, household, procedure, findings)
-  proof settle_status(end_of_wait, found, by_then, household, procedure, findings)
-  found + by_then
-}
-
-// Debts age into cover during a wait, and can close the option before it's over. The minimum
-// payments are tested here for today too, since their barrier always comes last.
-fn barriers_by_then(
-  day: Date,
-  household: Household,
-  procedure: Procedure,
-  findings: Findings,
-) -> List<Barrier> {
-  proved require findings.is_for(household, procedure)
-  proved require day >= household.date
-  claim result.all(barrier => barrier.lapses_on is none)
-  claim if is_under_max(household.date, household, procedure.entry, findings.debts) {
-    result.is_empty() == is_not_closed(day, household, procedure, findings)
-  }
-
-  proof stays_closed(household.date, day, household, procedure, findings)
-  var found = List<Barrier>()
-  later = Cover.on(day, findings.debts, household, procedure)
-  if newly_too_large(later, findings.cover, procedure.entry) is some(gap) {
-    found.push(Barrier { cause: :debt_too_large_by_then(gap) })
-  }
-
-  if findings.unaffordable(findings.cover, procedure) is some(gap) {
-    found.push(Barrier { cause: :unaffordable(gap) })
-  } else if findings.unaffordable(later, procedure) is some(gap) {
-    found.push(Barrier { cause: :unaffordable_by_then(gap) })
-  }
-
-  found
-}
-
-// Compares a later cover with `max_debt`, if that's met today and wouldn't be then.
-fn newly_too_large(later: Cover, today: Cover, entry: Entry) -> Comparison? {
-  if entry.debt_counted == :all or above(today.total, entry.max_debt) is not none { return none }
-  above(later.total, entry.max_debt)
-}
-
-// Returns all of today's barriers but the one about payments.
-fn barriers_today(household: Household, procedure: Procedure, findings: Findings) -> List<Barrier> {
-  proved require findings.is_for(household, procedure)
-  claim all_stand(result, household.date)
-  claim every day: Date {
-    if day >= household.date { explains(result, day, household, procedure, findings) }
-  }
-
-  proof debts.promises_add_up(household.date, findings.debts, household, procedure)
-  entry = procedure.entry
-  var found = age_barriers(household, procedure, findings)
-  spec of_ages = found
-  of_debts = debt_barriers(household, entry, findings.debts)
-  of_means = belonging_barriers(household, entry, findings.belongings)
-    + budget_barriers(household, entry, findings.budget)
-  of_history = history_barriers(household, entry)
-  of_flags = flag_barriers(findings.flags)
-  found.extend(of_debts)
-  found.extend(of_means)
-  found.extend(of_history)
-  found.extend(of_flags)
-  prove every day: Date {
-    if day >= household.date { explains(found, day, household, procedure, findings) }
-  } by {
-    debts.promises_add_up(day, findings.debts, household, procedure)
-    debts.cover_only_grows(household.date, day, findings.debts)
-    stays_closed(household.date, day, household, procedure, findings)
-    prove if is_not_closed(day, household, procedure, findings) {
-      of_ages.is_empty() == needs_no_dates(household, procedure, findings)
-    }
-
-    transactions.flags_say_what_bars_entry(day, findings.flags, household, procedure)
-    lapse_together(of_ages, of_debts, day)
-    lapse_together(of_ages + of_debts, of_means, day)
-    lapse_together(of_ages + of_debts + of_means, of_history, day)
-    lapse_together(of_ages + of_debts + of_means + of_history, of_flags, day)
-    never_lapse(of_ages, day)
-    never_lapse(of_means, day)
-    prove have_lapsed(of_flags, day) == not transactions.bars_entry_on(day, household, procedure)
-    prove have_lapsed(of_history, day) == eligibility.has_waited(day, household, entry)
-    prove if is_under_max(day, household, entry, findings.debts) {
-      is_under_max(household.date, household, entry, findings.debts)
-    }
-  }
-
-  found
+  of_dates = aging.debts_needing_dates(household, procedure, findings)
+    .map(name => Barrier { cause: :age_unknown(name) })
+  of_entry = entry_barriers(household, procedure, findings)
+  end_of_wait = of_entry.filter_map(barrier => barrier.lapses_on).max() else household.date
+  after_wait = barriers_after_wait(end_of_wait, household, procedure, findings)
+  of_payments = payment_barriers(procedure, findings)
+  proof add_undated(of_dates, of_entry, household, procedure, findings)
+  proof aging.stays_closed(household.date, end_of_wait, household, procedure, findings)
+  proof settle_status(
+    end_of_wait,
+    of_dates + of_entry,
+    after_wait + of_payments,
+    household,
+    procedure,
+    findings,
+  )
+  of_dates + of_entry + after_wait + of_payments
 }
 
 internal fn status(found: [Barrier]) -> Status {
@@ -170,143 +94,43 @@ internal fn status(found: [Barrier]) -> Status {
   :opens_on(last)
 }
 
-// Returns when and why waiting would close the option, unless it never opens.
-internal fn closing(
-  given: Status,
-  household: Household,
-  procedure: Procedure,
-  findings: Findings,
-) -> Closing? {
+// Tests the procedure's `entry` conditions and its reviews, on the day of the screening.
+fn entry_barriers(household: Household, procedure: Procedure, findings: Findings) -> List<Barrier> {
   proved require findings.is_for(household, procedure)
-  proved require given == :blocked or is_not_closed(household.date, household, procedure, findings)
-  claim if given == :blocked {
-    result is none
-  } else {
-    every day: Date {
-      if day >= household.date {
-        (result is some(first) and first.day <= day)
-          == not is_not_closed(day, household, procedure, findings)
-      }
-    }
-  }
-
-  if given == :blocked { return none }
-  too_large = day_debt_too_large(household, procedure.entry, findings.debts)
-  if day_unaffordable(household, procedure, findings) is some(day) {
-    if not (too_large is some(first) and first <= day) {
-      return Closing { day, reason: :unaffordable }
-    }
-  }
-
-  Closing { day: try too_large, reason: :debt_too_large }
-}
-
-fn day_debt_too_large(household: Household, entry: Entry, outcomes: [DebtOutcome]) -> Date? {
-  proved require debts.promised_total(household.date, outcomes)
-    == outcomes.sum(debt => debt.covered)
-  proved require is_under_max(household.date, household, entry, outcomes)
+  claim all_stand(result, household.date)
   claim every day: Date {
-    (result is some(first) and first <= day) == not is_under_max(day, household, entry, outcomes)
+    if day >= household.date { explains_entry(result, day, household, procedure, findings) }
   }
 
-  if entry.debt_counted == :all { return none }
-  day_cover_passes(try entry.max_debt, outcomes)
-}
-
-// The minimum is beyond reach once the debts that have to be paid in full come to more than the
-// longest term leaves after the charge. Those are the priority debts, or else all of them if the
-// client keeps belongings that cost more than that term can pay.
-fn day_unaffordable(household: Household, procedure: Procedure, findings: Findings) -> Date? {
-  proved require findings.is_for(household, procedure)
-  proved require can_pay_on(household.date, household, procedure, findings)
-  claim every day: Date {
-    if day >= household.date {
-      (result is some(first) and first <= day)
-        == not can_pay_on(day, household, procedure, findings)
-    }
-  }
-
-  plan = try findings.plan(procedure)
-  if plan.fate == :sold { return none }
-
-  for_every_debt = payments.before_charge(household.debts.sum(debt => debt.balance), plan.cost)
-  reach = plan.surplus_over(plan.cost.longest_term(), for_every_debt)
-  for_lenders = reach - payments.charge_on(reach, plan.cost)
-  priority = debts.of_kinds(plan.cost.priority, findings.debts, household)
-  in_full = if plan.fate == :paid_for and plan.unprotected > reach {
-    findings.debts
-  } else {
-    priority
-  }
-
+  proof debts.promises_add_up(household.date, findings.debts, household, procedure)
+  entry = procedure.entry
+  var found = debt_barriers(household, entry, findings.debts)
+  spec of_debts = found
+  of_means = belonging_barriers(household, entry, findings.belongings)
+    + budget_barriers(household, entry, findings.budget)
+  of_history = history_barriers(household, entry)
+  of_flags = flag_barriers(findings.flags)
+  found.extend(of_means)
+  found.extend(of_history)
+  found.extend(of_flags)
   prove every day: Date {
-    if day >= household.date {
-      can_pay_on(day, household, procedure, findings)
-        == (debts.promised_total(day, in_full) <= for_lenders)
-    }
+    if day >= household.date { explains_entry(found, day, household, procedure, findings) }
   } by {
     debts.promises_add_up(day, findings.debts, household, procedure)
-    debts.promises_of_kinds_add_up(day, plan.cost.priority, findings.debts, household, procedure)
-    is_within_reach(day, reach, plan.cost, household, procedure, findings)
-  }
-
-  proof debts.promises_add_up(household.date, findings.debts, household, procedure)
-  proof debts.nothing_is_added_yet(priority, findings.debts, household, procedure)
-  day_cover_passes(for_lenders, in_full)
-}
-
-pub spec fn agrees_with(given: Status, found: [Barrier]) -> Bool {
-  match given {
-    :available => found.is_empty()
-    :opens_on(day) => found.any(barrier => barrier.lapses_on == day)
-      and found.all(barrier => barrier.lapses_on is some(lapse) and lapse <= day)
-    :blocked => found.any(barrier => barrier.lapses_on is none)
-  }
-}
-
-// A debt with no date is shown as surviving, but may really be covered, today or on any later day.
-fn age_barriers(household: Household, procedure: Procedure, findings: Findings) -> List<Barrier> {
-  proved require findings.is_for(household, procedure)
-  claim result.all(barrier => barrier.lapses_on is none)
-  claim if is_not_closed(household.date, household, procedure, findings) {
-    result.is_empty() == needs_no_dates(household, procedure, findings)
-  }
-
-  var found = List<Barrier>()
-  for at, debt in household.debts {
-    invariant found.is_empty()
-      == not any done in 0..at { debts.may_hide_cover_of(done, household, procedure) }
-
-    if debt.owed_since is none and findings.eventual_cover[at] > findings.debts[at].covered {
-      found.push(Barrier { cause: :age_unknown(debt.name) })
+    debts.cover_only_grows(household.date, day, findings.debts)
+    transactions.flags_say_what_bars_entry(day, findings.flags, household, procedure)
+    lapse_together(of_debts, of_means, day)
+    lapse_together(of_debts + of_means, of_history, day)
+    lapse_together(of_debts + of_means + of_history, of_flags, day)
+    never_lapse(of_means, day)
+    prove have_lapsed(of_flags, day) == not transactions.bars_entry_on(day, household, procedure)
+    prove have_lapsed(of_history, day) == eligibility.has_waited(day, household, entry)
+    prove if is_under_max(day, household, entry, findings.debts) {
+      is_under_max(household.date, household, entry, findings.debts)
     }
   }
 
-  if found.is_empty() or would_age_past_a_limit(household, procedure, findings) {
-    found
-  } else {
-    []
-  }
-}
-
-// Returns whether the eventual cover would break a limit that's met today.
-fn would_age_past_a_limit(household: Household, procedure: Procedure, findings: Findings) -> Bool {
-  proved require findings.is_for(household, procedure)
-  spec unprotected = findings.belongings.sum(outcome => outcome.unprotected)
-  claim if is_not_closed(household.date, household, procedure, findings) {
-    result == not eligibility.never_closes(household, procedure, unprotected, findings.budget)
-  }
-
-  eventual = Cover.of(findings.eventual_cover, household, procedure)
-  prove eventual.total == debts.eventual_total(household, procedure)
-  prove if procedure.cost is some(cost) {
-    eventual.priority == debts.eventual_total_of_kinds(cost.priority, household, procedure)
-  }
-
-  proof debts.promises_add_up(household.date, findings.debts, household, procedure)
-  if newly_too_large(eventual, findings.cover, procedure.entry) is not none { return true }
-  findings.unaffordable(findings.cover, procedure) is none
-    and findings.unaffordable(eventual, procedure) is not none
+  found
 }
 
 fn debt_barriers(household: Household, entry: Entry, outcomes: [DebtOutcome]) -> List<Barrier> {
@@ -336,12 +160,12 @@ fn debt_barriers(household: Household, entry: Entry, outcomes: [DebtOutcome]) ->
 
   var found = List<Barrier>()
   if covered == 0 {
-    found.push(Barrier { cause: :nothing_covered, lapses_on: day_cover_passes(0, outcomes) })
+    found.push(Barrier { cause: :nothing_covered, lapses_on: debts.day_cover_passes(0, outcomes) })
   }
 
   if below(counted, entry.min_debt) is some(gap) {
     lapses_on = match entry.debt_counted {
-      :covered => day_cover_passes(gap.limit - 0.01, outcomes)
+      :covered => debts.day_cover_passes(gap.limit - 0.01, outcomes)
       :all => none
     }
 
@@ -353,32 +177,6 @@ fn debt_barriers(household: Household, entry: Entry, outcomes: [DebtOutcome]) ->
   }
 
   found
-}
-
-fn day_cover_passes(limit: Money, outcomes: [DebtOutcome]) -> Date? {
-  proved require outcomes.sum(debt => debt.covered) <= limit
-  claim every day: Date {
-    (result is some(first) and first <= day) == (debts.promised_total(day, outcomes) > limit)
-  }
-
-  var covered: Money = outcomes.sum(debt => debt.covered)
-  additions = debts.later_cover(outcomes)
-  for at, (day, amount) in additions {
-    invariant covered <= limit
-
-    covered += amount
-    if covered > limit {
-      prove every other: Date {
-        (day <= other) == (debts.promised_total(other, outcomes) > limit)
-      } by {
-        added_around(other, additions, at)
-      }
-
-      return day
-    }
-  }
-
-  none
 }
 
 fn belonging_barriers(
@@ -476,4 +274,39 @@ fn flag_barriers(flags: [Flag]) -> List<Barrier> {
 fn flag_barrier(flag: Flag) -> Barrier {
   dealings = Dealings { review: flag.review, party: flag.party }
   Barrier { cause: :flagged(dealings), lapses_on: flag.lapses_on }
+}
+
+// Debts age into cover during a wait, and can close the option before it's over.
+fn barriers_after_wait(
+  end_of_wait: Date,
+  household: Household,
+  procedure: Procedure,
+  findings: Findings,
+) -> List<Barrier> {
+  proved require findings.is_for(household, procedure)
+  proved require end_of_wait >= household.date
+  claim result.all(barrier => barrier.lapses_on is none)
+  claim if is_not_closed(household.date, household, procedure, findings) {
+    result.is_empty() == is_not_closed(end_of_wait, household, procedure, findings)
+  }
+
+  overruns = aging.overruns_on(end_of_wait, household, procedure, findings)
+  var causes = List<Cause>()
+  if overruns.debt is some(gap) { causes.push(:debt_too_large_by_then(gap)) }
+  if overruns.payments is some(gap) { causes.push(:unaffordable_by_then(gap)) }
+  causes.map(cause => Barrier { cause })
+}
+
+fn payment_barriers(procedure: Procedure, findings: Findings) -> List<Barrier> {
+  gap = findings.unaffordable(findings.cover, procedure) else return []
+  [Barrier { cause: :unaffordable(gap) }]
+}
+
+pub spec fn agrees_with(given: Status, found: [Barrier]) -> Bool {
+  match given {
+    :available => found.is_empty()
+    :opens_on(day) => found.any(barrier => barrier.lapses_on == day)
+      and found.all(barrier => barrier.lapses_on is some(lapse) and lapse <= day)
+    :blocked => found.any(barrier => barrier.lapses_on is none)
+  }
 }

@@ -6,6 +6,7 @@ import ./periods { Period }
 import ./samples { belonging, day, debt, order, owing, repayment, secured_loan, tables_of }
 import ./screening
 import ./tables { Coverage, Procedure, Review, Scale, Wait }
+import ./values { Amount, Money }
 
 // Ana owes 1,200, of which the order covers 1,000. She has 300 of savings, and a surplus of 80.
 const ana = Household {

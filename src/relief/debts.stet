@@ -202,8 +202,33 @@ internal fn of_kinds(
   chosen
 }
 
+// Returns the first day on which more than this much is covered, if there is one.
+internal fn day_cover_passes(limit: Money, outcomes: [DebtOutcome]) -> Date? {
+  proved require outcomes.sum(debt => debt.covered) <= limit
+  claim every day: Date {
+    (result is some(first) and first <= day) == (promised_total(day, outcomes) > limit)
+  }
+
+  var covered: Money = outcomes.sum(debt => debt.covered)
+  additions = later_cover(outcomes)
+  for at, (day, amount) in additions {
+    invariant covered <= limit
+
+    covered += amount
+    if covered > limit {
+      prove every other: Date { (day <= other) == (promised_total(other, outcomes) > limit) } by {
+        added_around(other, additions, at)
+      }
+
+      return day
+    }
+  }
+
+  none
+}
+
 // Returns each day on which a debt becomes old enough, earliest first, with the amount it adds.
-internal fn later_cover(outcomes: [DebtOutcome]) -> List<(Date, Amount)> {
+fn later_cover(outcomes: [DebtOutcome]) -> List<(Date, Amount)> {
   claim is_earliest_first(result)
   claim every day: Date {
     promised_total(day, outcomes)
@@ -405,11 +430,11 @@ pub spec fn promised_total(day: Date, outcomes: [DebtOutcome]) -> Money {
   outcomes.sum(outcome => outcome.promised_for(day))
 }
 
-pub spec fn added_up_to(day: Date, additions: [(Date, Amount)]) -> Money {
+spec fn added_up_to(day: Date, additions: [(Date, Amount)]) -> Money {
   additions.sum(addition => if addition.0 <= day { addition.1 } else { 0 })
 }
 
-pub spec fn is_earliest_first(additions: [(Date, Amount)]) -> Bool {
+spec fn is_earliest_first(additions: [(Date, Amount)]) -> Bool {
   every later in 0..additions.size {
     every at in 0..later { additions[at].0 <= additions[later].0 }
   }
@@ -535,4 +560,13 @@ pub proof fn cost_is_ignored(
   require classify(household, one, divided) returns _, classify(household, other, divided) returns _
 
   claim identical(classify(household, one, divided), classify(household, other, divided))
+}
+
+proof fn added_around(day: Date, additions: [(Date, Amount)], at: Int) {
+  require is_earliest_first(additions), 0 <= at < additions.size
+  claim if additions[at].0 <= day {
+    added_up_to(day, additions) >= additions[..at + 1].sum(addition => addition.1)
+  } else {
+    added_up_to(day, additions) <= additions[..at].sum(addition => addition.1)
+  }
 }

@@ -3,7 +3,8 @@ part proofs/screening, proofs/dates
 
 import json { Json }
 import time { Date }
-import ./barriers { Barrier, ClosingReason, Status }
+import ./aging { ClosingReason }
+import ./barriers { Barrier, Status }
 import ./belongings { BelongingOutcome, ExemptionUse }
 import ./budget { Budget }
 import ./costs { CostOutcome }
@@ -115,7 +116,7 @@ fn screen_for(procedure: Procedure, household: Household, divided: Equity) -> Re
 
   found = barriers.find(household, procedure, findings)
   status = barriers.status(found)
-  closing = barriers.closing(status, household, procedure, findings)
+  closing = if status == :blocked { none } else { aging.closing(household, procedure, findings) }
   cost = costs.work_out(status, household, procedure, findings)
   proof debts.promises_add_up(household.date, findings.debts, household, procedure)
   ReliefOption {

@@ -18,15 +18,6 @@ spec fn all_stand(found: [Barrier], day: Date) -> Bool {
   found.all(barrier => if barrier.lapses_on is some(lapse) { day < lapse })
 }
 
-spec fn is_under_max(
-  day: Date,
-  household: Household,
-  entry: Entry,
-  outcomes: [DebtOutcome],
-) -> Bool {
-  eligibility.has_little_enough_debt(debts.promised_total(day, outcomes), household, entry)
-}
-
 spec fn may_enter_on(
   day: Date,
   household: Household,
@@ -35,34 +26,6 @@ spec fn may_enter_on(
 ) -> Bool {
   unprotected = findings.belongings.sum(outcome => outcome.unprotected)
   eligibility.may_enter(day, household, procedure, unprotected, findings.budget)
-}
-
-spec fn can_pay_on(
-  day: Date,
-  household: Household,
-  procedure: Procedure,
-  findings: Findings,
-) -> Bool {
-  unprotected = findings.belongings.sum(outcome => outcome.unprotected)
-  eligibility.can_pay(day, household, procedure, unprotected, findings.budget)
-}
-
-spec fn needs_no_dates(household: Household, procedure: Procedure, findings: Findings) -> Bool {
-  unprotected = findings.belongings.sum(outcome => outcome.unprotected)
-  if debts.may_hide_cover(household, procedure) {
-    eligibility.never_closes(household, procedure, unprotected, findings.budget)
-  }
-}
-
-// The debt that's covered by this day is neither over the limit nor unaffordable.
-spec fn is_not_closed(
-  day: Date,
-  household: Household,
-  procedure: Procedure,
-  findings: Findings,
-) -> Bool {
-  is_under_max(day, household, procedure.entry, findings.debts)
-    and can_pay_on(day, household, procedure, findings)
 }
 
 // The client may enter once these barriers have lapsed, unless the option has closed by then.
@@ -80,6 +43,52 @@ spec fn explains(
     }
 }
 
+// The same, for a list that leaves out the barriers about debts with no date.
+spec fn explains_entry(
+  found: [Barrier],
+  day: Date,
+  household: Household,
+  procedure: Procedure,
+  findings: Findings,
+) -> Bool {
+  may_enter_on(day, household, procedure, findings)
+      == (have_lapsed(found, day)
+        and aging.needs_no_dates(household, procedure, findings)
+        and is_not_closed(day, household, procedure, findings))
+    and if have_lapsed(found, day) {
+      is_under_max(household.date, household, procedure.entry, findings.debts)
+    }
+}
+
+proof fn add_undated(
+  of_dates: [Barrier],
+  of_entry: [Barrier],
+  household: Household,
+  procedure: Procedure,
+  findings: Findings,
+) {
+  require of_dates.all(barrier => barrier.lapses_on is none)
+  require if is_not_closed(household.date, household, procedure, findings) {
+    of_dates.is_empty() == aging.needs_no_dates(household, procedure, findings)
+  }
+
+  require every day: Date {
+    if day >= household.date {
+      explains_entry(of_entry, day, household, procedure, findings)
+    }
+  }
+
+  claim every day: Date {
+    if day >= household.date {
+      explains(of_dates + of_entry, day, household, procedure, findings)
+    }
+  } by {
+    aging.stays_closed(household.date, day, household, procedure, findings)
+    lapse_together(of_dates, of_entry, day)
+    never_lapse(of_dates, day)
+  }
+}
+
 // Once an option has opened, only debts that age into cover can close it.
 spec fn opens_until_closed(
   given: Status,
@@ -93,51 +102,6 @@ spec fn opens_until_closed(
         == (given.has_opened_by(day) and is_not_closed(day, household, procedure, findings))
     }
   }
-}
-
-proof fn stays_closed(
-  day: Date,
-  later: Date,
-  household: Household,
-  procedure: Procedure,
-  findings: Findings,
-) {
-  claim if day <= later and is_not_closed(later, household, procedure, findings) {
-    is_not_closed(day, household, procedure, findings)
-  }
-
-  unprotected = findings.belongings.sum(outcome => outcome.unprotected)
-  eligibility.minimum_only_grows(day, later, household, procedure, unprotected, findings.budget)
-}
-
-// Turns the limit on the payments into a limit on the debts that have to be paid in full.
-proof fn is_within_reach(
-  day: Date,
-  reach: Money,
-  cost: Cost,
-  household: Household,
-  procedure: Procedure,
-  findings: Findings,
-) {
-  spec owed = household.debts.sum(debt => debt.balance)
-  spec unprotected = findings.belongings.sum(outcome => outcome.unprotected)
-  spec covered = debts.total_cover_on(day, household, procedure)
-  spec priority = debts.cover_of_kinds_on(day, cost.priority, household, procedure)
-  spec fate = procedure.unprotected_belongings
-
-  require procedure.cost == cost, fate != :sold
-  require reach == min(
-    max(findings.budget.surplus, 0) * cost.longest_term(),
-    eligibility.least_to_pay(owed, cost),
-  )
-
-  claim can_pay_on(day, household, procedure, findings)
-    == ((if fate == :paid_for and unprotected > reach { covered } else { priority })
-      <= reach - eligibility.exact_charge(reach, cost))
-
-  debts.cover_is_within_balances(day, cost.priority, household, procedure)
-  eligibility.is_least(reach, covered, cost)
-  eligibility.is_least(reach, priority, cost)
 }
 
 // The option opens when its wait ends, unless something blocks it for good or has closed it by
@@ -174,19 +138,10 @@ proof fn settle_status(
   }
 
   if by_then.is_empty() and have_lapsed(found, end_of_wait) {
-    stays_closed(household.date, end_of_wait, household, procedure, findings)
+    aging.stays_closed(household.date, end_of_wait, household, procedure, findings)
   } else {
     prove every given: Status {
       if agrees_with(given, found + by_then) { given == :blocked }
     }
-  }
-}
-
-proof fn added_around(day: Date, additions: [(Date, Amount)], at: Int) {
-  require debts.is_earliest_first(additions), 0 <= at < additions.size
-  claim if additions[at].0 <= day {
-    debts.added_up_to(day, additions) >= additions[..at + 1].sum(addition => addition.1)
-  } else {
-    debts.added_up_to(day, additions) <= additions[..at].sum(addition => addition.1)
   }
 }

@@ -1,0 +1,84 @@
+// The terms and lemmas for claims about when an option closes.
+part of aging
+
+pub spec fn is_under_max(
+  day: Date,
+  household: Household,
+  entry: Entry,
+  outcomes: [DebtOutcome],
+) -> Bool {
+  eligibility.has_little_enough_debt(debts.promised_total(day, outcomes), household, entry)
+}
+
+pub spec fn can_pay_on(
+  day: Date,
+  household: Household,
+  procedure: Procedure,
+  findings: Findings,
+) -> Bool {
+  unprotected = findings.belongings.sum(outcome => outcome.unprotected)
+  eligibility.can_pay(day, household, procedure, unprotected, findings.budget)
+}
+
+// The debt that's covered by this day is neither over the limit nor unaffordable.
+pub spec fn is_not_closed(
+  day: Date,
+  household: Household,
+  procedure: Procedure,
+  findings: Findings,
+) -> Bool {
+  is_under_max(day, household, procedure.entry, findings.debts)
+    and can_pay_on(day, household, procedure, findings)
+}
+
+pub spec fn needs_no_dates(household: Household, procedure: Procedure, findings: Findings) -> Bool {
+  unprotected = findings.belongings.sum(outcome => outcome.unprotected)
+  if debts.may_hide_cover(household, procedure) {
+    eligibility.never_closes(household, procedure, unprotected, findings.budget)
+  }
+}
+
+pub proof fn stays_closed(
+  day: Date,
+  later: Date,
+  household: Household,
+  procedure: Procedure,
+  findings: Findings,
+) {
+  claim if day <= later and is_not_closed(later, household, procedure, findings) {
+    is_not_closed(day, household, procedure, findings)
+  }
+
+  unprotected = findings.belongings.sum(outcome => outcome.unprotected)
+  eligibility.minimum_only_grows(day, later, household, procedure, unprotected, findings.budget)
+}
+
+// Turns the limit on the payments into a limit on the debts that have to be paid in full.
+proof fn is_within_reach(
+  day: Date,
+  reach: Money,
+  cost: Cost,
+  household: Household,
+  procedure: Procedure,
+  findings: Findings,
+) {
+  spec owed = household.debts.sum(debt => debt.balance)
+  spec unprotected = findings.belongings.sum(outcome => outcome.unprotected)
+  spec covered = debts.total_cover_on(day, household, procedure)
+  spec priority = debts.cover_of_kinds_on(day, cost.priority, household, procedure)
+  spec fate = procedure.unprotected_belongings
+
+  require procedure.cost == cost, fate != :sold
+  require reach == min(
+    max(findings.budget.surplus, 0) * cost.longest_term(),
+    eligibility.least_to_pay(owed, cost),
+  )
+
+  claim can_pay_on(day, household, procedure, findings)
+    == ((if fate == :paid_for and unprotected > reach { covered } else { priority })
+      <= reach - eligibility.exact_charge(reach, cost))
+
+  debts.cover_is_within_balances(day, cost.priority, household, procedure)
+  eligibility.is_least(reach, covered, cost)
+  eligibility.is_least(reach, priority, cost)
+}
