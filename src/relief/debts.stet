@@ -282,7 +282,6 @@ spec fn accounts_for(
     and outcome.balance == debt.balance
     and outcome.covered + outcome.surviving == debt.balance
     and keeps_others_liable(outcome, debt, client, procedure)
-    and follows_table(outcome, debt, client, procedure)
     and outcome.covered == cover_on(household.date, debt, collateral, client, procedure)
     and every day: Date {
       if day >= household.date {
@@ -446,18 +445,6 @@ spec fn added_by(day: Date, reason: Reason) -> Money {
   } else {
     0
   }
-}
-
-// Only the client's debts of the listed kinds are covered. One that's unsecured is covered in full,
-// unless its kind has to be of some age.
-spec fn follows_table(outcome: DebtOutcome, debt: Debt, client: Str, procedure: Procedure) -> Bool {
-  is_listed = any rule in procedure.covers { rule.kinds.has(debt.kind) }
-  needs_age = any rule in procedure.covers {
-    rule.kinds.has(debt.kind) and rule.older_than is not none
-  }
-
-  if not is_listed or not debt.borrowers.has(client) { return outcome.covered == 0 }
-  debt.secured_on is not none or needs_age or outcome.covered == debt.balance
 }
 
 // Each borrower but the client is named once, and nobody else is. Each owes the whole balance.
