@@ -4,6 +4,7 @@ part proofs/aging
 
 import time { Date }
 import ./comparison { Comparison, above }
+import ./coverage
 import ./debts { Cover, DebtOutcome }
 import ./eligibility
 import ./findings { Findings }
@@ -64,7 +65,7 @@ internal fn debts_needing_dates(
   var undated = List<Name>()
   for at, debt in household.debts {
     invariant undated.is_empty()
-      == not any done in 0..at { debts.may_hide_cover_of(done, household, procedure) }
+      == not any done in 0..at { coverage.may_hide_cover_of(done, household, procedure) }
 
     if debt.owed_since is none and findings.eventual_cover[at] > findings.debts[at].covered {
       undated.push(debt.name)
@@ -88,9 +89,9 @@ fn eventual_overruns(household: Household, procedure: Procedure, findings: Findi
   }
 
   eventual = Cover.of(findings.eventual_cover, household, procedure)
-  prove eventual.total == debts.eventual_total(household, procedure)
+  prove eventual.total == coverage.eventual_total(household, procedure)
   prove if procedure.cost is some(cost) {
-    eventual.priority == debts.eventual_total_of_kinds(cost.priority, household, procedure)
+    eventual.priority == coverage.eventual_total_of_kinds(cost.priority, household, procedure)
   }
 
   proof debts.promises_add_up(household.date, findings.debts, household, procedure)

@@ -117,7 +117,7 @@ fn entry_barriers(household: Household, procedure: Procedure, findings: Findings
     if day >= household.date { explains_entry(found, day, household, procedure, findings) }
   } by {
     debts.promises_add_up(day, findings.debts, household, procedure)
-    debts.cover_only_grows(household.date, day, findings.debts)
+    debts.promises_only_grow(household.date, day, findings.debts)
     transactions.flags_say_what_bars_entry(day, findings.flags, household, procedure)
     lapse_together(of_debts, of_means, day)
     lapse_together(of_debts + of_means, of_history, day)
@@ -155,7 +155,7 @@ fn debt_barriers(household: Household, entry: Entry, outcomes: [DebtOutcome]) ->
   prove every day: Date {
     if day >= household.date { debts.promised_total(day, outcomes) >= covered }
   } by {
-    debts.cover_only_grows(household.date, day, outcomes)
+    debts.promises_only_grow(household.date, day, outcomes)
   }
 
   var found = List<Barrier>()

@@ -2,6 +2,7 @@
 // on the day that it opens.
 import ./barriers { Status }
 import ./budget { Budget }
+import ./coverage
 import ./debts { Cover, DebtOutcome }
 import ./eligibility
 import ./findings { Findings }
@@ -130,7 +131,7 @@ spec fn has_right_amounts(
   surplus: Money,
 ) -> Bool {
   full_sum =
-    eligibility.least_to_pay(debts.total_cover_on(household.date, household, procedure), cost)
+    eligibility.least_to_pay(coverage.total_cover_on(household.date, household, procedure), cost)
   minimum = eligibility.minimum_on(household.date, household, procedure, cost, unprotected)
   is_sold = procedure.unprotected_belongings == :sold
   shown.fee == cost.fee
@@ -153,8 +154,8 @@ pub spec fn has_true_opening_total(
   cost = procedure.cost else return false
   :opens_on(day) = status else return shown.total_on_opening is none
   total = total_for(
-    debts.total_cover_on(day, household, procedure),
-    debts.cover_of_kinds_on(day, cost.priority, household, procedure),
+    coverage.total_cover_on(day, household, procedure),
+    coverage.cover_of_kinds_on(day, cost.priority, household, procedure),
     unprotected,
     max(budget.surplus, 0),
     procedure.unprotected_belongings,

@@ -1,6 +1,9 @@
 // Decides how much of each debt a procedure covers, how much survives it, and who else stays
 // liable.
+part proofs/debts
+
 import time { Date }
+import ./coverage
 import ./equity { Equity }
 import ./household { Debt, Household }
 import ./periods
@@ -282,53 +285,19 @@ spec fn accounts_for(
     and outcome.balance == debt.balance
     and outcome.covered + outcome.surviving == debt.balance
     and keeps_others_liable(outcome, debt, client, procedure)
-    and outcome.covered == cover_on(household.date, debt, collateral, client, procedure)
+    and outcome.covered == coverage.cover_on(household.date, debt, collateral, client, procedure)
     and every day: Date {
       if day >= household.date {
-        outcome.promised_for(day) == cover_on(day, debt, collateral, client, procedure)
+        outcome.promised_for(day) == coverage.cover_on(day, debt, collateral, client, procedure)
       }
     }
 }
 
 pub spec fn Cover.is_on(self, day: Date, household: Household, procedure: Procedure) -> Bool {
-  @total == total_cover_on(day, household, procedure)
+  @total == coverage.total_cover_on(day, household, procedure)
     and if procedure.cost is some(cost) {
-      @priority == cover_of_kinds_on(day, cost.priority, household, procedure)
+      @priority == coverage.cover_of_kinds_on(day, cost.priority, household, procedure)
     }
-}
-
-// Adds up the amounts for the debts of these kinds, among the first `count`.
-pub spec fn sum_of_kinds(
-  kinds: [Name],
-  amounts: [Amount],
-  household: Household,
-  count: Int,
-) -> Money {
-  range_list(0, count).sum(at => match household.debts.get(at) {
-    some(debt) if kinds.has(debt.kind) => amounts.get(at) else 0
-    else => 0
-  })
-}
-
-pub spec fn total_cover_on(day: Date, household: Household, procedure: Procedure) -> Money {
-  range_list(0, household.debts.size).sum(at => match household.debts.get(at) {
-    some(debt) =>
-      cover_on(day, debt, equity.collateral_for(at, household), household.client, procedure)
-    none => 0
-  })
-}
-
-pub spec fn cover_of_kinds_on(
-  day: Date,
-  kinds: [Name],
-  household: Household,
-  procedure: Procedure,
-) -> Money {
-  range_list(0, household.debts.size).sum(at => match household.debts.get(at) {
-    some(debt) if kinds.has(debt.kind) =>
-      cover_on(day, debt, equity.collateral_for(at, household), household.client, procedure)
-    else => 0
-  })
 }
 
 pub spec fn is_eventual_cover(
@@ -336,88 +305,9 @@ pub spec fn is_eventual_cover(
   household: Household,
   procedure: Procedure,
 ) -> Bool {
-  amounts.size == household.debts.size
-    and every at, amount in amounts { amount == eventual_cover_of(at, household, procedure) }
-}
-
-// What the table covers of a debt in the end, if one that has no date is as old as can be.
-pub spec fn eventual_cover_of(at: Int, household: Household, procedure: Procedure) -> Money {
-  debt = household.debts.get(at) else return 0
-  aged = Debt { ..debt, owed_since: debt.owed_since else periods.first_day }
-  cover_on(
-    periods.final_day,
-    aged,
-    equity.collateral_for(at, household),
-    household.client,
-    procedure,
-  )
-}
-
-pub spec fn eventual_total(household: Household, procedure: Procedure) -> Money {
-  range_list(0, household.debts.size).sum(at => eventual_cover_of(at, household, procedure))
-}
-
-pub spec fn eventual_total_of_kinds(
-  kinds: [Name],
-  household: Household,
-  procedure: Procedure,
-) -> Money {
-  range_list(0, household.debts.size).sum(at => match household.debts.get(at) {
-    some(debt) if kinds.has(debt.kind) => eventual_cover_of(at, household, procedure)
-    else => 0
-  })
-}
-
-pub spec fn may_hide_cover(household: Household, procedure: Procedure) -> Bool {
-  opaque
-  any at in 0..household.debts.size { may_hide_cover_of(at, household, procedure) }
-}
-
-// The debt has no date, and would add to the cover if it were old enough.
-pub spec fn may_hide_cover_of(at: Int, household: Household, procedure: Procedure) -> Bool {
-  debt = household.debts.get(at) else return false
-  collateral = equity.collateral_for(at, household)
-  debt.owed_since is none
-    and eventual_cover_of(at, household, procedure)
-      > cover_on(household.date, debt, collateral, household.client, procedure)
-}
-
-// What the client is told would be covered of the debts of these kinds, among the first `count`.
-pub spec fn promised_of_kinds(
-  day: Date,
-  kinds: [Name],
-  outcomes: [DebtOutcome],
-  household: Household,
-  count: Int,
-) -> Money {
-  range_list(0, count).sum(at => {
-    if household.debts.get(at) is some(debt)
-        and outcomes.get(at) is some(outcome)
-        and kinds.has(debt.kind) {
-      outcome.promised_for(day)
-    } else {
-      0
-    }
-  })
-}
-
-// What the procedure's table covers of a debt, if the client applies on this day.
-pub spec fn cover_on(
-  day: Date,
-  debt: Debt,
-  collateral: Money,
-  client: Str,
-  procedure: Procedure,
-) -> Money {
-  if not debt.borrowers.has(client) { return 0 }
-  rule = procedure.covers.first_where(each_rule => each_rule.kinds.has(debt.kind)) else return 0
-  if rule.older_than is some(age) {
-    since = debt.owed_since else return 0
-    if not age.is_over(since, day) { return 0 }
+  amounts.size == household.debts.size and every at, amount in amounts {
+    amount == coverage.eventual_cover_of(at, household, procedure)
   }
-
-  if debt.secured_on is none { return debt.balance }
-  if procedure.covers_shortfalls { max(debt.balance - collateral, 0) } else { 0 }
 }
 
 // What the client is told would be covered if they waited for this day.
@@ -427,16 +317,6 @@ pub spec fn DebtOutcome.promised_for(self, day: Date) -> Money {
 
 pub spec fn promised_total(day: Date, outcomes: [DebtOutcome]) -> Money {
   outcomes.sum(outcome => outcome.promised_for(day))
-}
-
-spec fn added_up_to(day: Date, additions: [(Date, Amount)]) -> Money {
-  additions.sum(addition => if addition.0 <= day { addition.1 } else { 0 })
-}
-
-spec fn is_earliest_first(additions: [(Date, Amount)]) -> Bool {
-  every later in 0..additions.size {
-    every at in 0..later { additions[at].0 <= additions[later].0 }
-  }
 }
 
 spec fn added_by(day: Date, reason: Reason) -> Money {
@@ -463,97 +343,4 @@ spec fn keeps_others_liable(
         and liability.owes == debt.balance
         and liability.is_collection_paused == is_paused
     }
-}
-
-pub proof fn promises_add_up(
-  day: Date,
-  outcomes: [DebtOutcome],
-  household: Household,
-  procedure: Procedure,
-) {
-  require accounts_for_all(outcomes, household, procedure), day >= household.date
-  claim promised_total(day, outcomes) == total_cover_on(day, household, procedure)
-  claim promised_total(household.date, outcomes) == outcomes.sum(outcome => outcome.covered)
-}
-
-pub proof fn cover_only_grows(day: Date, later: Date, outcomes: [DebtOutcome]) {
-  claim if day <= later {
-    promised_total(day, outcomes) <= promised_total(later, outcomes)
-  }
-}
-
-pub proof fn promises_of_kinds_add_up(
-  day: Date,
-  kinds: [Name],
-  outcomes: [DebtOutcome],
-  household: Household,
-  procedure: Procedure,
-) {
-  require accounts_for_all(outcomes, household, procedure), day >= household.date
-  claim promised_of_kinds(day, kinds, outcomes, household, household.debts.size)
-    == cover_of_kinds_on(day, kinds, household, procedure)
-}
-
-pub proof fn nothing_is_added_yet(
-  chosen: [DebtOutcome],
-  outcomes: [DebtOutcome],
-  household: Household,
-  procedure: Procedure,
-) {
-  require accounts_for_all(outcomes, household, procedure)
-  require chosen.all(outcome => outcomes.has(outcome))
-  claim promised_total(household.date, chosen) == chosen.sum(outcome => outcome.covered)
-}
-
-pub proof fn table_cover_only_grows(
-  day: Date,
-  later: Date,
-  kinds: [Name],
-  household: Household,
-  procedure: Procedure,
-) {
-  claim if day <= later {
-    total_cover_on(day, household, procedure) <= total_cover_on(later, household, procedure)
-  }
-
-  claim if day <= later {
-    cover_of_kinds_on(day, kinds, household, procedure)
-      <= cover_of_kinds_on(later, kinds, household, procedure)
-  }
-}
-
-pub proof fn cover_is_within_balances(
-  day: Date,
-  kinds: [Name],
-  household: Household,
-  procedure: Procedure,
-) {
-  claim 0 <= cover_of_kinds_on(day, kinds, household, procedure)
-  claim cover_of_kinds_on(day, kinds, household, procedure)
-    <= total_cover_on(day, household, procedure)
-  claim total_cover_on(day, household, procedure) <= household.debts.sum(debt => debt.balance)
-}
-
-// A procedure's cost has no part in how its debts are classified.
-pub proof fn cost_is_ignored(
-  household: Household,
-  one: Procedure,
-  other: Procedure,
-  divided: Equity,
-) {
-  require identical(other, Procedure { ..one, cost: other.cost })
-  require divided.is_for(household)
-  require household.debts.all(debt => debt.borrowers.all_distinct(name => name))
-  require classify(household, one, divided) returns _, classify(household, other, divided) returns _
-
-  claim identical(classify(household, one, divided), classify(household, other, divided))
-}
-
-proof fn added_around(day: Date, additions: [(Date, Amount)], at: Int) {
-  require is_earliest_first(additions), 0 <= at < additions.size
-  claim if additions[at].0 <= day {
-    added_up_to(day, additions) >= additions[..at + 1].sum(addition => addition.1)
-  } else {
-    added_up_to(day, additions) <= additions[..at].sum(addition => addition.1)
-  }
 }

@@ -3,7 +3,7 @@
 import time { Date }
 import ./barriers { Status }
 import ./budget { Budget }
-import ./debts
+import ./coverage
 import ./household { EarlierRelief, Household, Member }
 import ./tables { Cost, Entry, Fate, Procedure }
 import ./transactions
@@ -42,7 +42,7 @@ pub spec fn may_enter(
   budget: Budget,
 ) -> Bool {
   opaque
-  covered = debts.total_cover_on(day, household, procedure)
+  covered = coverage.total_cover_on(day, household, procedure)
   has_enough_debt(covered, household, procedure.entry)
     and has_little_enough_debt(covered, household, procedure.entry)
     and owns_little_enough(unprotected, household, procedure.entry)
@@ -50,7 +50,7 @@ pub spec fn may_enter(
     and has_waited(day, household, procedure.entry)
     and not transactions.bars_entry_on(day, household, procedure)
     and can_pay(day, household, procedure, unprotected, budget)
-    and if debts.may_hide_cover(household, procedure) {
+    and if coverage.may_hide_cover(household, procedure) {
       never_closes(household, procedure, unprotected, budget)
     }
 }
@@ -63,10 +63,10 @@ pub spec fn never_closes(
   budget: Budget,
 ) -> Bool {
   opaque
-  covered = debts.eventual_total(household, procedure)
+  covered = coverage.eventual_total(household, procedure)
   has_little_enough_debt(covered, household, procedure.entry)
     and if procedure.cost is some(cost) {
-      priority = debts.eventual_total_of_kinds(cost.priority, household, procedure)
+      priority = coverage.eventual_total_of_kinds(cost.priority, household, procedure)
       minimum_for(covered, priority, unprotected, procedure.unprotected_belongings, cost)
         <= max(budget.surplus, 0) * (cost.max_months else cost.months)
     }
@@ -148,8 +148,8 @@ pub spec fn minimum_on(
   cost: Cost,
   unprotected: Money,
 ) -> Money {
-  covered = debts.total_cover_on(day, household, procedure)
-  priority = debts.cover_of_kinds_on(day, cost.priority, household, procedure)
+  covered = coverage.total_cover_on(day, household, procedure)
+  priority = coverage.cover_of_kinds_on(day, cost.priority, household, procedure)
   minimum_for(covered, priority, unprotected, procedure.unprotected_belongings, cost)
 }
 
@@ -204,15 +204,15 @@ pub proof fn minimum_only_grows(
   }
 
   if procedure.cost is some(cost) {
-    debts.table_cover_only_grows(day, later, cost.priority, household, procedure)
+    coverage.cover_only_grows(day, later, cost.priority, household, procedure)
     more_owed_takes_more(
-      debts.total_cover_on(day, household, procedure),
-      debts.total_cover_on(later, household, procedure),
+      coverage.total_cover_on(day, household, procedure),
+      coverage.total_cover_on(later, household, procedure),
       cost,
     )
     more_owed_takes_more(
-      debts.cover_of_kinds_on(day, cost.priority, household, procedure),
-      debts.cover_of_kinds_on(later, cost.priority, household, procedure),
+      coverage.cover_of_kinds_on(day, cost.priority, household, procedure),
+      coverage.cover_of_kinds_on(later, cost.priority, household, procedure),
       cost,
     )
   }

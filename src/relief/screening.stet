@@ -8,6 +8,7 @@ import ./barriers { Barrier, Status }
 import ./belongings { BelongingOutcome, ExemptionUse }
 import ./budget { Budget }
 import ./costs { CostOutcome }
+import ./coverage
 import ./debts { Cover, DebtOutcome }
 import ./eligibility
 import ./equity { Equity }

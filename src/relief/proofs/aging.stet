@@ -33,7 +33,7 @@ pub spec fn is_not_closed(
 
 pub spec fn needs_no_dates(household: Household, procedure: Procedure, findings: Findings) -> Bool {
   unprotected = findings.belongings.sum(outcome => outcome.unprotected)
-  if debts.may_hide_cover(household, procedure) {
+  if coverage.may_hide_cover(household, procedure) {
     eligibility.never_closes(household, procedure, unprotected, findings.budget)
   }
 }
@@ -64,8 +64,8 @@ proof fn is_within_reach(
 ) {
   spec owed = household.debts.sum(debt => debt.balance)
   spec unprotected = findings.belongings.sum(outcome => outcome.unprotected)
-  spec covered = debts.total_cover_on(day, household, procedure)
-  spec priority = debts.cover_of_kinds_on(day, cost.priority, household, procedure)
+  spec covered = coverage.total_cover_on(day, household, procedure)
+  spec priority = coverage.cover_of_kinds_on(day, cost.priority, household, procedure)
   spec fate = procedure.unprotected_belongings
 
   require procedure.cost == cost, fate != :sold
@@ -78,7 +78,7 @@ proof fn is_within_reach(
     == ((if fate == :paid_for and unprotected > reach { covered } else { priority })
       <= reach - eligibility.exact_charge(reach, cost))
 
-  debts.cover_is_within_balances(day, cost.priority, household, procedure)
+  coverage.cover_is_within_balances(day, cost.priority, household, procedure)
   eligibility.is_least(reach, covered, cost)
   eligibility.is_least(reach, priority, cost)
 }

@@ -82,17 +82,17 @@ proof fn may_still_enter(
     == transactions.bars_entry_on(day, undated, procedure)
   if procedure.cost is some(cost) {
     kinds_are_between(day, cost.priority, procedure, dated, undated)
-    spec most = debts.eventual_total(undated, procedure)
-    spec most_first = debts.eventual_total_of_kinds(cost.priority, undated, procedure)
-    eligibility.more_owed_takes_more(debts.total_cover_on(day, dated, procedure), most, cost)
-    eligibility.more_owed_takes_more(debts.eventual_total(dated, procedure), most, cost)
+    spec most = coverage.eventual_total(undated, procedure)
+    spec most_first = coverage.eventual_total_of_kinds(cost.priority, undated, procedure)
+    eligibility.more_owed_takes_more(coverage.total_cover_on(day, dated, procedure), most, cost)
+    eligibility.more_owed_takes_more(coverage.eventual_total(dated, procedure), most, cost)
     eligibility.more_owed_takes_more(
-      debts.cover_of_kinds_on(day, cost.priority, dated, procedure),
+      coverage.cover_of_kinds_on(day, cost.priority, dated, procedure),
       most_first,
       cost,
     )
     eligibility.more_owed_takes_more(
-      debts.eventual_total_of_kinds(cost.priority, dated, procedure),
+      coverage.eventual_total_of_kinds(cost.priority, dated, procedure),
       most_first,
       cost,
     )
@@ -107,21 +107,21 @@ proof fn owes_the_same(dated: Household, undated: Household) {
 
 // The dates can only add to the cover, and by no more than was supposed without them.
 proof fn totals_are_between(day: Date, procedure: Procedure, dated: Household, undated: Household) {
-  spec least = debts.total_cover_on(day, undated, procedure)
-  spec covered = debts.total_cover_on(day, dated, procedure)
+  spec least = coverage.total_cover_on(day, undated, procedure)
+  spec covered = coverage.total_cover_on(day, dated, procedure)
 
   require has_fewer_dates(undated, dated)
 
   claim least
     <= covered
-    <= debts.eventual_total(dated, procedure)
-    <= debts.eventual_total(undated, procedure)
-  claim if not debts.may_hide_cover(undated, procedure) {
-    covered == least and not debts.may_hide_cover(dated, procedure)
+    <= coverage.eventual_total(dated, procedure)
+    <= coverage.eventual_total(undated, procedure)
+  claim if not coverage.may_hide_cover(undated, procedure) {
+    covered == least and not coverage.may_hide_cover(dated, procedure)
   }
 
-  unfold debts.may_hide_cover(undated, procedure)
-  unfold debts.may_hide_cover(dated, procedure)
+  unfold coverage.may_hide_cover(undated, procedure)
+  unfold coverage.may_hide_cover(dated, procedure)
   prove every at in 0..dated.debts.size { is_between(at, day, procedure, dated, undated) }
 }
 
@@ -132,15 +132,15 @@ proof fn kinds_are_between(
   dated: Household,
   undated: Household,
 ) {
-  spec covered = debts.cover_of_kinds_on(day, kinds, dated, procedure)
+  spec covered = coverage.cover_of_kinds_on(day, kinds, dated, procedure)
 
   require has_fewer_dates(undated, dated)
 
   claim covered
-    <= debts.eventual_total_of_kinds(kinds, dated, procedure)
-    <= debts.eventual_total_of_kinds(kinds, undated, procedure)
-  claim if not debts.may_hide_cover(undated, procedure) {
-    covered == debts.cover_of_kinds_on(day, kinds, undated, procedure)
+    <= coverage.eventual_total_of_kinds(kinds, dated, procedure)
+    <= coverage.eventual_total_of_kinds(kinds, undated, procedure)
+  claim if not coverage.may_hide_cover(undated, procedure) {
+    covered == coverage.cover_of_kinds_on(day, kinds, undated, procedure)
   }
 
   prove every at in 0..dated.debts.size { is_between(at, day, procedure, dated, undated) }
@@ -155,13 +155,14 @@ spec fn is_between(
 ) -> Bool {
   one = dated.debts.get(at) else return false
   other = undated.debts.get(at) else return false
-  covered = debts.cover_on(day, one, equity.collateral_for(at, dated), dated.client, procedure)
-  least = debts.cover_on(day, other, equity.collateral_for(at, undated), undated.client, procedure)
+  covered = coverage.cover_on(day, one, equity.collateral_for(at, dated), dated.client, procedure)
+  least =
+    coverage.cover_on(day, other, equity.collateral_for(at, undated), undated.client, procedure)
   least
       <= covered
-      <= debts.eventual_cover_of(at, dated, procedure)
-      <= debts.eventual_cover_of(at, undated, procedure)
-    and if not debts.may_hide_cover_of(at, undated, procedure) {
-      covered == least and not debts.may_hide_cover_of(at, dated, procedure)
+      <= coverage.eventual_cover_of(at, dated, procedure)
+      <= coverage.eventual_cover_of(at, undated, procedure)
+    and if not coverage.may_hide_cover_of(at, undated, procedure) {
+      covered == least and not coverage.may_hide_cover_of(at, dated, procedure)
     }
 }

@@ -55,7 +55,8 @@ proof fn open_on_same_days(
   spec spreading = with_cost(procedure, cost, true)
   spec not_spreading = with_cost(procedure, cost, false)
   spec unprotected = spread.belongings.sum(outcome => outcome.unprotected)
-  prove debts.may_hide_cover(household, spreading) == debts.may_hide_cover(household, not_spreading)
+  prove coverage.may_hide_cover(household, spreading)
+    == coverage.may_hide_cover(household, not_spreading)
   prove eligibility.never_closes(household, spreading, unprotected, spread.budget)
     == eligibility.never_closes(household, not_spreading, unprotected, up_front.budget)
   prove every day: Date {
