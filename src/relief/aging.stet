@@ -3,6 +3,7 @@
 part proofs/aging
 
 import time { Date }
+import ./charges
 import ./comparison { Comparison, above }
 import ./coverage
 import ./debts { Cover, DebtOutcome }

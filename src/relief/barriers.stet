@@ -56,7 +56,7 @@ internal fn find(household: Household, procedure: Procedure, findings: Findings)
   spec unprotected = findings.belongings.sum(outcome => outcome.unprotected)
   claim every given: Status {
     if agrees_with(given, result) {
-      eligibility.is_true(given, household, procedure, unprotected, findings.budget)
+      eligibility.gives_first_open_day(given, household, procedure, unprotected, findings.budget)
     }
   }
 

@@ -2,6 +2,7 @@
 // on the day that it opens.
 import ./barriers { Status }
 import ./budget { Budget }
+import ./charges
 import ./coverage
 import ./debts { Cover, DebtOutcome }
 import ./eligibility
@@ -61,8 +62,8 @@ internal fn work_out(
   // Even the full sum leaves lenders no more than what's covered.
   spec covered = findings.cover.total
   proof debts.promises_add_up(household.date, findings.debts, household, procedure)
-  proof eligibility.is_least(sales + paid, covered + 0.01, cost)
-  proof eligibility.leaves_just_enough(covered, cost)  // A cent more would take a larger sum.
+  proof charges.is_least(sales + paid, covered + 0.01, cost)
+  proof charges.leaves_just_enough(covered, cost)  // A cent more would take a larger sum.
   charge = payments.charge_on(sales + paid, cost)
   shared = payouts.share_out(sales + paid - charge, cost.priority, findings.debts, household)
   CostOutcome {
@@ -131,7 +132,7 @@ spec fn has_right_amounts(
   surplus: Money,
 ) -> Bool {
   full_sum =
-    eligibility.least_to_pay(coverage.total_cover_on(household.date, household, procedure), cost)
+    charges.least_to_pay(coverage.total_cover_on(household.date, household, procedure), cost)
   minimum = eligibility.minimum_on(household.date, household, procedure, cost, unprotected)
   is_sold = procedure.unprotected_belongings == :sold
   shown.fee == cost.fee
@@ -179,7 +180,7 @@ spec fn total_for(
 ) -> Money {
   minimum = eligibility.minimum_for(covered, priority, unprotected, fate, cost)
   offered = max(surplus * cost.months, minimum) + if fate == :sold { unprotected } else { 0 }
-  cost.fee + min(offered, eligibility.least_to_pay(covered, cost))
+  cost.fee + min(offered, charges.least_to_pay(covered, cost))
 }
 
 // Of a fee that's spread, just what the longest term can't pay is due on applying. That's never
@@ -206,7 +207,7 @@ spec fn is_schedule(
 }
 
 spec fn loses_no_cent(shown: CostOutcome, cost: Cost) -> Bool {
-  shown.charge == eligibility.exact_charge(shown.sales + shown.payments, cost)
+  shown.charge == charges.exact_charge(shown.sales + shown.payments, cost)
     and shown.total == shown.fee + shown.charge + shown.debts.sum(payout => payout.paid)
     and shown.written_off == shown.debts.sum(payout => payout.written_off)
 }

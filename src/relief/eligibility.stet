@@ -3,6 +3,7 @@
 import time { Date }
 import ./barriers { Status }
 import ./budget { Budget }
+import ./charges
 import ./coverage
 import ./household { EarlierRelief, Household, Member }
 import ./tables { Cost, Entry, Fate, Procedure }
@@ -10,7 +11,7 @@ import ./transactions
 import ./values { Money }
 
 // The status gives the first day, from the screening's on, that the client may enter.
-pub spec fn is_true(
+pub spec fn gives_first_open_day(
   status: Status,
   household: Household,
   procedure: Procedure,
@@ -162,32 +163,11 @@ pub spec fn minimum_for(
 ) -> Money {
   needed: Money = match fate {
     :sold => return 0
-    :kept => least_to_pay(priority, cost)
-    :paid_for => max(least_to_pay(priority, cost), unprotected)
+    :kept => charges.least_to_pay(priority, cost)
+    :paid_for => max(charges.least_to_pay(priority, cost), unprotected)
   }
 
-  min(needed, least_to_pay(covered, cost))
-}
-
-pub spec fn exact_charge(sum: Money, cost: Cost) -> Money {
-  Money.units((sum.units * cost.charge_percent.units).ceil_div(100_00))
-}
-
-pub spec fn least_to_pay(owed: Money, cost: Cost) -> Money {
-  Money.units((owed.units * 100_00).ceil_div(100_00 - cost.charge_percent.units))
-}
-
-// `least_to_pay` is what its name says: after the charge, it's enough, and nothing less is.
-pub proof fn is_least(sum: Money, owed: Money, cost: Cost) {
-  claim (least_to_pay(owed, cost) <= sum) == (owed <= sum - exact_charge(sum, cost))
-}
-
-pub proof fn leaves_just_enough(owed: Money, cost: Cost) {
-  claim least_to_pay(owed, cost) < least_to_pay(owed + 0.01, cost)
-}
-
-pub proof fn more_owed_takes_more(owed: Money, more: Money, cost: Cost) {
-  claim if owed <= more { least_to_pay(owed, cost) <= least_to_pay(more, cost) }
+  min(needed, charges.least_to_pay(covered, cost))
 }
 
 // Waiting never makes a plan affordable.
@@ -205,12 +185,12 @@ pub proof fn minimum_only_grows(
 
   if procedure.cost is some(cost) {
     coverage.cover_only_grows(day, later, cost.priority, household, procedure)
-    more_owed_takes_more(
+    charges.more_owed_takes_more(
       coverage.total_cover_on(day, household, procedure),
       coverage.total_cover_on(later, household, procedure),
       cost,
     )
-    more_owed_takes_more(
+    charges.more_owed_takes_more(
       coverage.cover_of_kinds_on(day, cost.priority, household, procedure),
       coverage.cover_of_kinds_on(later, cost.priority, household, procedure),
       cost,

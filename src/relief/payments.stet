@@ -1,4 +1,5 @@
 // Works out how much a procedure needs from the client, and how much their surplus can pay.
+import ./charges
 import ./comparison { Comparison, above }
 import ./debts { Cover }
 import ./eligibility
@@ -56,7 +57,7 @@ internal fn Plan.fee_to_spread(self, payments: Amount) -> Amount {
 
 // Returns the administrator's share of sales and payments that come to this amount.
 internal fn charge_on(amount: Amount, cost: Cost) -> Amount {
-  claim result == eligibility.exact_charge(amount, cost)
+  claim result == charges.exact_charge(amount, cost)
 
   amount.mul_div(cost.charge_percent.units, 100_00, :up)
     else panic("a share is no more than the whole")
@@ -64,7 +65,7 @@ internal fn charge_on(amount: Amount, cost: Cost) -> Amount {
 
 // Returns the least that leaves this amount once the administrator's share is taken.
 internal fn before_charge(amount: Amount, cost: Cost) -> Amount {
-  claim result == eligibility.least_to_pay(amount, cost)
+  claim result == charges.least_to_pay(amount, cost)
 
   amount.mul_div(100_00, 100_00 - cost.charge_percent.units, :up)
     else panic("validation limits the debts, and this at most doubles them")

@@ -7,6 +7,7 @@ import ./aging { ClosingReason }
 import ./barriers { Barrier, Status }
 import ./belongings { BelongingOutcome, ExemptionUse }
 import ./budget { Budget }
+import ./charges
 import ./costs { CostOutcome }
 import ./coverage
 import ./debts { Cover, DebtOutcome }
@@ -163,7 +164,9 @@ spec fn keeps_the_rules(option: ReliefOption, household: Household, procedure: P
     )
     and barriers.agrees_with(option.status, option.barriers)
     and (option.status != :blocked or option.apply_before is none)
-    and eligibility.is_true(option.status, household, procedure, unprotected, option.budget)
+    and eligibility.gives_first_open_day(
+      option.status, household, procedure, unprotected, option.budget,
+    )
     and every day: Date {
       if day >= household.date {
         option.is_open_on(day)

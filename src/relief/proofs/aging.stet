@@ -69,16 +69,14 @@ proof fn is_within_reach(
   spec fate = procedure.unprotected_belongings
 
   require procedure.cost == cost, fate != :sold
-  require reach == min(
-    max(findings.budget.surplus, 0) * cost.longest_term(),
-    eligibility.least_to_pay(owed, cost),
-  )
+  require reach
+    == min(max(findings.budget.surplus, 0) * cost.longest_term(), charges.least_to_pay(owed, cost))
 
   claim can_pay_on(day, household, procedure, findings)
     == ((if fate == :paid_for and unprotected > reach { covered } else { priority })
-      <= reach - eligibility.exact_charge(reach, cost))
+      <= reach - charges.exact_charge(reach, cost))
 
   coverage.cover_is_within_balances(day, cost.priority, household, procedure)
-  eligibility.is_least(reach, covered, cost)
-  eligibility.is_least(reach, priority, cost)
+  charges.is_least(reach, covered, cost)
+  charges.is_least(reach, priority, cost)
 }

@@ -131,7 +131,7 @@ proof fn settle_status(
 
   claim every given: Status {
     if agrees_with(given, found + by_then) {
-      eligibility.is_true(given, household, procedure, unprotected, findings.budget)
+      eligibility.gives_first_open_day(given, household, procedure, unprotected, findings.budget)
         and opens_until_closed(given, household, procedure, findings)
         and (given == :blocked or is_not_closed(household.date, household, procedure, findings))
     }

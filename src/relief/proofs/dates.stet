@@ -84,14 +84,14 @@ proof fn may_still_enter(
     kinds_are_between(day, cost.priority, procedure, dated, undated)
     spec most = coverage.eventual_total(undated, procedure)
     spec most_first = coverage.eventual_total_of_kinds(cost.priority, undated, procedure)
-    eligibility.more_owed_takes_more(coverage.total_cover_on(day, dated, procedure), most, cost)
-    eligibility.more_owed_takes_more(coverage.eventual_total(dated, procedure), most, cost)
-    eligibility.more_owed_takes_more(
+    charges.more_owed_takes_more(coverage.total_cover_on(day, dated, procedure), most, cost)
+    charges.more_owed_takes_more(coverage.eventual_total(dated, procedure), most, cost)
+    charges.more_owed_takes_more(
       coverage.cover_of_kinds_on(day, cost.priority, dated, procedure),
       most_first,
       cost,
     )
-    eligibility.more_owed_takes_more(
+    charges.more_owed_takes_more(
       coverage.eventual_total_of_kinds(cost.priority, dated, procedure),
       most_first,
       cost,
