@@ -83,10 +83,9 @@ internal fn debts_needing_dates(
 // Returns the limits that would be broken once every debt that can age into cover has done so.
 fn eventual_overruns(household: Household, procedure: Procedure, findings: Findings) -> Overruns {
   proved require findings.is_for(household, procedure)
-  spec unprotected = findings.belongings.sum(outcome => outcome.unprotected)
   claim if is_not_closed(household.date, household, procedure, findings) {
     result.is_empty()
-      == eligibility.never_closes(household, procedure, unprotected, findings.budget)
+      == eligibility.never_closes(household, procedure, findings.unprotected, findings.budget)
   }
 
   eventual = Cover.of(findings.eventual_cover, household, procedure)

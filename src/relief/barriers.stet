@@ -3,7 +3,6 @@ part proofs/barriers
 
 import time { Date }
 import ./aging { is_not_closed, is_under_max }
-import ./belongings { BelongingOutcome }
 import ./budget { Budget }
 import ./comparison { Comparison, above, below }
 import ./debts { DebtOutcome }
@@ -12,7 +11,7 @@ import ./findings { Findings }
 import ./household { EarlierRelief, Household }
 import ./tables { Entry, Procedure }
 import ./transactions { Flag }
-import ./values { Name }
+import ./values { Amount, Name }
 
 pub data Barrier {
   cause: Cause,
@@ -53,10 +52,11 @@ pub fn Status.has_opened_by(self, day: Date) -> Bool {
 // Returns the barriers in the order that the report lists them.
 internal fn find(household: Household, procedure: Procedure, findings: Findings) -> List<Barrier> {
   proved require findings.is_for(household, procedure)
-  spec unprotected = findings.belongings.sum(outcome => outcome.unprotected)
   claim every given: Status {
     if agrees_with(given, result) {
-      eligibility.gives_first_open_day(given, household, procedure, unprotected, findings.budget)
+      eligibility.gives_first_open_day(
+        given, household, procedure, findings.unprotected, findings.budget,
+      )
     }
   }
 
@@ -106,7 +106,7 @@ fn entry_barriers(household: Household, procedure: Procedure, findings: Findings
   entry = procedure.entry
   var found = debt_barriers(household, entry, findings.debts)
   spec of_debts = found
-  of_means = belonging_barriers(household, entry, findings.belongings)
+  of_means = belonging_barriers(household, entry, findings.unprotected)
     + budget_barriers(household, entry, findings.budget)
   of_history = history_barriers(household, entry)
   of_flags = flag_barriers(findings.flags)
@@ -179,20 +179,12 @@ fn debt_barriers(household: Household, entry: Entry, outcomes: [DebtOutcome]) ->
   found
 }
 
-fn belonging_barriers(
-  household: Household,
-  entry: Entry,
-  outcomes: [BelongingOutcome],
-) -> List<Barrier> {
+fn belonging_barriers(household: Household, entry: Entry, unprotected: Amount) -> List<Barrier> {
   claim result.all(barrier => barrier.lapses_on is none)
-  claim result.is_empty() == eligibility.owns_little_enough(
-    outcomes.sum(outcome => outcome.unprotected),
-    household,
-    entry,
-  )
+  claim result.is_empty() == eligibility.owns_little_enough(unprotected, household, entry)
 
   var found = List<Barrier>()
-  if above(outcomes.sum(outcome => outcome.unprotected), entry.max_unprotected) is some(gap) {
+  if above(unprotected, entry.max_unprotected) is some(gap) {
     found.push(Barrier { cause: :too_much_unprotected(gap) })
   }
 

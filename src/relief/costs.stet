@@ -38,9 +38,12 @@ internal fn work_out(
   proved require findings.is_for(household, procedure)
   proved require if procedure.cost is some(cost) { cost.months <= cost.longest_term() }
   proved require if status is :opens_on(day) { day >= household.date }
-  spec unprotected = findings.belongings.sum(outcome => outcome.unprotected)
-  claim is_true_cost(result, findings.debts, household, procedure, unprotected, findings.budget)
-  claim has_true_opening_total(result, status, household, procedure, unprotected, findings.budget)
+  claim is_true_cost(
+    result, findings.debts, household, procedure, findings.unprotected, findings.budget,
+  )
+  claim has_true_opening_total(
+    result, status, household, procedure, findings.unprotected, findings.budget,
+  )
 
   plan = try findings.plan(procedure)
   cost = plan.cost

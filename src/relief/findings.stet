@@ -1,5 +1,4 @@
 // Holds what a procedure makes of a household. Its barriers and its cost are worked out from that.
-import ./belongings { BelongingOutcome }
 import ./budget { Budget }
 import ./comparison { Comparison }
 import ./debts { Cover, DebtOutcome }
@@ -13,7 +12,7 @@ pub data Findings {
   debts: List<DebtOutcome>,
   cover: Cover,                  // on the day of the screening
   eventual_cover: List<Amount>,  // of each debt, once all that can age into cover have done so
-  belongings: List<BelongingOutcome>,
+  unprotected: Amount,           // of all the belongings together
   budget: Budget,
   flags: List<Flag>,
 }
@@ -23,7 +22,7 @@ internal fn Findings.plan(self, procedure: Procedure) -> Plan? {
   Plan {
     cost: try procedure.cost,
     fate: procedure.unprotected_belongings,
-    unprotected: @belongings.sum(outcome => outcome.unprotected),
+    unprotected: @unprotected,
     surplus: max(@budget.surplus, 0),
   }
 }

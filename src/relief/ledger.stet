@@ -24,6 +24,10 @@ spec fn Row.is_sound(self, exemption_count: Int) -> Bool {
 
 pub spec fn Row.drawn_from(self, exemption: Int) -> Money { @draws.get(exemption) else 0 }
 
+pub spec fn Ledger.unprotected_total(self) -> Money {
+  @rows.sum(row => row.stake - row.draws.sum())
+}
+
 // The two ledgers differ only in their draws.
 pub spec fn Ledger.has_terms_of(self, other: Ledger) -> Bool {
   @caps == other.caps and @rows.size == other.rows.size and every at, row in @rows {

@@ -49,7 +49,5 @@ fn is_within_limit(ledger: Ledger, entry: Entry) -> Bool {
 }
 
 pub spec fn meets_limit(ledger: Ledger, entry: Entry) -> Bool {
-  if entry.max_unprotected is some(most) {
-    ledger.rows.sum(row => row.stake - row.draws.sum()) <= most
-  }
+  if entry.max_unprotected is some(most) { ledger.unprotected_total() <= most }
 }

@@ -101,17 +101,17 @@ fn screen_for(procedure: Procedure, household: Household, divided: Equity) -> Re
   )
 
   // What's unprotected depends on no date.
-  claim result.belongings.sum(outcome => outcome.unprotected)
-    == marks.protect(household.belongings, divided.stakes, procedure).ledger.rows
-      .sum(row => row.stake - row.draws.sum())
+  claim result.unprotected_total()
+    == marks.protect(household.belongings, divided.stakes, procedure).ledger.unprotected_total()
 
   protected = marks.protect(household.belongings, divided.stakes, procedure)
   outcomes = debts.classify(household, procedure, divided)
+  assessed = belongings.assess(household, procedure, protected.ledger)
   findings = Findings {
     cover: Cover.on(household.date, outcomes, household, procedure),
     debts: outcomes,
     eventual_cover: debts.eventual_cover(household, procedure, divided),
-    belongings: belongings.assess(household, procedure, protected.ledger),
+    unprotected: assessed.sum(outcome => outcome.unprotected),
     budget: budget.work_out(household, procedure),
     flags: transactions.flags(household, procedure),
   }
@@ -130,8 +130,8 @@ fn screen_for(procedure: Procedure, household: Household, divided: Equity) -> Re
     covered: findings.cover.total,
     surviving: findings.debts.sum(debt => debt.surviving),
     debts: findings.debts,
-    belongings: findings.belongings,
-    exemptions: belongings.exemption_uses(findings.belongings, procedure.exemptions),
+    exemptions: belongings.exemption_uses(assessed, procedure.exemptions),
+    belongings: assessed,
     may_protect_more: not protected.is_best,
     budget: findings.budget,
     flags: findings.flags,
@@ -139,15 +139,17 @@ fn screen_for(procedure: Procedure, household: Household, divided: Equity) -> Re
   }
 }
 
+spec fn ReliefOption.unprotected_total(self) -> Money {
+  @belongings.sum(outcome => outcome.unprotected)
+}
+
 spec fn meets_limit(option: ReliefOption, entry: Entry) -> Bool {
-  if entry.max_unprotected is some(most) {
-    option.belongings.sum(outcome => outcome.unprotected) <= most
-  }
+  if entry.max_unprotected is some(most) { option.unprotected_total() <= most }
 }
 
 spec fn keeps_the_rules(option: ReliefOption, household: Household, procedure: Procedure) -> Bool {
   opaque
-  unprotected = option.belongings.sum(outcome => outcome.unprotected)
+  unprotected = option.unprotected_total()
   option.procedure == procedure.name
     and option.covered + option.surviving == household.debts.sum(debt => debt.balance)
     and option.covered == option.debts.sum(debt => debt.covered)

@@ -16,8 +16,7 @@ pub spec fn can_pay_on(
   procedure: Procedure,
   findings: Findings,
 ) -> Bool {
-  unprotected = findings.belongings.sum(outcome => outcome.unprotected)
-  eligibility.can_pay(day, household, procedure, unprotected, findings.budget)
+  eligibility.can_pay(day, household, procedure, findings.unprotected, findings.budget)
 }
 
 // The debt that's covered by this day is neither over the limit nor unaffordable.
@@ -32,9 +31,8 @@ pub spec fn is_not_closed(
 }
 
 pub spec fn needs_no_dates(household: Household, procedure: Procedure, findings: Findings) -> Bool {
-  unprotected = findings.belongings.sum(outcome => outcome.unprotected)
   if coverage.may_hide_cover(household, procedure) {
-    eligibility.never_closes(household, procedure, unprotected, findings.budget)
+    eligibility.never_closes(household, procedure, findings.unprotected, findings.budget)
   }
 }
 
@@ -49,8 +47,9 @@ pub proof fn stays_closed(
     is_not_closed(day, household, procedure, findings)
   }
 
-  unprotected = findings.belongings.sum(outcome => outcome.unprotected)
-  eligibility.minimum_only_grows(day, later, household, procedure, unprotected, findings.budget)
+  eligibility.minimum_only_grows(
+    day, later, household, procedure, findings.unprotected, findings.budget,
+  )
 }
 
 // Turns the limit on the payments into a limit on the debts that have to be paid in full.
@@ -63,7 +62,6 @@ proof fn is_within_reach(
   findings: Findings,
 ) {
   spec owed = household.debts.sum(debt => debt.balance)
-  spec unprotected = findings.belongings.sum(outcome => outcome.unprotected)
   spec covered = coverage.total_cover_on(day, household, procedure)
   spec priority = coverage.cover_of_kinds_on(day, cost.priority, household, procedure)
   spec fate = procedure.unprotected_belongings
@@ -73,7 +71,7 @@ proof fn is_within_reach(
     == min(max(findings.budget.surplus, 0) * cost.longest_term(), charges.least_to_pay(owed, cost))
 
   claim can_pay_on(day, household, procedure, findings)
-    == ((if fate == :paid_for and unprotected > reach { covered } else { priority })
+    == ((if fate == :paid_for and findings.unprotected > reach { covered } else { priority })
       <= reach - charges.exact_charge(reach, cost))
 
   coverage.cover_is_within_balances(day, cost.priority, household, procedure)

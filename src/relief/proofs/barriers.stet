@@ -24,8 +24,7 @@ spec fn may_enter_on(
   procedure: Procedure,
   findings: Findings,
 ) -> Bool {
-  unprotected = findings.belongings.sum(outcome => outcome.unprotected)
-  eligibility.may_enter(day, household, procedure, unprotected, findings.budget)
+  eligibility.may_enter(day, household, procedure, findings.unprotected, findings.budget)
 }
 
 // The client may enter once these barriers have lapsed, unless the option has closed by then.
@@ -114,8 +113,6 @@ proof fn settle_status(
   procedure: Procedure,
   findings: Findings,
 ) {
-  spec unprotected = findings.belongings.sum(outcome => outcome.unprotected)
-
   require all_stand(found, household.date)
   require every day: Date {
     if day >= household.date { explains(found, day, household, procedure, findings) }
@@ -131,7 +128,9 @@ proof fn settle_status(
 
   claim every given: Status {
     if agrees_with(given, found + by_then) {
-      eligibility.gives_first_open_day(given, household, procedure, unprotected, findings.budget)
+      eligibility.gives_first_open_day(
+        given, household, procedure, findings.unprotected, findings.budget,
+      )
         and opens_until_closed(given, household, procedure, findings)
         and (given == :blocked or is_not_closed(household.date, household, procedure, findings))
     }

@@ -45,12 +45,12 @@ proof fn stays_open(
   dated: Household,
   undated: Household,
 ) {
-  spec unprotected = without.belongings.sum(outcome => outcome.unprotected)
+  spec unprotected = without.unprotected_total()
 
   require has_fewer_dates(undated, dated), day >= dated.date
   require keeps_the_rules(with_dates, dated, procedure),
     keeps_the_rules(without, undated, procedure)
-  require with_dates.belongings.sum(outcome => outcome.unprotected) == unprotected
+  require with_dates.unprotected_total() == unprotected
 
   claim if without.is_open_on(day) { with_dates.is_open_on(day) }
 

@@ -54,7 +54,7 @@ proof fn open_on_same_days(
 
   spec spreading = with_cost(procedure, cost, true)
   spec not_spreading = with_cost(procedure, cost, false)
-  spec unprotected = spread.belongings.sum(outcome => outcome.unprotected)
+  spec unprotected = spread.unprotected_total()
   prove coverage.may_hide_cover(household, spreading)
     == coverage.may_hide_cover(household, not_spreading)
   prove eligibility.never_closes(household, spreading, unprotected, spread.budget)
@@ -97,10 +97,10 @@ proof fn priced_alike(
   household: Household,
 ) {
   spec later = Household { ..household, date: day }
-  spec unprotected = now.belongings.sum(outcome => outcome.unprotected)
+  spec unprotected = now.unprotected_total()
 
   require keeps_the_rules(now, household, procedure), keeps_the_rules(then, later, procedure)
-  require then.belongings.sum(outcome => outcome.unprotected) == unprotected
+  require then.unprotected_total() == unprotected
   require now.status == :opens_on(day)
 
   claim (now.cost?.total_on_opening else now.cost?.total) == then.cost?.total
