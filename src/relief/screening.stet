@@ -91,9 +91,7 @@ pub fn screen(household: Household, tables: Tables) -> Screening {
 }
 
 fn screen_for(procedure: Procedure, household: Household, divided: Equity) -> ReliefOption {
-  proved require divided.is_for(household)
-  proved require household.debts.all(debt => debt.borrowers.all_distinct(name => name))
-  proved require if procedure.cost is some(cost) { cost.months <= cost.longest_term() }
+  proved require can_screen(procedure, household, divided)
   claim keeps_the_rules(result, household, procedure)
   claim meets_limit(result, procedure.entry) == marks.meets_limit(
     protection.find(household.belongings, divided.stakes, procedure.exemptions).ledger,
@@ -137,6 +135,13 @@ fn screen_for(procedure: Procedure, household: Household, divided: Equity) -> Re
     flags: findings.flags,
     cost,
   }
+}
+
+// `screen` makes sure of these before it calls `screen_for`.
+spec fn can_screen(procedure: Procedure, household: Household, divided: Equity) -> Bool {
+  divided.is_for(household)
+    and household.debts.all(debt => debt.borrowers.all_distinct(name => name))
+    and if procedure.cost is some(cost) { cost.months <= cost.longest_term() }
 }
 
 spec fn ReliefOption.unprotected_total(self) -> Money {

@@ -11,13 +11,7 @@ pub proof fn leaving_out_dates_opens_nothing(
   divided_again: Equity,
 ) {
   require has_fewer_dates(undated, dated), day >= dated.date
-
-  // `screen` makes sure of these before it calls `screen_for`.
-  require divided.is_for(dated), divided_again.is_for(undated)
-  require dated.debts.all(debt => debt.borrowers.all_distinct(name => name))
-  require undated.debts.all(debt => debt.borrowers.all_distinct(name => name))
-  require if procedure.cost is some(cost) { cost.months <= cost.longest_term() }
-
+  require can_screen(procedure, dated, divided), can_screen(procedure, undated, divided_again)
   require screen_for(procedure, dated, divided) returns _
   require screen_for(procedure, undated, divided_again) returns _
 

@@ -9,14 +9,10 @@ pub proof fn spreading_keeps_the_outcome(
   household: Household,
   divided: Equity,
 ) {
-  // `screen` makes sure of these three before it calls `screen_for`.
-  require divided.is_for(household)
-  require household.debts.all(debt => debt.borrowers.all_distinct(name => name))
-  require cost.months <= cost.longest_term()
-
   spec spreading = with_cost(procedure, cost, true)
   spec not_spreading = with_cost(procedure, cost, false)
 
+  require can_screen(spreading, household, divided)
   require screen_for(spreading, household, divided) returns _
   require screen_for(not_spreading, household, divided) returns _
 
@@ -74,9 +70,7 @@ pub proof fn opening_total_is_kept(
 ) {
   spec later = Household { ..household, date: day }
 
-  require divided.is_for(household)
-  require household.debts.all(debt => debt.borrowers.all_distinct(name => name))
-  require if procedure.cost is some(cost) { cost.months <= cost.longest_term() }
+  require can_screen(procedure, household, divided)
   require screen_for(procedure, household, divided) returns _
   require screen_for(procedure, later, divided) returns _
 
