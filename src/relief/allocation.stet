@@ -13,17 +13,17 @@ internal fn allocate(edit ledger: Ledger, kept: [Size] = []) {
   claim ledger.has_terms_of(old ledger)
 
   var movers = Movers.new(ledger.caps.size)
-  for item in kept { protect(edit ledger, edit movers, item) }
+  for item in kept { top_up(edit ledger, edit movers, item) }
   for item in 0..ledger.rows.size {
-    protect(edit ledger, edit movers, item)
+    top_up(edit ledger, edit movers, item)
     if ledger.unprotected(item) > 0 { release(edit ledger, item) }
   }
 
-  for item in 0..ledger.rows.size { protect(edit ledger, edit movers, item) }
+  for item in 0..ledger.rows.size { top_up(edit ledger, edit movers, item) }
 }
 
 // Protects as much of this belonging as it can, without protecting any less of another.
-fn protect(edit ledger: Ledger, edit movers: Movers, item: Size) {
+fn top_up(edit ledger: Ledger, edit movers: Movers, item: Size) {
   claim ledger.has_terms_of(old ledger)
 
   while ledger.unprotected(item) > 0 {

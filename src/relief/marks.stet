@@ -7,11 +7,11 @@ import ./values { Amount }
 
 // Applies the procedure's exemptions. Marks count only where unprotected belongings are sold, and
 // they're all ignored if they would change whether the client is within `max_unprotected`.
-internal fn protect(
+internal fn apply_exemptions(
   belongings: [Belonging],
   stakes: [Amount],
   procedure: Procedure,
-  max_rows: Size = protection.row_limit,
+  max_rows: Size = protection.max_search_rows,
 ) -> Protection {
   claim protection.has_terms(result.ledger, belongings, procedure.exemptions)
   claim protection.has_stakes(result.ledger, stakes)

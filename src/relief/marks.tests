@@ -125,7 +125,7 @@ test "one more mark never changes a status, and changes nothing unless it's kept
 
 // The stakes are the belongings' values.
 fn protected_within(max_rows: Size, items: [Belonging], procedure: Procedure) -> Protection {
-  protect(items, items.map(item => item.value), procedure, max_rows)
+  apply_exemptions(items, items.map(item => item.value), procedure, max_rows)
 }
 
 fn draws(found: Protection) -> List<Money> { found.ledger.rows.map(row => row.draws.sum()) }
@@ -178,8 +178,11 @@ test "the same holds when exemptions for one item compete" (seed: u64) {
 
     max_rows = rng.below(150)
     for some_items in [plain, items] {
-      found =
-        protected_within(protection.row_limit, some_items, Procedure { ..order(), exemptions })
+      found = protected_within(protection.max_search_rows, some_items, Procedure {
+        ..order(),
+        exemptions,
+      })
+
       limit = items.sum(item => item.value) - draws(found).sum()
       expect_honest_within(max_rows, items, exemptions, limit)
     }

@@ -1,4 +1,6 @@
 // Applies a procedure's exemptions, and picks the belonging for each one that's for one item.
+part proofs/protection
+
 import ./allocation
 import ./household { Belonging }
 import ./ledger { Ledger, Row }
@@ -9,6 +11,9 @@ pub data Protection {
   ledger: Ledger,
   is_best: Bool,  // false if the search reached its limit
 }
+
+// The exemptions, the belongings that they're shared among, and the client's stake in each.
+data Estate { belongings: [Belonging], stakes: [Amount], exemptions: [Exemption] }
 
 // For each exemption that's for one item, the belongings that it may go to, largest stake first.
 type Shortlists = List<List<Size>>
@@ -22,8 +27,13 @@ type Goal =
 data Keeping { items: List<Size>, picks: Shortlists }
 
 // Picking well is bin covering, which can take exponential time. So a search stops once its
-// ledgers add up to this many rows, which takes about a second for a real household.
-internal const row_limit = 1_000_000
+// ledgers add up to this many rows, which takes about a second for a real household. Tests pass a
+// lower `max_rows`, to cut a small search short.
+internal const max_search_rows = 1_000_000
+
+// A search that's cut short then improves its picks, for this many more rows. This doesn't follow
+// `max_rows`, or a test that lowered it would skip the improvement that a real search gets.
+const max_improvement_rows = 1_000_000
 
 // Keeps each marked belonging whole if that can be done along with the earlier ones, and then
 // protects as much as it can.
@@ -35,13 +45,15 @@ internal fn find(
   stakes: [Amount],
   exemptions: [Exemption],
   marked: [Size] = [],
-  max_rows: Size = row_limit,
+  max_rows: Size = max_search_rows,
 ) -> Protection {
   claim has_terms(result.ledger, belongings, exemptions), has_stakes(result.ledger, stakes)
   claim spreads_nothing(result.ledger, exemptions)
 
-  wanted = marked.map(at => belongings[at])
-  settled = search(wanted, marked.map(at => stakes[at]), exemptions, :keep_in_order, max_rows)
+  marked_items = marked.map(at => belongings[at])
+  marked_stakes = marked.map(at => stakes[at])
+  wanted = Estate { belongings: marked_items, stakes: marked_stakes, exemptions }
+  settled = wanted.search(:keep_in_order, max_rows)
   var keeping = Keeping {
     items: [],
     picks: picks_in(settled.ledger).map(picks => picks.map(row => marked[row])),
@@ -51,7 +63,7 @@ internal fn find(
     if settled.ledger.unprotected(row) == 0 { keeping.items.push(at) }
   }
 
-  found = search(belongings, stakes, exemptions, :protect_most(keeping), max_rows)
+  found = Estate { belongings, stakes, exemptions }.search(:protect_most(keeping), max_rows)
   Protection { ledger: found.ledger, is_best: settled.is_best and found.is_best }
 }
 
@@ -60,19 +72,13 @@ internal fn find(
 // An exemption that may spread over its whole shortlist does at least as well as any one pick. So
 // if that doesn't beat the best so far, no pick from these shortlists does. If it does, and nothing
 // was spread, it's the new best. Otherwise one shortlist is cut in two, and each part is tried.
-fn search(
-  belongings: [Belonging],
-  stakes: [Amount],
-  exemptions: [Exemption],
-  goal: Goal,
-  max_rows: Size,
-) -> Protection {
-  claim has_terms(result.ledger, belongings, exemptions), has_stakes(result.ledger, stakes)
-  claim spreads_nothing(result.ledger, exemptions)
+fn Estate.search(self, goal: Goal, max_rows: Size) -> Protection {
+  claim @is_recorded_in(result.ledger)
+  claim spreads_nothing(result.ledger, @exemptions)
 
-  candidates = exemptions.map(exemption => candidates_for(exemption, belongings, stakes))
-  var best = protect(belongings, stakes, exemptions, first_picks(candidates), goal)
-  var pending: List<Shortlists> = [candidates.map(all => all.sorted_by(at => -stakes[at]))]
+  candidates = @exemptions.map(exemption => @candidates_for(exemption))
+  var best = @ledger_for(first_picks(candidates), goal)
+  var pending: List<Shortlists> = [candidates.map(all => all.sorted_by(at => -@stakes[at]))]
   var rows_tried = 0
   while pending.pop() is some(shortlists) {
     if rows_tried > max_rows {
@@ -81,14 +87,14 @@ fn search(
         else => picks_in(best)
       }
 
-      improved = improve_picks(belongings, stakes, exemptions, candidates, start, goal)
+      improved = @improve_picks(candidates, start, goal)
       return Protection { ledger: improved, is_best: false }
     }
 
-    rows_tried += belongings.size
-    trial = protect(belongings, stakes, exemptions, shortlists, goal)
+    rows_tried += @belongings.size
+    trial = @ledger_for(shortlists, goal)
     if merit(trial, goal) <= merit(best, goal) { continue }
-    if most_spread(trial, exemptions) is some(column) {
+    if most_spread(trial, @exemptions) is some(column) {
       for shorter in cut(shortlists[column], trial, column) {
         var narrowed = copy shortlists
         narrowed[column] = shorter
@@ -103,35 +109,28 @@ fn search(
 }
 
 // Changes one of the picks at a time, for as long as that helps or until it has tried
-// another `row_limit` rows. This can miss the best.
-fn improve_picks(
-  belongings: [Belonging],
-  stakes: [Amount],
-  exemptions: [Exemption],
-  candidates: [List<Size>],
-  start: Shortlists,
-  goal: Goal,
-) -> Ledger {
-  claim has_terms(result, belongings, exemptions), has_stakes(result, stakes)
-  claim spreads_nothing(result, exemptions)
+// `max_improvement_rows`. This can miss the best.
+fn Estate.improve_picks(self, candidates: [List<Size>], start: Shortlists, goal: Goal) -> Ledger {
+  claim @is_recorded_in(result)
+  claim spreads_nothing(result, @exemptions)
 
   var picks = first_picks(start)
-  var best = protect(belongings, stakes, exemptions, picks, goal)
+  var best = @ledger_for(picks, goal)
   var rows_tried = 0
   loop {
-    invariant are_picks(picks), spreads_nothing(best, exemptions)
+    invariant are_picks(picks), spreads_nothing(best, @exemptions)
 
     before = copy picks
 
     // Each exemption gets its turn before the limit, however many belongings there are.
-    for rank in 0..belongings.size {
+    for rank in 0..@belongings.size {
       for column, positions in candidates {
         position = positions.get(rank) else continue
-        if rows_tried > row_limit { return best }
-        rows_tried += belongings.size
+        if rows_tried > max_improvement_rows { return best }
+        rows_tried += @belongings.size
         var changed = picks
         changed[column] = [position]
-        trial = protect(belongings, stakes, exemptions, changed, goal)
+        trial = @ledger_for(changed, goal)
         if merit(trial, goal) > merit(best, goal) {
           best = trial
           picks = changed
@@ -143,29 +142,24 @@ fn improve_picks(
   }
 }
 
-fn protect(
-  belongings: [Belonging],
-  stakes: [Amount],
-  exemptions: [Exemption],
-  shortlists: Shortlists,
-  goal: Goal,
-) -> Ledger {
-  claim has_terms(result, belongings, exemptions), has_stakes(result, stakes)
-  claim if are_picks(shortlists) { spreads_nothing(result, exemptions) }
+// Shares out the exemptions, letting each one that's for one item spread over its shortlist.
+fn Estate.ledger_for(self, shortlists: Shortlists, goal: Goal) -> Ledger {
+  claim @is_recorded_in(result)
+  claim if are_picks(shortlists) { spreads_nothing(result, @exemptions) }
 
-  var ledger = Ledger.new(List<Amount>.filled_by(exemptions.size, column => {
-    usable_cap(exemptions[column], shortlists[column], stakes)
+  var ledger = Ledger.new(List<Amount>.filled_by(@exemptions.size, column => {
+    usable_cap(@exemptions[column], shortlists[column], @stakes)
   }))
 
-  for at, belonging in belongings {
-    limits = List<Amount>.filled_by(exemptions.size, column => {
-      exemption = exemptions[column]
+  for at, belonging in @belongings {
+    limits = List<Amount>.filled_by(@exemptions.size, column => {
+      exemption = @exemptions[column]
       applies =
         (not exemption.one_item or shortlists[column].has(at)) and qualifies(belonging, exemption)
-      if applies { exemption.item_cap else stakes[at] } else { 0 }
+      if applies { exemption.item_cap else @stakes[at] } else { 0 }
     })
 
-    ledger.add_item(stakes[at], limits)
+    ledger.add_item(@stakes[at], limits)
   }
 
   match goal {
@@ -173,7 +167,7 @@ fn protect(
     :protect_most(keeping) => allocation.allocate(edit ledger, keeping.items)
   }
 
-  proof picks_spread_nothing(shortlists, ledger, exemptions)
+  proof picks_spread_nothing(shortlists, ledger, @exemptions)
   ledger
 }
 
@@ -191,10 +185,10 @@ fn qualifies(belonging: Belonging, exemption: Exemption) -> Bool {
   exemption.kinds.has(belonging.kind) and not is_too_valuable
 }
 
-fn candidates_for(exemption: Exemption, belongings: [Belonging], stakes: [Amount]) -> List<Size> {
+fn Estate.candidates_for(self, exemption: Exemption) -> List<Size> {
   var positions = List<Size>()
-  for at, belonging in belongings {
-    if exemption.one_item and stakes[at] > 0 and qualifies(belonging, exemption) {
+  for at, belonging in @belongings {
+    if exemption.one_item and @stakes[at] > 0 and qualifies(belonging, exemption) {
       positions.push(at)
     }
   }
@@ -272,6 +266,10 @@ pub spec fn has_stakes(ledger: Ledger, stakes: [Amount]) -> Bool {
   every at, row in ledger.rows { stakes.get(at) == row.stake }
 }
 
+spec fn Estate.is_recorded_in(self, ledger: Ledger) -> Bool {
+  has_terms(ledger, @belongings, @exemptions) and has_stakes(ledger, @stakes)
+}
+
 // No exemption for one item protects two belongings.
 pub spec fn spreads_nothing(ledger: Ledger, exemptions: [Exemption]) -> Bool {
   every column, exemption in exemptions {
@@ -281,38 +279,4 @@ pub spec fn spreads_nothing(ledger: Ledger, exemptions: [Exemption]) -> Bool {
 
 spec fn are_picks(shortlists: [List<Size>]) -> Bool {
   shortlists.all(shortlist => shortlist.size <= 1)
-}
-
-// An exemption for one item allows nothing for a belonging that isn't on its shortlist.
-spec fn keeps_to(shortlists: [List<Size>], ledger: Ledger, exemptions: [Exemption]) -> Bool {
-  ledger.caps.size == exemptions.size and every column, exemption in exemptions {
-    every at, row in ledger.rows {
-      if exemption.one_item and row.limits[column] > 0 {
-        column < shortlists.size and shortlists[column].has(at)
-      }
-    }
-  }
-}
-
-proof fn picks_spread_nothing(shortlists: [List<Size>], ledger: Ledger, exemptions: [Exemption]) {
-  require keeps_to(shortlists, ledger, exemptions)
-  claim if are_picks(shortlists) { spreads_nothing(ledger, exemptions) }
-
-  if are_picks(shortlists) {
-    prove every column, exemption in exemptions {
-      if exemption.one_item { ledger.rows.count(row => row.drawn_from(column) > 0) <= 1 }
-    } by {
-      one_row_draws(ledger.rows, column, shortlists.get(column)?.first() else 0)
-    }
-  }
-}
-
-proof fn one_row_draws(rows: [Row], column: Int, pick: Int) {
-  require every at, row in rows {
-    if row.drawn_from(column) > 0 { at == pick }
-  }
-
-  claim rows.count(row => row.drawn_from(column) > 0) <= if pick < rows.size { 1 } else { 0 }
-
-  if rows.size > 0 { one_row_draws(rows[..rows.size - 1], column, pick) }
 }

@@ -6,7 +6,7 @@ import ./samples { belonging }
 fn found_for(
   items: [Belonging],
   exemptions: [Exemption],
-  max_rows: Size = row_limit,
+  max_rows: Size = max_search_rows,
 ) -> Protection {
   find(items, items.map(item => item.value), exemptions, max_rows: max_rows)
 }

@@ -100,9 +100,10 @@ fn screen_for(procedure: Procedure, household: Household, divided: Equity) -> Re
 
   // What's unprotected depends on no date.
   claim result.unprotected_total()
-    == marks.protect(household.belongings, divided.stakes, procedure).ledger.unprotected_total()
+    == marks.apply_exemptions(household.belongings, divided.stakes, procedure).ledger
+      .unprotected_total()
 
-  protected = marks.protect(household.belongings, divided.stakes, procedure)
+  protected = marks.apply_exemptions(household.belongings, divided.stakes, procedure)
   outcomes = debts.classify(household, procedure, divided)
   assessed = belongings.assess(household, procedure, protected.ledger)
   findings = Findings {
