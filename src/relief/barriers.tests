@@ -1,15 +1,17 @@
 import random
-import ./generated { any_household, any_plan, any_procedure }
+import ./generated { any_household, any_procedure, any_procedure_or_plan, horizon }
 import ./household { Belonging, Debt, Flow, Member }
 import ./model
 import ./periods { Period }
-import ./samples { belonging, day, debt, order, owing, repayment, secured_loan, tables_of }
+import ./samples {
+  belonging, day, debt, option_for, order, owing, repayment, secured_loan, unprotected_in,
+}
 import ./screening
 import ./tables { Coverage, Procedure, Review, Scale, Wait }
 import ./values { Amount, Money }
 
 // Ana owes 1,200, of which the order covers 1,000. She has 300 of savings, and a surplus of 80.
-const ana = Household {
+const saver = Household {
   ..owing([
     debt("Visa", "card", 1000),
     debt("Parking", "fine", 200),
@@ -22,11 +24,7 @@ const ana = Household {
   income: [Flow { kind: "wages", amount: 80, per: :month }],
 }
 
-fn option_for(household: Household, procedure: Procedure) -> screening.ReliefOption {
-  screening.screen(household, tables_of([procedure])).options[0]
-}
-
-fn causes(entry: Entry, household: Household = ana) -> List<Cause> {
+fn causes(entry: Entry, household: Household = saver) -> List<Cause> {
   option = option_for(household, Procedure { ..order(), entry })
   expect (option.status == :available) == option.barriers.is_empty()
   option.barriers.map(barrier => barrier.cause)
@@ -80,9 +78,9 @@ const six_years = Wait { after: ["order"], lasts: :years(6) }
 
 // Ana moved here lately, after earlier relief. Ben's own history has no bearing on hers.
 const newcomer = Household {
-  ..ana,
+  ..saver,
   members: [
-    Member { name: "Ben", earlier_relief: [EarlierRelief { ..earlier_order, date: ana.date }] },
+    Member { name: "Ben", earlier_relief: [EarlierRelief { ..earlier_order, date: saver.date }] },
     Member { name: "Ana", resident_since: day("2026-10-01"), earlier_relief: [earlier_order] },
   ],
 }
@@ -116,7 +114,7 @@ test "residence that wasn't entered isn't assumed" {
 }
 
 test "a flag blocks entry only if its rule says so" {
-  household = Household { ..ana, transactions: [repayment("2027-01-01", "Bank", 50)] }
+  household = Household { ..saver, transactions: [repayment("2027-01-01", "Bank", 50)] }
   review = Review { name: "Recent", kinds: ["repayment"], within: :days(30) }
   expect option_for(household, Procedure { ..order(), reviews: [review] }).status == :available
 
@@ -155,7 +153,7 @@ test "no opening day is promised if the debt will be over the limit by then" {
 
 // Ana owes 1,000 on a card. Her tax and loans are covered once they're so old.
 fn causes_with(more: [Debt], max_debt: Amount, age: Period = :years(1)) -> List<Cause> {
-  household = Household { ..ana, debts: [debt("Visa", "card", 1000)] + more }
+  household = Household { ..saver, debts: [debt("Visa", "card", 1000)] + more }
   covers: List<Coverage> = [
     Coverage { kinds: ["card"] },
     Coverage { kinds: ["tax", "loan"], older_than: age },
@@ -201,7 +199,7 @@ test "the reasons given are those of a plain model, and so is the first day" (se
     household = any_household(edit rng)
     procedure = any_procedure(edit rng)
     option = option_for(household, procedure)
-    unprotected = option.belongings.sum(outcome => outcome.unprotected)
+    unprotected = unprotected_in(option)
 
     var expected = model.causes_on(household.date, household, procedure, unprotected)
     for barrier in option.barriers {
@@ -211,9 +209,7 @@ test "the reasons given are those of a plain model, and so is the first day" (se
     }
 
     expect expected == []
-    horizon =
-      household.date.plus_days(generated.longest_days) else panic("it's within the calendar")
-    first = household.date.through(horizon)
+    first = household.date.through(horizon(household))
       .first_where(date => model.causes_on(date, household, procedure, unprotected).is_empty())
     expect option.status == match first {
       none => Status.blocked
@@ -225,7 +221,7 @@ test "the reasons given are those of a plain model, and so is the first day" (se
 test "the generated cases reach every status and every kind of barrier" {
   var rng = random.new(1), seen = Set<Text>()
   for at in 0..1000 {
-    procedure = if at % 2 == 0 { any_procedure(edit rng) } else { any_plan(edit rng) }
+    procedure = any_procedure_or_plan(edit rng, at)
     option = option_for(any_household(edit rng), procedure)
     seen.add("{option.status}".cut('(').0)
     for barrier in option.barriers { seen.add("{barrier.cause}".cut('(').0) }

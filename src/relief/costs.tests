@@ -2,13 +2,9 @@ import random
 import ./generated { any_household, any_plan }
 import ./household { Flow }
 import ./model
-import ./samples { ana, belonging, debt, order, owing, plan, tables_of }
+import ./samples { belonging, debt, option_for, order, owing, plan, unprotected_in, with_means }
 import ./screening { ReliefOption }
 import ./tables { Cost, Entry, Fate }
-
-fn option_for(household: Household, procedure: Procedure) -> ReliefOption {
-  screening.screen(household, tables_of([procedure])).options[0]
-}
 
 fn cost_for(household: Household, procedure: Procedure) -> CostOutcome {
   option_for(household, procedure).cost else panic("the test's plan can be paid")
@@ -16,7 +12,7 @@ fn cost_for(household: Household, procedure: Procedure) -> CostOutcome {
 
 // Describes what a client pays who owes 4,500 on a card.
 fn bill(savings: Amount, surplus: Amount, fate: Fate, cost: Cost) -> Text {
-  shown = cost_for(ana([debt("Card", "card", 4500)], savings, surplus), plan(fate, cost))
+  shown = cost_for(with_means([debt("Card", "card", 4500)], savings, surplus), plan(fate, cost))
   "{shown.sales} + {shown.months} x {shown.monthly}, last {shown.last_payment} = {shown.total}"
 }
 
@@ -35,14 +31,14 @@ test "payments stretch only as far as the minimum needs" {
 }
 
 test "without a surplus, a client who keeps everything pays just the fee" {
-  household = ana([debt("Card", "card", 4500)], 100, each(0, -100))
+  household = with_means([debt("Card", "card", 4500)], 100, each(0, -100))
   shown = cost_for(household, plan(:kept, Cost { fee: 90, months: 12 }))
   expect shown.total == 90 and shown.months == 0 and shown.monthly == 0
 }
 
 test "an option that something else blocks still shows its cost" {
   procedure = Procedure { ..plan(:kept, Cost { fee: 90 }), entry: Entry { max_debt: 1 } }
-  option = option_for(ana([debt("Card", "card", 4500)], 0, 0), procedure)
+  option = option_for(with_means([debt("Card", "card", 4500)], 0, 0), procedure)
   expect option.status == :blocked and option.cost?.total == 90
 }
 
@@ -77,7 +73,7 @@ test "the client pays what a plain model does, month by month" (seed: u64) {
       == option.barriers.any(barrier => barrier.cause is :unaffordable(_))
 
     shown = option.cost else continue
-    unprotected = option.belongings.sum(outcome => outcome.unprotected)
+    unprotected = unprotected_in(option)
     (sales, paid) = model.sales_and_payments(household, procedure, cost, unprotected)
     expect (shown.fee, shown.sales, shown.payments) == (cost.fee, sales, paid.sum())
     expect shown.total == cost.fee + sales + paid.sum()
@@ -92,7 +88,7 @@ test "the client pays what a plain model does, month by month" (seed: u64) {
 // Describes the schedule of a client who owes 4,500 on a card, if the fee is spread.
 fn spread(surplus: Money, fee: Amount, months: Months, max_months: Months?) -> Text {
   cost = Cost { fee, months, max_months, spread_fee: true }
-  shown = cost_for(ana([debt("Card", "card", 4500)], 0, surplus), plan(:kept, cost))
+  shown = cost_for(with_means([debt("Card", "card", 4500)], 0, surplus), plan(:kept, cost))
   due = shown.fee_due else panic("the fee is spread")
   "{due} + {shown.months} x {shown.monthly}, last {shown.last_payment}"
 }
@@ -121,7 +117,8 @@ test "the part of a spread fee that doesn't fit in the longest term is due on ap
 test "sales never pay a spread fee, and the administrator takes no charge on it" {
   cost = Cost { fee: 680, max_months: 36, charge_percent: 10, spread_fee: true }
   expect bill(40_000, 250, :sold, cost) == "5000.00 + 3 x 250.00, last 180.00 = 5680.00"
-  expect cost_for(ana([debt("Card", "card", 4500)], 40_000, 250), plan(:sold, cost)).charge == 500
+  expect cost_for(with_means([debt("Card", "card", 4500)], 40_000, 250), plan(:sold, cost)).charge
+    == 500
 }
 
 fn option_if(spread_fee: Bool, household: Household, procedure: Procedure) -> ReliefOption {

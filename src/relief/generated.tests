@@ -13,8 +13,10 @@ import ./tables {
 }
 import ./values { Amount, Name }
 
-// No period is longer than this, unless it's forever.
-pub const longest_days = 32
+// No period is longer than 32 days, unless it's forever. So nothing changes after this day.
+pub fn horizon(household: Household) -> Date {
+  household.date.plus_days(32) else panic("it's within the calendar")
+}
 
 pub fn any_household(edit rng: Rng) -> Household {
   var made = owing([])
@@ -77,6 +79,11 @@ pub fn any_plan(edit rng: Rng) -> Procedure {
   }
 
   Procedure { ..procedure, reviews: [], entry, cost: any_cost(edit rng) }
+}
+
+// Takes the two sorts of procedure in turn.
+pub fn any_procedure_or_plan(edit rng: Rng, turn: Int) -> Procedure {
+  if turn % 2 == 0 { any_procedure(edit rng) } else { any_plan(edit rng) }
 }
 
 fn any_cost(edit rng: Rng) -> Cost {

@@ -3,7 +3,7 @@ import random { Rng }
 import ./comparison { Comparison }
 import ./exhaustive { all_outcomes, any_exemptions, any_items, best_by_trying_all }
 import ./household { Belonging, Household }
-import ./samples { belonging, debt, order, owing, tables_of }
+import ./samples { belonging, debt, option_for, order, owing }
 import ./screening { ReliefOption }
 import ./tables { Entry, Exemption, Fate, Procedure }
 import ./values { Money }
@@ -15,9 +15,9 @@ const bankruptcy = Procedure { ..order(), exemptions: [vehicle] }
 
 fn keep(item: Belonging) -> Belonging { Belonging { ..item, must_keep: true } }
 
-fn option_for(items: [Belonging], procedure: Procedure) -> ReliefOption {
+fn option_owning(items: [Belonging], procedure: Procedure) -> ReliefOption {
   household = Household { ..owing([debt("Card", "card", 20_000)]), belongings: copy items }
-  screening.screen(household, tables_of([procedure])).options[0]
+  option_for(household, procedure)
 }
 
 fn exempt(option: ReliefOption) -> List<Amount> {
@@ -25,20 +25,20 @@ fn exempt(option: ReliefOption) -> List<Amount> {
 }
 
 test "a marked car is kept, though less is then protected in total" {
-  expect exempt(option_for([car, van], bankruptcy)) == [0, 3000]
+  expect exempt(option_owning([car, van], bankruptcy)) == [0, 3000]
 
-  option = option_for([keep(car), van], bankruptcy)
+  option = option_owning([keep(car), van], bankruptcy)
   expect exempt(option) == [2500, 0]
   expect option.belongings.map(outcome => outcome.risks) == [[], [:sale]]
 }
 
 test "a mark only counts where unprotected belongings are sold" {
   procedure = Procedure { ..bankruptcy, unprotected_belongings: each(Fate.paid_for, Fate.kept) }
-  expect exempt(option_for([keep(car), van], procedure)) == [0, 3000]
+  expect exempt(option_owning([keep(car), van], procedure)) == [0, 3000]
 }
 
 fn under_limit(max_unprotected: Amount) -> ReliefOption {
-  option_for([keep(car), van], Procedure { ..bankruptcy, entry: Entry { max_unprotected } })
+  option_owning([keep(car), van], Procedure { ..bankruptcy, entry: Entry { max_unprotected } })
 }
 
 test "marks are ignored just where that keeps the client under the limit" {
@@ -52,14 +52,14 @@ test "marks are ignored just where that keeps the client under the limit" {
 test "marks are taken in the order listed, passing over any that can't be kept" {
   moped = belonging("Moped", "vehicle", 400)
   pickup = belonging("Pickup", "vehicle", 2900)
-  expect exempt(option_for([keep(van), moped, keep(car), keep(pickup)], bankruptcy))
+  expect exempt(option_owning([keep(van), moped, keep(car), keep(pickup)], bankruptcy))
     == [0, 0, 2500, 0]
 }
 
 test "a marked belonging comes first for a shared cap too" {
   wildcard = Exemption { name: "Wildcard", kinds: ["tools", "savings"], cap: 1200 }
   items = [belonging("Savings", "savings", 1000), keep(belonging("Piano", "tools", 900))]
-  expect exempt(option_for(items, Procedure { ..order(), exemptions: [wildcard] })) == [300, 900]
+  expect exempt(option_owning(items, Procedure { ..order(), exemptions: [wildcard] })) == [300, 900]
 }
 
 fn with_any_marks(edit rng: Rng, items: [Belonging]) -> List<Belonging> {
@@ -80,7 +80,7 @@ test "no other way to use the exemptions follows the marks better" (seed: u64) {
     ignored = best_by_trying_all(plain, exemptions)
     for limit in 0..=cents_left(items, followed) {
       entry = Entry { max_unprotected: Amount.units(limit) }
-      option = option_for(items, Procedure { ..order(), exemptions, entry })
+      option = option_owning(items, Procedure { ..order(), exemptions, entry })
       is_ignored = cents_left(items, followed) > limit and cents_left(items, ignored) <= limit
       expect exempt(option).map(amount => amount.units)
         == if is_ignored { ignored } else { followed }
@@ -98,7 +98,7 @@ test "if all that's marked can be kept, none of it could be sold" (seed: u64) {
     possible = outcomes[rng.below(outcomes.size)]
     for at, edit item in items { item.must_keep = possible[at] == item.value.units }
 
-    option = option_for(items, Procedure { ..order(), exemptions })
+    option = option_owning(items, Procedure { ..order(), exemptions })
     for at, item in items {
       expect not item.must_keep or option.belongings[at].risks == []
     }
@@ -115,10 +115,10 @@ test "one more mark never changes a status, and changes nothing unless it's kept
     for at in 0..items.size {
       var more = copy items
       more[at].must_keep = true
-      expect option_for(more, limited).status == option_for(items, limited).status
+      expect option_owning(more, limited).status == option_owning(items, limited).status
 
-      option = option_for(more, procedure)
-      if option.belongings[at].unprotected > 0 { expect option == option_for(items, procedure) }
+      option = option_owning(more, procedure)
+      if option.belongings[at].unprotected > 0 { expect option == option_owning(items, procedure) }
     }
   }
 }
@@ -148,7 +148,7 @@ fn expect_honest_within(
   total = items.sum(item => item.value)
   expect (total - draws(hurried).sum() <= limit) == (total - draws(unmarked).sum() <= limit)
   if hurried.is_best {
-    expect draws(hurried) == exempt(option_for(items, procedure))
+    expect draws(hurried) == exempt(option_owning(items, procedure))
   }
 }
 

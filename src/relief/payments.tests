@@ -2,18 +2,14 @@
 import random
 import ./barriers { Barrier, Cause }
 import ./comparison { Comparison }
-import ./generated { any_household, any_plan, any_procedure }
+import ./generated { any_household, any_plan, any_procedure_or_plan, horizon }
 import ./household { Debt, Household, Member }
 import ./model
 import ./report
-import ./samples { ana, day, debt, plan, tables_of }
+import ./samples { day, debt, option_for, plan, unprotected_in, with_means }
 import ./screening { ReliefOption }
 import ./tables { Coverage, Entry, Procedure }
 import ./values { Name }
-
-fn option_for(household: Household, procedure: Procedure) -> ReliefOption {
-  screening.screen(household, tables_of([procedure])).options[0]
-}
 
 fn unaffordable(actual: Money, limit: Money) -> Barrier {
   Barrier { cause: :unaffordable(Comparison { actual, limit }) }
@@ -23,15 +19,15 @@ const card_and_tax: List<Debt> = [debt("Card", "card", 20_000), debt("Tax", "tax
 
 test "a plan is blocked if its longest term is a cent short of paying for a belonging" {
   procedure = plan(:paid_for, Cost { months: 36, max_months: 60 })
-  expect option_for(ana(card_and_tax, 12_000, 200), procedure).status == :available
+  expect option_for(with_means(card_and_tax, 12_000, 200), procedure).status == :available
 
-  option = option_for(ana(card_and_tax, 12_000.01, 200), procedure)
+  option = option_for(with_means(card_and_tax, 12_000.01, 200), procedure)
   expect option.status == :blocked and option.barriers == [unaffordable(12_000.01, 12_000)]
   expect option.cost is none
 }
 
 test "priority debts have to be paid after the charge, unless belongings are sold" {
-  household = ana(card_and_tax, 11_000, 200)
+  household = with_means(card_and_tax, 11_000, 200)
   cost = Cost { months: 59, charge_percent: 10, priority: ["tax"] }
   fate = each(Fate.kept, Fate.paid_for)
   expect option_for(household, plan(fate, cost)).barriers == [unaffordable(12_000, 11_800)]
@@ -40,7 +36,7 @@ test "priority debts have to be paid after the charge, unless belongings are sol
 }
 
 test "a belonging never costs more than would pay every covered debt" {
-  household = ana([debt("Card", "card", 4500), debt("Parking", "fine", 900)], 40_000, 300)
+  household = with_means([debt("Card", "card", 4500), debt("Parking", "fine", 900)], 40_000, 300)
   cost = Cost { months: 16, charge_percent: 7.25 }
   expect option_for(household, plan(:paid_for, cost)).barriers == [unaffordable(4851.76, 4800)]
   expect option_for(household, plan(:paid_for, Cost { ..cost, months: 17 })).barriers == []
@@ -48,19 +44,19 @@ test "a belonging never costs more than would pay every covered debt" {
 
 test "a priority debt that isn't covered sets no minimum" {
   bens = Debt { ..debt("Ben's tax", "tax", 500), borrowers: ["Ben"] }
-  household = ana([debt("Card", "card", 100), debt("Parking", "fine", 900), bens], 0, 0)
+  household = with_means([debt("Card", "card", 100), debt("Parking", "fine", 900), bens], 0, 0)
   expect option_for(household, plan(:kept, Cost { priority: ["tax", "fine"] })).barriers == []
 }
 
 test "a surplus below zero pays nothing, which is enough if there's no minimum" {
   procedure = plan(:paid_for, Cost { fee: 90, months: 12 })
-  expect option_for(ana(card_and_tax, 0, -100), procedure).barriers == []
-  expect option_for(ana(card_and_tax, 5, -100), procedure).barriers == [unaffordable(5, 0)]
+  expect option_for(with_means(card_and_tax, 0, -100), procedure).barriers == []
+  expect option_for(with_means(card_and_tax, 5, -100), procedure).barriers == [unaffordable(5, 0)]
 }
 
 test "the barrier about payments comes after the others" {
   procedure = Procedure { ..plan(:paid_for, Cost {}), entry: Entry { min_surplus: 2 } }
-  expect option_for(ana(card_and_tax, 5, 1), procedure).barriers
+  expect option_for(with_means(card_and_tax, 5, 1), procedure).barriers
     == [Barrier { cause: :surplus_too_low(Comparison { actual: 1, limit: 2 }) }, unaffordable(5, 0)]
 }
 
@@ -78,7 +74,7 @@ fn aging_option(
   entry: Entry = Entry {},
   savings: Amount = 0,
 ) -> ReliefOption {
-  household = ana(aging, savings, 100)
+  household = with_means(aging, savings, 100)
   members: List<Member> = [Member { name: "Ana", resident_since: household.date }]
   covers: List<Coverage> = [
     Coverage { kinds: ["card"] },
@@ -155,10 +151,8 @@ test "a plan is open on just the days that a plain model says, and for its reaso
     household = any_household(edit rng)
     procedure = any_plan(edit rng)
     option = option_for(household, procedure)
-    unprotected = option.belongings.sum(outcome => outcome.unprotected)
-    horizon =
-      household.date.plus_days(generated.longest_days) else panic("it's within the calendar")
-    for date in household.date.through(horizon) {
+    unprotected = unprotected_in(option)
+    for date in household.date.through(horizon(household)) {
       causes = model.causes_on(date, household, procedure, unprotected)
       expect option.is_open_on(date) == causes.is_empty()
       if option.apply_before == date {
@@ -177,9 +171,9 @@ test "whatever would block an option once its wait is over is listed today" (see
   var rng = random.new(seed)
   for at in 0..40 {
     household = any_household(edit rng)
-    procedure = if at % 2 == 0 { any_procedure(edit rng) } else { any_plan(edit rng) }
+    procedure = any_procedure_or_plan(edit rng, at)
     option = option_for(household, procedure)
-    unprotected = option.belongings.sum(outcome => outcome.unprotected)
+    unprotected = unprotected_in(option)
     last = option.barriers.filter_map(barrier => barrier.lapses_on).max() else household.date
     now = model.causes_on(household.date, household, procedure, unprotected)
     then = model.causes_on(last, household, procedure, unprotected)

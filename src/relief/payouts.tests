@@ -3,14 +3,13 @@ import ./costs { CostOutcome }
 import ./generated { any_household, any_plan }
 import ./household { Debt }
 import ./model
-import ./samples { ana, debt, plan, tables_of }
-import ./screening
+import ./samples { debt, option_for, plan, with_means }
 import ./tables { Cost }
 
 // Ana's savings are sold, and she pays nothing else.
 fn sale_of(savings: Amount, owed: [Debt], cost: Cost) -> CostOutcome {
-  screened = screening.screen(ana(owed, savings, 0), tables_of([plan(:sold, cost)]))
-  screened.options[0].cost else panic("a sale has no minimum")
+  option_for(with_means(owed, savings, 0), plan(:sold, cost)).cost
+    else panic("a sale has no minimum")
 }
 
 fn paid(shown: CostOutcome) -> List<Amount> { shown.debts.map(payout => payout.paid) }
@@ -56,7 +55,7 @@ test "lenders get what a plain model gives them, and every cent goes somewhere" 
     household = any_household(edit rng)
     procedure = any_plan(edit rng)
     cost = procedure.cost else panic("a plan has a cost")
-    option = screening.screen(household, tables_of([procedure])).options[0]
+    option = option_for(household, procedure)
     shown = option.cost else continue
     expect paid(shown)
       == model.paid_to_lenders(shown.sales + shown.payments, household, procedure, cost)

@@ -1,8 +1,8 @@
 import random
 import time { Date }
-import ./generated { any_household, any_plan, any_procedure }
+import ./generated { any_household, any_plan, any_procedure, horizon }
 import ./household { Belonging, Debt, Flow, Household }
-import ./samples { ana, belonging, day, debt, order, owing, plan, tables_of }
+import ./samples { belonging, day, debt, option_for, order, owing, plan, tables_of, with_means }
 import ./tables { Cost, Coverage, Entry, Procedure }
 import ./values { Amount }
 
@@ -61,11 +61,8 @@ test "the client may apply on each day that the report says, and is told the las
   for _ in 0..20 {
     household = any_household(edit rng)
     procedure = any_procedure(edit rng)
-    horizon =
-      household.date.plus_days(generated.longest_days) else panic("it's within the calendar")
-    open_days = household.date.through(horizon).filter(date => {
-      screened = screening.screen(Household { ..household, date }, tables_of([procedure]))
-      screened.options[0].status == :available
+    open_days = household.date.through(horizon(household)).filter(date => {
+      option_for(Household { ..household, date }, procedure).status == :available
     })
 
     report = report_for(household, procedure)
@@ -75,7 +72,7 @@ test "the client may apply on each day that the report says, and is told the las
 
     closing = open_days.last().map(last => last.plus_days(1) else panic("it's within the calendar"))
     expect days_after("apply before ", report).first()
-      == if open_days.has(horizon) { none } else { closing }
+      == if open_days.has(horizon(household)) { none } else { closing }
   }
 }
 
@@ -134,7 +131,7 @@ test "sections with nothing in them are left out" {
 }
 
 test "a cost is summarized, and then itemized for the debts that have some cover" {
-  household = ana([debt("Card", "card", 9000), debt("Parking", "fine", 500)], 1050, 100)
+  household = with_means([debt("Card", "card", 9000), debt("Parking", "fine", 500)], 1050, 100)
   cost = Cost { fee: 50, months: 6, max_months: 12, charge_percent: 7.25 }
   report = report_for(household, plan(:paid_for, cost))
   expect report.contains("""
@@ -160,13 +157,13 @@ test "a cost is summarized, and then itemized for the debts that have some cover
 }
 
 test "there's no summary of costs if no option shows one" {
-  report = report_for(ana([debt("Card", "card", 9000)], 1050, 100), plan(:paid_for, Cost {}))
+  report = report_for(with_means([debt("Card", "card", 9000)], 1050, 100), plan(:paid_for, Cost {}))
   expect not report.contains("Total cost") and not report.contains("What it costs")
 }
 
 // Ana's counted surplus is 100, and the plan doesn't allow for her food.
 fn warning_for(owed: Amount, food: Amount, months: Int) -> Text {
-  var household = ana([debt("Card", "card", owed)], 0, 100)
+  var household = with_means([debt("Card", "card", owed)], 0, 100)
   household.spending.push(Flow { kind: "food", amount: food, per: :month })
   report = report_for(household, plan(:kept, Cost { months }))
   report.lines().filter(line => line.starts_with("The monthly payment")).join("\n")
@@ -184,7 +181,7 @@ test warning_for {
 // Returns how the rows for the fee and the payments end. Ana's surplus is 100, for six months.
 fn spread_rows(fee: Amount, max_months: Int) -> Text {
   cost = Cost { fee, months: 6, max_months, spread_fee: true }
-  report = report_for(ana([debt("Card", "card", 9000)], 0, 100), plan(:kept, cost))
+  report = report_for(with_means([debt("Card", "card", 9000)], 0, 100), plan(:kept, cost))
   rows = report.lines().filter(line => line.starts_with("Fee ") or line.starts_with("Payments "))
   rows[..2].map(row => row.words().list()[2..].join(" ")).join("; ")
 }
@@ -197,7 +194,7 @@ test spread_rows {
 }
 
 test "the warning about the actual surplus counts a spread fee" {
-  var household = ana([debt("Card", "card", 9000)], 0, 40)
+  var household = with_means([debt("Card", "card", 9000)], 0, 40)
   household.spending.push(Flow { kind: "food", amount: 10, per: :month })
   expect report_for(household, plan(:kept, Cost { fee: 35, max_months: 6, spread_fee: true }))
     .contains("The monthly payment is 5.00 more than the actual surplus.")
@@ -219,9 +216,7 @@ test cause_text {
   :unaffordable_by_then(over)                         => "After waiting, the payments would have to come to 9.00, and the surplus can pay only 5.00"
 }
 
-fn reason_if_blocked(reason: Reason) -> Text {
-  reason_text(reason, screening.screen(owing([]), tables_of([order()])).options[0])
-}
+fn reason_if_blocked(reason: Reason) -> Text { reason_text(reason, option_for(owing([]), order())) }
 
 test reason_if_blocked {
   :too_recent(debts.LaterCover { amount: 5, from: day("2027-04-16") }) => "too recent: 5.00 is old enough on 2027-04-16, when entry is blocked"

@@ -1,6 +1,7 @@
-// Small inputs for tests to start from.
+// Small inputs for tests to start from, and a short way to screen them.
 import time { Date }
 import ./household { Belonging, Debt, Flow, Household, Member, Transaction }
+import ./screening { ReliefOption }
 import ./tables { Allowance, Cost, Coverage, Fate, Kinds, Procedure, Tables }
 import ./values { Amount, Money, Name }
 
@@ -69,7 +70,7 @@ pub fn tables_of(procedures: [Procedure]) -> Tables {
 }
 
 // Ana has these debts and savings, and this much left each month after her rent.
-pub fn ana(debts: [Debt], savings: Amount, surplus: Money) -> Household {
+pub fn with_means(debts: [Debt], savings: Amount, surplus: Money) -> Household {
   Household {
     ..owing(debts),
     belongings: [belonging("Savings", "savings", savings)],
@@ -87,4 +88,12 @@ pub fn plan(fate: Fate, cost: Cost) -> Procedure {
     allowances: [Allowance { name: "Housing", kinds: ["rent"], allows: :actual }],
     cost,
   }
+}
+
+pub fn option_for(household: Household, procedure: Procedure) -> ReliefOption {
+  screening.screen(household, tables_of([procedure])).options[0]
+}
+
+pub fn unprotected_in(option: ReliefOption) -> Money {
+  option.belongings.sum(outcome => outcome.unprotected)
 }

@@ -1,9 +1,9 @@
 import random
 import ./barriers { Cause }
-import ./generated { any_household, any_plan, any_procedure }
+import ./generated { any_household, any_procedure, any_procedure_or_plan, horizon }
 import ./household { Belonging, Debt, Flow, Transaction }
 import ./report
-import ./samples { belonging, debt, order, owing, repayment, secured_loan, tables_of }
+import ./samples { belonging, debt, option_for, order, owing, repayment, secured_loan, tables_of }
 import ./tables { Allowance, Coverage, Entry, Exemption, Review, Scale }
 import ./values { Amount }
 
@@ -28,7 +28,7 @@ test "two exemptions for one item are swapped if that keeps both belongings" {
   any_item = Exemption { ..vehicle, name: "Any one item", cap: 1500 }
   exemptions: List<Exemption> = each([vehicle, any_item], [any_item, vehicle])
   procedure = Procedure { ..order(), exemptions, entry: Entry { max_unprotected: 500 } }
-  option = option_on(household.date, household, procedure)
+  option = option_for(household, procedure)
   expect option.belongings.all(outcome => outcome.unprotected == 0 and outcome.risks == [])
   expect option.status == :available and not option.may_protect_more
 }
@@ -40,7 +40,7 @@ test "a debt on one owner's share spares the other's, if each is its own belongi
   household = Household { ..owing([debt("Card", "card", 20_000), loan]), belongings: [anas, bens] }
   home = Exemption { name: "Home", kinds: ["home"], cap: 25_000 }
 
-  option = option_on(household.date, household, Procedure { ..order(), exemptions: [home] })
+  option = option_for(household, Procedure { ..order(), exemptions: [home] })
   expect option.status == :available and option.covered == 20_000 and option.surviving == 200_000
   expect option.belongings.map(outcome => outcome.stake) == [100_000, 0]
   expect option.belongings.map(outcome => outcome.unprotected) == [75_000, 0]
@@ -73,7 +73,7 @@ fn answer_to(transactions: [Transaction]) -> Text {
     transactions: copy transactions,
   }
 
-  option = option_on(household.date, household, favoring) catch e { return "{e}" }
+  option = option_for(household, favoring) catch e { return "{e}" }
   "{option.status}, flagging {option.flags.map(flag => "{flag.party} {flag.total}").join(", ")}"
 }
 
@@ -94,10 +94,6 @@ test "a listed party matches however it's typed, and being listed doesn't connec
     repayment("2026-12-02", "Visa", 900),
     repayment("2026-12-05", "ben", 100),
   ]) == "opens_on(2027-03-21), flagging rosa 750.00"
-}
-
-fn option_on(date: Date, household: Household, procedure: Procedure) -> ReliefOption {
-  screen(Household { ..household, date }, tables_of([procedure])).options[0]
 }
 
 // A barrier's amounts change as debts age, and a party's name is spelled as in the oldest
@@ -125,12 +121,11 @@ test "every promised date is the day that a fresh screening would first agree" (
   var rng = random.new(seed)
   household = any_household(edit rng)
   procedure = any_procedure(edit rng)
-  now = option_on(household.date, household, procedure)
+  now = option_for(household, procedure)
 
   var first_available: Date? = none
-  horizon = household.date.plus_days(generated.longest_days) else panic("it's within the calendar")
-  for date in household.date.through(horizon) {
-    then = option_on(date, household, procedure)
+  for date in household.date.through(horizon(household)) {
+    then = option_for(Household { ..household, date }, procedure)
     if then.status == :available and first_available is none { first_available = date }
     for barrier in now.barriers {
       if barrier.cause is :debt_too_large(_) | :debt_too_large_by_then(_) { continue }
@@ -168,12 +163,10 @@ test "leaving out dates never opens an option on a day when they'd close it" (se
   var rng = random.new(seed)
   for at in 0..20 {
     household = any_household(edit rng)
-    procedure = if at % 2 == 0 { any_procedure(edit rng) } else { any_plan(edit rng) }
-    dated = option_on(household.date, household, procedure)
-    undated = option_on(household.date, with_fewer_dates(edit rng, household), procedure)
-    horizon =
-      household.date.plus_days(generated.longest_days) else panic("it's within the calendar")
-    for date in household.date.through(horizon) {
+    procedure = any_procedure_or_plan(edit rng, at)
+    dated = option_for(household, procedure)
+    undated = option_for(with_fewer_dates(edit rng, household), procedure)
+    for date in household.date.through(horizon(household)) {
       expect dated.is_open_on(date) or not undated.is_open_on(date)
     }
   }
@@ -183,7 +176,7 @@ test "exemptions only protect what qualifies, and report what they used" (seed: 
   var rng = random.new(seed)
   household = any_household(edit rng)
   procedure = any_procedure(edit rng)
-  option = option_on(household.date, household, procedure)
+  option = option_for(household, procedure)
   for column, exemption in procedure.exemptions {
     amounts = option.belongings.map(outcome => outcome.exempt[column])
     expect option.exemptions[column].used == amounts.sum()
@@ -199,7 +192,7 @@ test "exemptions only protect what qualifies, and report what they used" (seed: 
 test "no value is both a lender's security and the client's stake, or is covered" (seed: u64) {
   var rng = random.new(seed)
   household = any_household(edit rng)
-  option = option_on(household.date, household, any_procedure(edit rng))
+  option = option_for(household, any_procedure(edit rng))
   for at, item in household.belongings {
     loans = household.debts.filter(owed => owed.secured_on == item.name)
     pledged = min(item.value, loans.sum(loan => loan.balance))
