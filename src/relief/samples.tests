@@ -1,6 +1,7 @@
 // Small inputs for tests to start from, and a short way to screen them.
 import time { Date }
-import ./household { Belonging, Debt, Flow, Household, Member, Transaction }
+import ./comparison { Comparison }
+import ./household { Belonging, Debt, EarlierRelief, Flow, Household, Member, Transaction }
 import ./screening { ReliefOption }
 import ./tables { Allowance, Cost, Coverage, Fate, Kinds, Procedure, Tables }
 import ./values { Amount, Money, Name }
@@ -89,6 +90,33 @@ pub fn plan(fate: Fate, cost: Cost) -> Procedure {
     cost,
   }
 }
+
+// Ana owes 1,200, of which `order` covers 1,000. She has 300 of savings, and a surplus of 80.
+pub const saver = Household {
+  ..owing([
+    debt("Visa", "card", 1000),
+    debt("Parking", "fine", 200),
+    Debt { ..debt("Ben's card", "card", 5000), borrowers: ["Ben"] },
+  ]),
+  belongings: [
+    belonging("Savings", "savings", 300),
+    Belonging { ..belonging("House", "home", 9000), owners: Map.of_pairs([("Ben", 100)]) },
+  ],
+  income: [Flow { kind: "wages", amount: 80, per: :month }],
+}
+
+pub const earlier_order = EarlierRelief { kind: "order", date: day("2021-03-10") }
+
+// Ana moved here lately, after earlier relief. Ben's own history has no bearing on hers.
+pub const newcomer = Household {
+  ..saver,
+  members: [
+    Member { name: "Ben", earlier_relief: [EarlierRelief { ..earlier_order, date: saver.date }] },
+    Member { name: "Ana", resident_since: day("2026-10-01"), earlier_relief: [earlier_order] },
+  ],
+}
+
+pub fn gap(actual: Money, limit: Money) -> Comparison { Comparison { actual, limit } }
 
 pub fn option_for(household: Household, procedure: Procedure) -> ReliefOption {
   screening.screen(household, tables_of([procedure])).options[0]
