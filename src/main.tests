@@ -1,11 +1,8 @@
 // These tests run the real main on a simulated machine.
 import server/scenarios { CommandResult, run_command, start_command, write_file }
-import ./relief/household { Debt }
-import ./relief/tables { Cost, Entry, Wait }
+import ./relief/demo { demo_household, demo_tables }
 
-const demo_tables: [u8] = embed "../demo/procedures.json"
 const demo_report: [u8] = embed "../demo/report.txt"
-const demo_household: [u8] = embed "../demo/household.json"
 
 // Runs a test's commands on a machine that has the demo's two files.
 fn with_demo(scene: fn()) {
@@ -179,59 +176,6 @@ test "a reader that goes away ends the tool with 141" with scenarios {
   })
 }
 
-// Returns the report on the demo, once it has been changed.
-fn report_after(change: fn(edit Household, edit Tables)) -> Text {
-  var household = json.decode_strict<Household>(demo_household)
-  var tables = json.decode_strict<Tables>(demo_tables)
-  change(edit household, edit tables)
-  report.text(screening.screen(household, tables))
-}
-
-// Where the demo lists them
-const bankruptcy = 1
-const income_tax = 2
-
-const blocked_by_undated_tax = """
-  == Bankruptcy: blocked ==
-
-  What blocks entry
-  - The age of Income tax could bar it, and owed_since wasn't entered.
-
-  Debt
-  """
-
-test "a debt with no date blocks an option whose max_debt it could pass" {
-  printed = report_after((edit household, edit tables) => {
-    household.debts[income_tax].owed_since = none
-    tables.procedures[bankruptcy].entry = Entry { max_debt: 16_000 }
-  })
-
-  expect printed.contains(blocked_by_undated_tax)
-}
-
-test "a debt with no date blocks a plan that it could make unaffordable" {
-  printed = report_after((edit household, edit tables) => {
-    household.debts[income_tax].owed_since = none
-    tables.procedures[bankruptcy].unprotected_belongings = :kept
-    tables.procedures[bankruptcy].cost = Cost { months: 6, priority: ["tax"] }
-  })
-
-  expect printed.contains(blocked_by_undated_tax)
-}
-
-test "an option that opens later also shows its total on that day" {
-  printed = report_after((edit household, edit _tables) => {
-    household.debts = [Debt { ..household.debts[income_tax], balance: 9000 }]
-  })
-
-  expect printed.contains("== Bankruptcy: opens on 2027-04-16 ==")
-  rows = printed.lines().filter(line => line.contains("if applying on"))
-  expect rows.map(row => row.words().list().join(" ")) == [
-    "Bankruptcy 0.00 0 680.00 0.00 7,230.00 if applying on 2027-04-16",
-    "Total 680.00 7,230.00 if applying on 2027-04-16",
-  ]
-}
-
 test "a kind that's declared in two spellings is refused" with scenarios {
   with_demo(() => {
     expect run_edited("tables", `"belongings": ["home",`, `"belongings": ["home", "Home",`)
@@ -239,38 +183,9 @@ test "a kind that's declared in two spellings is refused" with scenarios {
   })
 }
 
-test "a Turkish name is one party in capitals and in lower case" {
-  printed = report_after((edit household, edit _tables) => {
-    household.members[0].earlier_relief = []
-    household.others.push("Yılmaz")
-    household.transactions[0].party = "Yılmaz"
-    household.transactions[1].party = "YILMAZ"
-  })
-
-  expect printed.contains("== Small debt order: opens on 2027-03-21 ==")
-}
-
 test "a Turkish name can't be listed again in capitals" with scenarios {
   with_demo(() => {
     expect run_edited("household", `"others": [`, `"others": ["Yılmaz", "YILMAZ", `)
       == refusal(`members and others: "YILMAZ" is listed twice`)
   })
-}
-
-test "an option that's blocked today lists the barrier that its wait brings" {
-  printed = report_after((edit _household, edit tables) => {
-    tables.procedures[bankruptcy].entry = Entry {
-      max_debt: 16_000,
-      min_surplus: 900,
-      waits: [Wait { after: ["small debt order"], lasts: :years(6) }],
-    }
-  })
-
-  expect printed.contains("""
-    - The monthly surplus is 250.00, below the minimum of 900.00.
-    - Earlier relief bars it: small debt order on 2021-06-30. This lapses on 2027-07-01.
-    - After waiting, the debt that counts would be 17,220.55, above the maximum of 16,000.00.
-
-    Debt
-    """)
 }

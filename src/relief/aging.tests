@@ -1,6 +1,7 @@
 // Screens households whose debts are too recent to be covered, or have no date.
 import random
 import ./barriers { Barrier, Cause }
+import ./demo { bankruptcy, income_tax, report_after }
 import ./generated { any_household, any_plan, horizon }
 import ./household { Debt, Member }
 import ./model
@@ -185,4 +186,32 @@ test "only the shortfall of an undated secured debt counts toward max_debt" {
 test "an undated debt is no barrier if no date would ever make it old enough" {
   expect causes_with([undated], 1000, each(Period.forever, :years(10_000))) == []
   expect causes_with([undated], 1000, :years(9999)) == [:age_unknown("Undated")]
+}
+
+const blocked_by_undated_tax = """
+  == Bankruptcy: blocked ==
+
+  What blocks entry
+  - The age of Income tax could bar it, and owed_since wasn't entered.
+
+  Debt
+  """
+
+test "a debt with no date blocks an option whose max_debt it could pass" {
+  printed = report_after((edit household, edit tables) => {
+    household.debts[income_tax].owed_since = none
+    tables.procedures[bankruptcy].entry = Entry { max_debt: 16_000 }
+  })
+
+  expect printed.contains(blocked_by_undated_tax)
+}
+
+test "a debt with no date blocks a plan that it could make unaffordable" {
+  printed = report_after((edit household, edit tables) => {
+    household.debts[income_tax].owed_since = none
+    tables.procedures[bankruptcy].unprotected_belongings = :kept
+    tables.procedures[bankruptcy].cost = Cost { months: 6, priority: ["tax"] }
+  })
+
+  expect printed.contains(blocked_by_undated_tax)
 }

@@ -1,4 +1,5 @@
 import random
+import ./demo { bankruptcy, report_after }
 import ./generated { any_household, any_procedure, any_procedure_or_plan, horizon }
 import ./model
 import ./samples {
@@ -124,6 +125,24 @@ test "the reasons given are those of a plain model, and so is the first day" (se
       some(date) => if date == household.date { Status.available } else { Status.opens_on(date) }
     }
   }
+}
+
+test "an option that's blocked today lists the barrier that its wait brings" {
+  printed = report_after((edit _household, edit tables) => {
+    tables.procedures[bankruptcy].entry = Entry {
+      max_debt: 16_000,
+      min_surplus: 900,
+      waits: [Wait { after: ["small debt order"], lasts: :years(6) }],
+    }
+  })
+
+  expect printed.contains("""
+    - The monthly surplus is 250.00, below the minimum of 900.00.
+    - Earlier relief bars it: small debt order on 2021-06-30. This lapses on 2027-07-01.
+    - After waiting, the debt that counts would be 17,220.55, above the maximum of 16,000.00.
+
+    Debt
+    """)
 }
 
 // A barrier's amounts change as debts age, and so can the spelling of a party. It's still the same

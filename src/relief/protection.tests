@@ -1,6 +1,8 @@
 import random
 import ./exhaustive { any_exemptions, any_items, best_by_trying_all }
-import ./samples { belonging }
+import ./household { Household }
+import ./samples { belonging, debt, option_for, order, owing }
+import ./tables { Entry, Procedure }
 
 // The stakes are the belongings' values.
 fn found_for(
@@ -42,4 +44,19 @@ test "a search that's cut short still improves each pick, and says that it stopp
   hurried = found_for(items, [first, Exemption { ..first, name: "Second" }], max_rows: 0)
   expect protected_cents(hurried) == [0, 0, 30_00, 40_00]
   expect not hurried.is_best
+}
+
+test "two exemptions for one item are swapped if that keeps both belongings" {
+  household = Household {
+    ..owing([debt("Visa", "card", 900)]),
+    belongings: [belonging("Car", "vehicle", 2200), belonging("Van", "vehicle", 1400)],
+  }
+
+  vehicle = Exemption { name: "Vehicle", kinds: ["vehicle"], cap: 4000, one_item: true }
+  any_item = Exemption { ..vehicle, name: "Any one item", cap: 1500 }
+  exemptions: List<Exemption> = each([vehicle, any_item], [any_item, vehicle])
+  procedure = Procedure { ..order(), exemptions, entry: Entry { max_unprotected: 500 } }
+  option = option_for(household, procedure)
+  expect option.belongings.all(outcome => outcome.unprotected == 0 and outcome.risks == [])
+  expect option.status == :available and not option.may_protect_more
 }

@@ -1,5 +1,6 @@
 import random
 import time { Date }
+import ./demo { income_tax, report_after }
 import ./generated { any_household, any_plan, any_procedure, horizon }
 import ./household { Belonging, Debt, Flow, Household }
 import ./samples { belonging, day, debt, option_for, order, owing, plan, tables_of, with_means }
@@ -74,6 +75,19 @@ test "the client may apply on each day that the report says, and is told the las
     expect days_after("apply before ", report).first()
       == if open_days.has(horizon(household)) { none } else { closing }
   }
+}
+
+test "an option that opens later also shows its total on that day" {
+  printed = report_after((edit household, edit _tables) => {
+    household.debts = [Debt { ..household.debts[income_tax], balance: 9000 }]
+  })
+
+  expect printed.contains("== Bankruptcy: opens on 2027-04-16 ==")
+  rows = printed.lines().filter(line => line.contains("if applying on"))
+  expect rows.map(row => row.words().list().join(" ")) == [
+    "Bankruptcy 0.00 0 680.00 0.00 7,230.00 if applying on 2027-04-16",
+    "Total 680.00 7,230.00 if applying on 2027-04-16",
+  ]
 }
 
 // Returns what follows today's total in "What it costs".

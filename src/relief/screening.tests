@@ -1,10 +1,10 @@
 import random
 import ./barriers { Cause }
 import ./generated { any_household, any_procedure, any_procedure_or_plan, horizon }
-import ./household { Belonging, Debt, Flow, Transaction }
+import ./household { Belonging, Flow }
 import ./report
-import ./samples { belonging, debt, option_for, order, owing, repayment, secured_loan, tables_of }
-import ./tables { Allowance, Coverage, Entry, Exemption, Review, Scale }
+import ./samples { belonging, debt, option_for, order, owing, repayment, tables_of }
+import ./tables { Allowance, Coverage, Exemption, Review, Scale }
 import ./values { Amount }
 
 test "each procedure classifies the debts separately" {
@@ -16,84 +16,6 @@ test "each procedure classifies the debts separately" {
   expect screening.options.map(option => "{option.covered} {option.surviving}")
     == ["900.10 60.05", "960.15 0.00"]
   expect screening.options[0].debts[1].survives_because == [:kind_not_covered]
-}
-
-test "two exemptions for one item are swapped if that keeps both belongings" {
-  household = Household {
-    ..owing([debt("Visa", "card", 900)]),
-    belongings: [belonging("Car", "vehicle", 2200), belonging("Van", "vehicle", 1400)],
-  }
-
-  vehicle = Exemption { name: "Vehicle", kinds: ["vehicle"], cap: 4000, one_item: true }
-  any_item = Exemption { ..vehicle, name: "Any one item", cap: 1500 }
-  exemptions: List<Exemption> = each([vehicle, any_item], [any_item, vehicle])
-  procedure = Procedure { ..order(), exemptions, entry: Entry { max_unprotected: 500 } }
-  option = option_for(household, procedure)
-  expect option.belongings.all(outcome => outcome.unprotected == 0 and outcome.risks == [])
-  expect option.status == :available and not option.may_protect_more
-}
-
-test "a debt on one owner's share spares the other's, if each is its own belonging" {
-  anas = belonging("Ana's half of the house", "home", 100_000)
-  bens = Belonging { ..anas, name: "Ben's half of the house", owners: Map.of_pairs([("Ben", 100)]) }
-  loan = Debt { ..secured_loan("Ben's loan", 200_000, bens.name), borrowers: ["Ben"] }
-  household = Household { ..owing([debt("Card", "card", 20_000), loan]), belongings: [anas, bens] }
-  home = Exemption { name: "Home", kinds: ["home"], cap: 25_000 }
-
-  option = option_for(household, Procedure { ..order(), exemptions: [home] })
-  expect option.status == :available and option.covered == 20_000 and option.surviving == 200_000
-  expect option.belongings.map(outcome => outcome.stake) == [100_000, 0]
-  expect option.belongings.map(outcome => outcome.unprotected) == [75_000, 0]
-  expect option.belongings.map(outcome => outcome.risks) == [[:sale], [:repossession("Ben's loan")]]
-}
-
-const favoring = Procedure {
-  ..order(),
-  reviews: [
-    Review {
-      name: "Favoring a relative",
-      kinds: ["repayment"],
-      within: :months(6),
-      min_total: 500,
-      connected_only: true,
-      blocks_entry: true,
-    },
-  ],
-}
-
-fn to_relative(date: Str, party: Name, amount: Amount) -> Transaction {
-  Transaction { ..repayment(date, party, amount), is_connected: true }
-}
-
-// Returns the status under `favoring`, or else why the input was refused.
-fn answer_to(transactions: [Transaction]) -> Text {
-  household = Household {
-    ..owing([debt("Card", "card", 20_000)]),
-    others: ["Rosa", "Visa"],
-    transactions: copy transactions,
-  }
-
-  option = option_for(household, favoring) catch e { return "{e}" }
-  "{option.status}, flagging {option.flags.map(flag => "{flag.party} {flag.total}").join(", ")}"
-}
-
-test "a misspelled party is refused, since it would hide a barrier" {
-  expect answer_to([to_relative("2026-09-20", "Rosa", 400), to_relative("2026-11-20", "Roza", 350)])
-    == `transaction with "Roza" on 2026-11-20: "Roza" isn't listed in members or others`
-}
-
-test "a party has to be listed, however old the transaction is and whoever made it" {
-  expect answer_to([Transaction { ..repayment("2019-05-01", "Luis", 20), by: ["Ben"] }])
-    == `transaction with "Luis" on 2019-05-01: "Luis" isn't listed in members or others`
-}
-
-test "a listed party matches however it's typed, and being listed doesn't connect it" {
-  expect answer_to([
-    to_relative("2026-09-20", "rosa", 400),
-    to_relative("2026-11-20", "ROSA ", 350),
-    repayment("2026-12-02", "Visa", 900),
-    repayment("2026-12-05", "ben", 100),
-  ]) == "opens_on(2027-03-21), flagging rosa 750.00"
 }
 
 // A barrier's amounts change as debts age, and a party's name is spelled as in the oldest

@@ -1,6 +1,8 @@
 import random
+import ./demo { report_after }
 import ./generated { any_household, any_procedure, respelled }
-import ./samples { day, order, owing, repayment }
+import ./samples { day, debt, option_for, order, owing, repayment }
+import ./values { Amount }
 
 const large = Review { name: "Large", kinds: ["repayment"], within: :days(90), min_total: 600 }
 
@@ -53,6 +55,17 @@ test "how each entry spells its party, or a member, changes no flag" (seed: u64)
     == flags(household, procedure).map(flag => (flag.review, flag.total, flag.lapses_on))
 }
 
+test "a Turkish name is one party in capitals and in lower case" {
+  printed = report_after((edit household, edit _tables) => {
+    household.members[0].earlier_relief = []
+    household.others.push("Yılmaz")
+    household.transactions[0].party = "Yılmaz"
+    household.transactions[1].party = "YILMAZ"
+  })
+
+  expect printed.contains("== Small debt order: opens on 2027-03-21 ==")
+}
+
 type Cents = Int where 1 <= it <= 60_000
 
 test "splitting a payment doesn't hide it" (pieces: List<Cents>) {
@@ -98,4 +111,53 @@ test "other kinds, and other members' transactions, aren't flagged" {
   expect flagged([Transaction { ..payment, kind: "transfer" }]) == []
   expect flagged([Transaction { ..payment, by: ["Ben"] }]) == []
   expect flagged([Transaction { ..payment, by: ["Ben", "Ana"] }]).size == 1
+}
+
+const favoring = Procedure {
+  ..order(),
+  reviews: [
+    Review {
+      name: "Favoring a relative",
+      kinds: ["repayment"],
+      within: :months(6),
+      min_total: 500,
+      connected_only: true,
+      blocks_entry: true,
+    },
+  ],
+}
+
+fn to_relative(date: Str, party: Name, amount: Amount) -> Transaction {
+  Transaction { ..repayment(date, party, amount), is_connected: true }
+}
+
+// Returns the status under `favoring`, or else why the input was refused.
+fn answer_to(transactions: [Transaction]) -> Text {
+  household = Household {
+    ..owing([debt("Card", "card", 20_000)]),
+    others: ["Rosa", "Visa"],
+    transactions: copy transactions,
+  }
+
+  option = option_for(household, favoring) catch e { return "{e}" }
+  "{option.status}, flagging {option.flags.map(flag => "{flag.party} {flag.total}").join(", ")}"
+}
+
+test "a misspelled party is refused, since it would hide a barrier" {
+  expect answer_to([to_relative("2026-09-20", "Rosa", 400), to_relative("2026-11-20", "Roza", 350)])
+    == `transaction with "Roza" on 2026-11-20: "Roza" isn't listed in members or others`
+}
+
+test "a party has to be listed, however old the transaction is and whoever made it" {
+  expect answer_to([Transaction { ..repayment("2019-05-01", "Luis", 20), by: ["Ben"] }])
+    == `transaction with "Luis" on 2019-05-01: "Luis" isn't listed in members or others`
+}
+
+test "a listed party matches however it's typed, and being listed doesn't connect it" {
+  expect answer_to([
+    to_relative("2026-09-20", "rosa", 400),
+    to_relative("2026-11-20", "ROSA ", 350),
+    repayment("2026-12-02", "Visa", 900),
+    repayment("2026-12-05", "ben", 100),
+  ]) == "opens_on(2027-03-21), flagging rosa 750.00"
 }
