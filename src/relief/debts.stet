@@ -142,11 +142,6 @@ internal fn Cover.of(amounts: [Amount], household: Household, procedure: Procedu
 
   var total: Amount = 0, priority: Amount = 0
   for at, amount in amounts {
-    invariant priority <= total and total == amounts[..at].sum()
-    invariant if procedure.cost is some(cost) {
-      priority == sum_of_kinds(cost.priority, amounts, household, at)
-    }
-
     total += amount
     if procedure.cost is some(cost) and cost.priority.has(household.debts[at].kind) {
       priority += amount

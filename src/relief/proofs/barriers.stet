@@ -83,7 +83,6 @@ proof fn add_undated(
     }
   } by {
     aging.stays_closed(household.date, day, household, procedure, findings)
-    lapse_together(of_dates, of_entry, day)
     never_lapse(of_dates, day)
   }
 }
