@@ -107,8 +107,9 @@ fn exclusion(
   age = try rule.older_than
   if unsecured == 0 { return none }
   since = owed_since else return :age_unknown
-  if age.has_lapsed(since, household.date) { return none }
-  :too_recent(LaterCover { amount: unsecured, from: age.lapses_on(since) })
+  from = age.lapses_on(since)
+  if from is some(day) and day <= household.date { return none }
+  :too_recent(LaterCover { amount: unsecured, from })
 }
 
 // Returns what would be covered of each debt, once every one that can age into cover has done so.
@@ -137,7 +138,7 @@ internal fn Cover.of(amounts: [Amount], household: Household, procedure: Procedu
   proved require amounts.size == household.debts.size
   claim result.total == amounts.sum()
   claim if procedure.cost is some(cost) {
-    result.priority == sum_of_kinds(cost.priority, amounts, household, amounts.size)
+    result.priority == sum_of_kinds(cost.priority, amounts, household)
   }
 
   var total: Amount = 0, priority: Amount = 0
@@ -163,7 +164,10 @@ internal fn Cover.on(
   claim result.is_on(day, household, procedure)
   claim result.total == promised_total(day, outcomes)
 
-  Cover.of(outcomes.map(outcome => outcome.covered_on(day)), household, procedure)
+  is_today = day == household.date  // Nothing has aged yet, so it's quicker to skip the reasons.
+  amounts =
+    outcomes.map(outcome => if is_today { outcome.covered } else { outcome.covered_on(day) })
+  Cover.of(amounts, household, procedure)
 }
 
 fn DebtOutcome.covered_on(self, day: Date) -> Amount {

@@ -1,14 +1,9 @@
 // The steps from each debt's outcome to the totals that the table covers.
 part of debts
 
-// Adds up the amounts for the debts of these kinds, among the first `count`.
-pub spec fn sum_of_kinds(
-  kinds: [Name],
-  amounts: [Amount],
-  household: Household,
-  count: Int,
-) -> Money {
-  range_list(0, count).sum(at => match household.debts.get(at) {
+// Adds up the amounts for the debts of these kinds.
+pub spec fn sum_of_kinds(kinds: [Name], amounts: [Amount], household: Household) -> Money {
+  range_list(0, amounts.size).sum(at => match household.debts.get(at) {
     some(debt) if kinds.has(debt.kind) => amounts.get(at) else 0
     else => 0
   })
