@@ -21,7 +21,6 @@ None.
 
 ## Other rules
 ### Debts and dates
-- A screening is for one client. Another member is screened by running it again.
 - The total owed is the household's, with a joint debt counted once. A debt that only another member owes is shown as surviving.
 - A time limit includes its last day: six years from 2021-03-10 runs through 2027-03-10, and lapses on 2027-03-11. A period in months or years that has no anniversary runs through the end of that month.
 - A fact that's needed and wasn't entered counts against the client, and the report says so. So without `resident_since`, a residence rule blocks entry.
@@ -57,4 +56,3 @@ None.
 - Spellings that would be one party count as a repeated name in any list. A borrower, owner, kind or security still has to be spelled exactly as it was declared.
 - Input is refused if it has a date after the screening's, a repeated name, a kind in two of a procedure's `covers`, `allowances` or `waits` or twice in its `priority`, owners that don't add up to 100, or a debt, belonging or transaction with no member in it.
 - So that nothing overflows, input is also refused if one list's amounts add up to more than 10^15, or a fee is more than that.
-- The library is imported by path, and isn't a package for `stet add`.
